@@ -1,0 +1,141 @@
+// The triangles of a tile, and how they're halved.
+//
+// A tile is a square whose side is a power of two. It starts as two right triangles, on either side
+// of the diagonal from (0, 0). A triangle is halved from its right angle to the middle of its
+// hypotenuse, which gives two more of the same shape. x runs east and y runs south.
+
+pub const max_tile_size = 1024
+
+// The number of cells along a tile's side. The tile has one more sample than that each way.
+pub type TileSize = Int
+  where 4 <= it <= max_tile_size and it.is_power_of_two(), "has to be a power of two from 4 to 1024"
+
+// A position in a tile, or the offset between two.
+pub data Point { x: Int, y: Int }
+
+pub fn Point.plus(self, offset: Point) -> Point { Point { x: @x + offset.x, y: @y + offset.y } }
+pub fn Point.minus(self, offset: Point) -> Point { Point { x: @x - offset.x, y: @y - offset.y } }
+
+// Turns an offset by a right angle, from east to south.
+pub fn Point.turned(self) -> Point { Point { x: -@y, y: @x } }
+
+// A right triangle with its right angle at `apex`. Its second leg is the first one turned, so no
+// other shape can be written.
+pub data Triangle { apex: Point, leg: Point }
+
+// Returns the apex, and then the two ends of the hypotenuse.
+pub fn Triangle.corners(self) -> [Point; 3] { [@apex, @apex.plus(@leg), @apex.plus(@leg.turned())] }
+
+// Half of one cell can't be split, as it has no sample but its corners.
+pub fn Triangle.is_smallest(self) -> Bool { @leg.x.abs() + @leg.y.abs() == 1 }
+
+// Returns the middle of the hypotenuse.
+pub fn Triangle.middle(self) -> Point {
+  Point { x: @apex.x + (@leg.x - @leg.y) / 2, y: @apex.y + (@leg.x + @leg.y) / 2 }
+}
+
+pub fn Triangle.halves(self) -> [Triangle; 2] {
+  middle = @middle()
+  [
+    Triangle { apex: middle, leg: @apex.minus(middle) },
+    Triangle { apex: middle, leg: @apex.plus(@leg.turned()).minus(middle) },
+  ]
+}
+
+// The square that two triangles with the same hypotenuse form. They have to be split together, or
+// the new corner of one would land partway along the side of the other. `arm` leads from the center
+// to an end of that hypotenuse.
+pub data Diamond { center: Point, arm: Point }
+
+// Every sample but a tile's corners is the center of exactly one diamond.
+pub fn Diamond.around(center: Point) -> Diamond {
+  reach = 1 << (center.x | center.y).trailing_zeros()
+  arm = if center.y & reach == 0 {
+    Point { x: reach, y: 0 }
+  } else if center.x & reach == 0 {
+    Point { x: 0, y: reach }
+  } else if (center.x ^ center.y) & (2 * reach) == 0 {
+    Point { x: reach, y: reach }
+  } else {
+    Point { x: reach, y: -reach }
+  }
+
+  Diamond { center, arm }
+}
+
+// Returns the ends of the hypotenuse.
+pub fn Diamond.ends(self) -> [Point; 2] { [@center.minus(@arm), @center.plus(@arm)] }
+
+// Returns the right angles of the two triangles. Each triangle only exists once its own is a
+// vertex.
+pub fn Diamond.apexes(self) -> [Point; 2] {
+  [@center.minus(@arm.turned()), @center.plus(@arm.turned())]
+}
+
+// Returns the four triangles that splitting the diamond makes.
+pub fn Diamond.quarters(self) -> [Triangle; 4] {
+  [
+    Triangle { apex: @center, leg: @arm },
+    Triangle { apex: @center, leg: @arm.turned() },
+    Triangle { apex: @center, leg: @arm.turned().turned() },
+    Triangle { apex: @center, leg: @arm.turned().turned().turned() },
+  ]
+}
+
+// The part of a tile that the grid covers, which is `width` by `depth` cells in its northwest.
+// That's all of it, unless the tile is at the grid's east or south border.
+pub data Extent { size: TileSize, width: Int, depth: Int }
+  where 1 <= width <= size and 1 <= depth <= size
+
+pub fn Extent.has(self, point: Point) -> Bool { 0 <= point.x <= @width and 0 <= point.y <= @depth }
+
+pub fn Extent.has_all_of(self, triangle: Triangle) -> Bool {
+  [apex, first, second] = triangle.corners()
+  @has(apex) and @has(first) and @has(second)
+}
+
+// Whether any of the area of one of the tile's triangles is inside.
+pub fn Extent.overlaps(self, triangle: Triangle) -> Bool {
+  corners = triangle.corners()
+  corners.any(corner => corner.x < @width)
+    and corners.any(corner => corner.y < @depth)
+    and corners.any(corner => corner.x + corner.y < @width + @depth)
+}
+
+pub fn Extent.sample_count(self) -> Int { (@width + 1) * (@depth + 1) }
+
+// Returns where a sample is in a list of them all, row by row.
+pub fn Extent.index_of(self, point: Point) -> Int { point.y * (@width + 1) + point.x }
+
+// Returns the two triangles that the tile starts as.
+pub fn Extent.roots(self) -> [Triangle; 2] {
+  [
+    Triangle { apex: Point { x: @size, y: 0 }, leg: Point { x: 0, y: @size } },
+    Triangle { apex: Point { x: 0, y: @size }, leg: Point { x: 0, y: -@size } },
+  ]
+}
+
+// Returns those of the tile's corners that are inside, starting with (0, 0).
+pub fn Extent.tile_corners(self) -> List<Point> {
+  [(0, 0), (@size, 0), (0, @size), (@size, @size)]
+    .map(((x, y)) => Point { x, y })
+    .filter(corner => @has(corner))
+}
+
+// Visits every sample but the tile's corners, from the centers of the largest diamonds to those of
+// the smallest. So the four corners of a diamond always come before its center.
+pub inline fn Extent.each_center<E>(self, visit: fn(Point) fails E) {
+  var reach = @size / 2
+  while reach > 0 {
+    for y in reach..=@depth by 2 * reach {
+      for x in reach..=@width by 2 * reach { visit(Point { x, y }) }
+    }
+
+    for y in 0..=@depth by reach {
+      first_x = if y & reach == 0 { reach } else { 0 }
+      for x in first_x..=@width by 2 * reach { visit(Point { x, y }) }
+    }
+
+    reach /= 2
+  }
+}
