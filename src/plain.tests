@@ -1,0 +1,63 @@
+// Slow and obvious checks of a mesh, from SPEC.md's words. They use no code but the type of a
+// point.
+import ./geometry { Point }
+
+pub type Corners = [Point; 3]
+
+// Twice the area of a triangle, with a sign that says which way its corners run.
+pub fn signed_area(a: Point, b: Point, c: Point) -> Int {
+  (b.x - a.x) * (c.y - a.y) - (b.y - a.y) * (c.x - a.x)
+}
+
+fn dot(from: Point, a: Point, b: Point) -> Int {
+  (a.x - from.x) * (b.x - from.x) + (a.y - from.y) * (b.y - from.y)
+}
+
+pub fn is_partway(point: Point, from: Point, to: Point) -> Bool {
+  signed_area(from, to, point) == 0 and dot(point, from, to) < 0
+}
+
+pub fn has_corner_on_side(triangle: Corners, points: [Point]) -> Bool {
+  [a, b, c] = triangle
+  points.any(point => is_partway(point, a, b) or is_partway(point, b, c) or is_partway(point, c, a))
+}
+
+pub fn vertices(triangles: [Corners]) -> List<Point> {
+  Set.of(triangles.flat_map(triangle => copy triangle[..])).keys()
+}
+
+pub fn is_joined(triangles: [Corners]) -> Bool {
+  points = vertices(triangles)
+  not triangles.any(triangle => has_corner_on_side(triangle, points))
+}
+
+// Whether right triangles cover a rectangle with no gap or overlap. They do if they all run the
+// same way, have its area between them, and have no unshared side but on its border.
+pub fn covers(triangles: [Corners], width: Int, depth: Int) -> Bool {
+  var sides = Set<(Point, Point)>(), area = 0
+  for [a, b, c] in triangles {
+    if dot(a, b, c) != 0 or signed_area(a, b, c) <= 0 { return false }
+    area += signed_area(a, b, c)
+    sides.extend([(a, b), (b, c), (c, a)])
+  }
+
+  area == 2 * width * depth and sides.size == 3 * triangles.size and sides.all(((from, to)) => {
+    sides.has((to, from))
+      or (from.x == to.x and [0, width].has(from.x))
+      or (from.y == to.y and [0, depth].has(from.y))
+  })
+}
+
+test "the checks refuse a corner on a side, a gap and an overlap" {
+  [a, b, c, d, middle] = [
+    Point { x: 0, y: 0 },
+    Point { x: 2, y: 0 },
+    Point { x: 2, y: 2 },
+    Point { x: 0, y: 2 },
+    Point { x: 1, y: 1 },
+  ]
+  expect is_joined([[b, c, a], [d, a, c]]) and covers([[b, c, a], [d, a, c]], 2, 2)
+  expect not is_joined([[middle, a, b], [middle, b, c], [d, a, c]])
+  expect not covers([[b, c, a]], 2, 2)
+  expect not covers([[b, c, a], [a, b, d]], 2, 2)
+}
