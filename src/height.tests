@@ -1,0 +1,30 @@
+test parse {
+  "12"                       => Reading { height: 12_000, is_cut: false }
+  "-0.5"                     => Reading { height: -500, is_cut: false }
+  "+.25"                     => Reading { height: 250, is_cut: false }
+  "7."                       => Reading { height: 7000, is_cut: false }
+  "1.2500000000000000000000" => Reading { height: 1250, is_cut: false }
+  "1.25e3"                   => Reading { height: 1_250_000, is_cut: false }
+  "1250E-6"                  => Reading { height: 1, is_cut: true }
+  "0e2000000000"             => Reading { height: 0, is_cut: false }
+  "-8.12399"                 => Reading { height: -8123, is_cut: true }
+  "-1000000"                 => Reading { height: -1_000_000_000, is_cut: false }
+}
+
+test "what isn't a height in range is refused" {
+  word = each("", "-", ".", "-.", "1.2.3", "--1", "1e", "e1", "nan", "1,5", "1000000.001", "1e7")
+  expect parse(word) is none
+  expect parse("9".repeat(40)) is none and parse("1e99999999999") is none
+}
+
+test text {
+  0       => "0"
+  12_000  => "12"
+  -500    => "-0.5"
+  1005    => "1.005"
+  -20_050 => "-20.05"
+}
+
+test "a height reads back as it was written" (height: Height) {
+  expect parse(text(height)) == Reading { height }
+}
