@@ -1,0 +1,128 @@
+// ESRI's ASCII grid format: a header of keys and values, and then the heights, row by row.
+import parallel
+import ./grid { Count, Grid, Invalid, Placement }
+import ./height { Height }
+
+const spaces = ascii_set(" \t\r\n")
+
+const known_keys: List<Text> = [
+  "ncols", "nrows", "xllcorner", "yllcorner", "xllcenter", "yllcenter", "cellsize", "dx", "dy",
+  "nodata_value",
+]
+
+// `fill` is the height for samples that have no data. Without it, a grid that has any is refused.
+pub fn parse(text: [u8], fill: Height?) -> Grid fails Invalid {
+  (header, body) = split_header(text)
+  (columns, rows) = (header.count("ncols"), header.count("nrows"))
+  placement = header.placement()
+  marker = header.values.get("nodata_value").map(word => Marker(word))
+
+  pieces = parallel.map(cut_at_spaces(body, 1 << 18), piece => parse_piece(piece, marker, fill))
+  var heights = List<Height>()
+  heights.reserve(pieces.sum(piece => piece.heights.size))
+  for piece in pieces {
+    heights.extend(piece.heights)
+    (column, row) = (heights.size % columns, heights.size / columns)
+    match piece.end {
+      :finished => {}
+      :at_bad_height => fail :bad_height(column, row)
+      :at_missing_height => fail :missing_height(column, row)
+    }
+  }
+
+  if heights.size != columns * rows { fail :wrong_count(columns * rows, heights.size) }
+  Grid { columns, rows, heights, is_cut: pieces.any(piece => piece.is_cut), placement }
+}
+
+// The keys are in lower case.
+type Header { values: Map<Text, Text> }
+
+fn split_header(text: [u8]) -> (Header, [u8]) fails Invalid {
+  var values = Map<Text, Text>(), body = text.trim_start()
+  loop {
+    (word, rest) = first_word(body)
+    key = word.lower_ascii().utf8_lossy()
+    if not known_keys.has(key) { break }
+    if values.has(key) { fail :bad_header(key) }
+    (value, after) = first_word(rest)
+    values[key] = value.utf8_lossy()
+    body = after
+  }
+
+  (Header { values }, body)
+}
+
+fn first_word(text: [u8]) -> ([u8], [u8]) {
+  end = text.find_in(spaces) else text.size
+  (text[..end], text[end..].trim_start())
+}
+
+fn Header.count(self, key: Str) -> Count fails Invalid {
+  value = @values.get(key) else fail :missing_header(key)
+  count = value.parse_digits(10) else fail :bad_header(key)
+  if count < 2 { fail :too_small }
+  Count.of(count) else fail :bad_header(key)
+}
+
+fn Header.number(self, key: Str) -> F64? fails Invalid {
+  value = try @values.get(key)
+  if value.to_float() is some(number) and number.is_finite() {
+    number
+  } else {
+    fail :bad_header(key)
+  }
+}
+
+// A grid that doesn't say where it is has cells of size 1, starting at 0.
+fn Header.placement(self) -> Placement fails Invalid {
+  cell_size = @number("cellsize") else 1.0
+  (cell_width, cell_depth) = (@number("dx") else cell_size, @number("dy") else cell_size)
+  west = @number("xllcorner") else @number("xllcenter").map(x => x - cell_width / 2.0) else 0.0
+  south = @number("yllcorner") else @number("yllcenter").map(y => y - cell_depth / 2.0) else 0.0
+  Placement { west, south, cell_width, cell_depth }
+}
+
+// What stands for a sample with no data. It may be no height at all, such as nan or -3.4e38.
+type Marker { word: Text, number: F64?, height: Height? }
+
+fn Marker.new(word: Str) -> Marker {
+  Marker { word, number: word.to_float(), height: height.parse(word)?.height }
+}
+
+// `reading` is the word as a height. Comparing that first saves reading most words as floats.
+fn Marker.matches(self, word: [u8], reading: height.Reading?) -> Bool {
+  reading?.height == @height
+    and (word.equals_no_case_ascii(@word) or (@number is not none and word.to_float() == @number))
+}
+
+// Cuts text into pieces of at least `size` bytes, apart from the last, and never inside a word.
+fn cut_at_spaces(text: [u8], size: Size) -> List<[u8]> {
+  var pieces = List<[u8]>(), rest = text
+  while rest.size > size and rest[size..].find_in(spaces) is some(extra) {
+    pieces.push(rest[..size + extra])
+    rest = rest[size + extra..]
+  }
+
+  pieces.push(rest)
+  pieces
+}
+
+// A piece doesn't know which row it's in, so it stops at a fault and leaves `parse` to report it.
+type Piece { heights: List<Height> = [], is_cut: Bool = false, end: PieceEnd = :finished }
+type PieceEnd = finished | at_bad_height | at_missing_height
+
+fn parse_piece(text: [u8], marker: Marker?, fill: Height?) -> Piece {
+  var piece = Piece {}
+  for word in text.words() {
+    reading = height.parse(word)
+    if marker is some(no_data) and no_data.matches(word, reading) {
+      piece.heights.push(fill else return Piece { ..piece, end: :at_missing_height })
+    } else {
+      sample = reading else return Piece { ..piece, end: :at_bad_height }
+      piece.heights.push(sample.height)
+      if sample.is_cut { piece.is_cut = true }
+    }
+  }
+
+  piece
+}

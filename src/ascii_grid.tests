@@ -1,0 +1,57 @@
+const two_by_two = "ncols 2\nnrows 2\n"
+
+test "a grid with a full header" {
+  text = "NCOLS 3\r\nNROWS 2\r\nXLLCORNER 100\r\nYLLCORNER -50.5\r\nCELLSIZE 30\r\nNODATA_value -9999\r\n"
+  expect parse(text + " 1 2.5 3\r\n -4 5e1 6\r\n", none) == Grid {
+    columns: 3,
+    rows: 2,
+    heights: [1000, 2500, 3000, -4000, 50_000, 6000],
+    placement: Placement { west: 100.0, south: -50.5, cell_width: 30.0, cell_depth: 30.0 },
+  }
+}
+
+test "a grid may be placed by a cell's center, and have oblong cells" {
+  expect parse(two_by_two + "xllcenter 10 yllcenter 20 dx 2 dy 4 0 0 0 0", none).placement
+    == Placement { west: 9.0, south: 18.0, cell_width: 2.0, cell_depth: 4.0 }
+}
+
+test "a grid says if any decimals were dropped" {
+  expect parse(two_by_two + "1 2.0004 3 4", none).is_cut
+  expect not parse(two_by_two + "1 2.0040 3 4", none).is_cut
+}
+
+test "a sample with no data is filled or refused, however it's spelled" {
+  (marker, word) = each(("-9999", "-9999.0"), ("nan", "NaN"), ("-3.4e38", "-3.40e+38"))
+  text = two_by_two + "nodata_value {marker}\n1 2\n{word} 4"
+  expect parse(text, 7000).heights == [1000, 2000, 7000, 4000]
+  expect parse(text, none) fails :missing_height(0, 1)
+}
+
+test "a height that's only near the marker is kept" {
+  expect parse(two_by_two + "nodata_value 0\n0.0001 2 3 4", none).heights[0] == 0
+}
+
+test "each fault is named" {
+  expect parse("", none) fails :missing_header("ncols")
+  expect parse("ncols 2\n1 2 3 4", none) fails :missing_header("nrows")
+  expect parse("ncols 2 ncols 2", none) fails :bad_header("ncols")
+  expect parse("ncols two", none) fails :bad_header("ncols")
+  expect parse("ncols 4 nrows 1 1 2 3 4", none) fails :too_small
+  expect parse(two_by_two + "cellsize 1e999", none) fails :bad_header("cellsize")
+  expect parse(two_by_two + "1 2 3 x", none) fails :bad_height(1, 1)
+  expect parse(two_by_two + "nodata_value nan 1 x 3 4", 0) fails :bad_height(1, 0)
+  expect parse(two_by_two + "1 2 3", none) fails :wrong_count(4, 3)
+  expect parse(two_by_two + "1 2 3 4 5", none) fails :wrong_count(4, 5)
+  expect parse("ncols 2000000000 nrows 2000000000 1", none) fails :wrong_count(_, 1)
+}
+
+test "a fault in a later piece has the right row" {
+  text = "ncols 1000 nrows 100 " + "12345 ".repeat(99_998) + "x 1"
+  expect parse(text, none) fails :bad_height(998, 99)
+}
+
+test "cutting text into pieces keeps its words" {
+  text = " 1 22\n333  4444 5"
+  pieces = cut_at_spaces(text, each(1..=20))
+  expect pieces.flat_map(piece => piece.words().list()) == text.bytes.words().list()
+}

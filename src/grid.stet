@@ -1,0 +1,43 @@
+// An elevation grid.
+import ./height { Height }
+
+// The number of columns or rows. It takes two of each to make a triangle.
+pub type Count = Int where 2 <= it < 1 << 31
+
+// Where the grid is on a map, which is only passed on. Each sample is in the middle of a map cell,
+// and `west` and `south` are the outer sides of those cells.
+pub data Placement { west: F64 = 0.0, south: F64 = 0.0, cell_width: F64 = 1.0, cell_depth: F64 = 1.0 }
+
+// The heights are row by row from the north. `is_cut` says that some had more than three decimals,
+// so they may be up to a thousandth away from the originals.
+pub data Grid {
+  columns: Count,
+  rows: Count,
+  heights: List<Height>,
+  is_cut: Bool = false,
+  placement: Placement = Placement {},
+} where heights.size == columns * rows
+
+// Why a file isn't a grid. Columns and rows count from 0.
+pub type Invalid =
+  | bad_header(key: Text)
+  | missing_header(key: Text)
+  | too_small
+  | bad_height(column: Int, row: Int)
+  | missing_height(column: Int, row: Int)
+  | wrong_count(expected: Int, found: Int)
+
+pub Invalid is Shown {
+  fn text(self) -> Text {
+    match self {
+      :bad_header(key) => "the header's {key} is repeated or has a bad value"
+      :missing_header(key) => "it isn't an ESRI ASCII grid, as it has no {key}"
+      :too_small => "a grid needs at least 2 columns and 2 rows"
+      :bad_height(column, row) =>
+        "column {column} of row {row} isn't a height from -1000000 to 1000000"
+      :missing_height(column, row) =>
+        "column {column} of row {row} has no data, so give it a height with --fill"
+      :wrong_count(expected, found) => "expected {expected} heights, but found {found}"
+    }
+  }
+}
