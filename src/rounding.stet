@@ -1,0 +1,46 @@
+// How the heights of vertices are rounded.
+//
+// A vertex is stored as a level, which is its height in whole steps. That depends on nothing but
+// its own sample, so two tiles that share a vertex can't give it different heights.
+import ./height { Height, Tolerance, limit }
+
+pub type Step = Int where 1 <= it <= 3 * limit
+
+// A number that all of a grid's heights are multiples of, such as 1000 if they're whole meters.
+pub type Grain = Int where 1 <= it <= limit
+
+// The range of a height that has been rounded.
+pub type Rounded = i32 where -2 * limit <= it <= 2 * limit
+
+pub fn grain_of(heights: [Height]) -> Grain {
+  claim every height in heights { Int(height) % result == 0 }
+
+  var grain = heights.first_where(height => height != 0).map(height => Int(height).abs()) else 1
+  for height in heights {
+    if grain == 1 { break }
+    if Int(height) % grain != 0 { grain = grain.gcd(height) }
+  }
+
+  grain
+}
+
+// Larger steps make smaller corrections, but leave less of the tolerance for the ground between the
+// vertices. The step is an odd number of grains, since one grain less would round no closer.
+pub fn step_for(tolerance: Tolerance, grain: Grain) -> Step {
+  (2 * (tolerance / 2 / grain) + 1) * grain
+}
+
+// Returns the nearest level.
+pub fn level_of(height: Height, step: Step) -> Int {
+  claim 2 * (result * step - height).abs() <= step
+
+  (Int(height) + step / 2).floor_div(step)
+}
+
+// So a triangle that has no sample but its corners always fits, and splitting can always stop.
+pub proof fn vertex_is_within_tolerance(height: Height, tolerance: Tolerance, grain: Grain) {
+  require Int(height) % grain == 0
+
+  claim (level_of(height, step_for(tolerance, grain)) * step_for(tolerance, grain) - height).abs()
+    <= tolerance
+}
