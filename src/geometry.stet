@@ -42,6 +42,27 @@ pub fn Triangle.halves(self) -> [Triangle; 2] {
   ]
 }
 
+// Returns the first and last rows that the triangle touches.
+pub fn Triangle.row_span(self) -> (Int, Int) {
+  (@apex.y + min(0, min(@leg.x, @leg.y)), @apex.y + max(0, max(@leg.x, @leg.y)))
+}
+
+// Returns the first and last samples of one of those rows that are in the triangle or on its sides.
+pub fn Triangle.column_span(self, y: Int) -> (Int, Int) {
+  reach = max(@leg.x.abs(), @leg.y.abs())
+  rows_away = (y - @apex.y).abs()
+  (near, far) = if @leg.x == 0 or @leg.y == 0 {
+    (0, reach - rows_away)  // One leg runs along a row.
+  } else if @leg.x == @leg.y {
+    (-rows_away, rows_away)  // The hypotenuse runs along a row.
+  } else {
+    (rows_away, reach)  // The hypotenuse runs along a column.
+  }
+
+  opens_east = @leg.x > @leg.y
+  if opens_east { (@apex.x + near, @apex.x + far) } else { (@apex.x - far, @apex.x - near) }
+}
+
 // The square that two triangles with the same hypotenuse form. They have to be split together, or
 // the new corner of one would land partway along the side of the other. `arm` leads from the center
 // to an end of that hypotenuse.

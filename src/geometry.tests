@@ -1,3 +1,5 @@
+import ./plain
+
 fn at(x: Int, y: Int) -> Point { Point { x, y } }
 
 // Every triangle that halving can make in a tile.
@@ -60,5 +62,18 @@ test "a triangle overlaps an extent exactly when one of its halves does" {
     }
 
     expect extent.overlaps(triangle) == expected
+  }
+}
+
+test "the spans of a triangle's rows are exactly its samples" {
+  for triangle in all_triangles(16) {
+    var spanned = List<Point>()
+    (top, bottom) = triangle.row_span()
+    for y in top..=bottom {
+      (left, right) = triangle.column_span(y)
+      for x in left..=right { spanned.push(at(x, y)) }
+    }
+
+    expect spanned == plain.samples_in(triangle.corners())
   }
 }

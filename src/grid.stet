@@ -6,7 +6,12 @@ pub type Count = Int where 2 <= it < 1 << 31
 
 // Where the grid is on a map, which is only passed on. Each sample is in the middle of a map cell,
 // and `west` and `south` are the outer sides of those cells.
-pub data Placement { west: F64 = 0.0, south: F64 = 0.0, cell_width: F64 = 1.0, cell_depth: F64 = 1.0 }
+pub data Placement {
+  west: F64 = 0.0,
+  south: F64 = 0.0,
+  cell_width: F64 = 1.0,
+  cell_depth: F64 = 1.0,
+}
 
 // The heights are row by row from the north. `is_cut` says that some had more than three decimals,
 // so they may be up to a thousandth away from the originals.

@@ -48,6 +48,42 @@ pub fn covers(triangles: [Corners], width: Int, depth: Int) -> Bool {
   })
 }
 
+pub fn contains(triangle: Corners, point: Point) -> Bool {
+  [a, b, c] = triangle
+  signed_area(a, b, point) >= 0 and signed_area(b, c, point) >= 0 and signed_area(c, a, point) >= 0
+}
+
+// Returns the samples that are in a triangle or on its sides.
+pub fn samples_in(triangle: Corners) -> List<Point> {
+  [a, b, c] = triangle
+  var found = List<Point>()
+  for y in min(a.y, min(b.y, c.y))..=max(a.y, max(b.y, c.y)) {
+    for x in min(a.x, min(b.x, c.x))..=max(a.x, max(b.x, c.x)) {
+      if contains(triangle, Point { x, y }) { found.push(Point { x, y }) }
+    }
+  }
+
+  found
+}
+
+// Whether each real height under a triangle is within the tolerance of it. A point's height on the
+// triangle is the mean of its corners', each weighted by the area across from it.
+pub fn is_close(
+  triangle: Corners,
+  tolerance: Int,
+  corner_height: fn(Point) -> Int,
+  real_height: fn(Point) -> Int,
+) -> Bool {
+  [a, b, c] = triangle
+  area = signed_area(a, b, c)
+  samples_in(triangle).all(point => {
+    weighted = corner_height(a) * signed_area(point, b, c)
+      + corner_height(b) * signed_area(a, point, c)
+      + corner_height(c) * signed_area(a, b, point)
+    (weighted - real_height(point) * area).abs() <= tolerance * area
+  })
+}
+
 test "the checks refuse a corner on a side, a gap and an overlap" {
   [a, b, c, d, middle] = [
     Point { x: 0, y: 0 },

@@ -1,0 +1,39 @@
+// The real heights under one tile, and the test of whether a triangle is close enough to them.
+import ./geometry { Point, Triangle }
+import ./height { Height, Tolerance }
+import ./rounding { Step }
+
+// `heights` starts at the tile's (0, 0), and has `stride` samples from one row to the next.
+pub data Ground { heights: [Height], stride: Size, step: Step, tolerance: Tolerance }
+
+fn Ground.height_at(self, point: Point) -> Height { @heights[point.y * @stride + point.x] }
+
+pub fn Ground.level_at(self, point: Point) -> Int { rounding.level_of(@height_at(point), @step) }
+
+// Whether every sample in the triangle or on its sides is within the tolerance of the plane through
+// its rounded corners.
+pub fn Ground.fits(self, triangle: Triangle) -> Bool {
+  [apex, first, second] = triangle.corners()
+  leg = triangle.leg
+  base = @level_at(apex) * @step
+  first_rise = @level_at(first) * @step - base
+  second_rise = @level_at(second) * @step - base
+
+  // The plane's heights are whole numbers once they're multiplied by the square of a leg's length.
+  scale = leg.x * leg.x + leg.y * leg.y
+  east_slope = first_rise * leg.x - second_rise * leg.y
+  south_slope = first_rise * leg.y + second_rise * leg.x
+  allowed = @tolerance * scale
+
+  (top, bottom) = triangle.row_span()
+  for y in top..=bottom {
+    (left, right) = triangle.column_span(y)
+    var plane = base * scale + east_slope * (left - apex.x) + south_slope * (y - apex.y)
+    for height in @heights[y * @stride + left..y * @stride + right + 1] {
+      if (plane - height * scale).abs() > allowed { return false }
+      plane += east_slope
+    }
+  }
+
+  true
+}
