@@ -1,10 +1,20 @@
 // The real heights under one tile, and the test of whether a triangle is close enough to them.
 import ./geometry { Point, Triangle }
+import ./grid { Grid }
 import ./height { Height, Tolerance }
+import ./layout { Layout }
 import ./rounding { Step }
 
 // `heights` starts at the tile's (0, 0), and has `stride` samples from one row to the next.
 pub data Ground { heights: [Height], stride: Size, step: Step, tolerance: Tolerance }
+
+pub fn under_tiles(grid: Grid, layout: Layout, step: Step, tolerance: Tolerance) -> List<Ground> {
+  List.filled_by(layout.tile_count(), tile => {
+    origin = layout.origin_of(tile)
+    heights = grid.heights[origin.y * grid.columns + origin.x..]
+    Ground { heights, stride: grid.columns, step, tolerance }
+  })
+}
 
 fn Ground.height_at(self, point: Point) -> Height { @heights[point.y * @stride + point.x] }
 

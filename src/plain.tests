@@ -84,6 +84,58 @@ pub fn is_close(
   })
 }
 
+fn halves(triangle: Corners) -> List<Corners> {
+  [apex, first, second] = triangle
+  middle = Point { x: (first.x + second.x) / 2, y: (first.y + second.y) / 2 }
+  [[middle, apex, first], [middle, second, apex]]
+}
+
+fn is_within(triangle: Corners, width: Int, depth: Int) -> Bool {
+  triangle.all(corner => corner.x <= width and corner.y <= depth)
+}
+
+// Halves a triangle until no piece crosses the border, and returns the pieces that are inside.
+fn cropped(triangle: Corners, width: Int, depth: Int) -> List<Corners> {
+  if is_within(triangle, width, depth) { return [triangle] }
+  if signed_area(triangle[0], triangle[1], triangle[2]) == 1 { return [] }
+  halves(triangle).flat_map(half => cropped(half, width, depth))
+}
+
+// Meshes a whole grid with no thought for its seams, by halving each triangle that doesn't fit or
+// has a corner on its side, until there are none.
+pub fn coarsest_mesh(
+  width: Int,
+  depth: Int,
+  size: Int,
+  fits: fn(Corners) -> Bool,
+) -> List<Corners> {
+  require size > 0
+
+  var triangles = List<Corners>()
+  for y in 0..depth by size {
+    for x in 0..width by size {
+      (northwest, southeast) = (Point { x, y }, Point { x: x + size, y: y + size })
+      triangles.append(cropped([Point { x: x + size, y }, southeast, northwest], width, depth))
+      triangles.append(cropped([Point { x, y: y + size }, northwest, southeast], width, depth))
+    }
+  }
+
+  loop {
+    points = Set.of(vertices(triangles))
+    next = triangles.flat_map(triangle => {
+      touching = samples_in(triangle).filter(sample => points.has(sample))
+      if fits(triangle) and not has_corner_on_side(triangle, touching) {
+        [triangle]
+      } else {
+        halves(triangle)
+      }
+    })
+
+    if next.size == triangles.size { return triangles }
+    triangles = next
+  }
+}
+
 test "the checks refuse a corner on a side, a gap and an overlap" {
   [a, b, c, d, middle] = [
     Point { x: 0, y: 0 },

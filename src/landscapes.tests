@@ -1,0 +1,31 @@
+// Small grids for generated tests.
+import ./geometry { TileSize }
+import ./grid { Grid }
+import ./height { Height }
+import ./layout { Layout }
+
+pub type Side = Int where 2 <= it <= 20
+
+// A slope with a few bumps. Ground that's random all over would be split all the way down, and
+// force nothing.
+pub data Landscape {
+  columns: Side,
+  rows: Side,
+  has_large_tiles: Bool,
+  east_slope: i8,
+  bumps: List<(u16, i16)>,
+}
+
+pub fn Landscape.grid(self) -> Grid {
+  var heights = List.filled_by(@columns * @rows, at => Height(at % @columns * @east_slope))
+  for (place, bump) in @bumps { heights[Int(place) * 37 % heights.size] = Height(bump) }
+  Grid { columns: @columns, rows: @rows, heights }
+}
+
+pub fn Landscape.tile_size(self) -> TileSize {
+  if @has_large_tiles { 8 } else { 4 }
+}
+
+pub fn Landscape.layout(self) -> Layout {
+  Layout { columns: @columns, rows: @rows, tile_size: @tile_size() }
+}

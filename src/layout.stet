@@ -1,0 +1,36 @@
+// How a grid is cut into tiles. They're numbered row by row from the northwest, and neighbors share
+// the samples on their common edge.
+import ./geometry { Extent, Point, TileSize }
+import ./grid { Count }
+
+pub data Layout { columns: Count, rows: Count, tile_size: TileSize }
+
+pub fn Layout.tile_columns(self) -> Int { (@columns - 1).ceil_div(@tile_size) }
+pub fn Layout.tile_rows(self) -> Int { (@rows - 1).ceil_div(@tile_size) }
+pub fn Layout.tile_count(self) -> Int { @tile_columns() * @tile_rows() }
+
+// Returns the number of the tile in that column and row of tiles, if there is one.
+pub fn Layout.tile_at(self, place: Point) -> Int? {
+  if not (0 <= place.x < @tile_columns() and 0 <= place.y < @tile_rows()) { return none }
+  place.y * @tile_columns() + place.x
+}
+
+// Returns a tile's column and row among the tiles.
+pub fn Layout.place_of(self, tile: Int) -> Point {
+  Point { x: tile % @tile_columns(), y: tile / @tile_columns() }
+}
+
+// Returns the grid's sample that is a tile's (0, 0).
+pub fn Layout.origin_of(self, tile: Int) -> Point {
+  place = @place_of(tile)
+  Point { x: place.x * @tile_size, y: place.y * @tile_size }
+}
+
+pub fn Layout.extent_of(self, tile: Int) -> Extent {
+  origin = @origin_of(tile)
+  Extent {
+    size: @tile_size,
+    width: min(@tile_size, @columns - 1 - origin.x),
+    depth: min(@tile_size, @rows - 1 - origin.y),
+  }
+}

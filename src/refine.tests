@@ -1,0 +1,59 @@
+import ./grid { Grid }
+import ./height { Height, Tolerance }
+import ./landscapes { Landscape }
+import ./plain { Corners }
+import ./rounding
+
+// Returns the triangles of all the tiles, where they are in the grid.
+fn refined(grid: Grid, layout: Layout, tolerance: Tolerance) -> List<Corners> {
+  var triangles = List<Corners>()
+  for tile, mesh in meshes(
+    layout,
+    ground.under_tiles(grid, layout, rounding.step_for(tolerance, 1), tolerance),
+  ) {
+    origin = layout.origin_of(tile)
+    mesh.each_triangle(
+      triangle => triangles.push(
+        Triangle { ..triangle, apex: triangle.apex.plus(origin) }.corners()
+      )
+    )
+  }
+
+  triangles
+}
+
+test "a sloping plain needs two triangles for each tile" {
+  grid = Grid { columns: 17, rows: 9, heights: List.filled_by(17 * 9, at => Height(at * 1000)) }
+  expect refined(grid, Layout { columns: 17, rows: 9, tile_size: 8 }, 0).size == 4
+}
+
+test "a bump beside a seam forces splits in the next tile" {
+  var heights = List<Height>.filled(17 * 9, 0)
+  heights[3 * 17 + 6] = 100
+  triangles = refined(
+    Grid { columns: 17, rows: 9, heights },
+    Layout { columns: 17, rows: 9, tile_size: 8 },
+    0,
+  )
+  expect plain.is_joined(triangles)
+  expect triangles.count(corners => corners.any(corner => corner.x > 8)) > 2
+}
+
+test "the tiles make the coarsest joined mesh that fits" (landscape: Landscape, tolerance: u8) {
+  grid = landscape.grid()
+  step = rounding.step_for(tolerance, 1)
+  expected = plain.coarsest_mesh(
+    grid.columns - 1,
+    grid.rows - 1,
+    landscape.tile_size(),
+    corners => plain.is_close(
+      corners,
+      tolerance,
+      point => rounding.level_of(grid.heights[point.y * grid.columns + point.x], step) * step,
+      point => grid.heights[point.y * grid.columns + point.x],
+    ),
+  )
+
+  triangles = refined(grid, landscape.layout(), tolerance)
+  expect triangles.size == expected.size and Set.of(triangles) == Set.of(expected)
+}
