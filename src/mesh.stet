@@ -23,6 +23,20 @@ pub fn Mesh.new(extent: Extent) -> Mesh {
   mesh
 }
 
+// Builds a mesh by asking whether to split each diamond, from the largest to the smallest. It only
+// asks about those whose split would force no other, so any answers make a mesh that's joined.
+pub inline fn Mesh.by_asking<E>(extent: Extent, should_split: fn(Point) -> Bool fails E) -> Mesh {
+  var mesh = Mesh(extent)
+  extent.each_center(center => {
+    [first, second] = Diamond.around(center).apexes()
+    if not (mesh.lacks(first) or mesh.lacks(second) or mesh.has_vertex(center)) {
+      mesh.is_vertex[extent.index_of(center)] = should_split(center)
+    }
+  })
+
+  mesh
+}
+
 pub fn Mesh.has_vertex(self, point: Point) -> Bool { @is_vertex[@extent.index_of(point)] }
 
 pub fn Mesh.vertex_count(self) -> Int { @is_vertex.count(is_vertex => is_vertex) }

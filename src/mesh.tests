@@ -39,3 +39,11 @@ test "a mesh stays joined after any splits" (width: Side, depth: Side, samples: 
 
   expect_sound(mesh)
 }
+
+test "any answers make a joined mesh" (width: Side, depth: Side, refusals: List<u8>) {
+  var asked = 0
+  expect_sound(Mesh.by_asking(Extent { size: 16, width, depth }, _ => {
+    asked += 1
+    not refusals.any(refusal => refusal == asked)
+  }))
+}
