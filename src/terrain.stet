@@ -1,0 +1,114 @@
+// Turns a grid into a tile file, and reads back all of its tiles or just one.
+import parallel
+import ./geometry { Point, TileSize }
+import ./grid { Grid, Placement }
+import ./ground
+import ./header { Damaged, Description, Header }
+import ./height { Tolerance }
+import ./layout { Layout }
+import ./refine
+import ./rounding
+import ./tile { Tile }
+
+pub type Refusal = needs_tolerance | no_such_tile(tile_columns: Int, tile_rows: Int)
+
+pub Refusal is Shown {
+  fn text(self) -> Text {
+    match self {
+      :needs_tolerance =>
+        "some heights have more than three decimals, so the tolerance has to be at least 0.001"
+      :no_such_tile(columns, rows) => "its tiles only go from 0,0 to {columns - 1},{rows - 1}"
+    }
+  }
+}
+
+pub fn encode(grid: Grid, tolerance: Tolerance, tile_size: TileSize) -> List<u8> fails Refusal {
+  // Dropped decimals have already used up as much as a thousandth of the tolerance.
+  remaining = Tolerance.of(tolerance - Int(grid.is_cut)) else fail :needs_tolerance
+  step = rounding.step_for(remaining, rounding.grain_of(grid.heights))
+  layout = Layout { columns: grid.columns, rows: grid.rows, tile_size }
+  grounds = ground.under_tiles(grid, layout, step, remaining)
+  meshes = refine.meshes(layout, grounds)
+  tiles = parallel.filled_by(meshes.size, number => tile.encode(meshes[number], grounds[number]))
+  header.write_file(Description { layout, tolerance, step, placement: grid.placement }, tiles)
+}
+
+// Some decoded tiles. `layout` and `placement` describe just those, and `first_place` is the column
+// and row that the first one has in its file.
+pub data Terrain { layout: Layout, placement: Placement, first_place: Point, tiles: List<Tile> }
+
+// A tile file of `size` bytes is read through a function, which returns the bytes between two
+// offsets.
+pub fn read_header<E>(size: Size, read: fn(Size, Size) -> List<u8> fails E) -> Header {
+  header_size = header.size_from(read(0, min(size, header.prefix_size)))
+  if header_size > size { fail Damaged.truncated }
+  header.parse(read(0, header_size))
+}
+
+pub fn decode_all<E>(size: Size, read: fn(Size, Size) -> List<u8> fails E) -> Terrain {
+  head = read_header(size, read)
+  layout = head.description.layout
+  (start, end) = (head.offset_of(0), head.offset_of(layout.tile_count()))
+  if end > size { fail Damaged.truncated }
+  if end < size { fail Damaged.trailing_bytes }
+
+  bytes = read(start, end)
+  tiles = parallel.filled_by(layout.tile_count(), number => {
+    decode_tile(
+      head,
+      number,
+      bytes[head.offset_of(number) - start..head.offset_of(number + 1) - start],
+    )
+  })
+
+  Terrain {
+    layout,
+    placement: head.description.placement,
+    first_place: Point { x: 0, y: 0 },
+    tiles,
+  }
+}
+
+// Reads nothing but the header and the tile in that column and row.
+pub fn decode_one<E>(
+  size: Size,
+  place: Point,
+  read: fn(Size, Size) -> List<u8> fails E,
+) -> Terrain {
+  head = read_header(size, read)
+  Description { layout, placement, .. } = head.description
+  number =
+    layout.tile_at(place) else fail Refusal.no_such_tile(layout.tile_columns(), layout.tile_rows())
+  if head.offset_of(number + 1) > size { fail Damaged.truncated }
+  only = decode_tile(head, number, read(head.offset_of(number), head.offset_of(number + 1)))
+
+  (origin, extent) = (layout.origin_of(number), layout.extent_of(number))
+  rows_below = layout.rows - 1 - origin.y - extent.depth
+  Terrain {
+    layout: Layout { ..layout, columns: extent.width + 1, rows: extent.depth + 1 },
+    placement: Placement {
+      ..placement,
+      west: placement.west + F64(origin.x) * placement.cell_width,
+      south: placement.south + F64(rows_below) * placement.cell_depth,
+    },
+    first_place: place,
+    tiles: [only],
+  }
+}
+
+fn decode_tile(head: Header, number: Int, bytes: [u8]) -> Tile fails Damaged {
+  Description { layout, step, .. } = head.description
+  place = layout.place_of(number)
+  bits = head.checked_bits(number, bytes) else fail :bad_tile(place.x, place.y)
+  tile.decode(bits, layout.extent_of(number), step) catch _ { fail :bad_tile(place.x, place.y) }
+}
+
+pub fn decode_bytes(file: [u8]) -> Terrain {
+  decode_all(file.size, (start, end) => copy file[start..end])
+}
+
+// Returns the sample of the whole grid that is a tile's (0, 0).
+pub fn Terrain.origin_of(self, number: Int) -> Point {
+  place = @first_place.plus(@layout.place_of(number))
+  Point { x: place.x * @layout.tile_size, y: place.y * @layout.tile_size }
+}

@@ -1,0 +1,119 @@
+// The rules in NOTES.md, checked on what comes back out of a file.
+import ./height { Height, limit }
+import ./landscapes { Landscape }
+import ./plain { Corners }
+
+// A tile's triangles, and the height of each vertex, where they are in the grid.
+type Placed { triangles: List<Corners> = [], heights: Map<Point, Int> = Map() }
+
+fn decode_alone(file: [u8], place: Point) -> Placed {
+  terrain = decode_one(file.size, place, (start, end) => copy file[start..end])
+  (only, origin) = (terrain.tiles[0], terrain.origin_of(0))
+  var placed = Placed {}
+  only.mesh.each_triangle(triangle => {
+    [a, b, c] = triangle.corners()
+    placed.triangles.push([a.plus(origin), b.plus(origin), c.plus(origin)])
+    for corner in [a, b, c] { placed.heights[corner.plus(origin)] = only.height_at(corner) }
+  })
+
+  placed
+}
+
+fn expect_rules_hold(grid: Grid, tolerance: Tolerance, tile_size: TileSize) {
+  file = encode(grid, tolerance, tile_size)
+  layout = Layout { columns: grid.columns, rows: grid.rows, tile_size }
+  tiles = List.filled_by(layout.tile_count(), number => decode_alone(file, layout.place_of(number)))
+  for number, placed in tiles {
+    for triangle in placed.triangles {
+      expect plain.is_close(
+        triangle,
+        tolerance,
+        point => placed.heights.get(point) else panic("a corner has a height"),
+        point => grid.heights[point.y * grid.columns + point.x],
+      )
+    }
+
+    // Any vertex of another tile that's on this one's edge is this one's too, at the same height.
+    for other in tiles {
+      for point, height in other.heights {
+        if layout.extent_of(number).has(point.minus(layout.origin_of(number))) {
+          expect placed.heights.get(point) == height
+        }
+      }
+    }
+  }
+
+  triangles = tiles.flat_map(placed => placed.triangles)
+  expect plain.is_joined(triangles)
+  expect plain.covers(triangles, grid.columns - 1, grid.rows - 1)
+}
+
+test "tiles that are decoded alone fit the ground and each other" (
+  landscape: Landscape,
+  tolerance: u8,
+) {
+  expect_rules_hold(landscape.grid(), tolerance, landscape.tile_size())
+}
+
+test "the rules hold for any heights and tolerance" (heights: [Height; 30], tolerance: Tolerance) {
+  expect_rules_hold(Grid { columns: 6, rows: 5, heights: copy heights[..] }, tolerance, 4)
+}
+
+test "the rules hold between the highest and lowest heights" {
+  heights = List.filled_by(9 * 6, at => Height(if at % 4 == 0 { limit } else { 1 - limit }))
+  expect_rules_hold(
+    Grid { columns: 9, rows: 6, heights },
+    each(0, 1, limit - 1, limit),
+    each(4, 1024),
+  )
+}
+
+fn hills() -> Grid {
+  heights = List.filled_by(9 * 7, at => Height(at * at % 23 * 1000))
+  placement = Placement { west: 100.0, south: 200.0, cell_width: 10.0, cell_depth: 20.0 }
+  Grid { columns: 9, rows: 7, heights, placement }
+}
+
+test "dropped decimals come out of the tolerance" {
+  expect encode(Grid { ..hills(), is_cut: true }, 0, 4) fails :needs_tolerance
+
+  var heights = List<Height>.filled(25, 0)
+  heights[12] = 1
+  grid = Grid { columns: 5, rows: 5, heights }
+  expect decode_bytes(encode(grid, 1, 4)).tiles[0].mesh.vertex_count() == 4
+  expect decode_bytes(encode(Grid { ..grid, is_cut: true }, 1, 4)).tiles[0].mesh.vertex_count() > 4
+}
+
+test "one tile is read from the header and its own bytes, and is the same as among the rest" {
+  file = encode(hills(), 2000, 4)
+  whole = decode_bytes(file)
+  head = read_header(file.size, (start, end) => copy file[start..end])
+  number = each(0..4)
+  one = decode_one(file.size, whole.layout.place_of(number), (start, end) => {
+    expect end <= head.offset_of(0)
+      or (start, end) == (head.offset_of(number), head.offset_of(number + 1))
+    copy file[start..end]
+  })
+
+  expect one.tiles == [whole.tiles[number]] and one.origin_of(0) == whole.origin_of(number)
+}
+
+test "one tile knows where it is on the map" {
+  file = encode(hills(), 0, 4)
+  one = decode_one(file.size, Point { x: 1, y: 0 }, (start, end) => copy file[start..end])
+  expect one.placement == Placement { ..hills().placement, west: 140.0, south: 240.0 }
+}
+
+test "a file with any bit flipped, cut short or added to is refused" {
+  var file = encode(hills(), 2000, 4)
+  for at in 0..file.size {
+    expect decode_bytes(file[..at]) fails Damaged(_)
+    for bit in 0..8 {
+      file[at] ^= u8(1) << bit
+      expect decode_bytes(file) fails Damaged(_)
+      file[at] ^= u8(1) << bit
+    }
+  }
+
+  expect decode_bytes(file + [0]) fails :trailing_bytes
+}
