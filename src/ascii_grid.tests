@@ -1,3 +1,5 @@
+import ./landscapes { Landscape }
+
 const two_by_two = "ncols 2\nnrows 2\n"
 
 test "a grid with a full header" {
@@ -54,4 +56,26 @@ test "cutting text into pieces keeps its words" {
   text = " 1 22\n333  4444 5"
   pieces = cut_at_spaces(text, each(1..=20))
   expect pieces.flat_map(piece => piece.words().list()) == text.bytes.words().list()
+}
+
+fn round_trip(grid: Grid, tolerance: u8, tile_size: geometry.TileSize) -> List<u8> {
+  var text = List<u8>()
+  write(
+    terrain.decode_bytes(terrain.encode(grid, tolerance, tile_size)),
+    piece => text.extend(piece),
+  )
+  text
+}
+
+test "with no tolerance, a grid comes back as it was" {
+  cells = each("cellsize 0.25\n", "dx 2\ndy 3\n")
+  text = "ncols 3\nnrows 2\nxllcorner -7.5\nyllcorner 40\n{cells}1 2.5 3\n-4 50 0.006\n"
+  expect round_trip(parse(text, none), 0, 4) == text.bytes
+}
+
+test "each height that's written is within the tolerance" (landscape: Landscape, tolerance: u8) {
+  original = landscape.grid()
+  decoded = parse(round_trip(original, tolerance, landscape.tile_size()), none)
+  expect decoded.columns == original.columns and decoded.rows == original.rows
+  for at, height in original.heights { expect (decoded.heights[at] - height).abs() <= tolerance }
 }

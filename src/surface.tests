@@ -1,0 +1,25 @@
+import ./landscapes { Landscape }
+import ./plain
+import ./terrain
+
+test "the surface is exactly on the triangles" (landscape: Landscape, tolerance: u8) {
+  file = terrain.encode(landscape.grid(), tolerance, landscape.tile_size())
+  for decoded in terrain.decode_bytes(file).tiles {
+    surface = Surface(decoded)
+    decoded.mesh.each_triangle(triangle => {
+      expect plain.is_close(
+        triangle.corners(),
+        0,
+        corner => decoded.height_at(corner) * scale,
+        sample => surface.scaled_height_at(sample),
+      )
+    })
+  }
+}
+
+test unscaled {
+  511  => 0
+  512  => 1
+  -512 => 0
+  -513 => -1
+}
