@@ -7,6 +7,7 @@ import ./geometry { Point, TileSize }
 import ./grid { Grid }
 import ./header
 import ./height { Height, Tolerance }
+import ./obj
 import ./terrain { Terrain }
 
 // Turns an elevation grid into compact tiles of right triangles.
@@ -22,9 +23,12 @@ data Encode {
 }
 
 data Decode {
-  out: cli.File?,     // where to write, in place of standard output
-  tile: TileOption?,  // decode only this tile, counting from 0,0 in the northwest
+  out: cli.File?,         // where to write, in place of standard output
+  tile: TileOption?,      // decode only this tile, counting from 0,0 in the northwest
+  format: Format = :asc,  // an ESRI ASCII grid of heights, or a Wavefront model of triangles
 }
+
+type Format = asc | obj
 
 Command is cli.Cli
 
@@ -32,7 +36,9 @@ Encode is cli.Cli {
   out as "-o --out FILE", tolerance as "-t --tolerance HEIGHT", fill as "--fill HEIGHT"
 }
 
-Decode is cli.Cli { out as "-o --out FILE", tile as "--tile COLUMN,ROW" }
+Decode is cli.Cli {
+  out as "-o --out FILE", tile as "--tile COLUMN,ROW", format as "--format"
+}
 
 type Thousandths = Decimal(3)
 type ToleranceOption = Thousandths where 0 <= it <= 1_000_000, "has to be from 0 to 1000000"
@@ -124,7 +130,10 @@ fn encode(file: cli.File, options: Encode) {
 
 fn decode(file: cli.File, options: Decode) {
   decoded = read_tiles(file, options.tile)
-  write_output(file, options.out, add => ascii_grid.write(decoded, add))
+  write_output(file, options.out, add => match options.format {
+    :asc => ascii_grid.write(decoded, add)
+    :obj => obj.write(decoded, add)
+  })
 }
 
 fn main() -> u8 {

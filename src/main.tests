@@ -45,6 +45,8 @@ test "one tile is decoded by its column and row" with scenarios {
     expect run_command("encode wide.asc -t 0 --tile-size 4 -o wide.rtin") == CommandResult {}
     expect run_command("decode wide.rtin --tile 1,0").stdout
       == "ncols 2\nnrows 2\nxllcorner 4\nyllcorner 0\ncellsize 1\n5 6\n11 12\n"
+    expect run_command("decode wide.rtin --tile 1,0 --format obj").stdout
+      .starts_with("o tile_1_0\nv 4 5 0\n")
     expect run_command("decode wide.rtin --tile 0,1")
       == refusal(2, "wide.rtin: its tiles only go from 0,0 to 1,0")
   })

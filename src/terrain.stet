@@ -107,8 +107,11 @@ pub fn decode_bytes(file: [u8]) -> Terrain {
   decode_all(file.size, (start, end) => copy file[start..end])
 }
 
+// Returns the column and row that a tile has in its file.
+pub fn Terrain.place_of(self, number: Int) -> Point { @first_place.plus(@layout.place_of(number)) }
+
 // Returns the sample of the whole grid that is a tile's (0, 0).
 pub fn Terrain.origin_of(self, number: Int) -> Point {
-  place = @first_place.plus(@layout.place_of(number))
+  place = @place_of(number)
   Point { x: place.x * @layout.tile_size, y: place.y * @layout.tile_size }
 }
