@@ -3,6 +3,7 @@ import cli
 import io
 import system
 import ./ascii_grid
+import ./comparison
 import ./geometry { Point, TileSize }
 import ./grid { Grid }
 import ./header
@@ -10,16 +11,19 @@ import ./height { Height, Tolerance }
 import ./obj
 import ./terrain { Terrain }
 
+const default_tile_size = 256
+
 // Turns an elevation grid into compact tiles of right triangles.
 type Command =
-  | encode(grid: cli.File, Encode)   // write a grid's tiles to a file
-  | decode(tiles: cli.File, Decode)  // write out the surface that a tile file holds
+  | encode(grid: cli.File, Encode)    // write a grid's tiles to a file
+  | decode(tiles: cli.File, Decode)   // write out the surface that a tile file holds
+  | compare(grid: cli.File, Compare)  // print a table of tolerances and file sizes
 
 data Encode {
-  out: cli.File,               // the tile file to write
+  out: cli.File,  // the tile file to write
   tolerance: ToleranceOption,  // how far the surface may be from any height, in the grid's unit
-  tile_size: TileSize = 256,   // the cells along a tile's side
-  fill: HeightOption?,         // the height for samples that have no data
+  tile_size: TileSize = default_tile_size,  // the cells along a tile's side
+  fill: HeightOption?,  // the height for samples that have no data
 }
 
 data Decode {
@@ -30,7 +34,17 @@ data Decode {
 
 type Format = asc | obj
 
+data Compare {
+  tolerances: List<ToleranceOption>,        // a row of the table (eight from 0 to 50 by default)
+  tile_size: TileSize = default_tile_size,  // the cells along a tile's side
+  fill: HeightOption?,                      // the height for samples that have no data
+}
+
 Command is cli.Cli
+
+Compare is cli.Cli {
+  tolerances as "-t --tolerance HEIGHT", fill as "--fill HEIGHT"
+}
 
 Encode is cli.Cli {
   out as "-o --out FILE", tolerance as "-t --tolerance HEIGHT", fill as "--fill HEIGHT"
@@ -136,12 +150,30 @@ fn decode(file: cli.File, options: Decode) {
   })
 }
 
+fn compare(file: cli.File, options: Compare) {
+  grid = read_grid(file, options.fill)
+  tolerances = if options.tolerances.is_empty() {
+    comparison.default_tolerances(grid)
+  } else {
+    options.tolerances.map(tolerance => Tolerance(tolerance.units))
+  }
+
+  outcomes = tolerances.map(
+    tolerance => comparison.measure(grid, tolerance, options.tile_size)
+  ) catch e {
+    fail failure(:bad_request, file, "{e}")
+  }
+
+  write_output(file, none, add => add(comparison.report(grid, outcomes)))
+}
+
 fn main() -> u8 {
   command = cli.read<Command>("terrain") catch e { return cli.report(e) }
   {
     match command {
       :encode(file, options) => encode(file, options)
       :decode(file, options) => decode(file, options)
+      :compare(file, options) => compare(file, options)
     }
   } catch e {
     return io.report(e.trouble.exit_code, "terrain: {system.unquoted_line(e.message)}")

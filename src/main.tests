@@ -1,7 +1,7 @@
 // These tests run the real main on a simulated machine.
 import server/scenarios {
-  CommandResult, check_all_or_nothing, check_concurrent, read_file, run_command, start_command,
-  write_file,
+  CommandResult, check_all_or_nothing, check_concurrent, read_file, read_file_bytes, run_command,
+  start_command, write_file,
 }
 
 const peak = """
@@ -49,6 +49,17 @@ test "one tile is decoded by its column and row" with scenarios {
       .starts_with("o tile_1_0\nv 4 5 0\n")
     expect run_command("decode wide.rtin --tile 0,1")
       == refusal(2, "wide.rtin: its tiles only go from 0,0 to 1,0")
+  })
+}
+
+test "the table has a row for each tolerance, with the size that encode gives" with scenarios {
+  with_tool(() => {
+    lines = run_command("compare peak.asc -t 20 -t 0").stdout
+      .lines()
+      .map(line => line.words().map(word => Text(word)))
+    expect lines.size == 3 and lines[1][..2] == ["20", "8"] and lines[2][..2] == ["0", "0"]
+    expect lines[2][3].to_int() == read_file_bytes("peak.rtin")?.size
+    expect run_command("compare peak.asc").stdout.lines().size == 9
   })
 }
 

@@ -1,0 +1,40 @@
+import ./height { Height }
+import ./landscapes { Landscape }
+
+// Two tiles of level ground, with a dip in the second.
+fn dip() -> Grid {
+  var heights = List<Height>.filled(9 * 5, 0)
+  heights[2 * 9 + 7] = -1250
+  Grid { columns: 9, rows: 5, heights }
+}
+
+test "the worst error is measured, and the size is the file's" {
+  bytes = terrain.encode(dip(), 2000, 4).size
+  expect measure(dip(), 2000, 4)
+    == Outcome { tolerance: 2000, worst_error: 1250, triangles: 4, bytes }
+  expect measure(dip(), 0, 4).worst_error == 0
+  expect measure(Grid { ..dip(), is_cut: true }, 2000, 4).worst_error == 1251
+}
+
+test "the worst error is never above the tolerance" (landscape: Landscape, tolerance: u8) {
+  expect measure(landscape.grid(), tolerance, landscape.tile_size()).worst_error <= tolerance
+}
+
+test "the default tolerances suit a grid whose decimals were cut" {
+  expect default_tolerances(dip())[0] == 0
+  expect default_tolerances(Grid { ..dip(), is_cut: true })[0] == 1
+}
+
+test "the table's columns line up" {
+  outcomes = [
+    Outcome { tolerance: 0, worst_error: 0, triangles: 1_234_567, bytes: 4500 },
+    Outcome { tolerance: 2500, worst_error: 2499, triangles: 4, bytes: 60 },
+  ]
+
+  expect report(dip(), outcomes) == """
+    tolerance  worst error  triangles  bytes  bits/sample
+            0            0  1,234,567  4,500      800.000
+          2.5        2.499          4     60       10.667
+
+    """
+}
