@@ -27,6 +27,17 @@ pub const prefix_size = 9
 
 pub data Description { layout: Layout, tolerance: Tolerance, step: Step, placement: Placement }
 
+pub fn Description.summary(self) -> Text {
+  """
+    samples    {@layout.columns} x {@layout.rows}
+    tiles      {@layout.tile_columns()} x {@layout.tile_rows()}
+    tile size  {@layout.tile_size}
+    tolerance  {height.text(@tolerance)}
+    step       {height.text(@step)}
+
+    """
+}
+
 // `offsets` has where each tile starts in the file, and then where the last one ends.
 pub type Header { pub readonly description: Description, offsets: List<Size>, checksum: u32 }
 

@@ -9,7 +9,7 @@ import ./grid { Grid }
 import ./header
 import ./height { Height, Tolerance }
 import ./obj
-import ./terrain { Terrain }
+import ./terrain
 
 const default_tile_size = 256
 
@@ -17,6 +17,7 @@ const default_tile_size = 256
 type Command =
   | encode(grid: cli.File, Encode)    // write a grid's tiles to a file
   | decode(tiles: cli.File, Decode)   // write out the surface that a tile file holds
+  | info(tiles: cli.File)             // print a tile file's grid size, tiles and tolerance
   | compare(grid: cli.File, Compare)  // print a table of tolerances and file sizes
 
 data Encode {
@@ -99,15 +100,12 @@ fn read_grid(file: cli.File, fill: HeightOption?) -> Grid fails Failure {
   }
 }
 
-fn read_tiles(file: cli.File, only: TileOption?) -> Terrain fails Failure {
-  {
-    opened = io.open(file.path())
-    if only is some(tile) {
-      terrain.decode_one(opened.size(), tile.place, (start, end) => read_part(opened, start, end))
-    } else {
-      terrain.decode_all(opened.size(), (start, end) => read_part(opened, start, end))
-    }
-  } catch e {
+// Opens a tile file for `read`, and words whatever goes wrong.
+fn with_tile_file<T: Owned>(
+  file: cli.File,
+  read: fn(io.File) -> T fails io.Error | terrain.Refusal | header.Damaged,
+) -> T fails Failure {
+  read(io.open(file.path())) catch e {
     fail match e {
       io.Error(error) => Failure { trouble: :bad_request, message: error.unquoted() }
       terrain.Refusal(refusal) => failure(:bad_request, file, "{refusal}")
@@ -143,11 +141,24 @@ fn encode(file: cli.File, options: Encode) {
 }
 
 fn decode(file: cli.File, options: Decode) {
-  decoded = read_tiles(file, options.tile)
+  decoded = with_tile_file(file, opened => match options.tile {
+    some(tile) =>
+      terrain.decode_one(opened.size(), tile.place, (start, end) => read_part(opened, start, end))
+    none => terrain.decode_all(opened.size(), (start, end) => read_part(opened, start, end))
+  })
+
   write_output(file, options.out, add => match options.format {
     :asc => ascii_grid.write(decoded, add)
     :obj => obj.write(decoded, add)
   })
+}
+
+fn info(file: cli.File) {
+  head = with_tile_file(file, opened => {
+    terrain.read_header(opened.size(), (start, end) => read_part(opened, start, end))
+  })
+
+  write_output(file, none, add => add(head.description.summary()))
 }
 
 fn compare(file: cli.File, options: Compare) {
@@ -173,6 +184,7 @@ fn main() -> u8 {
     match command {
       :encode(file, options) => encode(file, options)
       :decode(file, options) => decode(file, options)
+      :info(file) => info(file)
       :compare(file, options) => compare(file, options)
     }
   } catch e {

@@ -63,6 +63,13 @@ test "the table has a row for each tolerance, with the size that encode gives" w
   })
 }
 
+test "a tile file describes itself" with scenarios {
+  with_tool(() => {
+    expect run_command("info peak.rtin").stdout
+      == "samples    5 x 3\ntiles      1 x 1\ntile size  256\ntolerance  0\nstep       1\n"
+  })
+}
+
 test "a hole in the data has to be filled" with scenarios {
   with_tool(() => {
     write_file("hole.asc", "ncols 2 nrows 2 nodata_value -9999 1 -9999 3 4")
