@@ -28,6 +28,7 @@ pub type Invalid =
   | bad_header(key: Text)
   | missing_header(key: Text)
   | too_small
+  | not_square
   | bad_height(column: Int, row: Int)
   | missing_height(column: Int, row: Int)
   | wrong_count(expected: Int, found: Int)
@@ -38,6 +39,7 @@ pub Invalid is Shown {
       :bad_header(key) => "the header's {key} is repeated or has a bad value"
       :missing_header(key) => "it isn't an ESRI ASCII grid, as it has no {key}"
       :too_small => "a grid needs at least 2 columns and 2 rows"
+      :not_square => "its size isn't that of a square of 16-bit heights"
       :bad_height(column, row) =>
         "column {column} of row {row} isn't a height from -1000000 to 1000000"
       :missing_height(column, row) =>

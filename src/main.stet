@@ -9,11 +9,13 @@ import ./grid { Grid }
 import ./header
 import ./height { Height, Tolerance }
 import ./obj
+import ./srtm
 import ./terrain
 
 const default_tile_size = 256
 
 // Turns an elevation grid into compact tiles of right triangles.
+// A grid is an ESRI ASCII grid, or an SRTM file whose name ends in .hgt.
 type Command =
   | encode(grid: cli.File, Encode)    // write a grid's tiles to a file
   | decode(tiles: cli.File, Decode)   // write out the surface that a tile file holds
@@ -95,7 +97,13 @@ fn read_grid(file: cli.File, fill: HeightOption?) -> Grid fails Failure {
     fail Failure { trouble: :bad_request, message: e.unquoted() }
   }
 
-  ascii_grid.parse(bytes, fill.map(height => Height(height.units))) catch e {
+  name = file.text().cut_last('/').1 else file.text()
+  filler = fill.map(height => Height(height.units))
+  (if srtm.is_named(name) {
+    srtm.parse(name, bytes, filler)
+  } else {
+    ascii_grid.parse(bytes, filler)
+  }) catch e {
     fail failure(:bad_data, file, "{e}")
   }
 }

@@ -70,6 +70,15 @@ test "a tile file describes itself" with scenarios {
   })
 }
 
+test "an SRTM file is known by its name" with scenarios {
+  with_tool(() => {
+    write_file("N47E011.HGT", [u8(0), 1, 0, 2, 0, 3, 1, 0])
+    expect run_command("encode ./N47E011.HGT -t 0 -o out") == CommandResult {}
+    expect run_command("decode out").stdout
+      == "ncols 2\nnrows 2\nxllcorner 10.5\nyllcorner 46.5\ncellsize 1\n1 2\n3 256\n"
+  })
+}
+
 test "a hole in the data has to be filled" with scenarios {
   with_tool(() => {
     write_file("hole.asc", "ncols 2 nrows 2 nodata_value -9999 1 -9999 3 4")

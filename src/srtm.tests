@@ -1,0 +1,28 @@
+const samples: [u8] = [0, 1, 0x22, 0x90, 0xff, 0xfe, 0, 0]
+
+test "heights are signed and big-endian, and the name says where they are" {
+  expect parse("S09w078.SRTMGL1.hgt", samples, none) == Grid {
+    columns: 2,
+    rows: 2,
+    heights: [1000, 8_848_000, -2000, 0],
+    placement: Placement { west: -78.5, south: -9.5 },
+  }
+
+  expect parse("N47E011.hgt", samples, none).placement == Placement { west: 10.5, south: 46.5 }
+}
+
+test "a file with another name is placed at 0" {
+  expect parse(each("a.hgt", "X47E011.hgt", "mountain.hgt"), samples, none).placement
+    == Placement {}
+}
+
+test "a void is filled or refused" {
+  with_void: [u8] = [0, 1, 0, 2, 0x80, 0, 0, 4]
+  expect parse("a.hgt", with_void, 3500).heights == [1000, 2000, 3500, 4000]
+  expect parse("a.hgt", with_void, none) fails :missing_height(0, 1)
+}
+
+test "a file of the wrong size is refused" {
+  expect parse("a.hgt", samples[..each(1, 4, 7)], none) fails :not_square
+  expect parse("a.hgt", samples[..each(0, 2)], none) fails :too_small
+}
