@@ -33,7 +33,7 @@ fn measure_tile(grid: Grid, decoded: Terrain, number: Int) -> TileOutcome {
   var worst = 0, triangles = 0
   for y in 0..=heights.extent.depth {
     for x in 0..=heights.extent.width {
-      real = grid.heights[(origin.y + y) * grid.columns + origin.x + x]
+      real = Int(grid.heights[(origin.y + y) * grid.columns + origin.x + x])
       worst = max(worst, (heights.scaled_height_at(Point { x, y }) - real * surface.scale).abs())
     }
   }

@@ -20,6 +20,15 @@ test "the worst error is never above the tolerance" (landscape: Landscape, toler
   expect measure(landscape.grid(), tolerance, landscape.tile_size()).worst_error <= tolerance
 }
 
+test "a mountain's heights can be measured" {
+  expect measure(Grid { columns: 2, rows: 2, heights: [0, 0, 0, 8_848_000] }, 0, 4).worst_error == 0
+}
+
+test "so can any other heights" (heights: [Height; 30], tolerance: Tolerance) {
+  expect measure(Grid { columns: 6, rows: 5, heights: copy heights[..] }, tolerance, 4).worst_error
+    <= tolerance
+}
+
 test "the default tolerances suit a grid whose decimals were cut" {
   expect default_tolerances(dip())[0] == 0
   expect default_tolerances(Grid { ..dip(), is_cut: true })[0] == 1
