@@ -143,18 +143,23 @@ pub fn Extent.tile_corners(self) -> List<Point> {
     .filter(corner => @has(corner))
 }
 
-// Visits every sample but the tile's corners, from the centers of the largest diamonds to those of
-// the smallest. So the four corners of a diamond always come before its center.
-pub inline fn Extent.each_center<E>(self, visit: fn(Point) fails E) {
+// Visits the diamond around every sample but the tile's corners, from the largest to the smallest.
+// So the four corners of a diamond always come before its center.
+pub inline fn Extent.each_diamond<E>(self, visit: fn(Diamond) fails E) {
   var reach = @size / 2
   while reach > 0 {
     for y in reach..=@depth by 2 * reach {
-      for x in reach..=@width by 2 * reach { visit(Point { x, y }) }
+      // The diagonals alternate, like the squares of a chessboard.
+      var arm = Point { x: reach, y: if y & (2 * reach) == 0 { reach } else { -reach } }
+      for x in reach..=@width by 2 * reach {
+        visit(Diamond { center: Point { x, y }, arm })
+        arm.y = -arm.y
+      }
     }
 
     for y in 0..=@depth by reach {
-      first_x = if y & reach == 0 { reach } else { 0 }
-      for x in first_x..=@width by 2 * reach { visit(Point { x, y }) }
+      arm = if y & reach == 0 { Point { x: reach, y: 0 } } else { Point { x: 0, y: reach } }
+      for x in arm.x..=@width by 2 * reach { visit(Diamond { center: Point { x, y }, arm }) }
     }
 
     reach /= 2

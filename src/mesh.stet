@@ -27,8 +27,9 @@ pub fn Mesh.new(extent: Extent) -> Mesh {
 // asks about those whose split would force no other, so any answers make a mesh that's joined.
 pub inline fn Mesh.by_asking<E>(extent: Extent, should_split: fn(Point) -> Bool fails E) -> Mesh {
   var mesh = Mesh(extent)
-  extent.each_center(center => {
-    [first, second] = Diamond.around(center).apexes()
+  extent.each_diamond(diamond => {
+    center = diamond.center
+    [first, second] = diamond.apexes()
     if not (mesh.lacks(first) or mesh.lacks(second) or mesh.has_vertex(center)) {
       mesh.is_vertex[extent.index_of(center)] = should_split(center)
     }

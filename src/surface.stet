@@ -1,5 +1,5 @@
 // The height of a decoded tile at each of its samples.
-import ./geometry { Diamond, Extent, Point, max_tile_size }
+import ./geometry { Extent, Point, max_tile_size }
 import ./tile { Tile }
 
 // No height on a triangle needs a finer fraction than one over its tile's size.
@@ -17,11 +17,12 @@ pub fn Surface.new(tile: Tile) -> Surface {
     scaled[extent.index_of(corner)] = tile.height_at(corner) * scale
   }
 
-  extent.each_center(center => {
+  extent.each_diamond(diamond => {
+    center = diamond.center
     scaled[extent.index_of(center)] = if tile.mesh.has_vertex(center) {
       tile.height_at(center) * scale
     } else {
-      [first, second] = Diamond.around(center).ends()
+      [first, second] = diamond.ends()
       (scaled[extent.index_of(first)] + scaled[extent.index_of(second)]) / 2
     }
   })

@@ -70,9 +70,10 @@ inline fn levels_by_asking<E>(mesh: Mesh, level_of: fn(Point, Int) -> i32 fails 
     levels[extent.index_of(corner)] = level_of(corner, levels[0])
   }
 
-  extent.each_center(center => {
+  extent.each_diamond(diamond => {
+    center = diamond.center
     if mesh.has_vertex(center) {
-      levels[extent.index_of(center)] = level_of(center, predict(extent, levels, center))
+      levels[extent.index_of(center)] = level_of(center, predict(extent, levels, diamond))
     }
   })
 
@@ -82,8 +83,7 @@ inline fn levels_by_asking<E>(mesh: Mesh, level_of: fn(Point, Int) -> i32 fails 
 // Returns the mean level of the corners of a vertex's diamond, with a half rounded up. Corners only
 // count in opposite pairs, so that a slope doesn't sway it. If the border cuts off both pairs, the
 // corner to the north or west stands in.
-inline fn predict(extent: Extent, levels: [i32], center: Point) -> Int {
-  diamond = Diamond.around(center)
+inline fn predict(extent: Extent, levels: [i32], diamond: Diamond) -> Int {
   var sum = 0, pairs = 0
   for [first, second] in [diamond.ends(), diamond.apexes()] {
     if extent.has(first) and extent.has(second) {
@@ -93,5 +93,6 @@ inline fn predict(extent: Extent, levels: [i32], center: Point) -> Int {
   }
 
   if pairs > 0 { return (sum + pairs) >> pairs }
-  levels[extent.index_of(center.minus(Point { x: diamond.arm.x.abs(), y: diamond.arm.y.abs() }))]
+  to_southeast = Point { x: diamond.arm.x.abs(), y: diamond.arm.y.abs() }
+  levels[extent.index_of(diamond.center.minus(to_southeast))]
 }
