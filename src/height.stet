@@ -15,7 +15,16 @@ pub data Reading { height: Height, is_cut: Bool = false }
 const exponent_marks = ascii_set("eE")
 
 // Reads a number such as -12.5 or 1.25e3. Returns none if it isn't one, or is out of range.
-pub fn parse(word: [u8]) -> Reading? {
+pub inline fn parse(word: [u8]) -> Reading? {
+  // Many grids have nothing but small whole numbers, and six digits are always in range.
+  if word.size <= 6 and word.parse_digits(10) is some(units) {
+    return Reading { height: Height(units * per_unit) }
+  }
+
+  parse_any(word)
+}
+
+fn parse_any(word: [u8]) -> Reading? {
   mark = word.find_in(exponent_marks) else return parse_shifted(word, 3)
   exponent = try i32.of(try word[mark + 1..].to_int())
   parse_shifted(word[..mark], 3 + Int(exponent))

@@ -25,6 +25,11 @@ test text {
   -20_050 => "-20.05"
 }
 
+test "the shortcut for whole numbers agrees with the full parser" {
+  word = each("0", "007", "8848", "999999", "1000000", "1000001", "9999999")
+  expect parse(word) == parse_any(word)
+}
+
 test "a height reads back as it was written" (height: Height) {
   expect parse(text(height)) == Reading { height }
 }

@@ -2,6 +2,7 @@
 //
 // A vertex is stored as a level, which is its height in whole steps. That depends on nothing but
 // its own sample, so two tiles that share a vertex can't give it different heights.
+import parallel
 import ./height { Height, Tolerance, limit }
 
 pub type Step = Int where 1 <= it <= 3 * limit
@@ -16,16 +17,16 @@ pub fn grain_of(heights: [Height]) -> Grain {
   claim every height in heights { Int(height) % result == 0 }
 
   var grain = heights.first_where(height => height != 0).map(height => Int(height).abs()) else 1
-  for height in heights {
-    if grain == 1 { break }
-    if Int(height) % grain != 0 { grain = grain.gcd(height) }
+  loop {
+    // Each round at least halves the grain, and most find their height near the start.
+    stray = parallel.find_where(heights, height => Int(height) % grain != 0) else return grain
+    grain = grain.gcd(heights[stray])
   }
-
-  grain
 }
 
 // Larger steps make smaller corrections, but leave less of the tolerance for the ground between the
-// vertices. The step is an odd number of grains, since one grain less would round no closer.
+// vertices. Rounding by up to half of it gave about the smallest files on fractal terrain. The step
+// is an odd number of grains, since one grain less would round no closer.
 pub fn step_for(tolerance: Tolerance, grain: Grain) -> Step {
   (2 * (tolerance / 2 / grain) + 1) * grain
 }
