@@ -1,0 +1,45 @@
+#!/usr/bin/env python3
+"""Runs a whole SRTM file of 3601 x 3601 through the built program, in tiles of the largest size.
+
+The heights are noise, which is the slowest ground there is, as nearly every sample is a vertex.
+"""
+import os
+import random
+import struct
+import subprocess
+
+SIDE = 3601
+
+
+def run(arguments):
+    command = [os.environ["PROGRAM"], *arguments.split()]
+    return subprocess.run(command, check=True, stdout=subprocess.PIPE, text=True).stdout
+
+
+def cpu_seconds():
+    times = os.times()
+    return times.children_user + times.children_system
+
+
+# Each row is some stretch of one long run of noise, which is much quicker to make.
+generator = random.Random(1)
+noise = [generator.randint(-400, 8800) for _ in range(100_000)]
+starts = [generator.randrange(len(noise) - SIDE) for _ in range(SIDE)]
+packed, words = struct.pack(f">{len(noise)}h", *noise), [str(height) for height in noise]
+with open("N27E086.hgt", "wb") as grid:
+    for start in starts:
+        grid.write(packed[2 * start : 2 * (start + SIDE)])
+
+run("encode N27E086.hgt -t 0 --tile-size 1024 -o exact.rtin")
+assert run("decode exact.rtin").splitlines()[5:] == [" ".join(words[start : start + SIDE]) for start in starts]
+
+# This counts CPU time, since other scripts run at the same time.
+before = cpu_seconds()
+tile = run("decode exact.rtin --tile 1,2")
+assert cpu_seconds() - before < 1, "a tile should decode in a fraction of a second"
+assert tile.splitlines()[5:] == [" ".join(words[start + 1024 : start + 2049]) for start in starts[2048:3073]]
+
+table = [row.split() for row in run("compare N27E086.hgt --tile-size 1024 -t 0 -t 300 -t 9000").splitlines()[1:]]
+assert len(table) == 3 and all(float(row[1]) <= float(row[0]) for row in table), table
+sizes = [int(row[3].replace(",", "")) for row in table]
+assert os.path.getsize("exact.rtin") == sizes[0] > sizes[1] > sizes[2], sizes

@@ -1,0 +1,89 @@
+#!/usr/bin/env python3
+"""Checks SPEC.md's three rules on the OBJ models of tiles that the built program decodes one by one.
+
+It shares no code with the program, and compares with the input's own text, in exact millionths.
+"""
+import math
+import os
+import subprocess
+from decimal import Decimal
+
+COLUMNS, ROWS, TILE_SIZE = 300, 203, 64
+
+
+def run(*arguments):
+    command = [os.environ["PROGRAM"], *arguments]
+    return subprocess.run(command, check=True, stdout=subprocess.PIPE, text=True).stdout
+
+
+def millionths(text):
+    return int(Decimal(text) * 1_000_000)
+
+
+def ground(x, y):
+    """A plain below sea level, rough hills beside it, and a cliff that cuts across both."""
+    hills = max(0, math.sin(x / 47) * math.cos(y / 31)) ** 2
+    roughness = 9 * math.sin(x * 0.9 + y * y * 0.01)
+    return -20 + x / 70 + hills * (3000 + roughness) + (400 if x + 2 * y > 520 else 0)
+
+
+def decode_tile(column, row):
+    """Returns the height of each vertex, and the triangles."""
+    points, heights, triangles = [], {}, []
+    for line in run("decode", "grid.rtin", "--format", "obj", "--tile", f"{column},{row}").splitlines():
+        kind, *fields = line.split()
+        if kind == "v":
+            points.append((int(fields[0]), int(fields[2])))
+            heights[points[-1]] = millionths(fields[1])
+        elif kind == "f":
+            triangles.append([points[int(field) - 1] for field in fields])
+    return heights, triangles
+
+
+def area(a, b, c):
+    return (b[1] - a[1]) * (c[0] - a[0]) - (b[0] - a[0]) * (c[1] - a[1])
+
+
+def check(real, tolerance):
+    run("encode", "grid.asc", "-t", tolerance, "--tile-size", str(TILE_SIZE), "-o", "grid.rtin")
+    tiles = {
+        (column, row): decode_tile(column, row)
+        for column in range(math.ceil((COLUMNS - 1) / TILE_SIZE))
+        for row in range(math.ceil((ROWS - 1) / TILE_SIZE))
+    }
+
+    for place, (heights, _) in tiles.items():
+        for axis, neighbor in enumerate([(place[0] + 1, place[1]), (place[0], place[1] + 1)]):
+            if neighbor in tiles:
+                ours, theirs = (
+                    {point: height for point, height in side.items() if point[axis] == neighbor[axis] * TILE_SIZE}
+                    for side in (heights, tiles[neighbor][0])
+                )
+                assert ours == theirs and len(ours) >= 2, f"{place} and {neighbor} differ at their seam"
+
+    vertices = {point for heights, _ in tiles.values() for point in heights}
+    allowed, covered, total_area = millionths(tolerance), set(), 0
+    for heights, triangles in tiles.values():
+        for a, b, c in triangles:
+            whole = area(a, b, c)
+            assert whole > 0, "a triangle faces down"
+            total_area += whole
+            xs, ys = zip(a, b, c)
+            for point in ((x, y) for x in range(min(xs), max(xs) + 1) for y in range(min(ys), max(ys) + 1)):
+                weights = area(point, b, c), area(a, point, c), area(a, b, point)
+                if min(weights) < 0:
+                    continue
+                covered.add(point)
+                assert point in (a, b, c) or point not in vertices, f"{point} is partway along a side"
+                surface = sum(weight * heights[corner] for weight, corner in zip(weights, (a, b, c)))
+                assert abs(surface - real[point] * whole) <= allowed * whole, f"{point} is too far off"
+
+    assert covered == set(real) and total_area == 2 * (COLUMNS - 1) * (ROWS - 1)
+
+
+for decimals, tolerances in [(0, ["0", "3", "150"]), (6, ["0.001", "12.5"])]:
+    rows = [[f"{ground(x, y):.{decimals}f}" for x in range(COLUMNS)] for y in range(ROWS)]
+    with open("grid.asc", "w") as grid:
+        grid.write(f"ncols {COLUMNS}\nnrows {ROWS}\n" + "\n".join(" ".join(row) for row in rows))
+    for tolerance in tolerances:
+        check({(x, y): millionths(rows[y][x]) for x in range(COLUMNS) for y in range(ROWS)}, tolerance)
