@@ -7,8 +7,8 @@ import ./geometry { Point }
 import ./height
 import ./terrain { Terrain }
 
-// How many tiles' text is held in memory at once.
-const batch_size = 16
+// The text of about this many samples is held in memory at once, or else that of four tiles.
+const batch_samples = 1 << 20
 
 pub fn write<E>(terrain: Terrain, add: fn([u8]) fails E) {
   // OBJ numbers its vertices from 1, through the whole file.
@@ -18,6 +18,7 @@ pub fn write<E>(terrain: Terrain, add: fn([u8]) fails E) {
     next_vertex += tile.mesh.vertex_count()
   }
 
+  batch_size = max(4, batch_samples / terrain.layout.tile_size.pow(2))
   for start in 0..terrain.tiles.size by batch_size {
     count = min(batch_size, terrain.tiles.size - start)
     objects =
