@@ -20,6 +20,10 @@ pub fn Layout.place_of(self, tile: Int) -> Point {
   Point { x: tile % @tile_columns(), y: tile / @tile_columns() }
 }
 
+pub fn Layout.neighbor_of(self, tile: Int, direction: Point) -> Int? {
+  @tile_at(@place_of(tile).plus(direction))
+}
+
 // Returns the grid's sample that is a tile's (0, 0).
 pub fn Layout.origin_of(self, tile: Int) -> Point {
   place = @place_of(tile)

@@ -16,16 +16,20 @@ pub fn meshes(layout: Layout, grounds: [Ground]) -> List<Mesh> {
 
   var meshes =
     parallel.filled_by(grounds.size, tile => mesh_alone(layout.extent_of(tile), grounds[tile]))
-  loop {
-    lacking = parallel.filled_by(meshes.size, tile => lacking_on_seams(layout, meshes, tile))
-    if lacking.all(points => points.is_empty()) { return meshes }
 
-    meshes.parallel_each((tile, edit mesh) => {
-      var added = List<Point>()
-      for point in lacking[tile] { mesh.split(point, edit added) }
-      fit_around(edit mesh, grounds[tile], edit added)
-    })
+  // One split can set off an avalanche across the whole grid, so this only goes back to the tiles
+  // that are next to a change.
+  var pending = List.filled_by(meshes.size, tile => tile), added = List<Point>()
+  while pending.pop() is some(tile) {
+    for point in lacking_on_seams(layout, meshes, tile) { meshes[tile].split(point, edit added) }
+    if added.is_empty() { continue }
+    fit_around(edit meshes[tile], grounds[tile], edit added)
+    for direction in directions {
+      if layout.neighbor_of(tile, direction) is some(neighbor) { pending.push(neighbor) }
+    }
   }
+
+  meshes
 }
 
 fn mesh_alone(extent: Extent, ground: Ground) -> Mesh {
@@ -63,7 +67,7 @@ fn lacking_on_seams(layout: Layout, meshes: [Mesh], tile: Int) -> List<Point> {
   var lacking = List<Point>()
   mesh = meshes[tile]
   for direction in directions {
-    neighbor = layout.tile_at(layout.place_of(tile).plus(direction)) else continue
+    neighbor = layout.neighbor_of(tile, direction) else continue
     offset = Point { x: direction.x * layout.tile_size, y: direction.y * layout.tile_size }
     runs_east = direction.x == 0
     for along in 0..=if runs_east { mesh.extent.width } else { mesh.extent.depth } {

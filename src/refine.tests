@@ -22,6 +22,24 @@ fn refined(grid: Grid, layout: Layout, tolerance: Tolerance) -> List<Corners> {
   triangles
 }
 
+fn expect_coarsest(grid: Grid, layout: Layout, tolerance: Tolerance) {
+  step = rounding.step_for(tolerance, 1)
+  expected = plain.coarsest_mesh(
+    grid.columns - 1,
+    grid.rows - 1,
+    layout.tile_size,
+    corners => plain.is_close(
+      corners,
+      tolerance,
+      point => rounding.level_of(grid.heights[point.y * grid.columns + point.x], step) * step,
+      point => grid.heights[point.y * grid.columns + point.x],
+    ),
+  )
+
+  triangles = refined(grid, layout, tolerance)
+  expect triangles.size == expected.size and Set.of(triangles) == Set.of(expected)
+}
+
 test "a sloping plain needs two triangles for each tile" {
   grid = Grid { columns: 17, rows: 9, heights: List.filled_by(17 * 9, at => Height(at * 1000)) }
   expect refined(grid, Layout { columns: 17, rows: 9, tile_size: 8 }, 0).size == 4
@@ -39,21 +57,23 @@ test "a bump beside a seam forces splits in the next tile" {
   expect triangles.count(corners => corners.any(corner => corner.x > 8)) > 2
 }
 
-test "the tiles make the coarsest joined mesh that fits" (landscape: Landscape, tolerance: u8) {
-  grid = landscape.grid()
-  step = rounding.step_for(tolerance, 1)
-  expected = plain.coarsest_mesh(
-    grid.columns - 1,
-    grid.rows - 1,
-    landscape.tile_size(),
-    corners => plain.is_close(
-      corners,
-      tolerance,
-      point => rounding.level_of(grid.heights[point.y * grid.columns + point.x], step) * step,
-      point => grid.heights[point.y * grid.columns + point.x],
-    ),
-  )
+test "one spike can set off splits from tile to tile, in any direction" {
+  // Each tile's two triangles fit, but only just, so any other vertex spoils that.
+  var heights = List.filled_by(17 * 17, at => {
+    Height(
+      if at % 17 % 4 == 0 and at / 17 % 4 == 0 { 0 } else if at * at % 7 < 2 { 10 } else { -10 }
+    )
+  })
 
-  triangles = refined(grid, landscape.layout(), tolerance)
-  expect triangles.size == expected.size and Set.of(triangles) == Set.of(expected)
+  layout = Layout { columns: 17, rows: 17, tile_size: 4 }
+  expect refined(Grid { columns: 17, rows: 17, heights }, layout, 10).size == 32
+
+  heights[each(1, 15) * 17 + each(1, 15)] = 500
+  grid = Grid { columns: 17, rows: 17, heights }
+  expect refined(grid, layout, 10).size > 300
+  expect_coarsest(grid, layout, 10)
+}
+
+test "the tiles make the coarsest joined mesh that fits" (landscape: Landscape, tolerance: u8) {
+  expect_coarsest(landscape.grid(), landscape.layout(), tolerance)
 }
