@@ -3,6 +3,7 @@
 // A tile is a square whose side is a power of two. It starts as two right triangles, on either side
 // of the diagonal from (0, 0). A triangle is halved from its right angle to the middle of its
 // hypotenuse, which gives two more of the same shape. x runs east and y runs south.
+part proofs/geometry
 
 pub const max_tile_size = 1024
 
@@ -42,13 +43,61 @@ pub fn Triangle.halves(self) -> [Triangle; 2] {
   ]
 }
 
+// Whether the legs run along the grid's lines or its diagonals, as those of a tile's triangles do.
+pub spec fn Triangle.is_aligned(self) -> Bool {
+  (@leg.x != 0 or @leg.y != 0)
+    and (@leg.x == 0 or @leg.y == 0 or @leg.x == @leg.y or @leg.x == -@leg.y)
+}
+
+// Any point is a weighted mean of the three corners. These are the weights of the hypotenuse's two
+// ends, out of a total of `whole_weight`.
+pub spec fn Triangle.first_weight(self, x: Int, y: Int) -> Int {
+  (x - @apex.x) * @leg.x + (y - @apex.y) * @leg.y
+}
+
+pub spec fn Triangle.second_weight(self, x: Int, y: Int) -> Int {
+  (y - @apex.y) * @leg.x - (x - @apex.x) * @leg.y
+}
+
+pub spec fn Triangle.whole_weight(self) -> Int { @leg.x * @leg.x + @leg.y * @leg.y }
+
+pub spec fn Triangle.apex_weight(self, x: Int, y: Int) -> Int {
+  @whole_weight() - @first_weight(x, y) - @second_weight(x, y)
+}
+
+// Whether a point is in the triangle or on its sides.
+pub spec fn Triangle.contains(self, x: Int, y: Int) -> Bool {
+  @apex_weight(x, y) >= 0 and @first_weight(x, y) >= 0 and @second_weight(x, y) >= 0
+}
+
 // Returns the first and last rows that the triangle touches.
 pub fn Triangle.row_span(self) -> (Int, Int) {
+  claim if @is_aligned() {
+    every x: Int {
+      every y: Int {
+        if @contains(x, y) { result.0 <= y <= result.1 }
+      }
+    }
+  }
+
   (@apex.y + min(0, min(@leg.x, @leg.y)), @apex.y + max(0, max(@leg.x, @leg.y)))
 }
 
 // Returns the first and last samples of one of those rows that are in the triangle or on its sides.
 pub fn Triangle.column_span(self, y: Int) -> (Int, Int) {
+  claim if @is_aligned()
+      and min(0, min(@leg.x, @leg.y)) <= y - @apex.y <= max(0, max(@leg.x, @leg.y)) {
+    every x: Int { @contains(x, y) == (result.0 <= x <= result.1) }
+  }
+
+  prove every x: Int {
+    if @is_aligned() {
+      @contains(x, y) == is_within_sides(@leg, x - @apex.x, y - @apex.y)
+    }
+  } by {
+    contains_is_linear(self, x, y)
+  }
+
   reach = max(@leg.x.abs(), @leg.y.abs())
   rows_away = (y - @apex.y).abs()
   (near, far) = if @leg.x == 0 or @leg.y == 0 {

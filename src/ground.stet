@@ -20,9 +20,33 @@ fn Ground.height_at(self, point: Point) -> Height { @heights[point.y * @stride +
 
 pub fn Ground.level_at(self, point: Point) -> Int { rounding.level_of(@height_at(point), @step) }
 
+spec fn Ground.real(self, x: Int, y: Int) -> Int { @heights.get(y * @stride + x) else 0 }
+
+spec fn Ground.rounded(self, x: Int, y: Int) -> Int {
+  (@real(x, y) + @step / 2).floor_div(@step) * @step
+}
+
+// Whether the weighted mean of a triangle's rounded corners is within the tolerance of a sample.
+spec fn Ground.is_close(self, triangle: Triangle, x: Int, y: Int) -> Bool {
+  Triangle { apex, leg } = triangle
+  weighted = triangle.apex_weight(x, y) * @rounded(apex.x, apex.y)
+    + triangle.first_weight(x, y) * @rounded(apex.x + leg.x, apex.y + leg.y)
+    + triangle.second_weight(x, y) * @rounded(apex.x - leg.y, apex.y + leg.x)
+  whole = triangle.whole_weight()
+  (@real(x, y) - @tolerance) * whole <= weighted <= (@real(x, y) + @tolerance) * whole
+}
+
 // Whether every sample in the triangle or on its sides is within the tolerance of the plane through
 // its rounded corners.
 pub fn Ground.fits(self, triangle: Triangle) -> Bool {
+  claim if triangle.is_aligned() {
+    result == every y: Int {
+      every x: Int {
+        if triangle.contains(x, y) { @is_close(triangle, x, y) }
+      }
+    }
+  }
+
   [apex, first, second] = triangle.corners()
   leg = triangle.leg
   base = @level_at(apex) * @step
@@ -35,11 +59,28 @@ pub fn Ground.fits(self, triangle: Triangle) -> Bool {
   south_slope = first_rise * leg.y + second_rise * leg.x
   allowed = @tolerance * scale
 
+  prove base == @rounded(apex.x, apex.y)
+  prove base + first_rise == @rounded(apex.x + leg.x, apex.y + leg.y)
+  prove base + second_rise == @rounded(apex.x - leg.y, apex.y + leg.x)
   (top, bottom) = triangle.row_span()
-  for y in top..=bottom {
+  for y in top..bottom + 1 {
+    invariant if triangle.is_aligned() {
+      every row in top..y {
+        every x: Int {
+          if triangle.contains(x, row) { @is_close(triangle, x, row) }
+        }
+      }
+    }
+
     (left, right) = triangle.column_span(y)
     var plane = base * scale + east_slope * (left - apex.x) + south_slope * (y - apex.y)
-    for height in @heights[y * @stride + left..y * @stride + right + 1] {
+    for at, height in @heights[y * @stride + left..y * @stride + right + 1] {
+      invariant plane
+        == base * scale + east_slope * (left + at - apex.x) + south_slope * (y - apex.y)
+      invariant every x in left..left + at { @is_close(triangle, x, y) }
+
+      prove height == @real(left + at, y)
+      prove @is_close(triangle, left + at, y) == ((plane - height * scale).abs() <= allowed)
       if (plane - height * scale).abs() > allowed { return false }
       plane += east_slope
     }

@@ -1,0 +1,64 @@
+// Lemmas about which points a triangle contains.
+part of geometry
+
+// This checks the weights that the other claims are written in.
+pub proof fn weights_give_the_point(triangle: Triangle, x: Int, y: Int) {
+  claim triangle.apex_weight(x, y) * triangle.corners()[0].x
+      + triangle.first_weight(x, y) * triangle.corners()[1].x
+      + triangle.second_weight(x, y) * triangle.corners()[2].x
+    == x * triangle.whole_weight()
+  claim triangle.apex_weight(x, y) * triangle.corners()[0].y
+      + triangle.first_weight(x, y) * triangle.corners()[1].y
+      + triangle.second_weight(x, y) * triangle.corners()[2].y
+    == y * triangle.whole_weight()
+}
+
+// The sides of an aligned triangle can be tested without multiplying.
+proof fn contains_is_linear(triangle: Triangle, x: Int, y: Int) {
+  require triangle.is_aligned()
+
+  claim triangle.contains(x, y)
+    == is_within_sides(triangle.leg, x - triangle.apex.x, y - triangle.apex.y)
+
+  leg = triangle.leg
+  (east, south) = (x - triangle.apex.x, y - triangle.apex.y)
+  reach = max(toward(leg.x, leg.x), toward(leg.y, leg.y))
+  product_by_sign(leg.x, east, reach)
+  product_by_sign(leg.y, south, reach)
+  product_by_sign(leg.x, south, reach)
+  product_by_sign(leg.y, east, reach)
+  product_by_sign(leg.x, leg.x, reach)
+  product_by_sign(leg.y, leg.y, reach)
+
+  first = toward(leg.x, east) + toward(leg.y, south)
+  second = toward(leg.x, south) - toward(leg.y, east)
+  keeps_sign(triangle.first_weight(x, y), first, reach)
+  keeps_sign(triangle.second_weight(x, y), second, reach)
+  keeps_sign(
+    triangle.apex_weight(x, y),
+    toward(leg.x, leg.x) + toward(leg.y, leg.y) - first - second,
+    reach,
+  )
+}
+
+proof fn product_by_sign(direction: Int, distance: Int, reach: Int) {
+  require reach > 0, direction == 0 or direction == reach or direction == -reach
+
+  claim direction * distance == reach * toward(direction, distance)
+}
+
+proof fn keeps_sign(product: Int, factor: Int, reach: Int) {
+  require reach > 0, product == reach * factor
+
+  claim (product >= 0) == (factor >= 0)
+}
+
+spec fn is_within_sides(leg: Point, x: Int, y: Int) -> Bool {
+  first = toward(leg.x, x) + toward(leg.y, y)
+  second = toward(leg.x, y) - toward(leg.y, x)
+  first >= 0 and second >= 0 and first + second <= toward(leg.x, leg.x) + toward(leg.y, leg.y)
+}
+
+spec fn toward(direction: Int, distance: Int) -> Int {
+  if direction > 0 { distance } else if direction < 0 { -distance } else { 0 }
+}
