@@ -23,12 +23,6 @@ proof fn contains_is_linear(triangle: Triangle, x: Int, y: Int) {
   leg = triangle.leg
   (east, south) = (x - triangle.apex.x, y - triangle.apex.y)
   reach = max(toward(leg.x, leg.x), toward(leg.y, leg.y))
-  product_by_sign(leg.x, east, reach)
-  product_by_sign(leg.y, south, reach)
-  product_by_sign(leg.x, south, reach)
-  product_by_sign(leg.y, east, reach)
-  product_by_sign(leg.x, leg.x, reach)
-  product_by_sign(leg.y, leg.y, reach)
 
   first = toward(leg.x, east) + toward(leg.y, south)
   second = toward(leg.x, south) - toward(leg.y, east)
@@ -39,12 +33,6 @@ proof fn contains_is_linear(triangle: Triangle, x: Int, y: Int) {
     toward(leg.x, leg.x) + toward(leg.y, leg.y) - first - second,
     reach,
   )
-}
-
-proof fn product_by_sign(direction: Int, distance: Int, reach: Int) {
-  require reach > 0, direction == 0 or direction == reach or direction == -reach
-
-  claim direction * distance == reach * toward(direction, distance)
 }
 
 proof fn keeps_sign(product: Int, factor: Int, reach: Int) {
