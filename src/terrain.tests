@@ -1,4 +1,5 @@
 // The rules in NOTES.md, checked on what comes back out of a file.
+import codec
 import ./height { Height, limit }
 import ./landscapes { Landscape }
 import ./plain { Corners }
@@ -72,6 +73,15 @@ fn hills() -> Grid {
   heights = List.filled_by(9 * 7, at => Height(at * at % 23 * 1000))
   placement = Placement { west: 100.0, south: 200.0, cell_width: 10.0, cell_depth: 20.0 }
   Grid { columns: 9, rows: 7, heights, placement }
+}
+
+// Writing and reading share their order and their predictions, so a change to those would pass
+// every round trip, and still spoil the files that people have.
+test "version 1 of the format stays as it is" {
+  expect codec.hex(encode(hills(), 4000, 8))
+    == "5254494e0135000000090708a01f8827000000000000594000000000000069400000000000002440"
+      + "00000000000034401df529dfe6ffff3da7d40b03061272dc3f4ea2d389072d311311d1cc67012382"
+      + "e6fa"
 }
 
 test "dropped decimals come out of the tolerance" {
