@@ -15,3 +15,17 @@
 4. A triangle is only split if the ground, the grid's border or a neighbor's split demands it.
 5. I can decode one tile without reading any other.
 6. A damaged file is refused, and never read as different ground.
+
+## Other rules
+- Heights are kept to three decimals. If a grid has more, they're dropped and a thousandth of the
+  tolerance is set aside for that, so a tolerance of 0 is refused. `compare` then starts at 0.001,
+  and adds that thousandth to its worst error.
+- A tolerance and a `--fill` height have at most three decimals. A filled sample is ordinary ground
+  from then on.
+- A vertex's height is rounded by at most half the tolerance, to a multiple of the step that `info`
+  prints. So level ground may come back a little above or below its true height.
+- A grid's place on the map is kept, and written back as its southwest corner. An `.hgt` file's
+  comes from a name such as N47E011.hgt. A grid that doesn't say is at 0,0 with cells of size 1.
+- `info` and `decode --tile` don't notice damage in tiles that they don't read. A tile file has to
+  be a real file and not a pipe.
+- An output file is written whole or not at all, and never replaces the command's input.
