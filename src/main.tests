@@ -89,6 +89,16 @@ test "a hole in the data has to be filled" with scenarios {
   })
 }
 
+test "heights with more than three decimals need some tolerance" with scenarios {
+  with_tool(() => {
+    write_file("fine.asc", "ncols 2 nrows 2 1 2.00001 3 4")
+    message = "fine.asc: some heights have more than three decimals, so the tolerance has to be at least 0.001"
+    expect run_command("encode fine.asc -t 0 -o out") == refusal(2, message)
+    expect run_command("compare fine.asc -t 0") == refusal(2, message)
+    expect run_command("encode fine.asc -t 0.001 -o out") == CommandResult {}
+  })
+}
+
 test "each kind of trouble has its message and exit code" with scenarios {
   with_tool(() => {
     expect run_command("decode peak.asc") == refusal(1, "peak.asc: it isn't a tile file")

@@ -127,3 +127,16 @@ test "a file with any bit flipped, cut short or added to is refused" {
 
   expect decode_bytes(file + [0]) fails :trailing_bytes
 }
+
+test "a file that's cut short still gives the tiles that it has" {
+  file = encode(hills(), 2000, 4)
+  short = file[..file.size - 1]
+  expect decode_alone(short, Point { x: 0, y: 1 }) == decode_alone(file, Point { x: 0, y: 1 })
+  expect decode_alone(short, Point { x: 1, y: 1 }) fails :truncated
+}
+
+test "a tile that makes no sense is refused, even with the right checksum" {
+  layout = Layout { columns: 9, rows: 5, tile_size: 4 }
+  description = Description { layout, tolerance: 0, step: 1, placement: Placement {} }
+  expect decode_bytes(header.write_file(description, [[0b1111_0], [0]])) fails :bad_tile(1, 0)
+}
