@@ -1,3 +1,4 @@
+import ./geometry { TileSize }
 import ./grid { Grid }
 import ./height { Height, Tolerance }
 import ./landscapes { Landscape }
@@ -72,6 +73,18 @@ test "one spike can set off splits from tile to tile, in any direction" {
   grid = Grid { columns: 17, rows: 17, heights }
   expect refined(grid, layout, 10).size > 300
   expect_coarsest(grid, layout, 10)
+}
+
+test "a bump far along a seam forces splits in the next tile, at the larger tile sizes too" {
+  // The second tile is to the east or the south, and the bump is on either side of the seam.
+  (size, is_south) = (each(256, 1024), each(false, true))
+  (across, along) = (size + each(-1, 1), size - 3)
+  (columns, rows) = if is_south { (size + 1, size + 17) } else { (size + 17, size + 1) }
+  var heights = List<Height>.filled(columns * rows, 0)
+  heights[if is_south { across * columns + along } else { along * columns + across }] = 100
+
+  layout = Layout { columns, rows, tile_size: TileSize(size) }
+  expect plain.covers(refined(Grid { columns, rows, heights }, layout, 0), columns - 1, rows - 1)
 }
 
 test "the tiles make the coarsest joined mesh that fits" (landscape: Landscape, tolerance: u8) {
