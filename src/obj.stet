@@ -3,12 +3,14 @@
 // A vertex is written as its column, its height and its row in the whole grid, so y is up, and
 // tiles that were decoded separately line up.
 import parallel
-import ./geometry { Point }
+import ./geometry { Point, TileSize }
 import ./height
 import ./terrain { Terrain }
 
 // The text of about this many samples is held in memory at once, or else that of four tiles.
 const batch_samples = 1 << 20
+
+fn batch_size(tile_size: TileSize) -> Int { max(4, batch_samples / tile_size.pow(2)) }
 
 pub fn write<E>(terrain: Terrain, add: fn([u8]) fails E) {
   // OBJ numbers its vertices from 1, through the whole file.
@@ -18,9 +20,9 @@ pub fn write<E>(terrain: Terrain, add: fn([u8]) fails E) {
     next_vertex += tile.mesh.vertex_count()
   }
 
-  batch_size = max(4, batch_samples / terrain.layout.tile_size.pow(2))
-  for start in 0..terrain.tiles.size by batch_size {
-    count = min(batch_size, terrain.tiles.size - start)
+  per_batch = batch_size(terrain.layout.tile_size)
+  for start in 0..terrain.tiles.size by per_batch {
+    count = min(per_batch, terrain.tiles.size - start)
     objects =
       parallel.filled_by(count, n => object_of(terrain, start + n, first_vertices[start + n]))
     for object in objects { add(object) }

@@ -38,3 +38,29 @@ test "a tile that's decoded alone stays in its place" {
   alone = terrain.decode_one(file.size, Point { x: 1, y: 0 }, (start, end) => copy file[start..end])
   expect model_of(alone) == "o tile_1_0\nv 4 2 0\nv 8 4 0\nv 4 2 4\nv 8 4 4\nf 3 4 1\nf 2 1 4\n"
 }
+
+test "each face names its own tile's vertices, in a model of several batches" {
+  // A strip of tiles that is two batches and one tile long.
+  size = each(256, 1024)
+  tile_count = 2 * batch_size(TileSize(size)) + 1
+  columns = tile_count * size + 1
+  grid = Grid { columns, rows: 2, heights: List.filled_by(2 * columns, at => Height(at % 7)) }
+
+  var vertex_columns = List<Int>(), tile = -1
+  for line in model_of(terrain.decode_bytes(terrain.encode(grid, 0, TileSize(size)))).lines() {
+    match line.words().list() {
+      ["o", name] => {
+        tile += 1
+        expect name == "tile_{tile}_0"
+      }
+      ["v", column, _, _] => vertex_columns.push(column.to_int() else panic("a column is whole"))
+      ["f", a, b, c] => for corner in [a, b, c] {
+        column = vertex_columns[(corner.to_int() else panic("a vertex has a number")) - 1]
+        expect tile * size <= column <= (tile + 1) * size
+      }
+      else => panic("a line is an object, a vertex or a face")
+    }
+  }
+
+  expect tile + 1 == tile_count
+}
