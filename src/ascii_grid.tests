@@ -22,6 +22,16 @@ test "a grid says if any decimals were dropped" {
   expect not parse(two_by_two + "1 2.0040 3 4", none).is_cut
 }
 
+test "a large grid says so too, wherever its only such height is" {
+  // The text is read in three pieces.
+  before = each(0, 50_000, 99_999)
+  text =
+    "ncols 1000 nrows 100 " + "12345 ".repeat(before) + "2.0004 " + "12345 ".repeat(99_999 - before)
+  grid = parse(text, none)
+  expect grid.is_cut and grid.heights[before] == 2000
+  expect terrain.encode(grid, 0, 256) fails :needs_tolerance
+}
+
 test "a sample with no data is filled or refused, however it's spelled" {
   (marker, word) = each(("-9999", "-9999.0"), ("nan", "NaN"), ("-3.4e38", "-3.40e+38"))
   text = two_by_two + "nodata_value {marker}\n1 2\n{word} 4"
