@@ -3,6 +3,8 @@
 // A tile is a square whose side is a power of two. It starts as two right triangles, on either side
 // of the diagonal from (0, 0). A triangle is halved from its right angle to the middle of its
 // hypotenuse, which gives two more of the same shape. x runs east and y runs south.
+import ./proofs/multiples { is_multiple, is_odd_multiple, is_reach }
+
 part proofs/geometry
 
 pub const max_tile_size = 1024
@@ -117,9 +119,45 @@ pub fn Triangle.column_span(self, y: Int) -> (Int, Int) {
 // to an end of that hypotenuse.
 pub data Diamond { center: Point, arm: Point }
 
+pub spec fn Diamond.reach(self) -> Int { max(@arm.x, @arm.y) }
+
+// Whether a diamond has the size and direction that halving gives the one at its center.
+pub spec fn Diamond.is_placed(self) -> Bool {
+  (Point { x, y }, reach) = (@center, @reach())
+  0 <= x <= max_tile_size
+    and 0 <= y <= max_tile_size
+    and is_reach(reach)
+    and if @arm.y == 0 {
+      is_odd_multiple(x, reach) and is_multiple(y, 2 * reach) and is_multiple(y, reach)
+    } else if @arm.x == 0 {
+      is_odd_multiple(y, reach) and is_multiple(x, 2 * reach) and is_multiple(x, reach)
+    } else {
+      is_odd_multiple(x, reach)
+        and is_odd_multiple(y, reach)
+        and @arm.x == reach
+        and @arm.y == if is_multiple(x - y, 4 * reach) { reach } else { -reach }
+    }
+}
+
 // Every sample but a tile's corners is the center of exactly one diamond.
 pub fn Diamond.around(center: Point) -> Diamond {
+  claim result.center == center
+  claim if 0 <= center.x <= max_tile_size
+      and 0 <= center.y <= max_tile_size
+      and center.x + center.y > 0 {
+    result.is_placed()
+  }
+
   reach = 1 << (center.x | center.y).trailing_zeros()
+  proof if 0 <= center.x <= max_tile_size
+      and 0 <= center.y <= max_tile_size
+      and center.x + center.y > 0 {
+    multiples.lowest_bit(center.x, center.y, reach)
+    multiples.parity(center.x, reach)
+    multiples.parity(center.y, reach)
+    multiples.diagonal(center.x, center.y, reach)
+  }
+
   arm = if center.y & reach == 0 {
     Point { x: reach, y: 0 }
   } else if center.x & reach == 0 {
@@ -192,25 +230,11 @@ pub fn Extent.tile_corners(self) -> List<Point> {
     .filter(corner => @has(corner))
 }
 
-// Visits the diamond around every sample but the tile's corners, from the largest to the smallest.
-// So the four corners of a diamond always come before its center.
-pub inline fn Extent.each_diamond<E>(self, visit: fn(Diamond) fails E) {
-  var reach = @size / 2
-  while reach > 0 {
-    for y in reach..=@depth by 2 * reach {
-      // The diagonals alternate, like the squares of a chessboard.
-      var arm = Point { x: reach, y: if y & (2 * reach) == 0 { reach } else { -reach } }
-      for x in reach..=@width by 2 * reach {
-        visit(Diamond { center: Point { x, y }, arm })
-        arm.y = -arm.y
-      }
-    }
+pub spec fn Extent.is_tile_corner(self, point: Point) -> Bool {
+  (point.x == 0 or point.x == @size) and (point.y == 0 or point.y == @size)
+}
 
-    for y in 0..=@depth by reach {
-      arm = if y & reach == 0 { Point { x: reach, y: 0 } } else { Point { x: 0, y: reach } }
-      for x in arm.x..=@width by 2 * reach { visit(Diamond { center: Point { x, y }, arm }) }
-    }
-
-    reach /= 2
-  }
+// Whether this is the diamond around one of the extent's samples, other than the tile's corners.
+pub spec fn Extent.has_diamond(self, diamond: Diamond) -> Bool {
+  @has(diamond.center) and diamond.is_placed() and diamond.reach() < @size
 }

@@ -38,21 +38,6 @@ test "the diamond around a triangle's middle has that triangle and its halves" {
   }
 }
 
-test "each sample is visited once, after the corners of its diamond" {
-  extent = Extent { size: 8, width: each(1..=8), depth: each(1..=8) }
-  var seen = Set.of(extent.tile_corners())
-  extent.each_diamond(diamond => {
-    center = diamond.center
-    expect diamond == Diamond.around(center)
-    for corner in diamond.ends() { expect seen.has(corner) == extent.has(corner) }
-    for corner in diamond.apexes() { expect seen.has(corner) == extent.has(corner) }
-    expect extent.has(center) and not seen.has(center)
-    seen.add(center)
-  })
-
-  expect seen.size == extent.sample_count()
-}
-
 test "a triangle overlaps an extent exactly when one of its halves does" {
   extent = Extent { size: 8, width: each(1..=8), depth: each(1..=8) }
   for triangle in all_triangles(8) {

@@ -5,6 +5,7 @@
 // joined as long as both exist, which is why a sample only becomes a vertex along with its
 // diamond's apexes.
 import ./geometry { Diamond, Extent, Point, Triangle }
+import ./sweep { Sweep }
 
 pub type Mesh { pub readonly extent: Extent, is_vertex: List<Bool> }
 
@@ -27,13 +28,13 @@ pub fn Mesh.new(extent: Extent) -> Mesh {
 // asks about those whose split would force no other, so any answers make a mesh that's joined.
 pub inline fn Mesh.by_asking<E>(extent: Extent, should_split: fn(Point) -> Bool fails E) -> Mesh {
   var mesh = Mesh(extent)
-  extent.each_diamond(diamond => {
+  for diamond in Sweep(extent) {
     center = diamond.center
     [first, second] = diamond.apexes()
     if not (mesh.lacks(first) or mesh.lacks(second) or mesh.has_vertex(center)) {
       mesh.is_vertex[extent.index_of(center)] = should_split(center)
     }
-  })
+  }
 
   mesh
 }

@@ -1,5 +1,6 @@
 // The height of a decoded tile at each of its samples.
 import ./geometry { Extent, Point, max_tile_size }
+import ./sweep { Sweep }
 import ./tile { Tile }
 
 // No height on a triangle needs a finer fraction than one over its tile's size.
@@ -17,7 +18,7 @@ pub fn Surface.new(tile: Tile) -> Surface {
     scaled[extent.index_of(corner)] = tile.height_at(corner) * scale
   }
 
-  extent.each_diamond(diamond => {
+  for diamond in Sweep(extent) {
     center = diamond.center
     scaled[extent.index_of(center)] = if tile.mesh.has_vertex(center) {
       tile.height_at(center) * scale
@@ -25,7 +26,7 @@ pub fn Surface.new(tile: Tile) -> Surface {
       [first, second] = diamond.ends()
       (scaled[extent.index_of(first)] + scaled[extent.index_of(second)]) / 2
     }
-  })
+  }
 
   Surface { extent, scaled }
 }

@@ -10,6 +10,7 @@ import ./ground { Ground }
 import ./height
 import ./mesh { Mesh }
 import ./rounding { Rounded, Step }
+import ./sweep { Sweep }
 
 // `levels` has a place for every sample, but only those of vertices are set.
 pub type Tile { pub readonly mesh: Mesh, levels: List<i32>, step: Step }
@@ -70,12 +71,12 @@ inline fn levels_by_asking<E>(mesh: Mesh, level_of: fn(Point, Int) -> i32 fails 
     levels[extent.index_of(corner)] = level_of(corner, levels[0])
   }
 
-  extent.each_diamond(diamond => {
+  for diamond in Sweep(extent) {
     center = diamond.center
     if mesh.has_vertex(center) {
       levels[extent.index_of(center)] = level_of(center, predict(extent, levels, diamond))
     }
-  })
+  }
 
   levels
 }

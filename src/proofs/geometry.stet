@@ -50,3 +50,18 @@ spec fn is_within_sides(leg: Point, x: Int, y: Int) -> Bool {
 spec fn toward(direction: Int, distance: Int) -> Int {
   if direction > 0 { distance } else if direction < 0 { -distance } else { 0 }
 }
+
+pub proof fn size_is_a_reach(extent: Extent) { claim is_reach(extent.size) }
+
+pub proof fn corners_are_coarsest(extent: Extent, point: Point) {
+  require extent.has(point)
+
+  claim extent.is_tile_corner(point)
+    == (is_multiple(point.x, extent.size) and is_multiple(point.y, extent.size))
+
+  size_is_a_reach(extent)
+  multiples.parity(0, extent.size)
+  multiples.neighbors(0, extent.size)
+  multiples.spacing(0, point.x, extent.size)
+  multiples.spacing(0, point.y, extent.size)
+}

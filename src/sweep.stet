@@ -1,0 +1,164 @@
+// The order in which a tile's samples are written, read and filled in.
+//
+// A sweep visits the diamond around every sample but the tile's corners, from the largest to the
+// smallest. Of each size, it takes first those whose hypotenuse is diagonal, and goes row by row.
+import ./geometry { Diamond, Extent, Point }
+import ./proofs/multiples { is_multiple, is_odd_multiple, is_reach }
+
+part proofs/sweep
+
+// `next_up` is the diamond that comes next, unless it's outside the extent.
+pub type Sweep { pub readonly extent: Extent, reach: Int, is_diagonal: Bool, next_up: Diamond }
+  claim is_in_step(@extent.size, @reach, @is_diagonal, @next_up)
+
+pub fn Sweep.new(extent: Extent) -> Sweep {
+  claim result.extent == extent
+  claim every point: Point {
+    if extent.has(point) { result.is_done(point) == extent.is_tile_corner(point) }
+  }
+
+  reach = extent.size / 2
+  proof {
+    geometry.size_is_a_reach(extent)
+    multiples.neighbors(0, reach)
+    multiples.parity(0, reach)
+  }
+
+  sweep = row_start(extent, reach, true, reach)
+  prove every point: Point {
+    if extent.has(point) { sweep.is_done(point) == extent.is_tile_corner(point) }
+  } by {
+    starts_with_corners(sweep, point)
+  }
+
+  sweep
+}
+
+pub Sweep is Iterator {
+  inline fn next(edit self) -> Diamond? {
+    claim @extent == old @extent
+
+    // Each sample is visited once, after the corners of its diamond.
+    claim if result is some(diamond) { (old self).is_ready_for(diamond) }
+    claim every point: Point {
+      if @extent.has(point) {
+        @is_done(point) == ((old self).is_done(point) or result?.center == point)
+          and (result is not none or @is_done(point))
+      }
+    }
+
+    while not @extent.has(@next_up.center) {
+      invariant @extent == old @extent
+      invariant every point: Point {
+        if @extent.has(point) { @is_done(point) == (old self).is_done(point) }
+      }
+
+      if @is_over() {
+        prove every point: Point {
+          if @extent.has(point) { @is_done(point) }
+        } by {
+          ends_with_all(self, point)
+        }
+
+        return none
+      }
+
+      prove every point: Point {
+        if @extent.has(point) { @next_row().is_done(point) == @is_done(point) }
+      } by {
+        next_row_skips_nothing(self, point)
+      }
+
+      self = @next_row()
+    }
+
+    diamond = @next_up
+    proof next_up_is_ready(self)
+    prove every point: Point {
+      if @extent.has(point) {
+        @next_in_row().is_done(point) == (@is_done(point) or point == diamond.center)
+      }
+    } by {
+      next_in_row_skips_nothing(self, point)
+    }
+
+    self = @next_in_row()
+    diamond
+  }
+}
+
+// Whether a sample has been visited, or is one of the tile's corners.
+pub spec fn Sweep.is_done(self, point: Point) -> Bool {
+  opaque
+  center = @next_up.center
+  is_before = point.y < center.y or point.y == center.y and point.x < center.x
+  is_multiple(point.x, @reach)
+    and is_multiple(point.y, @reach)
+    and match (is_multiple(point.x, 2 * @reach), is_multiple(point.y, 2 * @reach)) {
+      (true, true) => true
+      (false, false) => is_before or not @is_diagonal
+      else => is_before and not @is_diagonal
+    }
+}
+
+// Whether this is the diamond around a sample that isn't done, though its four corners are.
+pub spec fn Sweep.is_ready_for(self, diamond: Diamond) -> Bool {
+  @extent.has_diamond(diamond)
+    and not @is_done(diamond.center)
+    and @has_passed(diamond.ends()[0])
+    and @has_passed(diamond.ends()[1])
+    and @has_passed(diamond.apexes()[0])
+    and @has_passed(diamond.apexes()[1])
+}
+
+pub spec fn Sweep.has_passed(self, point: Point) -> Bool {
+  not @extent.has(point) or @is_done(point)
+}
+
+inline fn Sweep.is_over(self) -> Bool {
+  @reach == 1 and not @is_diagonal and @next_up.center.y > @extent.depth
+}
+
+inline fn Sweep.next_in_row(self) -> Sweep {
+  proved require @extent.has(@next_up.center)
+
+  proof next_in_row_is_in_step(self)
+
+  Diamond { center, arm } = @next_up
+  Sweep {
+    ..self,
+    next_up: Diamond {
+      center: Point { x: center.x + 2 * @reach, y: center.y },
+      arm: Point { x: arm.x, y: if @is_diagonal { -arm.y } else { arm.y } },
+    },
+  }
+}
+
+inline fn Sweep.next_row(self) -> Sweep {
+  proved require not @is_over()
+
+  y = @next_up.center.y
+  proof next_row_is_a_row(self)
+  if y <= @extent.depth {
+    row_start(@extent, @reach, @is_diagonal, y + if @is_diagonal { 2 * @reach } else { @reach })
+  } else if @is_diagonal {
+    row_start(@extent, @reach, false, 0)
+  } else {
+    row_start(@extent, @reach / 2, true, @reach / 2)
+  }
+}
+
+inline fn row_start(extent: Extent, reach: Int, is_diagonal: Bool, y: Int) -> Sweep {
+  proved require is_row(extent.size, reach, is_diagonal, y)
+
+  arm = if is_diagonal {
+    // The diagonals alternate, like the squares of a chessboard.
+    Point { x: reach, y: if y & (2 * reach) == 0 { reach } else { -reach } }
+  } else if y & reach == 0 {
+    Point { x: reach, y: 0 }
+  } else {
+    Point { x: 0, y: reach }
+  }
+
+  Sweep { extent, reach, is_diagonal, next_up: Diamond { center: Point { x: arm.x, y }, arm } }
+}
