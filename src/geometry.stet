@@ -51,6 +51,41 @@ pub spec fn Triangle.is_aligned(self) -> Bool {
     and (@leg.x == 0 or @leg.y == 0 or @leg.x == @leg.y or @leg.x == -@leg.y)
 }
 
+pub spec fn Triangle.reach(self) -> Int { max(@leg.x.abs(), @leg.y.abs()) }
+
+// Whether a triangle is aligned, and has a size that halving gives one with its right angle there.
+pub spec fn Triangle.is_placed(self) -> Bool {
+  (Point { x, y }, reach) = (@apex, @reach())
+  @is_aligned()
+    and is_reach(reach)
+    and is_in_largest_tile(x, y)
+    and is_in_largest_tile(x + @leg.x, y + @leg.y)
+    and is_in_largest_tile(x - @leg.y, y + @leg.x)
+    and is_multiple(x, reach)
+    and is_multiple(y, reach)
+    and if @leg.x == 0 or @leg.y == 0 {
+      is_multiple(x, 2 * reach) != is_multiple(y, 2 * reach)
+    } else {
+      not is_multiple(x, 2 * reach) and not is_multiple(y, 2 * reach)
+    }
+}
+
+pub spec fn is_in_largest_tile(x: Int, y: Int) -> Bool {
+  0 <= x <= max_tile_size and 0 <= y <= max_tile_size
+}
+
+// Whether `piece` is this triangle, or can be made from it by halving.
+pub spec fn Triangle.leads_to(self, piece: Triangle) -> Bool {
+  opaque
+
+  decreases @leg.x.abs() + @leg.y.abs() + @reach()
+
+  self == piece
+    or @is_placed()
+      and not @is_smallest()
+      and (@halves()[0].leads_to(piece) or @halves()[1].leads_to(piece))
+}
+
 // Any point is a weighted mean of the three corners. These are the weights of the hypotenuse's two
 // ends, out of a total of `whole_weight`.
 pub spec fn Triangle.first_weight(self, x: Int, y: Int) -> Int {
@@ -124,8 +159,7 @@ pub spec fn Diamond.reach(self) -> Int { max(@arm.x, @arm.y) }
 // Whether a diamond has the size and direction that halving gives the one at its center.
 pub spec fn Diamond.is_placed(self) -> Bool {
   (Point { x, y }, reach) = (@center, @reach())
-  0 <= x <= max_tile_size
-    and 0 <= y <= max_tile_size
+  is_in_largest_tile(x, y)
     and is_reach(reach)
     and if @arm.y == 0 {
       is_odd_multiple(x, reach) and is_multiple(y, 2 * reach) and is_multiple(y, reach)
@@ -142,16 +176,10 @@ pub spec fn Diamond.is_placed(self) -> Bool {
 // Every sample but a tile's corners is the center of exactly one diamond.
 pub fn Diamond.around(center: Point) -> Diamond {
   claim result.center == center
-  claim if 0 <= center.x <= max_tile_size
-      and 0 <= center.y <= max_tile_size
-      and center.x + center.y > 0 {
-    result.is_placed()
-  }
+  claim if is_in_largest_tile(center.x, center.y) and center.x + center.y > 0 { result.is_placed() }
 
   reach = 1 << (center.x | center.y).trailing_zeros()
-  proof if 0 <= center.x <= max_tile_size
-      and 0 <= center.y <= max_tile_size
-      and center.x + center.y > 0 {
+  proof if is_in_largest_tile(center.x, center.y) and center.x + center.y > 0 {
     multiples.lowest_bit(center.x, center.y, reach)
     multiples.parity(center.x, reach)
     multiples.parity(center.y, reach)
@@ -204,10 +232,10 @@ pub fn Extent.has_all_of(self, triangle: Triangle) -> Bool {
 
 // Whether any of the area of one of the tile's triangles is inside.
 pub fn Extent.overlaps(self, triangle: Triangle) -> Bool {
-  corners = triangle.corners()
-  corners.any(corner => corner.x < @width)
-    and corners.any(corner => corner.y < @depth)
-    and corners.any(corner => corner.x + corner.y < @width + @depth)
+  [a, b, c] = triangle.corners()
+  min(a.x, min(b.x, c.x)) < @width
+    and min(a.y, min(b.y, c.y)) < @depth
+    and min(a.x + a.y, min(b.x + b.y, c.x + c.y)) < @width + @depth
 }
 
 pub fn Extent.sample_count(self) -> Int { (@width + 1) * (@depth + 1) }
@@ -225,6 +253,10 @@ pub fn Extent.roots(self) -> [Triangle; 2] {
 
 // Returns those of the tile's corners that are inside, starting with (0, 0).
 pub fn Extent.tile_corners(self) -> List<Point> {
+  claim every point: Point {
+    result.has(point) == (@has(point) and @is_tile_corner(point))
+  }
+
   [(0, 0), (@size, 0), (0, @size), (@size, @size)]
     .map(((x, y)) => Point { x, y })
     .filter(corner => @has(corner))
@@ -237,4 +269,14 @@ pub spec fn Extent.is_tile_corner(self, point: Point) -> Bool {
 // Whether this is the diamond around one of the extent's samples, other than the tile's corners.
 pub spec fn Extent.has_diamond(self, diamond: Diamond) -> Bool {
   @has(diamond.center) and diamond.is_placed() and diamond.reach() < @size
+}
+
+// Whether halving can make this triangle in the tile, inside the extent or not.
+pub spec fn Extent.leads_to(self, triangle: Triangle) -> Bool {
+  @roots()[0].leads_to(triangle) or @roots()[1].leads_to(triangle)
+}
+
+// Whether one of the tile's triangles is partly inside.
+pub spec fn Extent.is_crossed_by(self, triangle: Triangle) -> Bool {
+  triangle.is_placed() and @overlaps(triangle) and not @has_all_of(triangle)
 }

@@ -8,38 +8,141 @@ import ./geometry { Diamond, Extent, Point, Triangle }
 import ./sweep { Sweep }
 
 pub type Mesh { pub readonly extent: Extent, is_vertex: List<Bool> }
+  claim is_joined(@extent, @is_vertex)
+  claim stops_at_border(@extent, @is_vertex)
+
+spec fn is_among(extent: Extent, is_vertex: [Bool], point: Point) -> Bool {
+  opaque
+
+  claim if result { extent.has(point) }
+
+  extent.has(point) and is_vertex.get(point.y * (extent.width + 1) + point.x) == true
+}
+
+// The tile's corners are vertices, and so are the apexes of any other vertex's diamond.
+spec fn is_joined(extent: Extent, is_vertex: [Bool]) -> Bool {
+  is_vertex.size == extent.sample_count()
+    and (every point: Point {
+      if extent.has(point) and extent.is_tile_corner(point) { is_among(extent, is_vertex, point) }
+    })
+    and every diamond: Diamond {
+      if extent.has_diamond(diamond) and is_among(extent, is_vertex, diamond.center) {
+        has_apexes(extent, is_vertex, diamond)
+      }
+    }
+}
+
+spec fn has_apexes(extent: Extent, is_vertex: [Bool], diamond: Diamond) -> Bool {
+  require diamond.is_placed()
+
+  [first, second] = diamond.apexes()
+  (not extent.has(first) or is_among(extent, is_vertex, first))
+    and (not extent.has(second) or is_among(extent, is_vertex, second))
+}
+
+// Each triangle that would cross the border is split.
+spec fn stops_at_border(extent: Extent, is_vertex: [Bool]) -> Bool {
+  every triangle: Triangle {
+    if is_split_by_border(extent, triangle) { is_among(extent, is_vertex, triangle.middle()) }
+  }
+}
+
+spec fn is_split_by_border(extent: Extent, triangle: Triangle) -> Bool {
+  extent.leads_to(triangle) and extent.is_crossed_by(triangle) and extent.has(triangle.middle())
+}
+
+// Whether a point is in the extent, and is a vertex.
+pub spec fn Mesh.includes(self, point: Point) -> Bool { is_among(@extent, @is_vertex, point) }
+
+// Whether every mesh of this extent has a vertex there.
+pub spec fn is_forced(extent: Extent, point: Point) -> Bool {
+  every mesh: Mesh {
+    if mesh.extent == extent { mesh.includes(point) }
+  }
+}
 
 // Returns the coarsest mesh in which no triangle crosses the extent's border.
 pub fn Mesh.new(extent: Extent) -> Mesh {
-  var mesh = Mesh { extent, is_vertex: List.filled(extent.sample_count(), false) }
-  for corner in extent.tile_corners() { mesh.is_vertex[extent.index_of(corner)] = true }
+  claim result.extent == extent
+  claim every point: Point { result.includes(point) == is_forced(extent, point) }
+
+  var is_vertex = List.filled(extent.sample_count(), false)
+  corners = extent.tile_corners()
+  for at, corner in corners {
+    invariant is_vertex.size == extent.sample_count()
+    invariant every point: Point {
+      is_among(extent, is_vertex, point) == corners[..at].has(point)
+    }
+
+    mark(extent, edit is_vertex, corner)
+  }
+
+  prove every diamond: Diamond {
+    if extent.has_diamond(diamond) { not extent.is_tile_corner(diamond.center) }
+  } by {
+    geometry.only_corners_have_no_diamond(extent, diamond)
+  }
+
+  proof geometry.roots_are_placed(extent)
 
   var pending = copy extent.roots()[..], added = List<Point>()
   while pending.pop() is some(triangle) {
+    invariant is_joined(extent, is_vertex)
+    invariant every point: Point {
+      if is_among(extent, is_vertex, point) { is_forced(extent, point) }
+    }
+
+    invariant every each in pending { extent.leads_to(each) }
+    invariant every piece: Triangle {
+      if is_split_by_border(extent, piece) {
+        is_among(extent, is_vertex, piece.middle()) or any each in pending { each.leads_to(piece) }
+      }
+    }
+
+    proof geometry.halves_are_in_tile(extent, triangle)
+    prove every piece: Triangle {
+      if triangle.leads_to(piece) and extent.is_crossed_by(piece) { extent.is_crossed_by(triangle) }
+    } by {
+      geometry.pieces_stay_within(extent, triangle, piece)
+    }
+
     if extent.has_all_of(triangle) or not extent.overlaps(triangle) { continue }
-    if extent.has(triangle.middle()) { mesh.split(triangle.middle(), edit added) }
+    prove not triangle.is_smallest()
+    if extent.has(triangle.middle()) {
+      prove is_split_by_border(extent, triangle)
+      add_vertex(extent, edit is_vertex, triangle.middle(), edit added)
+    }
+
     pending.extend(triangle.halves())
   }
 
-  mesh
+  Mesh { extent, is_vertex }
 }
 
 // Builds a mesh by asking whether to split each diamond, from the largest to the smallest. It only
 // asks about those whose split would force no other, so any answers make a mesh that's joined.
 pub inline fn Mesh.by_asking<E>(extent: Extent, should_split: fn(Point) -> Bool fails E) -> Mesh {
+  claim if succeeds { result.extent == extent }
+
   var mesh = Mesh(extent)
   for diamond in Sweep(extent) {
-    center = diamond.center
-    [first, second] = diamond.apexes()
-    if not (mesh.lacks(first) or mesh.lacks(second) or mesh.has_vertex(center)) {
-      mesh.is_vertex[extent.index_of(center)] = should_split(center)
+    invariant mesh.extent == extent and _rest.extent == extent
+
+    if mesh.has_apexes(diamond)
+        and not mesh.has_vertex(diamond.center)
+        and should_split(diamond.center) {
+      mesh.split_alone(diamond)
     }
   }
 
   mesh
 }
 
-pub fn Mesh.has_vertex(self, point: Point) -> Bool { @is_vertex[@extent.index_of(point)] }
+pub fn Mesh.has_vertex(self, point: Point) -> Bool {
+  claim if @extent.has(point) { result == @includes(point) }
+
+  @is_vertex[@extent.index_of(point)]
+}
 
 pub fn Mesh.vertex_count(self) -> Int { @is_vertex.count(is_vertex => is_vertex) }
 
@@ -50,18 +153,112 @@ pub fn Mesh.splits(self, triangle: Triangle) -> Bool {
 
 // Makes a sample a vertex, along with all that this forces, and pushes each new vertex on `added`.
 pub fn Mesh.split(edit self, center: Point, edit added: List<Point>) {
-  if @has_vertex(center) { return }
-  for apex in Diamond.around(center).apexes() {
-    if @lacks(apex) { @split(apex, edit added) }
+  require @extent.has(center)
+  claim @extent == old @extent and @includes(center)
+  claim every point: Point {
+    if (old self).includes(point) { @includes(point) }
   }
 
-  @is_vertex[@extent.index_of(center)] = true
+  claim every point: Point {
+    added.has(point)
+      == ((old added).has(point) or @includes(point) and not (old self).includes(point))
+  }
+
+  add_vertex(@extent, edit @is_vertex, center, edit added)
+}
+
+fn add_vertex(extent: Extent, edit is_vertex: [Bool], center: Point, edit added: List<Point>) {
+  proved require extent.has(center), is_joined(extent, is_vertex)
+  claim is_joined(extent, is_vertex) and is_among(extent, is_vertex, center)
+  claim every point: Point {
+    if is_among(extent, old is_vertex, point) { is_among(extent, is_vertex, point) }
+  }
+
+  claim every point: Point {
+    added.has(point)
+      == ((old added).has(point)
+        or is_among(extent, is_vertex, point) and not is_among(extent, old is_vertex, point))
+  }
+
+  claim if is_forced(extent, center) {
+    every point: Point {
+      if is_among(extent, is_vertex, point) {
+        is_among(extent, old is_vertex, point) or is_forced(extent, point)
+      }
+    }
+  }
+
+  if is_vertex[extent.index_of(center)] { return }
+  prove not extent.is_tile_corner(center)
+  diamond = Diamond.around(center)
+  proof geometry.only_corners_have_no_diamond(extent, diamond)
+  [first, second] = diamond.apexes()
+  prove if is_forced(extent, center) and extent.has(first) { is_forced(extent, first) }
+  prove if is_forced(extent, center) and extent.has(second) { is_forced(extent, second) }
+  if is_lacking(extent, is_vertex, first) { add_vertex(extent, edit is_vertex, first, edit added) }
+  if is_lacking(extent, is_vertex, second) {
+    add_vertex(extent, edit is_vertex, second, edit added)
+  }
+
+  mark_center(extent, edit is_vertex, diamond)
   added.push(center)
+}
+
+// Whether a diamond could be split without forcing any other.
+inline fn Mesh.has_apexes(self, diamond: Diamond) -> Bool {
+  proved require diamond.is_placed()
+  claim result == has_apexes(@extent, @is_vertex, diamond)
+
+  [first, second] = diamond.apexes()
+  not (is_lacking(@extent, @is_vertex, first) or is_lacking(@extent, @is_vertex, second))
+}
+
+inline fn Mesh.split_alone(edit self, diamond: Diamond) {
+  proved require @extent.has_diamond(diamond), has_apexes(@extent, @is_vertex, diamond)
+  claim @extent == old @extent
+  claim every point: Point {
+    @includes(point) == ((old self).includes(point) or point == diamond.center)
+  }
+
+  mark_center(@extent, edit @is_vertex, diamond)
 }
 
 // An apex outside the extent is never lacking. Its triangle is either outside too, or crosses the
 // border and so exists from the start.
-fn Mesh.lacks(self, apex: Point) -> Bool { @extent.has(apex) and not @has_vertex(apex) }
+inline fn is_lacking(extent: Extent, is_vertex: [Bool], apex: Point) -> Bool {
+  claim result == (extent.has(apex) and not is_among(extent, is_vertex, apex))
+
+  extent.has(apex) and not is_vertex[extent.index_of(apex)]
+}
+
+inline fn mark_center(extent: Extent, edit is_vertex: [Bool], diamond: Diamond) {
+  proved require is_joined(extent, is_vertex)
+  proved require extent.has_diamond(diamond), has_apexes(extent, is_vertex, diamond)
+  claim is_joined(extent, is_vertex)
+  claim every point: Point {
+    is_among(extent, is_vertex, point)
+      == (is_among(extent, old is_vertex, point) or point == diamond.center)
+  }
+
+  prove every other: Diamond {
+    if other.is_placed() and other.center == diamond.center { other == diamond }
+  } by {
+    geometry.diamond_is_unique(other, diamond)
+  }
+
+  mark(extent, edit is_vertex, diamond.center)
+}
+
+inline fn mark(extent: Extent, edit is_vertex: [Bool], vertex: Point) {
+  proved require extent.has(vertex)
+  claim every point: Point {
+    is_among(extent, is_vertex, point)
+      == (is_among(extent, old is_vertex, point) or point == vertex)
+  }
+
+  proof geometry.index_is_unique(extent, vertex)
+  is_vertex[extent.index_of(vertex)] = true
+}
 
 // Visits the triangles that aren't split, which cover the extent.
 pub fn Mesh.each_triangle<E>(self, visit: fn(Triangle) fails E) {

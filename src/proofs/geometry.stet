@@ -65,3 +65,121 @@ pub proof fn corners_are_coarsest(extent: Extent, point: Point) {
   multiples.spacing(0, point.x, extent.size)
   multiples.spacing(0, point.y, extent.size)
 }
+
+pub proof fn index_is_unique(extent: Extent, point: Point) {
+  require extent.has(point)
+
+  claim 0 <= extent.index_of(point) < extent.sample_count()
+  claim every other: Point {
+    if extent.has(other) and other != point { extent.index_of(other) != extent.index_of(point) }
+  }
+}
+
+pub proof fn diamond_is_unique(a: Diamond, b: Diamond) {
+  require a.is_placed(), b.is_placed(), a.center == b.center
+
+  claim a == b
+
+  multiples.finer(a.center.x, a.reach(), b.reach())
+  multiples.finer(a.center.y, a.reach(), b.reach())
+  multiples.finer(a.center.x, b.reach(), a.reach())
+  multiples.finer(a.center.y, b.reach(), a.reach())
+}
+
+pub proof fn only_corners_have_no_diamond(extent: Extent, diamond: Diamond) {
+  require diamond.is_placed(), extent.has(diamond.center)
+
+  claim extent.has_diamond(diamond) == not extent.is_tile_corner(diamond.center)
+
+  size_is_a_reach(extent)
+  corners_are_coarsest(extent, diamond.center)
+  multiples.finer(diamond.center.x, diamond.reach(), extent.size)
+  multiples.finer(diamond.center.y, diamond.reach(), extent.size)
+}
+
+pub proof fn roots_are_placed(extent: Extent) {
+  claim extent.roots()[0].is_placed() and extent.roots()[1].is_placed()
+  claim extent.leads_to(extent.roots()[0]) and extent.leads_to(extent.roots()[1])
+
+  size_is_a_reach(extent)
+  multiples.parity(0, extent.size)
+  multiples.neighbors(0, extent.size)
+}
+
+pub proof fn halves_are_placed(triangle: Triangle) {
+  require triangle.is_placed(), not triangle.is_smallest()
+
+  claim triangle.halves()[0].is_placed() and triangle.halves()[1].is_placed()
+
+  (Point { x, y }, reach) = (triangle.apex, triangle.reach())
+  if triangle.leg.x == 0 or triangle.leg.y == 0 {
+    prove is_reach(reach / 2) and reach / 2 * 2 == reach
+    multiples.parity(x, reach / 2)
+    multiples.parity(y, reach / 2)
+    multiples.neighbors(x, reach / 2)
+    multiples.neighbors(y, reach / 2)
+  } else {
+    multiples.neighbors(x, reach)
+    multiples.neighbors(y, reach)
+  }
+}
+
+pub proof fn halves_share_corners(triangle: Triangle) {
+  require triangle.is_placed(), not triangle.is_smallest()
+
+  spec apex = triangle.corners()[0]
+  spec first = triangle.corners()[1]
+  spec second = triangle.corners()[2]
+  spec middle = triangle.middle()
+  claim 2 * middle.x == first.x + second.x and 2 * middle.y == first.y + second.y
+  claim triangle.halves()[0].corners() == [middle, apex, first]
+  claim triangle.halves()[1].corners() == [middle, second, apex]
+
+  prove (triangle.leg.x + triangle.leg.y) % 2 == 0
+}
+
+// A piece is placed too, and is no further out than the triangle that it's made from.
+pub proof fn pieces_stay_within(extent: Extent, triangle: Triangle, piece: Triangle) {
+  require triangle.is_placed(), triangle.leads_to(piece)
+  decreases triangle.leg.x.abs() + triangle.leg.y.abs() + triangle.reach()
+
+  claim piece.is_placed()
+  claim if extent.has_all_of(triangle) { extent.has_all_of(piece) }
+  claim if extent.overlaps(piece) { extent.overlaps(triangle) }
+
+  if triangle != piece {
+    halves_are_placed(triangle)
+    halves_share_corners(triangle)
+    [first, second] = triangle.halves()
+    pieces_stay_within(extent, if first.leads_to(piece) { first } else { second }, piece)
+  }
+}
+
+pub proof fn pieces_lead_on(triangle: Triangle, piece: Triangle, smaller: Triangle) {
+  require triangle.leads_to(piece), piece.leads_to(smaller)
+  decreases triangle.leg.x.abs() + triangle.leg.y.abs() + triangle.reach()
+
+  claim triangle.leads_to(smaller)
+
+  if triangle != piece {
+    [first, second] = triangle.halves()
+    pieces_lead_on(if first.leads_to(piece) { first } else { second }, piece, smaller)
+  }
+}
+
+pub proof fn halves_are_in_tile(extent: Extent, triangle: Triangle) {
+  require extent.leads_to(triangle)
+
+  claim triangle.is_placed()
+  claim if not triangle.is_smallest() {
+    extent.leads_to(triangle.halves()[0]) and extent.leads_to(triangle.halves()[1])
+  }
+
+  roots_are_placed(extent)
+  root = if extent.roots()[0].leads_to(triangle) { extent.roots()[0] } else { extent.roots()[1] }
+  pieces_stay_within(extent, root, triangle)
+  if not triangle.is_smallest() {
+    pieces_lead_on(root, triangle, triangle.halves()[0])
+    pieces_lead_on(root, triangle, triangle.halves()[1])
+  }
+}
