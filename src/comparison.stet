@@ -30,7 +30,7 @@ type TileOutcome { worst_error: Int, triangles: Int }
 fn measure_tile(grid: Grid, decoded: Terrain, number: Int) -> TileOutcome {
   (tile, origin) = (decoded.tiles[number], decoded.origin_of(number))
   heights = Surface(tile)
-  var worst = 0, triangles = 0
+  var worst = 0
   for y in 0..=heights.extent.depth {
     for x in 0..=heights.extent.width {
       real = Int(grid.heights[(origin.y + y) * grid.columns + origin.x + x])
@@ -38,8 +38,10 @@ fn measure_tile(grid: Grid, decoded: Terrain, number: Int) -> TileOutcome {
     }
   }
 
-  tile.mesh.each_triangle(_ => triangles += 1)
-  TileOutcome { worst_error: worst.ceil_div(surface.scale), triangles }
+  TileOutcome {
+    worst_error: worst.ceil_div(surface.scale),
+    triangles: tile.mesh.triangles().count(),
+  }
 }
 
 // The tolerances to compare if the user names none, starting with the finest that the grid allows.

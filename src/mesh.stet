@@ -7,6 +7,8 @@
 import ./geometry { Diamond, Extent, Point, Triangle }
 import ./sweep { Sweep }
 
+part proofs/mesh
+
 pub type Mesh { pub readonly extent: Extent, is_vertex: List<Bool> }
   claim is_joined(@extent, @is_vertex)
   claim stops_at_border(@extent, @is_vertex)
@@ -148,6 +150,8 @@ pub fn Mesh.vertex_count(self) -> Int { @is_vertex.count(is_vertex => is_vertex)
 
 // Whether a triangle that's inside the extent is split.
 pub fn Mesh.splits(self, triangle: Triangle) -> Bool {
+  claim if triangle.is_placed() and @extent.has_all_of(triangle) { result == @is_split(triangle) }
+
   not triangle.is_smallest() and @has_vertex(triangle.middle())
 }
 
@@ -260,14 +264,110 @@ inline fn mark(extent: Extent, edit is_vertex: [Bool], vertex: Point) {
   is_vertex[extent.index_of(vertex)] = true
 }
 
-// Visits the triangles that aren't split, which cover the extent.
-pub fn Mesh.each_triangle<E>(self, visit: fn(Triangle) fails E) {
-  var pending = copy @extent.roots()[..]
-  while pending.pop() is some(triangle) {
-    if @extent.has_all_of(triangle) and not @splits(triangle) {
-      visit(triangle)
-    } else if @extent.overlaps(triangle) {
-      pending.extend(triangle.halves())
+// Whether the mesh is made of this triangle, among others. That is, its tile has been split down to
+// it and no further.
+pub spec fn Mesh.has_triangle(self, triangle: Triangle) -> Bool {
+  @extent.leads_to(triangle)
+    and triangle.is_placed()
+    and @extent.has_all_of(triangle)
+    and @includes(triangle.apex)
+    and not @is_split(triangle)
+}
+
+pub spec fn Mesh.is_split(self, triangle: Triangle) -> Bool {
+  require triangle.is_placed()
+
+  not triangle.is_smallest() and @includes(triangle.middle())
+}
+
+// No vertex is on a triangle, or partway along its side, except for its own three corners.
+pub proof fn triangles_are_joined(mesh: Mesh, triangle: Triangle) {
+  require mesh.has_triangle(triangle)
+
+  claim every corner in triangle.corners() { mesh.includes(corner) }
+  claim every point: Point {
+    if mesh.includes(point) and triangle.contains(point.x, point.y) {
+      triangle.corners().has(point)
     }
+  }
+
+  geometry.roots_are_placed(mesh.extent)
+  [first, second] = mesh.extent.roots()
+  corners_are_vertices(mesh, if first.leads_to(triangle) { first } else { second }, triangle)
+  prove every point: Point {
+    if mesh.includes(point) and triangle.contains(point.x, point.y) {
+      triangle.corners().has(point)
+    }
+  } by {
+    only_corners_are_vertices(mesh, triangle, point)
+  }
+}
+
+// Every sample is in a triangle or on its sides.
+pub proof fn triangles_cover(mesh: Mesh, point: Point) {
+  require mesh.extent.has(point)
+
+  claim any triangle: Triangle {
+    mesh.has_triangle(triangle) and triangle.contains(point.x, point.y)
+  }
+
+  geometry.roots_are_placed(mesh.extent)
+  geometry.roots_cover(mesh.extent, point)
+  [first, second] = mesh.extent.roots()
+  pieces_cover(mesh, if first.contains(point.x, point.y) { first } else { second }, point)
+}
+
+// Goes through a mesh's triangles.
+pub type Triangles { pub readonly mesh: read Mesh, pending: List<Triangle> }
+  claim every triangle in @pending { @mesh.is_split_down_to(triangle) }
+
+pub spec fn Triangles.has_left(self, triangle: Triangle) -> Bool {
+  @mesh.has_triangle(triangle) and any each in @pending { each.leads_to(triangle) }
+}
+
+pub fn Mesh.triangles(self) -> Triangles {
+  claim result.mesh == self
+  claim every triangle: Triangle { result.has_left(triangle) == @has_triangle(triangle) }
+
+  proof geometry.roots_are_placed(@extent)
+  Triangles { mesh: self, pending: copy @extent.roots()[..] }
+}
+
+pub Triangles is Iterator {
+  inline fn next(edit self) -> Triangle? {
+    claim @mesh == old @mesh
+
+    // It gives only the mesh's triangles, and leaves none out.
+    claim if result is some(triangle) { @mesh.has_triangle(triangle) }
+    claim every triangle: Triangle {
+      if (old self).has_left(triangle) {
+        result == triangle or result is not none and @has_left(triangle)
+      }
+    }
+
+    while @pending.pop() is some(triangle) {
+      invariant @mesh == old @mesh
+      invariant every each in @pending { @mesh.is_split_down_to(each) }
+      invariant every piece: Triangle {
+        if (old self).has_left(piece) { @has_left(piece) }
+      }
+
+      proof geometry.halves_are_in_tile(@mesh.extent, triangle)
+      prove every piece: Triangle {
+        if @mesh.has_triangle(piece) and triangle.leads_to(piece) and piece != triangle {
+          @mesh.is_halved(triangle)
+        }
+      } by {
+        is_halved_to_reach(@mesh, triangle, piece)
+      }
+
+      if @mesh.extent.has_all_of(triangle) and not @mesh.splits(triangle) { return triangle }
+      if @mesh.extent.overlaps(triangle) {
+        proof halves_are_reached(@mesh, triangle)
+        @pending.extend(triangle.halves())
+      }
+    }
+
+    none
   }
 }

@@ -1,10 +1,6 @@
 import ./plain
 
-fn Mesh.corners(self) -> List<plain.Corners> {
-  var triangles = List<plain.Corners>()
-  @each_triangle(triangle => triangles.push(triangle.corners()))
-  triangles
-}
+fn Mesh.corners(self) -> List<plain.Corners> { @triangles().map(triangle => triangle.corners()) }
 
 fn expect_sound(mesh: Mesh) {
   triangles = mesh.corners()

@@ -45,7 +45,7 @@ fn object_of(terrain: Terrain, number: Int, first_vertex: Int) -> List<u8> {
     }
   }
 
-  tile.mesh.each_triangle(triangle => {
+  for triangle in tile.mesh.triangles() {
     // A face's corners go counterclockwise when it's seen from above.
     [apex, first, second] = triangle.corners()
     out.push('f')
@@ -55,7 +55,7 @@ fn object_of(terrain: Terrain, number: Int, first_vertex: Int) -> List<u8> {
     }
 
     out.push('\n')
-  })
+  }
 
   out
 }

@@ -33,8 +33,12 @@ pub fn meshes(layout: Layout, grounds: [Ground]) -> List<Mesh> {
 }
 
 fn mesh_alone(extent: Extent, ground: Ground) -> Mesh {
-  var mesh = Mesh(extent), added = List<Point>()
-  Mesh(extent).each_triangle(triangle => split_unless_fits(edit mesh, ground, triangle, edit added))
+  coarsest = Mesh(extent)
+  var mesh = copy coarsest, added = List<Point>()
+  for triangle in coarsest.triangles() {
+    split_unless_fits(edit mesh, ground, triangle, edit added)
+  }
+
   fit_around(edit mesh, ground, edit added)
   mesh
 }

@@ -13,11 +13,9 @@ fn refined(grid: Grid, layout: Layout, tolerance: Tolerance) -> List<Corners> {
     ground.under_tiles(grid, layout, rounding.step_for(tolerance, 1), tolerance),
   ) {
     origin = layout.origin_of(tile)
-    mesh.each_triangle(
-      triangle => triangles.push(
-        Triangle { ..triangle, apex: triangle.apex.plus(origin) }.corners()
-      )
-    )
+    for triangle in mesh.triangles() {
+      triangles.push(Triangle { ..triangle, apex: triangle.apex.plus(origin) }.corners())
+    }
   }
 
   triangles

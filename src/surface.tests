@@ -6,14 +6,14 @@ test "the surface is exactly on the triangles" (landscape: Landscape, tolerance:
   file = terrain.encode(landscape.grid(), tolerance, landscape.tile_size())
   for decoded in terrain.decode_bytes(file).tiles {
     surface = Surface(decoded)
-    decoded.mesh.each_triangle(triangle => {
+    for triangle in decoded.mesh.triangles() {
       expect plain.is_close(
         triangle.corners(),
         0,
         corner => decoded.height_at(corner) * scale,
         sample => surface.scaled_height_at(sample),
       )
-    })
+    }
   }
 }
 

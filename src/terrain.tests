@@ -11,11 +11,11 @@ fn decode_alone(file: [u8], place: Point) -> Placed {
   terrain = decode_one(file.size, place, (start, end) => copy file[start..end])
   (only, origin) = (terrain.tiles[0], terrain.origin_of(0))
   var placed = Placed {}
-  only.mesh.each_triangle(triangle => {
+  for triangle in only.mesh.triangles() {
     [a, b, c] = triangle.corners()
     placed.triangles.push([a.plus(origin), b.plus(origin), c.plus(origin)])
     for corner in [a, b, c] { placed.heights[corner.plus(origin)] = only.height_at(corner) }
-  })
+  }
 
   placed
 }

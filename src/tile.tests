@@ -26,11 +26,11 @@ test "a tile reads back with the same mesh and levels" (landscape: Landscape, to
   for number, mesh in refine.meshes(layout, grounds) {
     tile = decode(encode(mesh, grounds[number]), mesh.extent, step)
     expect tile.mesh == mesh
-    mesh.each_triangle(triangle => {
+    for triangle in mesh.triangles() {
       for corner in triangle.corners() {
         expect tile.height_at(corner) == grounds[number].level_at(corner) * step
       }
-    })
+    }
   }
 }
 
@@ -47,8 +47,8 @@ test "any bytes are refused or make a tile" (bytes: List<u8>, step: Step) {
   // The bytes are also tried cut short, as few would end just where their tile does.
   for size in 0..=bytes.size {
     tile = decode(bytes[..size], whole, step) catch Malformed {} { continue }
-    tile.mesh.each_triangle(triangle => {
+    for triangle in tile.mesh.triangles() {
       expect Int(tile.height_at(triangle.apex)).abs() <= 2 * height.limit
-    })
+    }
   }
 }

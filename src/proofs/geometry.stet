@@ -183,3 +183,80 @@ pub proof fn halves_are_in_tile(extent: Extent, triangle: Triangle) {
     pieces_lead_on(root, triangle, triangle.halves()[1])
   }
 }
+
+// The diamond that a triangle is half of.
+pub spec fn Triangle.diamond(self) -> Diamond {
+  require @is_placed()
+
+  (x, y) = ((@leg.x + @leg.y) / 2, (@leg.y - @leg.x) / 2)
+  arm = if x > 0 or x == 0 and y > 0 { Point { x, y } } else { Point { x: -x, y: -y } }
+  Diamond { center: @middle(), arm }
+}
+
+pub proof fn diamond_has_triangle(extent: Extent, triangle: Triangle) {
+  require triangle.is_placed(), not triangle.is_smallest(), extent.has_all_of(triangle)
+
+  spec diamond = triangle.diamond()
+  spec corners = triangle.corners()
+  claim extent.has_diamond(diamond)
+  claim diamond.apexes()[0] == triangle.apex or diamond.apexes()[1] == triangle.apex
+  claim diamond.ends() == [corners[1], corners[2]] or diamond.ends() == [corners[2], corners[1]]
+
+  halves_are_placed(triangle)
+  halves_share_corners(triangle)
+  (Point { x, y }, reach) = (triangle.apex, triangle.reach())
+  if triangle.leg.x == 0 or triangle.leg.y == 0 {
+    prove is_reach(reach / 2) and reach / 2 * 2 == reach
+    multiples.difference(x, y, reach)
+    multiples.neighbors(x - y, reach)
+    multiples.difference(x, y, reach / 2)
+    multiples.parity(x, reach / 2)
+    multiples.parity(y, reach / 2)
+  }
+}
+
+pub proof fn roots_cover(extent: Extent, point: Point) {
+  require extent.has(point)
+
+  claim extent.overlaps(extent.roots()[0]) and extent.overlaps(extent.roots()[1])
+  claim extent.roots()[0].contains(point.x, point.y) or extent.roots()[1].contains(point.x, point.y)
+
+  contains_is_linear(extent.roots()[0], point.x, point.y)
+  contains_is_linear(extent.roots()[1], point.x, point.y)
+}
+
+pub proof fn halves_cover(triangle: Triangle, point: Point) {
+  require triangle.is_placed(), triangle.contains(point.x, point.y)
+
+  claim if triangle.is_smallest() {
+    triangle.corners().has(point)
+  } else {
+    triangle.halves()[0].contains(point.x, point.y)
+      or triangle.halves()[1].contains(point.x, point.y)
+  }
+
+  contains_is_linear(triangle, point.x, point.y)
+  if not triangle.is_smallest() {
+    halves_are_placed(triangle)
+    halves_share_corners(triangle)
+    contains_is_linear(triangle.halves()[0], point.x, point.y)
+    contains_is_linear(triangle.halves()[1], point.x, point.y)
+  }
+}
+
+// A sample on the border may be in both halves, of which only one is inside.
+pub proof fn halves_cover_inside(extent: Extent, triangle: Triangle, point: Point) {
+  require triangle.is_placed(), not triangle.is_smallest(), triangle.contains(point.x, point.y)
+  require extent.has(point), extent.overlaps(triangle)
+
+  spec halves = triangle.halves()
+  claim extent.overlaps(halves[0]) and halves[0].contains(point.x, point.y)
+    or extent.overlaps(halves[1]) and halves[1].contains(point.x, point.y)
+
+  halves_are_placed(triangle)
+  halves_share_corners(triangle)
+  contains_is_linear(triangle, point.x, point.y)
+  contains_is_linear(halves[0], point.x, point.y)
+  contains_is_linear(halves[1], point.x, point.y)
+  cases triangle.leg.x.sign(), triangle.leg.y.sign()
+}

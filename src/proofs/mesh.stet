@@ -1,0 +1,119 @@
+// Lemmas that get from a mesh's vertices to its triangles.
+part of mesh
+
+// Whether a triangle of the tile has a vertex at each of its corners that's inside.
+spec fn Mesh.is_split_down_to(self, triangle: Triangle) -> Bool {
+  @extent.leads_to(triangle)
+    and triangle.is_placed()
+    and every corner in triangle.corners() { not @extent.has(corner) or @includes(corner) }
+}
+
+spec fn Mesh.is_halved(self, triangle: Triangle) -> Bool {
+  triangle.is_placed()
+    and @extent.overlaps(triangle)
+    and (not @extent.has_all_of(triangle) or @is_split(triangle))
+}
+
+proof fn halves_are_reached(mesh: Mesh, triangle: Triangle) {
+  require mesh.is_split_down_to(triangle), mesh.is_halved(triangle)
+
+  claim not triangle.is_smallest()
+  claim mesh.is_split_down_to(triangle.halves()[0]) and mesh.is_split_down_to(triangle.halves()[1])
+
+  prove not triangle.is_smallest()
+
+  geometry.halves_are_in_tile(mesh.extent, triangle)
+  geometry.halves_are_placed(triangle)
+  geometry.halves_share_corners(triangle)
+  prove not mesh.extent.has(triangle.middle()) or mesh.includes(triangle.middle())
+}
+
+pub proof fn halves_stay_whole(mesh: Mesh, triangle: Triangle, half: Triangle) {
+  require triangle.is_placed(), mesh.extent.has_all_of(triangle), not triangle.is_smallest()
+  require not mesh.is_split(triangle), triangle.halves().has(half)
+
+  claim half.is_placed() and mesh.extent.has_all_of(half) and not mesh.is_split(half)
+
+  geometry.halves_are_placed(triangle)
+  geometry.halves_share_corners(triangle)
+  prove mesh.extent.has_all_of(half)
+  if not half.is_smallest() { geometry.diamond_has_triangle(mesh.extent, half) }
+}
+
+proof fn only_corners_are_vertices(mesh: Mesh, triangle: Triangle, point: Point) {
+  require triangle.is_placed(), mesh.extent.has_all_of(triangle), not mesh.is_split(triangle)
+  require mesh.includes(point), triangle.contains(point.x, point.y)
+  decreases triangle.leg.x.abs() + triangle.leg.y.abs() + triangle.reach()
+
+  claim triangle.corners().has(point)
+
+  geometry.halves_cover(triangle, point)
+  if not triangle.is_smallest() {
+    [first, second] = triangle.halves()
+    half = if first.contains(point.x, point.y) { first } else { second }
+    geometry.halves_share_corners(triangle)
+    halves_stay_whole(mesh, triangle, half)
+    only_corners_are_vertices(mesh, half, point)
+  }
+}
+
+proof fn no_piece_has_a_vertex(mesh: Mesh, triangle: Triangle, piece: Triangle) {
+  require triangle.is_placed(), mesh.extent.has_all_of(triangle), not mesh.is_split(triangle)
+  require triangle.leads_to(piece), triangle != piece
+  decreases triangle.leg.x.abs() + triangle.leg.y.abs() + triangle.reach()
+
+  claim not mesh.includes(piece.apex)
+
+  [first, second] = triangle.halves()
+  half = if first.leads_to(piece) { first } else { second }
+  halves_stay_whole(mesh, triangle, half)
+  if half != piece { no_piece_has_a_vertex(mesh, half, piece) }
+}
+
+proof fn is_halved_to_reach(mesh: Mesh, triangle: Triangle, piece: Triangle) {
+  require triangle.is_placed(),
+    triangle.leads_to(piece),
+    triangle != piece,
+    mesh.has_triangle(piece)
+
+  claim mesh.is_halved(triangle)
+
+  geometry.pieces_stay_within(mesh.extent, triangle, piece)
+  if mesh.extent.has_all_of(triangle) and not mesh.is_split(triangle) {
+    no_piece_has_a_vertex(mesh, triangle, piece)
+  }
+}
+
+proof fn corners_are_vertices(mesh: Mesh, triangle: Triangle, piece: Triangle) {
+  require mesh.is_split_down_to(triangle), triangle.leads_to(piece), mesh.has_triangle(piece)
+  decreases triangle.leg.x.abs() + triangle.leg.y.abs() + triangle.reach()
+
+  claim mesh.is_split_down_to(piece)
+
+  if triangle != piece {
+    is_halved_to_reach(mesh, triangle, piece)
+    halves_are_reached(mesh, triangle)
+    [first, second] = triangle.halves()
+    corners_are_vertices(mesh, if first.leads_to(piece) { first } else { second }, piece)
+  }
+}
+
+proof fn pieces_cover(mesh: Mesh, triangle: Triangle, point: Point) {
+  require mesh.is_split_down_to(triangle), mesh.extent.has(point)
+  require mesh.extent.overlaps(triangle), triangle.contains(point.x, point.y)
+  decreases triangle.leg.x.abs() + triangle.leg.y.abs() + triangle.reach()
+
+  claim any piece: Triangle {
+    mesh.has_triangle(piece) and piece.contains(point.x, point.y)
+  }
+
+  if mesh.is_halved(triangle) {
+    halves_are_reached(mesh, triangle)
+    geometry.halves_cover_inside(mesh.extent, triangle, point)
+    [first, second] = triangle.halves()
+    is_first = mesh.extent.overlaps(first) and first.contains(point.x, point.y)
+    pieces_cover(mesh, if is_first { first } else { second }, point)
+  } else {
+    prove mesh.has_triangle(triangle)
+  }
+}
