@@ -38,14 +38,17 @@ spec fn Ground.is_close(self, triangle: Triangle, x: Int, y: Int) -> Bool {
 
 // Whether every sample in the triangle or on its sides is within the tolerance of the plane through
 // its rounded corners.
-pub fn Ground.fits(self, triangle: Triangle) -> Bool {
-  claim if triangle.is_aligned() {
-    result == every y: Int {
-      every x: Int {
-        if triangle.contains(x, y) { @is_close(triangle, x, y) }
-      }
+pub spec fn Ground.is_close_to(self, triangle: Triangle) -> Bool {
+  every y: Int {
+    every x: Int {
+      if triangle.contains(x, y) { @is_close(triangle, x, y) }
     }
   }
+}
+
+pub fn Ground.fits(self, triangle: Triangle) -> Bool {
+  proved require triangle.is_aligned()
+  claim result == @is_close_to(triangle)
 
   [apex, first, second] = triangle.corners()
   leg = triangle.leg
@@ -64,11 +67,9 @@ pub fn Ground.fits(self, triangle: Triangle) -> Bool {
   prove base + second_rise == @rounded(apex.x - leg.y, apex.y + leg.x)
   (top, bottom) = triangle.row_span()
   for y in top..bottom + 1 {
-    invariant if triangle.is_aligned() {
-      every row in top..y {
-        every x: Int {
-          if triangle.contains(x, row) { @is_close(triangle, x, row) }
-        }
+    invariant every row in top..y {
+      every x: Int {
+        if triangle.contains(x, row) { @is_close(triangle, x, row) }
       }
     }
 

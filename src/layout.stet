@@ -3,6 +3,15 @@
 import ./geometry { Extent, Point, TileSize }
 import ./grid { Count }
 
+part proofs/layout
+
+pub const directions = [
+  Point { x: 1, y: 0 },
+  Point { x: 0, y: 1 },
+  Point { x: -1, y: 0 },
+  Point { x: 0, y: -1 },
+]
+
 pub data Layout { columns: Count, rows: Count, tile_size: TileSize }
 
 pub fn Layout.tile_columns(self) -> Int { (@columns - 1).ceil_div(@tile_size) }
@@ -24,6 +33,11 @@ pub fn Layout.neighbor_of(self, tile: Int, direction: Point) -> Int? {
   @tile_at(@place_of(tile).plus(direction))
 }
 
+// Returns what a tile's point is called in the neighbor in that direction.
+pub fn Layout.seen_from(self, direction: Point, point: Point) -> Point {
+  Point { x: point.x - direction.x * @tile_size, y: point.y - direction.y * @tile_size }
+}
+
 // Returns the grid's sample that is a tile's (0, 0).
 pub fn Layout.origin_of(self, tile: Int) -> Point {
   place = @place_of(tile)
@@ -37,4 +51,21 @@ pub fn Layout.extent_of(self, tile: Int) -> Extent {
     width: min(@tile_size, @columns - 1 - origin.x),
     depth: min(@tile_size, @rows - 1 - origin.y),
   }
+}
+
+pub spec fn Layout.has_tile(self, tile: Int) -> Bool { 0 <= tile < @tile_count() }
+
+// Whether a point of one tile and a point of another are the same sample of the grid.
+pub spec fn Layout.is_same_sample(
+  self,
+  tile: Int,
+  point: Point,
+  other: Int,
+  theirs: Point,
+) -> Bool {
+  @has_tile(tile)
+    and @extent_of(tile).has(point)
+    and @has_tile(other)
+    and @extent_of(other).has(theirs)
+    and @origin_of(tile).plus(point) == @origin_of(other).plus(theirs)
 }

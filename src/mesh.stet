@@ -157,7 +157,7 @@ pub fn Mesh.splits(self, triangle: Triangle) -> Bool {
 
 // Makes a sample a vertex, along with all that this forces, and pushes each new vertex on `added`.
 pub fn Mesh.split(edit self, center: Point, edit added: List<Point>) {
-  require @extent.has(center)
+  proved require @extent.has(center)
   claim @extent == old @extent and @includes(center)
   claim every point: Point {
     if (old self).includes(point) { @includes(point) }

@@ -7,12 +7,46 @@
 import parallel
 import ./geometry { Diamond, Extent, Point, Triangle }
 import ./ground { Ground }
-import ./layout { Layout }
+import ./layout { Layout, directions, edge_is_shared, neighbors_are_mutual, only_edges_are_shared }
 import ./mesh { Mesh }
+
+part proofs/refine
+
+// Whether each of a mesh's triangles is close to the ground, or has no sample but its corners.
+pub spec fn follows(mesh: Mesh, ground: Ground) -> Bool {
+  every triangle: Triangle { is_settled(mesh, ground, triangle) }
+}
+
+pub spec fn is_settled(mesh: Mesh, ground: Ground, triangle: Triangle) -> Bool {
+  not mesh.has_triangle(triangle) or triangle.is_smallest() or ground.is_close_to(triangle)
+}
+
+pub spec fn has_each_extent(layout: Layout, meshes: [Mesh]) -> Bool {
+  meshes.size == layout.tile_count()
+    and every tile in 0..meshes.size { meshes[tile].extent == layout.extent_of(tile) }
+}
+
+// Whether a sample that's a vertex of one tile is a vertex of each tile that has it.
+pub spec fn seams_match(layout: Layout, meshes: [Mesh]) -> Bool {
+  every tile in 0..meshes.size {
+    every other in 0..meshes.size {
+      every point: Point {
+        every theirs: Point {
+          if layout.is_same_sample(tile, point, other, theirs) and meshes[other].includes(theirs) {
+            meshes[tile].includes(point)
+          }
+        }
+      }
+    }
+  }
+}
 
 // Takes the ground under each tile, and returns each tile's mesh.
 pub fn meshes(layout: Layout, grounds: [Ground]) -> List<Mesh> {
   require grounds.size == layout.tile_count()
+  claim has_each_extent(layout, result)
+  claim every tile in 0..result.size { follows(result[tile], grounds[tile]) }
+  claim seams_match(layout, result)
 
   var meshes =
     parallel.filled_by(grounds.size, tile => mesh_alone(layout.extent_of(tile), grounds[tile]))
@@ -20,22 +54,61 @@ pub fn meshes(layout: Layout, grounds: [Ground]) -> List<Mesh> {
   // One split can set off an avalanche across the whole grid, so this only goes back to the tiles
   // that are next to a change.
   var pending = List.filled_by(meshes.size, tile => tile), added = List<Point>()
+  prove every each in 0..meshes.size { pending[each] == each }
   while pending.pop() is some(tile) {
-    for point in lacking_on_seams(layout, meshes, tile) { meshes[tile].split(point, edit added) }
-    if added.is_empty() { continue }
-    fit_around(edit meshes[tile], grounds[tile], edit added)
-    for direction in directions {
-      if layout.neighbor_of(tile, direction) is some(neighbor) { pending.push(neighbor) }
+    invariant has_each_extent(layout, meshes) and added.is_empty()
+    invariant every each in pending { layout.has_tile(each) }
+    invariant every each in 0..meshes.size { follows(meshes[each], grounds[each]) }
+    invariant every each in 0..meshes.size {
+      pending.has(each) or has_all_on_seams(layout, meshes, each)
+    }
+
+    spec before = meshes
+    lacking = lacking_on_seams(layout, meshes, tile)
+    if lacking.is_empty() { continue }
+    split_all(edit meshes[tile], grounds[tile], lacking, edit added)
+    push_neighbors(layout, tile, edit pending)
+    prove every direction in directions {
+      if layout.neighbor_of(tile, direction) is some(other) { layout.has_tile(other) }
+    } by {
+      neighbors_are_mutual(layout, tile, direction)
+    }
+
+    prove every each in 0..meshes.size {
+      pending.has(each) or has_all_on_seams(layout, meshes, each)
+    } by {
+      only_neighbors_notice(layout, before, meshes, tile, each)
     }
   }
 
+  proof seams_are_done(layout, meshes)
   meshes
 }
 
+fn push_neighbors(layout: Layout, tile: Int, edit pending: List<Int>) {
+  proved require layout.has_tile(tile)
+  claim every each: Int {
+    pending.has(each)
+      == ((old pending).has(each)
+        or any direction in directions { layout.neighbor_of(tile, direction) == each })
+  }
+
+  for direction in directions {
+    if layout.neighbor_of(tile, direction) is some(neighbor) { pending.push(neighbor) }
+  }
+}
+
 fn mesh_alone(extent: Extent, ground: Ground) -> Mesh {
+  claim result.extent == extent and follows(result, ground)
+
   coarsest = Mesh(extent)
   var mesh = copy coarsest, added = List<Point>()
   for triangle in coarsest.triangles() {
+    invariant _rest.mesh == coarsest and mesh.extent == extent and are_new_vertices(mesh, added)
+    invariant every each: Triangle {
+      _rest.has_left(each) or is_in_hand(mesh, ground, added, each)
+    }
+
     split_unless_fits(edit mesh, ground, triangle, edit added)
   }
 
@@ -43,10 +116,48 @@ fn mesh_alone(extent: Extent, ground: Ground) -> Mesh {
   mesh
 }
 
+// Makes some samples vertices, and then fits the mesh to the ground again.
+fn split_all(edit mesh: Mesh, ground: Ground, points: [Point], edit added: List<Point>) {
+  proved require follows(mesh, ground), added.is_empty()
+  proved require every point in points { mesh.extent.has(point) }
+  claim follows(mesh, ground), added.is_empty(), has_grown(old mesh, mesh)
+  claim every point in points { mesh.includes(point) }
+
+  for at, point in points {
+    invariant has_grown(old mesh, mesh) and are_new_vertices(mesh, added)
+    invariant every each: Triangle { is_in_hand(mesh, ground, added, each) }
+    invariant every each in points[..at] { mesh.includes(each) }
+
+    mesh.split(point, edit added)
+  }
+
+  fit_around(edit mesh, ground, edit added)
+}
+
 // Tests the triangles around each new vertex, including the vertices that this adds.
 fn fit_around(edit mesh: Mesh, ground: Ground, edit added: List<Point>) {
+  proved require are_new_vertices(mesh, added)
+  proved require every each: Triangle { is_in_hand(mesh, ground, added, each) }
+  claim follows(mesh, ground), added.is_empty(), has_grown(old mesh, mesh)
+
   while added.pop() is some(vertex) {
-    for triangle in Diamond.around(vertex).quarters() {
+    invariant has_grown(old mesh, mesh) and are_new_vertices(mesh, added)
+    invariant every each: Triangle { is_in_hand(mesh, ground, added, each) }
+
+    diamond = Diamond.around(vertex)
+    quarters = diamond.quarters()
+    prove every each: Triangle {
+      if each.is_placed() and each.apex == vertex { quarters.has(each) }
+    } by {
+      geometry.triangle_is_a_quarter(each, diamond)
+    }
+
+    for at, triangle in quarters {
+      invariant has_grown(old mesh, mesh) and are_new_vertices(mesh, added)
+      invariant every each: Triangle {
+        quarters[at..].has(each) or is_in_hand(mesh, ground, added, each)
+      }
+
       if mesh.extent.has_all_of(triangle) {
         split_unless_fits(edit mesh, ground, triangle, edit added)
       }
@@ -55,33 +166,57 @@ fn fit_around(edit mesh: Mesh, ground: Ground, edit added: List<Point>) {
 }
 
 fn split_unless_fits(edit mesh: Mesh, ground: Ground, triangle: Triangle, edit added: List<Point>) {
+  proved require triangle.is_aligned(),
+    mesh.extent.has_all_of(triangle),
+    are_new_vertices(mesh, added)
+  claim has_grown(old mesh, mesh), are_new_vertices(mesh, added), is_settled(mesh, ground, triangle)
+  claim every each: Triangle {
+    if is_in_hand(old mesh, ground, old added, each) { is_in_hand(mesh, ground, added, each) }
+  }
+
   if triangle.is_smallest() or mesh.splits(triangle) or ground.fits(triangle) { return }
   mesh.split(triangle.middle(), edit added)
 }
 
-const directions = [
-  Point { x: 1, y: 0 },
-  Point { x: 0, y: 1 },
-  Point { x: -1, y: 0 },
-  Point { x: 0, y: -1 },
-]
-
 // Returns the samples on a tile's edges that are vertices of its neighbors, but not yet its own.
 fn lacking_on_seams(layout: Layout, meshes: [Mesh], tile: Int) -> List<Point> {
+  proved require has_each_extent(layout, meshes), layout.has_tile(tile)
+  claim every point in result { meshes[tile].extent.has(point) }
+  claim every direction in directions {
+    every point: Point {
+      if is_lacking(layout, meshes, tile, direction, point) { result.has(point) }
+    }
+  }
+
   var lacking = List<Point>()
   mesh = meshes[tile]
-  for direction in directions {
+  for at, direction in directions {
+    invariant every point in lacking { mesh.extent.has(point) }
+    invariant every done in directions[..at] {
+      every point: Point {
+        if is_lacking(layout, meshes, tile, done, point) { lacking.has(point) }
+      }
+    }
+
     neighbor = layout.neighbor_of(tile, direction) else continue
-    offset = Point { x: direction.x * layout.tile_size, y: direction.y * layout.tile_size }
+    proof neighbors_are_mutual(layout, tile, direction)
+    proof edge_is_shared(layout, tile, direction, neighbor)
+    spec earlier = lacking
+    edge = if direction.x + direction.y > 0 { layout.tile_size } else { 0 }
     runs_east = direction.x == 0
-    for along in 0..=if runs_east { mesh.extent.width } else { mesh.extent.depth } {
-      point = if runs_east {
-        Point { x: along, y: max(offset.y, 0) }
-      } else {
-        Point { x: max(offset.x, 0), y: along }
+    for along in 0..1 + if runs_east { mesh.extent.width } else { mesh.extent.depth } {
+      invariant every point in lacking { mesh.extent.has(point) }
+      invariant every point in earlier { lacking.has(point) }
+      invariant every point: Point {
+        if is_lacking(layout, meshes, tile, direction, point)
+            and (if runs_east { point.x } else { point.y }) < along {
+          lacking.has(point)
+        }
       }
 
-      if meshes[neighbor].has_vertex(point.minus(offset)) and not mesh.has_vertex(point) {
+      point = if runs_east { Point { x: along, y: edge } } else { Point { x: edge, y: along } }
+      if meshes[neighbor].has_vertex(layout.seen_from(direction, point))
+          and not mesh.has_vertex(point) {
         lacking.push(point)
       }
     }

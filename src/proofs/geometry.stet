@@ -260,3 +260,16 @@ pub proof fn halves_cover_inside(extent: Extent, triangle: Triangle, point: Poin
   contains_is_linear(halves[1], point.x, point.y)
   cases triangle.leg.x.sign(), triangle.leg.y.sign()
 }
+
+pub proof fn triangle_is_a_quarter(triangle: Triangle, diamond: Diamond) {
+  require triangle.is_placed(), diamond.is_placed(), triangle.apex == diamond.center
+
+  claim diamond.quarters().has(triangle)
+
+  Point { x, y } = triangle.apex
+  multiples.finer(x, triangle.reach(), diamond.reach())
+  multiples.finer(y, triangle.reach(), diamond.reach())
+  multiples.finer(x, diamond.reach(), triangle.reach())
+  multiples.finer(y, diamond.reach(), triangle.reach())
+  prove triangle.reach() == diamond.reach()
+}

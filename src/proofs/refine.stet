@@ -1,0 +1,90 @@
+// What stays true while meshes are being refined.
+part of refine
+
+spec fn has_grown(before: Mesh, after: Mesh) -> Bool {
+  after.extent == before.extent and every point: Point {
+    if before.includes(point) { after.includes(point) }
+  }
+}
+
+spec fn are_new_vertices(mesh: Mesh, added: [Point]) -> Bool {
+  every point in added {
+    mesh.includes(point) and not mesh.extent.is_tile_corner(point)
+  }
+}
+
+// Whether a triangle needs no test, or will get one along with the others around its apex.
+spec fn is_in_hand(mesh: Mesh, ground: Ground, added: [Point], triangle: Triangle) -> Bool {
+  is_settled(mesh, ground, triangle) or added.has(triangle.apex)
+}
+
+spec fn is_lacking(
+  layout: Layout,
+  meshes: [Mesh],
+  tile: Int,
+  direction: Point,
+  point: Point,
+) -> Bool {
+  layout.has_tile(tile)
+    and directions.has(direction)
+    and meshes.get(tile) is some(mesh)
+    and mesh.extent.has(point)
+    and layout.is_on_edge(direction, point)
+    and layout.neighbor_of(tile, direction) is some(other)
+    and meshes.get(other) is some(neighbor)
+    and neighbor.includes(layout.seen_from(direction, point))
+    and not mesh.includes(point)
+}
+
+spec fn has_all_on_seams(layout: Layout, meshes: [Mesh], tile: Int) -> Bool {
+  every direction in directions {
+    every point: Point { not is_lacking(layout, meshes, tile, direction, point) }
+  }
+}
+
+proof fn only_neighbors_notice(
+  layout: Layout,
+  before: [Mesh],
+  after: [Mesh],
+  tile: Int,
+  other: Int,
+) {
+  require has_each_extent(layout, before), layout.has_tile(tile), layout.has_tile(other)
+  require after.size == before.size,
+    after == before.with_item_at(tile, after[tile]),
+    has_grown(before[tile], after[tile])
+
+  claim every direction in directions {
+    every point: Point {
+      if is_lacking(layout, after, other, direction, point) {
+        is_lacking(layout, before, other, direction, point)
+          or other != tile and any back in directions { layout.neighbor_of(tile, back) == other }
+      }
+    }
+  } by {
+    neighbors_are_mutual(layout, other, direction)
+    prove directions.has(direction.turned().turned())
+  }
+}
+
+proof fn seams_are_done(layout: Layout, meshes: [Mesh]) {
+  require has_each_extent(layout, meshes)
+  require every tile in 0..meshes.size { has_all_on_seams(layout, meshes, tile) }
+
+  claim seams_match(layout, meshes)
+
+  prove every tile in 0..meshes.size {
+    every other in 0..meshes.size {
+      every point: Point {
+        every theirs: Point {
+          if layout.is_same_sample(tile, point, other, theirs) and meshes[other].includes(theirs) {
+            meshes[tile].includes(point)
+          }
+        }
+      }
+    }
+  } by {
+    only_edges_are_shared(layout, tile, point, other, theirs)
+    prove every direction in directions { not is_lacking(layout, meshes, tile, direction, point) }
+  }
+}
