@@ -4,10 +4,13 @@
 // diamond go by the same sample, so one can't be split without the other. The mesh then stays
 // joined as long as both exist, which is why a sample only becomes a vertex along with its
 // diamond's apexes.
+import cursor
+import cursor/low_bits { Reader, Writer }
+import ./bit_stream { has_number, has_written, source }
 import ./geometry { Diamond, Extent, Point, Triangle }
-import ./sweep { Sweep }
+import ./sweep { Sweep, all_diamonds }
 
-part proofs/mesh
+part splits, proofs/mesh
 
 pub type Mesh { pub readonly extent: Extent, is_vertex: List<Bool> }
   claim is_joined(@extent, @is_vertex)
@@ -119,25 +122,6 @@ pub fn Mesh.new(extent: Extent) -> Mesh {
   }
 
   Mesh { extent, is_vertex }
-}
-
-// Builds a mesh by asking whether to split each diamond, from the largest to the smallest. It only
-// asks about those whose split would force no other, so any answers make a mesh that's joined.
-pub inline fn Mesh.by_asking<E>(extent: Extent, should_split: fn(Point) -> Bool fails E) -> Mesh {
-  claim if succeeds { result.extent == extent }
-
-  var mesh = Mesh(extent)
-  for diamond in Sweep(extent) {
-    invariant mesh.extent == extent and _rest.extent == extent
-
-    if mesh.has_apexes(diamond)
-        and not mesh.has_vertex(diamond.center)
-        and should_split(diamond.center) {
-      mesh.split_alone(diamond)
-    }
-  }
-
-  mesh
 }
 
 pub fn Mesh.has_vertex(self, point: Point) -> Bool {

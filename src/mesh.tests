@@ -36,10 +36,14 @@ test "a mesh stays joined after any splits" (width: Side, depth: Side, samples: 
   expect_sound(mesh)
 }
 
-test "any answers make a joined mesh" (width: Side, depth: Side, refusals: List<u8>) {
-  var asked = 0
-  expect_sound(Mesh.by_asking(Extent { size: 16, width, depth }, _ => {
-    asked += 1
-    not refusals.any(refusal => refusal == asked)
-  }))
+test "any bits make a joined mesh" (width: Side, depth: Side, refusals: List<u8>) {
+  // Most are ones, or few diamonds would have a bit at all.
+  var out = Writer.new()
+  for asked in 1..=17 * 17 {
+    out.put(Int(not refusals.any(refusal => refusal == asked)), 1)
+  }
+
+  bits = out.finish()
+  var input = low_bits.reader(bits)
+  expect_sound(Mesh.read(edit input, Extent { size: 16, width, depth }))
 }

@@ -12,19 +12,12 @@ pub type Sweep { pub readonly extent: Extent, reach: Int, is_diagonal: Bool, nex
   claim is_in_step(@extent.size, @reach, @is_diagonal, @next_up)
 
 pub fn Sweep.new(extent: Extent) -> Sweep {
-  claim result.extent == extent
+  claim result.extent == extent and result.remaining() == all_diamonds(extent)
   claim every point: Point {
     if extent.has(point) { result.is_done(point) == extent.is_tile_corner(point) }
   }
 
-  reach = extent.size / 2
-  proof {
-    geometry.size_is_a_reach(extent)
-    multiples.neighbors(0, reach)
-    multiples.parity(0, reach)
-  }
-
-  sweep = row_start(extent, reach, true, reach)
+  sweep = first_row(extent)
   prove every point: Point {
     if extent.has(point) { sweep.is_done(point) == extent.is_tile_corner(point) }
   } by {
@@ -37,6 +30,12 @@ pub fn Sweep.new(extent: Extent) -> Sweep {
 pub Sweep is Iterator {
   inline fn next(edit self) -> Diamond? {
     claim @extent == old @extent
+    claim (old self).remaining() == match result {
+      some(diamond) => [diamond] + @remaining()
+      none => []
+    }
+
+    claim result is not none or @remaining().is_empty()
 
     // Each sample is visited once, after the corners of its diamond.
     claim if result is some(diamond) { (old self).is_ready_for(diamond) }
@@ -48,7 +47,7 @@ pub Sweep is Iterator {
     }
 
     while not @extent.has(@next_up.center) {
-      invariant @extent == old @extent
+      invariant @extent == old @extent and @remaining() == (old self).remaining()
       invariant every point: Point {
         if @extent.has(point) { @is_done(point) == (old self).is_done(point) }
       }
@@ -85,6 +84,21 @@ pub Sweep is Iterator {
     self = @next_in_row()
     diamond
   }
+}
+
+// The diamonds that are still to come, in order.
+pub spec fn Sweep.remaining(self) -> [Diamond] {
+  opaque
+
+  decreases (2 * @reach + Int(@is_diagonal), 2048 - @next_up.center.y, 2048 - @next_up.center.x)
+
+  if @extent.has(@next_up.center) { return [@next_up] + @next_in_row().remaining() }
+  if @is_over() { [] } else { @next_row().remaining() }
+}
+
+pub spec fn all_diamonds(extent: Extent) -> [Diamond] {
+  opaque
+  first_row(extent).remaining()
 }
 
 // Whether a sample has been visited, or is one of the tile's corners.
@@ -146,6 +160,16 @@ inline fn Sweep.next_row(self) -> Sweep {
   } else {
     row_start(@extent, @reach / 2, true, @reach / 2)
   }
+}
+
+inline fn first_row(extent: Extent) -> Sweep {
+  reach = extent.size / 2
+  proof {
+    geometry.size_is_a_reach(extent)
+    row_starts_in_step(reach, 0)
+  }
+
+  row_start(extent, reach, true, reach)
 }
 
 inline fn row_start(extent: Extent, reach: Int, is_diagonal: Bool, y: Int) -> Sweep {

@@ -1,6 +1,6 @@
 // The bits of one tile, which refer to nothing in any other.
 //
-// First come the splits: a bit for each question of `Mesh.by_asking`. Then come the levels of the
+// First come the splits: as src/splits.stet describes them. Then come the levels of the
 // vertices, with the tile's corners first and the rest in the same order, each as a correction to
 // what the vertices before it predict. Zeros fill the last byte.
 import cursor/low_bits { Reader, Writer }
@@ -24,10 +24,7 @@ pub fn Tile.height_at(self, vertex: Point) -> Rounded {
 
 pub fn encode(mesh: Mesh, ground: Ground) -> List<u8> {
   var out = Writer.new()
-  _ = Mesh.by_asking(mesh.extent, center => {
-    out.put(Int(mesh.has_vertex(center)), 1)
-    mesh.has_vertex(center)
-  })
+  mesh.write(edit out)
 
   var coder = Coder()
   _ = levels_by_asking(mesh, (vertex, predicted) => {
@@ -47,7 +44,7 @@ pub fn decode(bytes: [u8], extent: Extent, step: Step) -> Tile fails Malformed {
 }
 
 fn read_tile(edit input: Reader, extent: Extent, step: Step) -> Tile {
-  mesh = Mesh.by_asking(extent, _ => input.unsigned(1) == 1)
+  mesh = Mesh.read(edit input, extent)
 
   var coder = Coder()
   max_level = 2 * height.limit / step

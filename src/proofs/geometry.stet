@@ -75,6 +75,18 @@ pub proof fn index_is_unique(extent: Extent, point: Point) {
   }
 }
 
+pub spec fn Extent.sample_at(self, index: Int) -> Point {
+  require 0 <= index < @sample_count()
+
+  Point { x: index % (@width + 1), y: index / (@width + 1) }
+}
+
+pub proof fn index_has_a_sample(extent: Extent, index: Int) {
+  require 0 <= index < extent.sample_count()
+
+  claim extent.has(extent.sample_at(index)) and extent.index_of(extent.sample_at(index)) == index
+}
+
 pub proof fn diamond_is_unique(a: Diamond, b: Diamond) {
   require a.is_placed(), b.is_placed(), a.center == b.center
 

@@ -117,3 +117,14 @@ proof fn pieces_cover(mesh: Mesh, triangle: Triangle, point: Point) {
     prove mesh.has_triangle(triangle)
   }
 }
+
+proof fn same_vertices_same_mesh(a: Mesh, b: Mesh) {
+  require a.extent == b.extent, every point: Point { a.includes(point) == b.includes(point) }
+
+  claim a == b
+
+  prove every index in 0..a.is_vertex.size { a.is_vertex[index] == b.is_vertex[index] } by {
+    geometry.index_has_a_sample(a.extent, index)
+    prove a.includes(a.extent.sample_at(index)) == b.includes(a.extent.sample_at(index))
+  }
+}
