@@ -253,6 +253,7 @@ pub fn Extent.roots(self) -> [Triangle; 2] {
 
 // Returns those of the tile's corners that are inside, starting with (0, 0).
 pub fn Extent.tile_corners(self) -> List<Point> {
+  claim result.first() == Point { x: 0, y: 0 }
   claim every point: Point {
     result.has(point) == (@has(point) and @is_tile_corner(point))
   }

@@ -18,11 +18,15 @@ pub fn under_tiles(grid: Grid, layout: Layout, step: Step, tolerance: Tolerance)
 
 fn Ground.height_at(self, point: Point) -> Height { @heights[point.y * @stride + point.x] }
 
-pub fn Ground.level_at(self, point: Point) -> Int { rounding.level_of(@height_at(point), @step) }
+pub fn Ground.level_at(self, point: Point) -> Int {
+  claim result * @step == @rounded(point.x, point.y) and rounding.is_in_range(result, @step)
 
-spec fn Ground.real(self, x: Int, y: Int) -> Int { @heights.get(y * @stride + x) else 0 }
+  rounding.level_of(@height_at(point), @step)
+}
 
-spec fn Ground.rounded(self, x: Int, y: Int) -> Int {
+pub spec fn Ground.real(self, x: Int, y: Int) -> Int { @heights.get(y * @stride + x) else 0 }
+
+pub spec fn Ground.rounded(self, x: Int, y: Int) -> Int {
   (@real(x, y) + @step / 2).floor_div(@step) * @step
 }
 

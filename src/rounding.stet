@@ -31,9 +31,13 @@ pub fn step_for(tolerance: Tolerance, grain: Grain) -> Step {
   (2 * (tolerance / 2 / grain) + 1) * grain
 }
 
+// Whether a level is the nearest to some height, or at least no further out than one could be.
+pub spec fn is_in_range(level: Int, step: Step) -> Bool { level.abs() <= 2 * limit / step }
+
 // Returns the nearest level.
 pub fn level_of(height: Height, step: Step) -> Int {
   claim 2 * (result * step - height).abs() <= step
+  claim is_in_range(result, step)
 
   (Int(height) + step / 2).floor_div(step)
 }

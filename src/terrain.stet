@@ -29,7 +29,7 @@ pub fn encode(grid: Grid, tolerance: Tolerance, tile_size: TileSize) -> List<u8>
   layout = Layout { columns: grid.columns, rows: grid.rows, tile_size }
   grounds = ground.under_tiles(grid, layout, step, remaining)
   meshes = refine.meshes(layout, grounds)
-  tiles = parallel.filled_by(meshes.size, number => tile.encode(meshes[number], grounds[number]))
+  tiles = parallel.filled_by(meshes.size, number => Tile(meshes[number], grounds[number]).encode())
   header.write_file(Description { layout, tolerance, step, placement: grid.placement }, tiles)
 }
 

@@ -1,96 +1,246 @@
 // The bits of one tile, which refer to nothing in any other.
 //
-// First come the splits: as src/splits.stet describes them. Then come the levels of the
-// vertices, with the tile's corners first and the rest in the same order, each as a correction to
-// what the vertices before it predict. Zeros fill the last byte.
+// First come the splits, as src/splits.stet describes them. Then come the levels of the vertices,
+// with the tile's corners first and the rest in the same order, each as a correction to what the
+// vertices before it predict. Zeros fill the last byte.
 import cursor/low_bits { Reader, Writer }
+import ./bit_stream { has_written, source }
 import ./corrections { Coder }
 import ./geometry { Diamond, Extent, Point }
 import ./ground { Ground }
 import ./height
 import ./mesh { Mesh }
 import ./rounding { Rounded, Step }
-import ./sweep { Sweep }
+import ./sweep { Sweep, all_diamonds }
+
+part proofs/tile
 
 // `levels` has a place for every sample, but only those of vertices are set.
-pub type Tile { pub readonly mesh: Mesh, levels: List<i32>, step: Step }
+pub type Tile { pub readonly mesh: Mesh, levels: List<i32>, pub readonly step: Step }
+  claim are_levels_of(@mesh, @levels, @step)
 
 pub type Malformed {}
 
+pub spec fn Tile.level_at(self, point: Point) -> Int { level_in(@mesh.extent, @levels, point) }
+
+// Whether each vertex has the rounded height of the ground under it.
+pub spec fn Tile.is_on(self, ground: Ground) -> Bool {
+  every point: Point {
+    if @mesh.includes(point) { @level_at(point) * @step == ground.rounded(point.x, point.y) }
+  }
+}
+
+pub fn Tile.new(mesh: Mesh, ground: Ground) -> Tile {
+  claim result.mesh == mesh and result.step == ground.step and result.is_on(ground)
+
+  extent = mesh.extent
+  var levels = no_levels(extent)
+  for y in 0..extent.depth + 1 {
+    invariant are_levels_of(mesh, levels, ground.step)
+    invariant is_set_before(mesh, levels, ground, 0, y)
+
+    for x in 0..extent.width + 1 {
+      invariant are_levels_of(mesh, levels, ground.step)
+      invariant is_set_before(mesh, levels, ground, x, y)
+
+      point = Point { x, y }
+      if mesh.has_vertex(point) {
+        set_level(extent, edit levels, point, i32(ground.level_at(point)))
+      }
+    }
+  }
+
+  Tile { mesh, levels, step: ground.step }
+}
+
 // Returns the height of a vertex.
 pub fn Tile.height_at(self, vertex: Point) -> Rounded {
-  Rounded(@levels[@mesh.extent.index_of(vertex)] * @step)
+  claim if @mesh.extent.has(vertex) { result == @level_at(vertex) * @step }
+
+  Rounded(level_of(@mesh.extent, @levels, vertex) * @step)
 }
 
-pub fn encode(mesh: Mesh, ground: Ground) -> List<u8> {
-  var out = Writer.new()
-  mesh.write(edit out)
-
-  var coder = Coder()
-  _ = levels_by_asking(mesh, (vertex, predicted) => {
-    level = ground.level_at(vertex)
-    coder.write(edit out, i32(level - predicted))
-    i32(level)
-  })
-
-  out.finish()
+// Whether `data` is all of this tile's bits.
+pub spec fn Tile.is_in(self, data: [u8]) -> Bool {
+  opaque
+  all = all_diamonds(@mesh.extent)
+  @mesh.is_at(all, data, 0)
+    and @has_corners_at(@mesh.extent.tile_corners(), Coder(), data, @mesh.bit_count(all))
 }
 
-pub fn decode(bytes: [u8], extent: Extent, step: Step) -> Tile fails Malformed {
-  var input = low_bits.reader(bytes)
-  tile = read_tile(edit input, extent, step) catch _ { fail Malformed {} }
-  if input.align() != 0 or input.remaining() > 0 { fail Malformed {} }
-  tile
-}
+pub fn Tile.encode(self) -> List<u8> {
+  claim @is_in(result)
 
-fn read_tile(edit input: Reader, extent: Extent, step: Step) -> Tile {
-  mesh = Mesh.read(edit input, extent)
+  extent = @mesh.extent
+  var out = Writer.new(), coder = Coder()
+  @mesh.write(edit out)
 
-  var coder = Coder()
-  max_level = 2 * height.limit / step
-  levels = levels_by_asking(mesh, (_, predicted) => {
-    level = predicted + coder.read(edit input)
-    if level.abs() > max_level { fail Malformed {} }
-    i32(level)
-  })
+  corners = extent.tile_corners()
+  for at, corner in corners {
+    invariant every data: List<u8> {
+      if has_written(data, out) and @has_corners_at(corners[at..], coder, data, out.position()) {
+        @is_in(data)
+      }
+    }
 
-  Tile { mesh, levels, step }
-}
-
-// Asks for the level of each vertex in turn, given its predicted level. Writing and reading both go
-// through this, so they can't disagree on the order or the prediction.
-inline fn levels_by_asking<E>(mesh: Mesh, level_of: fn(Point, Int) -> i32 fails E) -> List<i32> {
-  extent = mesh.extent
-  var levels = List.filled(extent.sample_count(), i32(0))
-
-  // The first corner predicts the others, and 0 predicts it.
-  for corner in extent.tile_corners() {
-    levels[extent.index_of(corner)] = level_of(corner, levels[0])
+    coder.write(
+      edit out,
+      i32(Int(level_of(extent, @levels, corner)) - predict_corner(@levels, extent, corner)),
+    )
   }
 
   for diamond in Sweep(extent) {
-    center = diamond.center
-    if mesh.has_vertex(center) {
-      levels[extent.index_of(center)] = level_of(center, predict(extent, levels, diamond))
+    invariant _rest.extent == extent
+    invariant every data: List<u8> {
+      if has_written(data, out)
+          and @has_centers_at(_rest.remaining(), coder, data, out.position()) {
+        @is_in(data)
+      }
     }
+
+    if @mesh.has_vertex(diamond.center) {
+      coder.write(
+        edit out,
+        i32(Int(level_of(extent, @levels, diamond.center)) - predict(extent, @levels, diamond)),
+      )
+    }
+  }
+
+  bit_stream.finish(out)
+}
+
+pub fn decode(bytes: [u8], extent: Extent, step: Step) -> Tile fails Malformed {
+  claim if succeeds { result.mesh.extent == extent and result.step == step }
+
+  // A tile reads back as it was written.
+  claim every written: Tile {
+    if written.mesh.extent == extent and written.step == step and written.is_in(bytes) {
+      succeeds and result == written
+    }
+  }
+
+  var input = low_bits.reader(bytes)
+  prove source(input) == bytes
+  mesh = Mesh.read(edit input, extent) catch _ { fail Malformed {} }
+  levels = read_levels(edit input, mesh, step) catch _ { fail Malformed {} }
+  spare = input.remaining()
+  if spare >= 8 or (bit_stream.read(edit input, spare) catch _ { never }) != 0 { fail Malformed {} }
+  Tile { mesh, levels, step }
+}
+
+fn read_levels(edit input: Reader, mesh: Mesh, step: Step) -> List<i32> {
+  spec data = source(old input)
+  spec start = old input.position
+  claim source(input) == data
+  claim if succeeds { are_levels_of(mesh, result, step) }
+  claim every written: Tile {
+    if written.has_levels_at(mesh, step, data, start) {
+      succeeds and result == written.levels and bit_stream.ends_at(data, input.position)
+    }
+  }
+
+  extent = mesh.extent
+  var levels = no_levels(extent), coder = Coder()
+  corners = extent.tile_corners()
+  for at, corner in corners {
+    invariant source(input) == data and are_levels_of(mesh, levels, step)
+    invariant every written: Tile {
+      if written.has_levels_at(mesh, step, data, start) {
+        written.has_corners_at(corners[at..], coder, data, input.position) and every point: Point {
+          level_in(extent, levels, point)
+            == if corners[..at].has(point) { written.level_at(point) } else { 0 }
+        }
+      }
+    }
+
+    prove at == 0 or corners[..at].has(corners[0])
+    level = predict_corner(levels, extent, corner) + coder.read(edit input)
+    set_level(extent, edit levels, corner, checked(level, step))
+  }
+
+  var sweep = Sweep(extent)
+  while sweep.next() is some(diamond) {
+    invariant source(input) == data and are_levels_of(mesh, levels, step) and sweep.extent == extent
+    invariant every written: Tile {
+      if written.has_levels_at(mesh, step, data, start) {
+        written.has_centers_at(sweep.remaining(), coder, data, input.position)
+          and is_read_so_far(levels, written, sweep)
+      }
+    }
+
+    if mesh.has_vertex(diamond.center) {
+      level = predict(extent, levels, diamond) + coder.read(edit input)
+      set_level(extent, edit levels, diamond.center, checked(level, step))
+    }
+  }
+
+  prove every written: Tile {
+    if written.has_levels_at(mesh, step, data, start) { levels == written.levels }
+  } by {
+    same_levels(extent, levels, written.levels)
   }
 
   levels
 }
 
+inline fn checked(level: Int, step: Step) -> i32 fails Malformed {
+  claim succeeds == rounding.is_in_range(level, step)
+  claim if succeeds { result == level }
+
+  if level.abs() > 2 * height.limit / step { fail Malformed {} }
+  i32(level)
+}
+
+inline fn no_levels(extent: Extent) -> List<i32> {
+  claim result.size == extent.sample_count()
+  claim every point: Point { level_in(extent, result, point) == 0 }
+
+  List.filled(extent.sample_count(), i32(0))
+}
+
+inline fn level_of(extent: Extent, levels: [i32], point: Point) -> i32 {
+  claim if extent.has(point) { result == level_in(extent, levels, point) }
+
+  levels[extent.index_of(point)]
+}
+
+inline fn set_level(extent: Extent, edit levels: [i32], vertex: Point, level: i32) {
+  proved require extent.has(vertex)
+  claim every point: Point {
+    level_in(extent, levels, point)
+      == if point == vertex { Int(level) } else { level_in(extent, old levels, point) }
+  }
+
+  proof geometry.index_is_unique(extent, vertex)
+  levels[extent.index_of(vertex)] = level
+}
+
+// The first corner predicts the others, and 0 predicts it.
+inline fn predict_corner(levels: [i32], extent: Extent, corner: Point) -> Int {
+  claim result == corner_prediction(extent, levels, corner)
+
+  if corner == northwest { 0 } else { level_of(extent, levels, northwest) }
+}
+
+const northwest = Point { x: 0, y: 0 }
+
 // Returns the mean level of the corners of a vertex's diamond, with a half rounded up. Corners only
 // count in opposite pairs, so that a slope doesn't sway it. If the border cuts off both pairs, the
 // corner to the north or west stands in.
 inline fn predict(extent: Extent, levels: [i32], diamond: Diamond) -> Int {
+  proved require extent.has_diamond(diamond)
+  claim result == prediction(extent, levels, diamond)
+
   var sum = 0, pairs = 0
   for [first, second] in [diamond.ends(), diamond.apexes()] {
     if extent.has(first) and extent.has(second) {
-      sum += Int(levels[extent.index_of(first)]) + levels[extent.index_of(second)]
+      sum += Int(level_of(extent, levels, first)) + level_of(extent, levels, second)
       pairs += 1
     }
   }
 
   if pairs > 0 { return (sum + pairs) >> pairs }
   to_southeast = Point { x: diamond.arm.x.abs(), y: diamond.arm.y.abs() }
-  levels[extent.index_of(diamond.center.minus(to_southeast))]
+  proof geometry.northwest_corner_is_inside(extent, diamond)
+  level_of(extent, levels, diamond.center.minus(to_southeast))
 }

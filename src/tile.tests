@@ -8,7 +8,7 @@ fn flat_with(center: Height) -> List<u8> {
   var heights = List<Height>.filled(25, 0), mesh = Mesh(whole), added = List<Point>()
   heights[12] = center
   if center != 0 { mesh.split(Point { x: 2, y: 2 }, edit added) }
-  encode(mesh, Ground { heights, stride: 5, step: 1, tolerance: 0 })
+  Tile(mesh, Ground { heights, stride: 5, step: 1, tolerance: 0 }).encode()
 }
 
 test "the format, worked by hand" {
@@ -24,7 +24,7 @@ test "a tile reads back with the same mesh and levels" (landscape: Landscape, to
   step = rounding.step_for(tolerance, 1)
   grounds = ground.under_tiles(grid, layout, step, tolerance)
   for number, mesh in refine.meshes(layout, grounds) {
-    tile = decode(encode(mesh, grounds[number]), mesh.extent, step)
+    tile = decode(Tile(mesh, grounds[number]).encode(), mesh.extent, step)
     expect tile.mesh == mesh
     for triangle in mesh.triangles() {
       for corner in triangle.corners() {

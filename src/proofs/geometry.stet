@@ -285,3 +285,19 @@ pub proof fn triangle_is_a_quarter(triangle: Triangle, diamond: Diamond) {
   multiples.finer(y, diamond.reach(), triangle.reach())
   prove triangle.reach() == diamond.reach()
 }
+
+pub spec fn Diamond.northwest_corner(self) -> Point {
+  require @is_placed()
+
+  Point { x: @center.x - @arm.x.abs(), y: @center.y - @arm.y.abs() }
+}
+
+pub proof fn northwest_corner_is_inside(extent: Extent, diamond: Diamond) {
+  require extent.has_diamond(diamond)
+
+  claim extent.has(diamond.northwest_corner())
+
+  multiples.parity(0, diamond.reach())
+  multiples.spacing(0, diamond.center.x, diamond.reach())
+  multiples.spacing(0, diamond.center.y, diamond.reach())
+}

@@ -1,0 +1,99 @@
+// The format of a tile's levels, and what stays true while they're set or read.
+part of tile
+
+spec fn level_in(extent: Extent, levels: [i32], point: Point) -> Int {
+  opaque
+
+  claim extent.has(point) or result == 0
+  claim -(1 << 31) <= result < 1 << 31
+
+  if extent.has(point) {
+    Int(levels.get(point.y * (extent.width + 1) + point.x) else 0)
+  } else {
+    0
+  }
+}
+
+spec fn are_levels_of(mesh: Mesh, levels: [i32], step: Step) -> Bool {
+  levels.size == mesh.extent.sample_count() and every point: Point {
+    level = level_in(mesh.extent, levels, point)
+    level == 0 or mesh.includes(point) and rounding.is_in_range(level, step)
+  }
+}
+
+spec fn is_set_before(mesh: Mesh, levels: [i32], ground: Ground, x: Int, y: Int) -> Bool {
+  every point: Point {
+    if mesh.includes(point) and (point.y < y or point.y == y and point.x < x) {
+      level_in(mesh.extent, levels, point) * ground.step == ground.rounded(point.x, point.y)
+    }
+  }
+}
+
+spec fn corner_prediction(extent: Extent, levels: [i32], corner: Point) -> Int {
+  if corner == northwest { 0 } else { level_in(extent, levels, northwest) }
+}
+
+spec fn prediction(extent: Extent, levels: [i32], diamond: Diamond) -> Int {
+  require extent.has_diamond(diamond)
+
+  ([a, b], [c, d]) = (diamond.ends(), diamond.apexes())
+  ends = level_in(extent, levels, a) + level_in(extent, levels, b)
+  apexes = level_in(extent, levels, c) + level_in(extent, levels, d)
+  match (extent.has(a) and extent.has(b), extent.has(c) and extent.has(d)) {
+    (true, true) => (ends + apexes + 2).floor_div(4)
+    (true, false) => (ends + 1).floor_div(2)
+    (false, true) => (apexes + 1).floor_div(2)
+    (false, false) => level_in(extent, levels, diamond.northwest_corner())
+  }
+}
+
+// Whether `data` has the levels of these corners from bit `at` on, and then all the rest.
+spec fn Tile.has_corners_at(self, corners: [Point], coder: Coder, data: [u8], at: Int) -> Bool {
+  corner = corners.first() else return @has_centers_at(all_diamonds(@mesh.extent), coder, data, at)
+  correction =
+    i32.of(@level_at(corner) - corner_prediction(@mesh.extent, @levels, corner)) else return false
+  coder.is_at(correction, data, at)
+    and @has_corners_at(corners[1..], coder.after(correction), data, at + coder.size_of(correction))
+}
+
+// Whether `data` has the levels of these diamonds' vertices from bit `at` on, and then ends.
+spec fn Tile.has_centers_at(self, diamonds: [Diamond], coder: Coder, data: [u8], at: Int) -> Bool {
+  diamond = diamonds.first() else return bit_stream.ends_at(data, at)
+  if not (@mesh.extent.has_diamond(diamond) and @mesh.includes(diamond.center)) {
+    return @has_centers_at(diamonds[1..], coder, data, at)
+  }
+
+  correction =
+    i32.of(@level_at(diamond.center) - prediction(@mesh.extent, @levels, diamond)) else return false
+  coder.is_at(correction, data, at)
+    and @has_centers_at(
+      diamonds[1..],
+      coder.after(correction),
+      data,
+      at + coder.size_of(correction),
+    )
+}
+
+spec fn Tile.has_levels_at(self, mesh: Mesh, step: Step, data: [u8], at: Int) -> Bool {
+  @mesh == mesh and @step == step and @has_corners_at(mesh.extent.tile_corners(), Coder(), data, at)
+}
+
+spec fn is_read_so_far(levels: [i32], written: Tile, sweep: Sweep) -> Bool {
+  every point: Point {
+    level_in(sweep.extent, levels, point)
+      == if sweep.is_done(point) { written.level_at(point) } else { 0 }
+  }
+}
+
+proof fn same_levels(extent: Extent, a: [i32], b: [i32]) {
+  require a.size == extent.sample_count(), b.size == a.size
+  require every point: Point { level_in(extent, a, point) == level_in(extent, b, point) }
+
+  claim a == b
+
+  prove every index in 0..a.size { a[index] == b[index] } by {
+    geometry.index_has_a_sample(extent, index)
+    prove level_in(extent, a, extent.sample_at(index))
+      == level_in(extent, b, extent.sample_at(index))
+  }
+}
