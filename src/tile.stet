@@ -6,7 +6,7 @@
 import cursor/low_bits { Reader, Writer }
 import ./bit_stream { has_written, source }
 import ./corrections { Coder }
-import ./geometry { Diamond, Extent, Point }
+import ./geometry { Diamond, Extent, Point, Triangle }
 import ./ground { Ground }
 import ./height
 import ./mesh { Mesh }
@@ -23,10 +23,22 @@ pub type Malformed {}
 
 pub spec fn Tile.level_at(self, point: Point) -> Int { level_in(@mesh.extent, @levels, point) }
 
+pub spec fn Tile.exact_height(self, vertex: Point) -> Int { @level_at(vertex) * @step }
+
+// The height of one of the tile's triangles at a point, times the triangle's `whole_weight`.
+pub spec fn Tile.weighted_height(self, triangle: Triangle, point: Point) -> Int {
+  require triangle.is_placed()
+
+  [apex, first, second] = triangle.corners()
+  triangle.apex_weight(point.x, point.y) * @exact_height(apex)
+    + triangle.first_weight(point.x, point.y) * @exact_height(first)
+    + triangle.second_weight(point.x, point.y) * @exact_height(second)
+}
+
 // Whether each vertex has the rounded height of the ground under it.
 pub spec fn Tile.is_on(self, ground: Ground) -> Bool {
   every point: Point {
-    if @mesh.includes(point) { @level_at(point) * @step == ground.rounded(point.x, point.y) }
+    if @mesh.includes(point) { @exact_height(point) == ground.rounded(point.x, point.y) }
   }
 }
 
@@ -55,7 +67,7 @@ pub fn Tile.new(mesh: Mesh, ground: Ground) -> Tile {
 
 // Returns the height of a vertex.
 pub fn Tile.height_at(self, vertex: Point) -> Rounded {
-  claim if @mesh.extent.has(vertex) { result == @level_at(vertex) * @step }
+  claim if @mesh.extent.has(vertex) { result == @exact_height(vertex) }
 
   Rounded(level_of(@mesh.extent, @levels, vertex) * @step)
 }

@@ -97,3 +97,11 @@ proof fn same_levels(extent: Extent, a: [i32], b: [i32]) {
       == level_in(extent, b, extent.sample_at(index))
   }
 }
+
+pub proof fn corner_has_all_weight(tile: Tile, triangle: Triangle, corner: Point) {
+  require triangle.is_placed(), triangle.corners().has(corner)
+
+  claim triangle.whole_weight() > 0
+  claim tile.weighted_height(triangle, corner)
+    == tile.exact_height(corner) * triangle.whole_weight()
+}
