@@ -18,6 +18,8 @@ import ./height { Tolerance }
 import ./layout { Layout }
 import ./rounding { Step }
 
+part proofs/header
+
 const magic = "RTIN"
 const version = 1
 const checksum_size = 4
@@ -63,31 +65,74 @@ pub Damaged is Shown {
   }
 }
 
+// Whether `file` is a whole tile file with this description and these tiles' bits.
+// - It leaves out the grid's place on the map.
+pub spec fn is_file_of(file: [u8], description: Description, tiles: [List<u8>]) -> Bool {
+  size = header_size_in(file)
+  prefix_size <= size <= file.size
+    and is_header_of(file[..size], description, tiles)
+    and file.size == size + total_size(tiles)
+    and has_tiles(file, size, file.load_le32(size - checksum_size), tiles)
+}
+
 // Returns a whole file, given the bits of each tile.
 pub fn write_file(description: Description, tiles: [List<u8>]) -> List<u8> {
   require tiles.size == description.layout.tile_count()
+  claim is_file_of(result, description, tiles)
+
+  var out = write_header(description, tiles)
+  spec header = out
+  checksum = out.load_le32(out.size - checksum_size)
+  for number, tile in tiles {
+    invariant out.starts_with(header) and out.size == header.size + total_size(tiles[..number])
+    invariant has_tiles(out, header.size, checksum, tiles[..number])
+
+    spec before = out
+    out.extend(tile)
+    out.put_le32(tile_checksum(checksum, number, tile))
+    proof one_more_tile(before, out, header.size, checksum, tiles, number)
+  }
+
+  prove out[..header.size] == header
+  out
+}
+
+fn write_header(description: Description, tiles: [List<u8>]) -> List<u8> {
+  proved require tiles.size == description.layout.tile_count()
+  claim is_header_of(result, description, tiles)
+
+  var fields = List<u8>()
+  write_description(edit fields, description)
+  spec described = fields
+  for number, tile in tiles {
+    invariant fields == described + sizes_of(tiles[..number])
+
+    leb128.put(edit fields, u64(tile.size + checksum_size))
+  }
+
+  var out = concat([magic, [version]])
+  out.put_le32(u32(prefix_size + fields.size + checksum_size))
+  out.extend(fields)
+  spec checked = out
+  out.put_le32(crc.crc32(0, out))
+  prove out[..checked.size] == checked and checked[prefix_size..] == fields
+  out
+}
+
+fn write_description(edit out: List<u8>, description: Description) {
+  proved require out.is_empty()
+  claim out.starts_with(numbers_of(description))
+    and out.size == numbers_of(description).size + placement_size
 
   Description { layout, tolerance, step, placement } = description
-  var out = concat([magic, [version, 0, 0, 0, 0]])
   for number in [layout.columns, layout.rows, layout.tile_size, tolerance, step] {
     leb128.put(edit out, u64(number))
   }
 
+  prove out == numbers_of(description)
   for number in [placement.west, placement.south, placement.cell_width, placement.cell_depth] {
     out.put_le64(number.bits())
   }
-
-  for tile in tiles { leb128.put(edit out, u64(tile.size + checksum_size)) }
-  out.store_le32(prefix_size - 4, u32(out.size + checksum_size))
-  checksum = crc.crc32(0, out)
-  out.put_le32(checksum)
-
-  for number, tile in tiles {
-    out.extend(tile)
-    out.put_le32(tile_checksum(checksum, number, tile))
-  }
-
-  out
 }
 
 fn tile_checksum(header_checksum: u32, number: Int, bits: [u8]) -> u32 {
@@ -97,6 +142,7 @@ fn tile_checksum(header_checksum: u32, number: Int, bits: [u8]) -> u32 {
 // Takes the first `prefix_size` bytes of a file, or all of a shorter one.
 pub fn size_from(prefix: [u8]) -> Size fails Damaged {
   claim never panics
+  claim if has_prefix(prefix) { succeeds and result == header_size_in(prefix) }
 
   if not prefix.starts_with(magic) { fail :not_tiles }
   if prefix.size < prefix_size { fail :truncated }
@@ -107,6 +153,14 @@ pub fn size_from(prefix: [u8]) -> Size fails Damaged {
 // Takes exactly the header's bytes.
 pub fn parse(bytes: [u8]) -> Header fails Damaged {
   claim never panics
+  claim every description: Description {
+    every tiles: List<List<u8>> {
+      if is_header_of(bytes, description, tiles)
+          and bytes.size + total_size(tiles) <= Size.largest() {
+        succeeds and result.was_read_from(bytes, description, tiles)
+      }
+    }
+  }
 
   end = bytes.size - checksum_size
   if end < prefix_size { fail :bad_header }
@@ -116,27 +170,68 @@ pub fn parse(bytes: [u8]) -> Header fails Damaged {
   var input = cursor.new(bytes[prefix_size..end])
   description = (read_description(edit input) catch _ { none }) else fail :bad_header
 
-  var offsets: List<Size> = [bytes.size], offset: Size = bytes.size
-  while not input.is_at_end() {
-    size = input.varint_size() catch _ { fail :bad_header }
-    offset = Size.of(offset + size) else fail :bad_header
-    offsets.push(offset)
-  }
-
+  offsets = read_offsets(edit input, bytes.size) else fail :bad_header
   if offsets.size - 1 != description.layout.tile_count() { fail :bad_header }
   Header { description, offsets, checksum }
 }
 
+// Reads the sizes of the tiles. Returns none if one is cut short, or they add up to too much.
+fn read_offsets(edit input: cursor.Cursor, start: Size) -> List<Size>? {
+  claim every tiles: List<List<u8>> {
+    if old input.rest == sizes_of(tiles) and start + total_size(tiles) <= Size.largest() {
+      result is some(offsets)
+        and offsets.size == tiles.size + 1
+        and are_offsets_of(offsets, start, tiles)
+    }
+  }
+
+  var offsets: List<Size> = [start], offset = start
+  while not input.is_at_end() {
+    invariant offsets.size > 0 and offsets.last() == offset
+    invariant every tiles: List<List<u8>> {
+      if old input.rest == sizes_of(tiles) and start + total_size(tiles) <= Size.largest() {
+        are_offsets_of(offsets, start, tiles) and input.rest == sizes_of(tiles[offsets.size - 1..])
+      }
+    }
+
+    prove every tiles: List<List<u8>> {
+      if offsets.size - 1 <= tiles.size
+          and input.rest == sizes_of(tiles[offsets.size - 1..])
+          and total_size(tiles) <= Size.largest() {
+        is_next_size(input.rest, tiles, offsets.size - 1)
+      }
+    } by {
+      next_size(input.rest, tiles, offsets.size - 1)
+    }
+
+    size = input.varint_size() catch _ { return none }
+    offset = try Size.of(offset + size)
+    offsets.push(offset)
+  }
+
+  offsets
+}
+
 // Returns none if a number is out of range.
 fn read_description(edit input: cursor.Cursor) -> Description? {
+  claim every written: Description {
+    size = numbers_of(written).size + placement_size
+    if (old input.rest).starts_with(numbers_of(written)) and size <= (old input.rest).size {
+      succeeds
+        and result is some(description)
+        and description.has_numbers_of(written)
+        and input.rest == (old input.rest)[size..]
+    }
+  }
+
   Description {
     layout: Layout {
-      columns: try Count.of(input.varint_size()),
-      rows: try Count.of(input.varint_size()),
-      tile_size: try TileSize.of(input.varint_size()),
+      columns: try Count.of(read_number(edit input)),
+      rows: try Count.of(read_number(edit input)),
+      tile_size: try TileSize.of(read_number(edit input)),
     },
-    tolerance: try Tolerance.of(input.varint_size()),
-    step: try Step.of(input.varint_size()),
+    tolerance: try Tolerance.of(read_number(edit input)),
+    step: try Step.of(read_number(edit input)),
     placement: Placement {
       west: F64.from_bits(input.le64()),
       south: F64.from_bits(input.le64()),
@@ -146,11 +241,25 @@ fn read_description(edit input: cursor.Cursor) -> Description? {
   }
 }
 
+fn read_number(edit input: cursor.Cursor) -> Size {
+  claim every number: Size {
+    if (old input.rest).starts_with(leb128.encoding(number)) {
+      succeeds and result == number and old input.rest == leb128.encoding(number) + input.rest
+    }
+  }
+
+  input.varint_size()
+}
+
 // Returns where a tile starts in the file. The one after the last starts at the file's end.
 pub fn Header.offset_of(self, tile: Int) -> Size { @offsets[tile] }
 
 // Takes a tile's part of the file, and returns its bits if its checksum is right.
 pub fn Header.checked_bits(self, tile: Int, bytes: [u8]) -> [u8]? {
+  claim every bits: List<u8> {
+    if is_tile_of(bytes, @checksum, tile, bits) { result == bits }
+  }
+
   end = bytes.size - checksum_size
   if end < 0 or tile_checksum(@checksum, tile, bytes[..end]) != bytes.load_le32(end) { return none }
   bytes[..end]

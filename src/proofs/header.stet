@@ -1,0 +1,124 @@
+// The format of a tile file, for the proof that one reads back.
+part of header
+
+const placement_size = 32
+
+spec fn has_prefix(bytes: [u8]) -> Bool {
+  bytes.size >= prefix_size and bytes[..4] == magic.bytes and bytes[4] == version
+}
+
+pub spec fn header_size_in(bytes: [u8]) -> Int {
+  if bytes.size >= prefix_size { Int(bytes.load_le32(prefix_size - 4)) } else { 0 }
+}
+
+spec fn numbers_of(description: Description) -> [u8] {
+  Description { layout, tolerance, step, .. } = description
+  leb128.encoding(layout.columns)
+    + leb128.encoding(layout.rows)
+    + leb128.encoding(layout.tile_size)
+    + leb128.encoding(tolerance)
+    + leb128.encoding(step)
+}
+
+pub spec fn Description.has_numbers_of(self, other: Description) -> Bool {
+  @layout == other.layout and @tolerance == other.tolerance and @step == other.step
+}
+
+spec fn sizes_of(tiles: [List<u8>]) -> [u8] {
+  tiles.flat_map(tile => leb128.encoding(tile.size + checksum_size))
+}
+
+spec fn total_size(tiles: [List<u8>]) -> Int {
+  claim result >= 0
+
+  tiles.sum(tile => tile.size + checksum_size)
+}
+
+spec fn is_header_of(bytes: [u8], description: Description, tiles: [List<u8>]) -> Bool {
+  (numbers, end) = (numbers_of(description), bytes.size - checksum_size)
+  has_prefix(bytes)
+    and header_size_in(bytes) == bytes.size
+    and tiles.size == description.layout.tile_count()
+    and prefix_size + numbers.size + placement_size <= end
+    and bytes[prefix_size..end].starts_with(numbers)
+    and bytes[prefix_size..end][numbers.size + placement_size..] == sizes_of(tiles)
+    and bytes.load_le32(end) == crc.crc32_of(0, bytes[..end])
+}
+
+spec fn is_tile_of(bytes: [u8], header_checksum: u32, number: Int, bits: [u8]) -> Bool {
+  bytes.size == bits.size + checksum_size
+    and bytes[..bits.size] == bits
+    and bytes.load_le32(bits.size) == crc.crc32_of(header_checksum +% u32.wrap(number), bits)
+}
+
+spec fn has_tile(file: [u8], start: Int, checksum: u32, tiles: [List<u8>], number: Int) -> Bool {
+  require 0 <= number < tiles.size
+
+  (from, to) = (start + total_size(tiles[..number]), start + total_size(tiles[..number + 1]))
+  0 <= from <= to <= file.size and is_tile_of(file[from..to], checksum, number, tiles[number])
+}
+
+spec fn has_tiles(file: [u8], start: Int, checksum: u32, tiles: [List<u8>]) -> Bool {
+  every number in 0..tiles.size { has_tile(file, start, checksum, tiles, number) }
+}
+
+proof fn one_more_tile(
+  before: [u8],
+  after: [u8],
+  start: Int,
+  checksum: u32,
+  tiles: [List<u8>],
+  number: Int,
+) {
+  require 0 <= number < tiles.size, start >= 0, before.size == start + total_size(tiles[..number])
+  require has_tiles(before, start, checksum, tiles[..number])
+  require after.starts_with(before),
+    is_tile_of(after[before.size..], checksum, number, tiles[number])
+
+  claim has_tiles(after, start, checksum, tiles[..number + 1])
+
+  prove every each in 0..number { has_tile(after, start, checksum, tiles[..number + 1], each) } by {
+    prove has_tile(before, start, checksum, tiles[..number], each)
+    (from, to) = (start + total_size(tiles[..each]), start + total_size(tiles[..each + 1]))
+    prove after[from..to] == before[from..to]
+  }
+}
+
+spec fn are_offsets_of(offsets: [Size], start: Int, tiles: [List<u8>]) -> Bool {
+  offsets.size <= tiles.size + 1
+    and every number in 0..offsets.size { offsets[number] == start + total_size(tiles[..number]) }
+}
+
+spec fn is_next_size(rest: [u8], tiles: [List<u8>], number: Int) -> Bool {
+  0 <= number < tiles.size
+    and total_size(tiles[..number + 1]) <= total_size(tiles)
+    and total_size(tiles[..number + 1])
+      == total_size(tiles[..number]) + tiles[number].size + checksum_size
+    and 0 < leb128.end(rest, 0) <= rest.size
+    and leb128.first(rest) == tiles[number].size + checksum_size
+    and rest[leb128.end(rest, 0)..] == sizes_of(tiles[number + 1..])
+}
+
+proof fn next_size(rest: [u8], tiles: [List<u8>], number: Int) {
+  require 0 <= number <= tiles.size, rest == sizes_of(tiles[number..]), rest.size > 0
+  require total_size(tiles) <= Size.largest()
+
+  claim is_next_size(rest, tiles, number)
+
+  prove number < tiles.size
+  prove total_size(tiles[..number + 1]) <= total_size(tiles)
+  prove rest == leb128.encoding(tiles[number].size + checksum_size) + sizes_of(tiles[number + 1..])
+}
+
+pub spec fn Header.was_read_from(
+  self,
+  bytes: [u8],
+  description: Description,
+  tiles: [List<u8>],
+) -> Bool {
+  @description.has_numbers_of(description)
+    and @offsets.size == tiles.size + 1
+    and are_offsets_of(@offsets, bytes.size, tiles)
+    and bytes.size >= checksum_size
+    and @checksum == bytes.load_le32(bytes.size - checksum_size)
+}
