@@ -257,7 +257,7 @@ pub fn Header.offset_of(self, tile: Int) -> Size { @offsets[tile] }
 // Takes a tile's part of the file, and returns its bits if its checksum is right.
 pub fn Header.checked_bits(self, tile: Int, bytes: [u8]) -> [u8]? {
   claim every bits: List<u8> {
-    if is_tile_of(bytes, @checksum, tile, bits) { result == bits }
+    if @is_part_with(tile, bytes, bits) { result == bits }
   }
 
   end = bytes.size - checksum_size

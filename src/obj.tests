@@ -35,7 +35,7 @@ test "each tile is an object, and vertices are numbered through the file" {
 
 test "a tile that's decoded alone stays in its place" {
   file = ramp()
-  alone = terrain.decode_one(file.size, Point { x: 1, y: 0 }, (start, end) => copy file[start..end])
+  alone = terrain.decode_one_from_bytes(file, Point { x: 1, y: 0 })
   expect model_of(alone) == "o tile_1_0\nv 4 2 0\nv 8 4 0\nv 4 2 4\nv 8 4 4\nf 3 4 1\nf 2 1 4\n"
 }
 

@@ -10,6 +10,8 @@ import ./refine
 import ./rounding
 import ./tile { Tile }
 
+part proofs/terrain
+
 pub type Refusal = needs_tolerance | no_such_tile(tile_columns: Int, tile_rows: Int)
 
 pub Refusal is Shown {
@@ -52,15 +54,7 @@ pub fn decode_all<E>(size: Size, read: fn(Size, Size) -> List<u8> fails E) -> Te
   if end > size { fail Damaged.truncated }
   if end < size { fail Damaged.trailing_bytes }
 
-  bytes = read(start, end)
-  tiles = parallel.filled_by(layout.tile_count(), number => {
-    decode_tile(
-      head,
-      number,
-      bytes[head.offset_of(number) - start..head.offset_of(number + 1) - start],
-    )
-  })
-
+  tiles = decode_tiles(head, read(start, end))
   Terrain {
     layout,
     placement: head.description.placement,
@@ -81,6 +75,7 @@ pub fn decode_one<E>(
     layout.tile_at(place) else fail Refusal.no_such_tile(layout.tile_columns(), layout.tile_rows())
   if head.offset_of(number + 1) > size { fail Damaged.truncated }
   only = decode_tile(head, number, read(head.offset_of(number), head.offset_of(number + 1)))
+    else fail damage_at(place)
 
   (origin, extent) = (layout.origin_of(number), layout.extent_of(number))
   rows_below = layout.rows - 1 - origin.y - extent.depth
@@ -96,15 +91,87 @@ pub fn decode_one<E>(
   }
 }
 
-fn decode_tile(head: Header, number: Int, bytes: [u8]) -> Tile fails Damaged {
-  Description { layout, step, .. } = head.description
-  place = layout.place_of(number)
-  bits = head.checked_bits(number, bytes) else fail :bad_tile(place.x, place.y)
-  tile.decode(bits, layout.extent_of(number), step) catch _ { fail :bad_tile(place.x, place.y) }
+// Takes all of a file after its header.
+fn decode_tiles(head: Header, bytes: [u8]) -> List<Tile> fails Damaged {
+  claim every file: List<u8> {
+    every bits: List<List<u8>> {
+      every written: List<Tile> {
+        if head.leads_to(file, bits)
+            and bytes == file[head.offset_of(0)..]
+            and are_bits_of(bits, written, head.description) {
+          succeeds and result == written
+        }
+      }
+    }
+  }
+
+  (layout, start) = (head.description.layout, head.offset_of(0))
+  decoded = parallel.filled_by(layout.tile_count(), number => {
+    decode_tile(
+      head,
+      number,
+      bytes[head.offset_of(number) - start..head.offset_of(number + 1) - start],
+    )
+  })
+
+  var tiles = List<Tile>()
+  tiles.reserve(decoded.size)
+  spec all = decoded
+  for number, tile in take decoded {
+    invariant tiles.size == number and every at in 0..number { all[at] == tiles[at] }
+
+    tiles.push(tile else fail damage_at(layout.place_of(number)))
+  }
+
+  tiles
 }
 
+// Returns none if the tile is damaged.
+fn decode_tile(head: Header, number: Int, bytes: [u8]) -> Tile? {
+  claim every bits: List<u8> {
+    every written: Tile {
+      if head.is_part_with(number, bytes, bits)
+          and is_tile_with(written, bits, head.description, number) {
+        result == written
+      }
+    }
+  }
+
+  Description { layout, step, .. } = head.description
+  bits = try head.checked_bits(number, bytes)
+  tile.decode(bits, layout.extent_of(number), step) catch _ { none }
+}
+
+fn damage_at(place: Point) -> Damaged { :bad_tile(place.x, place.y) }
+
 pub fn decode_bytes(file: [u8]) -> Terrain {
+  claim every description: Description {
+    every bits: List<List<u8>> {
+      every tiles: List<Tile> {
+        if header.is_file_of(file, description, bits) and are_bits_of(bits, tiles, description) {
+          succeeds and result.layout == description.layout and result.tiles == tiles
+        }
+      }
+    }
+  }
+
   decode_all(file.size, (start, end) => copy file[start..end])
+}
+
+pub fn decode_one_from_bytes(file: [u8], place: Point) -> Terrain {
+  claim every description: Description {
+    every bits: List<List<u8>> {
+      every tiles: List<Tile> {
+        if header.is_file_of(file, description, bits)
+            and are_bits_of(bits, tiles, description)
+            and description.layout.tile_at(place) is some(number) {
+          succeeds and result.tiles == [tiles[number]] and result.first_place == place
+        }
+      }
+    }
+  }
+
+  decode_one(file.size, place, (start, end) => copy file[start..end])
 }
 
 // Returns the column and row that a tile has in its file.

@@ -8,7 +8,7 @@ import ./plain { Corners }
 type Placed { triangles: List<Corners> = [], heights: Map<Point, Int> = Map() }
 
 fn decode_alone(file: [u8], place: Point) -> Placed {
-  terrain = decode_one(file.size, place, (start, end) => copy file[start..end])
+  terrain = decode_one_from_bytes(file, place)
   (only, origin) = (terrain.tiles[0], terrain.origin_of(0))
   var placed = Placed {}
   for triangle in only.mesh.triangles() {
@@ -110,7 +110,7 @@ test "one tile is read from the header and its own bytes, and is the same as amo
 
 test "one tile knows where it is on the map" {
   file = encode(hills(), 0, 4)
-  one = decode_one(file.size, Point { x: 1, y: 0 }, (start, end) => copy file[start..end])
+  one = decode_one_from_bytes(file, Point { x: 1, y: 0 })
   expect one.placement == Placement { ..hills().placement, west: 140.0, south: 240.0 }
 }
 

@@ -122,3 +122,19 @@ pub spec fn Header.was_read_from(
     and bytes.size >= checksum_size
     and @checksum == bytes.load_le32(bytes.size - checksum_size)
 }
+
+// Whether `bytes` are these bits of a tile, and the right checksum.
+pub spec fn Header.is_part_with(self, tile: Int, bytes: [u8], bits: [u8]) -> Bool {
+  is_tile_of(bytes, @checksum, tile, bits)
+}
+
+// Whether a header leads to each of these tiles' bits in the file, and then to its end.
+pub spec fn Header.leads_to(self, file: [u8], tiles: [List<u8>]) -> Bool {
+  @offsets.size == tiles.size + 1
+    and @offsets[tiles.size] == file.size
+    and @offsets[0] <= file.size
+    and every number in 0..tiles.size {
+      @offsets[0] <= @offsets[number] <= @offsets[number + 1] <= file.size
+        and @is_part_with(number, file[@offsets[number]..@offsets[number + 1]], tiles[number])
+    }
+}
