@@ -11,8 +11,7 @@ import ./terrain { Terrain }
 pub data Outcome { tolerance: Tolerance, worst_error: Int, triangles: Int, bytes: Size }
 
 pub fn measure(grid: Grid, tolerance: Tolerance, tile_size: TileSize) -> Outcome {
-  file = terrain.encode(grid, tolerance, tile_size)
-  decoded = terrain.decode_bytes(file) catch e { panic("a new file can't be decoded: {e}") }
+  (file, decoded) = terrain.round_trip(grid, tolerance, tile_size)
   tiles = parallel.filled_by(decoded.tiles.size, number => measure_tile(grid, decoded, number))
 
   var worst_error = 0

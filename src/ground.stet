@@ -1,5 +1,5 @@
 // The real heights under one tile, and the test of whether a triangle is close enough to them.
-import ./geometry { Point, Triangle }
+import ./geometry { Extent, Point, Triangle }
 import ./grid { Grid }
 import ./height { Height, Tolerance }
 import ./layout { Layout }
@@ -9,11 +9,40 @@ import ./rounding { Step }
 pub data Ground { heights: [Height], stride: Size, step: Step, tolerance: Tolerance }
 
 pub fn under_tiles(grid: Grid, layout: Layout, step: Step, tolerance: Tolerance) -> List<Ground> {
+  proved require layout.columns == grid.columns, layout.rows == grid.rows
+  claim result.size == layout.tile_count()
+  claim every tile, ground in result { ground.covers(layout.extent_of(tile)) }
+  claim every tile, ground in result {
+    ground.is_under(grid, layout, tile) and ground.step == step and ground.tolerance == tolerance
+  }
+
   List.filled_by(layout.tile_count(), tile => {
     origin = layout.origin_of(tile)
     heights = grid.heights[origin.y * grid.columns + origin.x..]
     Ground { heights, stride: grid.columns, step, tolerance }
   })
+}
+
+// Whether there's a height for each of an extent's samples.
+pub spec fn Ground.covers(self, extent: Extent) -> Bool {
+  extent.depth * @stride + extent.width < @heights.size
+}
+
+pub proof fn covers_each_sample(ground: Ground, extent: Extent, point: Point) {
+  require ground.covers(extent), extent.has(point)
+
+  claim 0 <= point.y * ground.stride and point.y * ground.stride + point.x < ground.heights.size
+}
+
+// Whether these are the grid's heights under that tile.
+pub spec fn Ground.is_under(self, grid: Grid, layout: Layout, tile: Int) -> Bool {
+  layout.has_tile(tile) and every point: Point {
+    origin = layout.origin_of(tile)
+    if layout.extent_of(tile).has(point) {
+      grid.heights.get((origin.y + point.y) * grid.columns + origin.x + point.x) is some(height)
+        and height == @real(point.x, point.y)
+    }
+  }
 }
 
 fn Ground.height_at(self, point: Point) -> Height { @heights[point.y * @stride + point.x] }

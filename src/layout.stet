@@ -40,11 +40,18 @@ pub fn Layout.seen_from(self, direction: Point, point: Point) -> Point {
 
 // Returns the grid's sample that is a tile's (0, 0).
 pub fn Layout.origin_of(self, tile: Int) -> Point {
+  require 0 <= tile < @tile_count()
+  claim never panics
+  claim 0 <= result.x < @columns - 1 and 0 <= result.y < @rows - 1
+
   place = @place_of(tile)
   Point { x: place.x * @tile_size, y: place.y * @tile_size }
 }
 
 pub fn Layout.extent_of(self, tile: Int) -> Extent {
+  require 0 <= tile < @tile_count()
+  claim never panics
+
   origin = @origin_of(tile)
   Extent {
     size: @tile_size,

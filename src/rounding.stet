@@ -42,10 +42,16 @@ pub fn level_of(height: Height, step: Step) -> Int {
   (Int(height) + step / 2).floor_div(step)
 }
 
+// Whether rounding leaves a height within the tolerance.
+pub spec fn is_near_enough(height: Int, step: Step, tolerance: Int) -> Bool {
+  ((height + step / 2).floor_div(step) * step - height).abs() <= tolerance
+}
+
 // So a triangle that has no sample but its corners always fits, and splitting can always stop.
 pub proof fn vertex_is_within_tolerance(height: Height, tolerance: Tolerance, grain: Grain) {
   require Int(height) % grain == 0
 
   claim (level_of(height, step_for(tolerance, grain)) * step_for(tolerance, grain) - height).abs()
     <= tolerance
+  claim is_near_enough(height, step_for(tolerance, grain), tolerance)
 }

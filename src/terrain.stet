@@ -5,9 +5,10 @@ import ./grid { Grid, Placement }
 import ./ground
 import ./header { Damaged, Description, Header }
 import ./height { Tolerance }
-import ./layout { Layout }
+import ./layout { Layout, place_has_tile }
 import ./refine
 import ./rounding
+import ./rules
 import ./tile { Tile }
 
 part proofs/terrain
@@ -25,14 +26,46 @@ pub Refusal is Shown {
 }
 
 pub fn encode(grid: Grid, tolerance: Tolerance, tile_size: TileSize) -> List<u8> fails Refusal {
+  claim fails == (grid.is_cut and tolerance == 0)
+  claim if succeeds {
+    is_encoding_of(result, grid, tolerance - Int(grid.is_cut), tile_size)
+  }
+
   // Dropped decimals have already used up as much as a thousandth of the tolerance.
   remaining = Tolerance.of(tolerance - Int(grid.is_cut)) else fail :needs_tolerance
-  step = rounding.step_for(remaining, rounding.grain_of(grid.heights))
+  grain = rounding.grain_of(grid.heights)
+  step = rounding.step_for(remaining, grain)
+  prove every height in grid.heights { rounding.is_near_enough(height, step, remaining) } by {
+    rounding.vertex_is_within_tolerance(height, remaining, grain)
+  }
+
   layout = Layout { columns: grid.columns, rows: grid.rows, tile_size }
   grounds = ground.under_tiles(grid, layout, step, remaining)
   meshes = refine.meshes(layout, grounds)
-  tiles = parallel.filled_by(meshes.size, number => Tile(meshes[number], grounds[number]).encode())
-  header.write_file(Description { layout, tolerance, step, placement: grid.placement }, tiles)
+  bits = parallel.filled_by(meshes.size, number => Tile(meshes[number], grounds[number]).encode())
+  description = Description { layout, tolerance, step, placement: grid.placement }
+
+  spec tiles = range_list(0, meshes.size).map(number => Tile(meshes[number], grounds[number]))
+  proof rules.follow_from_stages(grid, remaining, layout, grounds, meshes, tiles)
+  file = header.write_file(description, bits)
+  prove Contents { file, description, bits, tiles }.are_in(file)
+  file
+}
+
+// Encodes a grid, and returns the file and what's decoded from it.
+pub fn round_trip(grid: Grid, tolerance: Tolerance, tile_size: TileSize) -> (List<u8>, Terrain)
+    fails Refusal {
+  claim fails == (grid.is_cut and tolerance == 0)
+  claim decode_bytes never failed
+
+  // The decoded tiles keep SPEC.md's rules, with a thousandth to spare if decimals were dropped.
+  claim if succeeds {
+    rules.are_kept(grid, tolerance - Int(grid.is_cut), result.1.layout, result.1.tiles)
+  }
+
+  file = encode(grid, tolerance, tile_size)
+  decoded = decode_bytes(file) catch e { panic("a new file can't be decoded: {e}") }
+  (file, decoded)
 }
 
 // Some decoded tiles. `layout` and `placement` describe just those, and `first_place` is the column
@@ -93,15 +126,9 @@ pub fn decode_one<E>(
 
 // Takes all of a file after its header.
 fn decode_tiles(head: Header, bytes: [u8]) -> List<Tile> fails Damaged {
-  claim every file: List<u8> {
-    every bits: List<List<u8>> {
-      every written: List<Tile> {
-        if head.leads_to(file, bits)
-            and bytes == file[head.offset_of(0)..]
-            and are_bits_of(bits, written, head.description) {
-          succeeds and result == written
-        }
-      }
+  claim every contents: Contents {
+    if contents.is_led_to_by(head) and bytes == contents.file[head.offset_of(0)..] {
+      succeeds and result == contents.tiles
     }
   }
 
@@ -113,6 +140,18 @@ fn decode_tiles(head: Header, bytes: [u8]) -> List<Tile> fails Damaged {
       bytes[head.offset_of(number) - start..head.offset_of(number + 1) - start],
     )
   })
+
+  prove every contents: Contents {
+    if contents.is_led_to_by(head) and bytes == contents.file[start..] {
+      every number in 0..decoded.size { decoded[number] == contents.tiles[number] }
+    }
+  } by {
+    prove every number in 0..decoded.size { decoded[number] == contents.tiles[number] } by {
+      tile_is_found(contents, head, number)
+      prove bytes[head.offset_of(number) - start..head.offset_of(number + 1) - start]
+        == contents.file[head.offset_of(number)..head.offset_of(number + 1)]
+    }
+  }
 
   var tiles = List<Tile>()
   tiles.reserve(decoded.size)
@@ -145,29 +184,36 @@ fn decode_tile(head: Header, number: Int, bytes: [u8]) -> Tile? {
 fn damage_at(place: Point) -> Damaged { :bad_tile(place.x, place.y) }
 
 pub fn decode_bytes(file: [u8]) -> Terrain {
-  claim every description: Description {
-    every bits: List<List<u8>> {
-      every tiles: List<Tile> {
-        if header.is_file_of(file, description, bits) and are_bits_of(bits, tiles, description) {
-          succeeds and result.layout == description.layout and result.tiles == tiles
-        }
-      }
+  claim every contents: Contents {
+    if contents.are_in(file) {
+      succeeds and result.layout == contents.description.layout and result.tiles == contents.tiles
     }
   }
 
+  proof header_is_found(file)
   decode_all(file.size, (start, end) => copy file[start..end])
 }
 
 pub fn decode_one_from_bytes(file: [u8], place: Point) -> Terrain {
-  claim every description: Description {
-    every bits: List<List<u8>> {
-      every tiles: List<Tile> {
-        if header.is_file_of(file, description, bits)
-            and are_bits_of(bits, tiles, description)
-            and description.layout.tile_at(place) is some(number) {
-          succeeds and result.tiles == [tiles[number]] and result.first_place == place
-        }
+  // A tile that's decoded alone is the same as among the rest.
+  claim every contents: Contents {
+    if contents.are_in(file) and contents.description.layout.tile_at(place) is some(number) {
+      succeeds and result.tiles == [contents.tiles[number]] and result.first_place == place
+    }
+  }
+
+  proof header_is_found(file)
+  prove every contents: Contents {
+    every head: Header {
+      if contents.is_led_to_by(head)
+          and contents.description.layout.tile_at(place) is some(number) {
+        contents.has_tile_for(head, number)
       }
+    }
+  } by {
+    if contents.description.layout.tile_at(place) is some(number) {
+      place_has_tile(contents.description.layout, place)
+      tile_is_found(contents, head, number)
     }
   }
 

@@ -7,7 +7,7 @@ import cursor/low_bits { Reader, Writer }
 import ./bit_stream { has_written, source }
 import ./corrections { Coder }
 import ./geometry { Diamond, Extent, Point, Triangle }
-import ./ground { Ground }
+import ./ground { Ground, covers_each_sample }
 import ./height
 import ./mesh { Mesh }
 import ./rounding { Rounded, Step }
@@ -43,6 +43,9 @@ pub spec fn Tile.is_on(self, ground: Ground) -> Bool {
 }
 
 pub fn Tile.new(mesh: Mesh, ground: Ground) -> Tile {
+  proved require ground.covers(mesh.extent)
+  claim never panics
+  claim terminates
   claim result.mesh == mesh and result.step == ground.step and result.is_on(ground)
 
   extent = mesh.extent
@@ -56,6 +59,11 @@ pub fn Tile.new(mesh: Mesh, ground: Ground) -> Tile {
       invariant is_set_before(mesh, levels, ground, x, y)
 
       point = Point { x, y }
+      proof {
+        geometry.index_is_unique(extent, point)
+        covers_each_sample(ground, extent, point)
+      }
+
       if mesh.has_vertex(point) {
         set_level(extent, edit levels, point, i32(ground.level_at(point)))
       }

@@ -301,3 +301,11 @@ pub proof fn northwest_corner_is_inside(extent: Extent, diamond: Diamond) {
   multiples.spacing(0, diamond.center.x, diamond.reach())
   multiples.spacing(0, diamond.center.y, diamond.reach())
 }
+
+pub proof fn samples_are_inside(extent: Extent, triangle: Triangle, point: Point) {
+  require triangle.is_placed(), extent.has_all_of(triangle), triangle.contains(point.x, point.y)
+
+  claim extent.has(point)
+
+  contains_is_linear(triangle, point.x, point.y)
+}

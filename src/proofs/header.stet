@@ -12,6 +12,7 @@ pub spec fn header_size_in(bytes: [u8]) -> Int {
 }
 
 spec fn numbers_of(description: Description) -> [u8] {
+  opaque
   Description { layout, tolerance, step, .. } = description
   leb128.encoding(layout.columns)
     + leb128.encoding(layout.rows)
@@ -25,6 +26,7 @@ pub spec fn Description.has_numbers_of(self, other: Description) -> Bool {
 }
 
 spec fn sizes_of(tiles: [List<u8>]) -> [u8] {
+  opaque
   tiles.flat_map(tile => leb128.encoding(tile.size + checksum_size))
 }
 
@@ -46,6 +48,7 @@ spec fn is_header_of(bytes: [u8], description: Description, tiles: [List<u8>]) -
 }
 
 spec fn is_tile_of(bytes: [u8], header_checksum: u32, number: Int, bits: [u8]) -> Bool {
+  opaque
   bytes.size == bits.size + checksum_size
     and bytes[..bits.size] == bits
     and bytes.load_le32(bits.size) == crc.crc32_of(header_checksum +% u32.wrap(number), bits)
@@ -59,6 +62,7 @@ spec fn has_tile(file: [u8], start: Int, checksum: u32, tiles: [List<u8>], numbe
 }
 
 spec fn has_tiles(file: [u8], start: Int, checksum: u32, tiles: [List<u8>]) -> Bool {
+  opaque
   every number in 0..tiles.size { has_tile(file, start, checksum, tiles, number) }
 }
 
@@ -116,6 +120,7 @@ pub spec fn Header.was_read_from(
   description: Description,
   tiles: [List<u8>],
 ) -> Bool {
+  opaque
   @description.has_numbers_of(description)
     and @offsets.size == tiles.size + 1
     and are_offsets_of(@offsets, bytes.size, tiles)
@@ -137,4 +142,20 @@ pub spec fn Header.leads_to(self, file: [u8], tiles: [List<u8>]) -> Bool {
       @offsets[0] <= @offsets[number] <= @offsets[number + 1] <= file.size
         and @is_part_with(number, file[@offsets[number]..@offsets[number + 1]], tiles[number])
     }
+}
+
+pub proof fn header_leads_to_tiles(
+  head: Header,
+  file: [u8],
+  description: Description,
+  tiles: [List<u8>],
+) {
+  require is_file_of(file, description, tiles)
+  require head.was_read_from(file[..header_size_in(file)], description, tiles)
+
+  claim head.description.has_numbers_of(description) and head.leads_to(file, tiles)
+
+  size = header_size_in(file)
+  prove head.checksum == file.load_le32(size - checksum_size)
+  prove every number in 0..tiles.size { has_tile(file, size, head.checksum, tiles, number) }
 }

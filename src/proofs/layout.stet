@@ -85,3 +85,24 @@ pub proof fn only_edges_are_shared(
   prove layout.neighbor_of(tile, direction) == other
   cases direction.x, direction.y
 }
+
+// One of the tiles that have a sample of the grid.
+pub spec fn Layout.tile_with(self, sample: Point) -> Int {
+  max(sample.y - 1, 0) / @tile_size * @tile_columns() + max(sample.x - 1, 0) / @tile_size
+}
+
+pub proof fn sample_has_a_tile(layout: Layout, sample: Point) {
+  require 0 <= sample.x < layout.columns, 0 <= sample.y < layout.rows
+
+  spec tile = layout.tile_with(sample)
+  claim layout.has_tile(tile) and layout.extent_of(tile).has(sample.minus(layout.origin_of(tile)))
+
+  place = Point {
+    x: max(sample.x - 1, 0) / layout.tile_size,
+    y: max(sample.y - 1, 0) / layout.tile_size,
+  }
+
+  prove layout.tile_at(place) == tile
+  place_has_tile(layout, place)
+  tile_is_in_grid(layout, tile)
+}

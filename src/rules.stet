@@ -1,0 +1,142 @@
+// SPEC.md's three rules, in the words that `terrain.round_trip` claims them in.
+import ./geometry { Point, Triangle }
+import ./grid { Grid }
+import ./ground { Ground }
+import ./layout { Layout, sample_has_a_tile }
+import ./mesh { Mesh }
+import ./refine
+import ./rounding
+import ./tile { Tile, corner_has_all_weight }
+
+part proofs/rules
+
+pub spec fn are_kept(grid: Grid, tolerance: Int, layout: Layout, tiles: [Tile]) -> Bool {
+  fit_layout(grid, layout, tiles)
+    and cover_grid(grid, layout, tiles)
+    and are_within_tolerance(grid, tolerance, layout, tiles)
+    and have_same_seams(layout, tiles)
+    and are_joined(layout, tiles)
+}
+
+pub spec fn fit_layout(grid: Grid, layout: Layout, tiles: [Tile]) -> Bool {
+  layout.columns == grid.columns
+    and layout.rows == grid.rows
+    and tiles.size == layout.tile_count()
+    and every number, tile in tiles { tile.mesh.extent == layout.extent_of(number) }
+}
+
+// Every sample of the grid is in a triangle of some tile, or on its sides.
+pub spec fn cover_grid(grid: Grid, layout: Layout, tiles: [Tile]) -> Bool {
+  require fit_layout(grid, layout, tiles)
+
+  every y in 0..grid.rows {
+    every x in 0..grid.columns {
+      any number, tile in tiles {
+        origin = layout.origin_of(number)
+        any triangle: Triangle {
+          tile.mesh.has_triangle(triangle) and triangle.contains(x - origin.x, y - origin.y)
+        }
+      }
+    }
+  }
+}
+
+// Every height is within the tolerance of each triangle that it's in or on.
+pub spec fn are_within_tolerance(
+  grid: Grid,
+  tolerance: Int,
+  layout: Layout,
+  tiles: [Tile],
+) -> Bool {
+  require fit_layout(grid, layout, tiles)
+
+  every number, tile in tiles {
+    every triangle: Triangle {
+      every point: Point {
+        if tile.mesh.has_triangle(triangle) and triangle.contains(point.x, point.y) {
+          is_close(
+            tile,
+            triangle,
+            point,
+            real_height(grid, layout.origin_of(number), point),
+            tolerance,
+          )
+        }
+      }
+    }
+  }
+}
+
+pub spec fn is_close(
+  tile: Tile,
+  triangle: Triangle,
+  point: Point,
+  real: Int,
+  tolerance: Int,
+) -> Bool {
+  opaque
+
+  require triangle.is_placed()
+
+  whole = triangle.whole_weight()
+  (real - tolerance) * whole <= tile.weighted_height(triangle, point) <= (real + tolerance) * whole
+}
+
+// The grid's height at a point of the tile that starts at `origin`.
+pub spec fn real_height(grid: Grid, origin: Point, point: Point) -> Int {
+  grid.heights.get((origin.y + point.y) * grid.columns + origin.x + point.x) else 0
+}
+
+// Tiles that share a sample agree on whether it's a vertex, and on that vertex's height.
+pub spec fn have_same_seams(layout: Layout, tiles: [Tile]) -> Bool {
+  every number, tile in tiles {
+    every other_number, other in tiles {
+      every point: Point {
+        every theirs: Point {
+          if layout.is_same_sample(number, point, other_number, theirs)
+              and other.mesh.includes(theirs) {
+            tile.mesh.includes(point) and tile.exact_height(point) == other.exact_height(theirs)
+          }
+        }
+      }
+    }
+  }
+}
+
+// If a corner of one triangle touches another, of any tile, it's a corner of that one too.
+pub spec fn are_joined(layout: Layout, tiles: [Tile]) -> Bool {
+  require tiles.size == layout.tile_count()
+
+  every number, tile in tiles {
+    every other_number, other in tiles {
+      every triangle: Triangle {
+        every touching: Triangle {
+          if tile.mesh.has_triangle(triangle) and other.mesh.has_triangle(touching) {
+            meet_at_corners(
+              triangle,
+              layout.origin_of(number),
+              touching,
+              layout.origin_of(other_number),
+            )
+          }
+        }
+      }
+    }
+  }
+}
+
+pub spec fn meet_at_corners(
+  triangle: Triangle,
+  origin: Point,
+  other: Triangle,
+  other_origin: Point,
+) -> Bool {
+  opaque
+
+  require triangle.is_placed(), other.is_placed()
+
+  every corner in other.corners() {
+    (x, y) = (other_origin.x + corner.x - origin.x, other_origin.y + corner.y - origin.y)
+    not triangle.contains(x, y) or any own in triangle.corners() { own.x == x and own.y == y }
+  }
+}
