@@ -2,10 +2,12 @@
 import ./geometry { Point, Triangle }
 import ./grid { Grid }
 import ./ground { Ground }
+import ./height { Tolerance }
 import ./layout { Layout, sample_has_a_tile }
 import ./mesh { Mesh }
 import ./refine
 import ./rounding
+import ./surface { Surface }
 import ./tile { Tile, corner_has_all_weight }
 
 part proofs/rules
@@ -139,4 +141,27 @@ pub spec fn meet_at_corners(
     (x, y) = (other_origin.x + corner.x - origin.x, other_origin.y + corner.y - origin.y)
     not triangle.contains(x, y) or any own in triangle.corners() { own.x == x and own.y == y }
   }
+}
+
+// So the height that an ASCII grid gets for a tile's sample is within the tolerance too.
+pub proof fn written_heights_are_close(
+  grid: Grid,
+  tolerance: Tolerance,
+  layout: Layout,
+  tiles: [Tile],
+  number: Int,
+  point: Point,
+) {
+  require are_kept(grid, tolerance, layout, tiles),
+    layout.has_tile(number),
+    layout.extent_of(number).has(point)
+
+  claim if Surface(tiles[number]) returns heights {
+    (
+      surface.unscaled(heights.scaled_height_at(point))
+        - real_height(grid, layout.origin_of(number), point)
+    ).abs() <= tolerance
+  }
+
+  surface_is_close(grid, tolerance, layout, tiles, number, Surface(tiles[number]), point)
 }

@@ -196,3 +196,34 @@ proof fn two_triangles_meet(
     prove tiles[number].mesh.includes(point)
   }
 }
+
+proof fn surface_is_close(
+  grid: Grid,
+  tolerance: Int,
+  layout: Layout,
+  tiles: [Tile],
+  number: Int,
+  heights: Surface,
+  point: Point,
+) {
+  require fit_layout(grid, layout, tiles), are_within_tolerance(grid, tolerance, layout, tiles)
+  require layout.has_tile(number), layout.extent_of(number).has(point)
+  require every triangle: Triangle {
+    if tiles[number].mesh.has_triangle(triangle) { heights.lies_on(tiles[number], triangle) }
+  }
+
+  spec real = real_height(grid, layout.origin_of(number), point)
+  claim (heights.at(point) - real * surface.scale).abs() <= tolerance * surface.scale
+
+  mesh.triangles_cover(tiles[number].mesh, point)
+  prove every triangle: Triangle {
+    if tiles[number].mesh.has_triangle(triangle) and triangle.contains(point.x, point.y) {
+      (heights.at(point) - real * surface.scale).abs() <= tolerance * surface.scale
+    }
+  } by {
+    prove is_close(tiles[number], triangle, point, real, tolerance)
+    prove triangle.whole_weight() > 0
+    prove heights.at(point) * triangle.whole_weight()
+      == surface.scale * tiles[number].weighted_height(triangle, point)
+  }
+}
