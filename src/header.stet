@@ -42,6 +42,7 @@ pub fn Description.summary(self) -> Text {
 
 // `offsets` has where each tile starts in the file, and then where the last one ends.
 pub type Header { pub readonly description: Description, offsets: List<Size>, checksum: u32 }
+  claim @offsets.size == @description.layout.tile_count() + 1 and is_ascending(@offsets)
 
 pub type Damaged =
   | not_tiles
@@ -177,6 +178,7 @@ pub fn parse(bytes: [u8]) -> Header fails Damaged {
 
 // Reads the sizes of the tiles. Returns none if one is cut short, or they add up to too much.
 fn read_offsets(edit input: cursor.Cursor, start: Size) -> List<Size>? {
+  claim if result is some(offsets) { is_ascending(offsets) }
   claim every tiles: List<List<u8>> {
     if old input.rest == sizes_of(tiles) and start + total_size(tiles) <= Size.largest() {
       result is some(offsets)
@@ -187,7 +189,7 @@ fn read_offsets(edit input: cursor.Cursor, start: Size) -> List<Size>? {
 
   var offsets: List<Size> = [start], offset = start
   while not input.is_at_end() {
-    invariant offsets.size > 0 and offsets.last() == offset
+    invariant is_ascending(offsets) and offsets.size > 0 and offsets.last() == offset
     invariant every tiles: List<List<u8>> {
       if old input.rest == sizes_of(tiles) and start + total_size(tiles) <= Size.largest() {
         are_offsets_of(offsets, start, tiles) and input.rest == sizes_of(tiles[offsets.size - 1..])

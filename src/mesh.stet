@@ -68,6 +68,7 @@ pub spec fn is_forced(extent: Extent, point: Point) -> Bool {
 
 // Returns the coarsest mesh in which no triangle crosses the extent's border.
 pub fn Mesh.new(extent: Extent) -> Mesh {
+  claim terminates
   claim result.extent == extent
   claim every point: Point { result.includes(point) == is_forced(extent, point) }
 
@@ -92,6 +93,7 @@ pub fn Mesh.new(extent: Extent) -> Mesh {
 
   var pending = copy extent.roots()[..], added = List<Point>()
   while pending.pop() is some(triangle) {
+    decreases pending.sum(each => each.piece_count())
     invariant is_joined(extent, is_vertex)
     invariant every point: Point {
       if is_among(extent, is_vertex, point) { is_forced(extent, point) }
@@ -118,7 +120,10 @@ pub fn Mesh.new(extent: Extent) -> Mesh {
       add_vertex(extent, edit is_vertex, triangle.middle(), edit added)
     }
 
-    pending.extend(triangle.halves())
+    [first, second] = triangle.halves()
+    prove triangle.piece_count() == 1 + first.piece_count() + second.piece_count()
+    pending.push(first)
+    pending.push(second)
   }
 
   Mesh { extent, is_vertex }
@@ -157,6 +162,7 @@ pub fn Mesh.split(edit self, center: Point, edit added: List<Point>) {
 
 fn add_vertex(extent: Extent, edit is_vertex: [Bool], center: Point, edit added: List<Point>) {
   proved require extent.has(center), is_joined(extent, is_vertex)
+  decreases geometry.fineness(center)
   claim is_joined(extent, is_vertex) and is_among(extent, is_vertex, center)
   claim every point: Point {
     if is_among(extent, old is_vertex, point) { is_among(extent, is_vertex, point) }
@@ -181,6 +187,11 @@ fn add_vertex(extent: Extent, edit is_vertex: [Bool], center: Point, edit added:
   diamond = Diamond.around(center)
   proof geometry.only_corners_have_no_diamond(extent, diamond)
   [first, second] = diamond.apexes()
+  proof {
+    geometry.apex_is_coarser(diamond, first)
+    geometry.apex_is_coarser(diamond, second)
+  }
+
   prove if is_forced(extent, center) and extent.has(first) { is_forced(extent, first) }
   prove if is_forced(extent, center) and extent.has(second) { is_forced(extent, second) }
   if is_lacking(extent, is_vertex, first) { add_vertex(extent, edit is_vertex, first, edit added) }

@@ -65,6 +65,7 @@ pub fn Mesh.read(edit input: Reader, extent: Extent) -> Mesh fails cursor.Error 
 
   var mesh = Mesh(extent), sweep = Sweep(extent)
   while sweep.next() is some(diamond) {
+    decreases sweep.remaining().size
     invariant mesh.extent == extent and sweep.extent == extent and source(input) == data
     invariant every written: Mesh {
       if written.extent == extent and written.is_at(all, data, start) {

@@ -47,6 +47,7 @@ pub Sweep is Iterator {
     }
 
     while not @extent.has(@next_up.center) {
+      decreases (2 * @reach + Int(@is_diagonal), 2048 - @next_up.center.y)
       invariant @extent == old @extent and @remaining() == (old self).remaining()
       invariant every point: Point {
         if @extent.has(point) { @is_done(point) == (old self).is_done(point) }

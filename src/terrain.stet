@@ -126,6 +126,8 @@ pub fn decode_one<E>(
 
 // Takes all of a file after its header.
 fn decode_tiles(head: Header, bytes: [u8]) -> List<Tile> fails Damaged {
+  require bytes.size == head.offset_of(head.description.layout.tile_count()) - head.offset_of(0)
+  claim never panics except ["deep recursion"]
   claim every contents: Contents {
     if contents.is_led_to_by(head) and bytes == contents.file[head.offset_of(0)..] {
       succeeds and result == contents.tiles
@@ -167,6 +169,8 @@ fn decode_tiles(head: Header, bytes: [u8]) -> List<Tile> fails Damaged {
 
 // Returns none if the tile is damaged.
 fn decode_tile(head: Header, number: Int, bytes: [u8]) -> Tile? {
+  require 0 <= number < head.description.layout.tile_count()
+  claim never panics except ["deep recursion"]
   claim every bits: List<u8> {
     every written: Tile {
       if head.is_part_with(number, bytes, bits)
@@ -184,6 +188,8 @@ fn decode_tile(head: Header, number: Int, bytes: [u8]) -> Tile? {
 fn damage_at(place: Point) -> Damaged { :bad_tile(place.x, place.y) }
 
 pub fn decode_bytes(file: [u8]) -> Terrain {
+  claim never panics except ["deep recursion"]
+  claim terminates
   claim every contents: Contents {
     if contents.are_in(file) {
       succeeds and result.layout == contents.description.layout and result.tiles == contents.tiles
@@ -195,6 +201,9 @@ pub fn decode_bytes(file: [u8]) -> Terrain {
 }
 
 pub fn decode_one_from_bytes(file: [u8], place: Point) -> Terrain {
+  claim never panics except ["deep recursion"]
+  claim terminates
+
   // A tile that's decoded alone is the same as among the rest.
   claim every contents: Contents {
     if contents.are_in(file) and contents.description.layout.tile_at(place) is some(number) {

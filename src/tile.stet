@@ -130,6 +130,8 @@ pub fn Tile.encode(self) -> List<u8> {
 }
 
 pub fn decode(bytes: [u8], extent: Extent, step: Step) -> Tile fails Malformed {
+  claim never panics except ["deep recursion"]
+  claim terminates
   claim if succeeds { result.mesh.extent == extent and result.step == step }
 
   // A tile reads back as it was written.
@@ -180,6 +182,7 @@ fn read_levels(edit input: Reader, mesh: Mesh, step: Step) -> List<i32> {
 
   var sweep = Sweep(extent)
   while sweep.next() is some(diamond) {
+    decreases sweep.remaining().size
     invariant source(input) == data and are_levels_of(mesh, levels, step) and sweep.extent == extent
     invariant every written: Tile {
       if written.has_levels_at(mesh, step, data, start) {

@@ -309,3 +309,41 @@ pub proof fn samples_are_inside(extent: Extent, triangle: Triangle, point: Point
 
   contains_is_linear(triangle, point.x, point.y)
 }
+
+// The number of triangles that this one leads to.
+pub spec fn Triangle.piece_count(self) -> Int {
+  opaque
+
+  decreases @leg.x.abs() + @leg.y.abs() + @reach()
+  claim result > 0
+
+  if not @is_placed() or @is_smallest() { return 1 }
+  1 + @halves()[0].piece_count() + @halves()[1].piece_count()
+}
+
+// Larger for a sample whose diamond comes later in a sweep.
+pub spec fn fineness(point: Point) -> Int {
+  opaque
+
+  claim result >= 0
+
+  if not is_in_largest_tile(point.x, point.y) or point.x + point.y == 0 { return 0 }
+  diamond = Diamond.around(point)
+  4096 - 2 * diamond.reach() - Int(diamond.arm.x != 0 and diamond.arm.y != 0)
+}
+
+pub proof fn apex_is_coarser(diamond: Diamond, apex: Point) {
+  require diamond.is_placed(), diamond.apexes().has(apex)
+
+  claim fineness(apex) < fineness(diamond.center)
+
+  multiples.parity(0, diamond.reach())
+  diamond_is_unique(diamond, Diamond.around(diamond.center))
+  if is_in_largest_tile(apex.x, apex.y) and apex.x + apex.y > 0 {
+    theirs = Diamond.around(apex)
+    multiples.neighbors(diamond.center.x, diamond.reach())
+    multiples.neighbors(diamond.center.y, diamond.reach())
+    multiples.finer(apex.x, theirs.reach(), diamond.reach())
+    multiples.finer(apex.y, theirs.reach(), diamond.reach())
+  }
+}

@@ -159,3 +159,9 @@ pub proof fn header_leads_to_tiles(
   prove head.checksum == file.load_le32(size - checksum_size)
   prove every number in 0..tiles.size { has_tile(file, size, head.checksum, tiles, number) }
 }
+
+spec fn is_ascending(offsets: [Size]) -> Bool {
+  every later in 0..offsets.size {
+    every earlier in 0..later { offsets[earlier] <= offsets[later] }
+  }
+}
