@@ -16,11 +16,16 @@ pub type TileSize = Int
 // A position in a tile, or the offset between two.
 pub data Point { x: Int, y: Int }
 
-pub fn Point.plus(self, offset: Point) -> Point { Point { x: @x + offset.x, y: @y + offset.y } }
-pub fn Point.minus(self, offset: Point) -> Point { Point { x: @x - offset.x, y: @y - offset.y } }
+pub inline fn Point.plus(self, offset: Point) -> Point {
+  Point { x: @x + offset.x, y: @y + offset.y }
+}
+
+pub inline fn Point.minus(self, offset: Point) -> Point {
+  Point { x: @x - offset.x, y: @y - offset.y }
+}
 
 // Turns an offset by a right angle, from east to south.
-pub fn Point.turned(self) -> Point { Point { x: -@y, y: @x } }
+pub inline fn Point.turned(self) -> Point { Point { x: -@y, y: @x } }
 
 // A right triangle with its right angle at `apex`. Its second leg is the first one turned, so no
 // other shape can be written.
@@ -200,11 +205,11 @@ pub fn Diamond.around(center: Point) -> Diamond {
 }
 
 // Returns the ends of the hypotenuse.
-pub fn Diamond.ends(self) -> [Point; 2] { [@center.minus(@arm), @center.plus(@arm)] }
+pub inline fn Diamond.ends(self) -> [Point; 2] { [@center.minus(@arm), @center.plus(@arm)] }
 
 // Returns the right angles of the two triangles. Each triangle only exists once its own is a
 // vertex.
-pub fn Diamond.apexes(self) -> [Point; 2] {
+pub inline fn Diamond.apexes(self) -> [Point; 2] {
   [@center.minus(@arm.turned()), @center.plus(@arm.turned())]
 }
 
@@ -223,7 +228,9 @@ pub fn Diamond.quarters(self) -> [Triangle; 4] {
 pub data Extent { size: TileSize, width: Int, depth: Int }
   where 1 <= width <= size and 1 <= depth <= size
 
-pub fn Extent.has(self, point: Point) -> Bool { 0 <= point.x <= @width and 0 <= point.y <= @depth }
+pub inline fn Extent.has(self, point: Point) -> Bool {
+  0 <= point.x <= @width and 0 <= point.y <= @depth
+}
 
 pub fn Extent.has_all_of(self, triangle: Triangle) -> Bool {
   [apex, first, second] = triangle.corners()
@@ -241,7 +248,7 @@ pub fn Extent.overlaps(self, triangle: Triangle) -> Bool {
 pub fn Extent.sample_count(self) -> Int { (@width + 1) * (@depth + 1) }
 
 // Returns where a sample is in a list of them all, row by row.
-pub fn Extent.index_of(self, point: Point) -> Int { point.y * (@width + 1) + point.x }
+pub inline fn Extent.index_of(self, point: Point) -> Int { point.y * (@width + 1) + point.x }
 
 // Returns the two triangles that the tile starts as.
 pub fn Extent.roots(self) -> [Triangle; 2] {

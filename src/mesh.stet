@@ -129,7 +129,7 @@ pub fn Mesh.new(extent: Extent) -> Mesh {
   Mesh { extent, is_vertex }
 }
 
-pub fn Mesh.has_vertex(self, point: Point) -> Bool {
+pub inline fn Mesh.has_vertex(self, point: Point) -> Bool {
   claim if @extent.has(point) { result == @includes(point) }
 
   @is_vertex[@extent.index_of(point)]

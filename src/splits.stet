@@ -35,19 +35,19 @@ pub fn Mesh.write(self, edit out: Writer) {
   }
 
   coarsest = Mesh(@extent)
-  for diamond in Sweep(@extent) {
-    invariant _rest.extent == @extent
-    invariant out.position() + @bit_count(_rest.remaining()) == start + @bit_count(all)
-    invariant every data: List<u8> {
-      if has_written(data, out) {
-        has_written(data, old out)
-          and @is_at(all, data, start) == @is_at(_rest.remaining(), data, out.position())
+  var sweep = Sweep(@extent)
+  loop {
+    invariant @is_written_up_to(sweep, old out, out)
+
+    while sweep.next_in_row() is some(diamond) {
+      invariant @is_written_up_to(sweep, old out, out)
+
+      if @has_apexes(diamond) and not coarsest.has_vertex(diamond.center) {
+        bit_stream.put(edit out, Int(@has_vertex(diamond.center)), 1)
       }
     }
 
-    if @has_apexes(diamond) and not coarsest.has_vertex(diamond.center) {
-      bit_stream.put(edit out, Int(@has_vertex(diamond.center)), 1)
-    }
+    if not sweep.start_next_row() { break }
   }
 }
 
@@ -64,37 +64,33 @@ pub fn Mesh.read(edit input: Reader, extent: Extent) -> Mesh fails cursor.Error 
   }
 
   var mesh = Mesh(extent), sweep = Sweep(extent)
-  while sweep.next() is some(diamond) {
-    decreases sweep.remaining().size
+  loop {
+    decreases sweep.rows_left()
     invariant mesh.extent == extent and sweep.extent == extent and source(input) == data
-    invariant every written: Mesh {
-      if written.extent == extent and written.is_at(all, data, start) {
-        written.is_at(sweep.remaining(), data, input.position)
-          and input.position + written.bit_count(sweep.remaining())
-            == start + written.bit_count(all)
-          and is_read_so_far(mesh, written, sweep)
+    invariant mesh.is_read_up_to(sweep, data, start, input.position)
+
+    spec rows = sweep.rows_left()
+    while sweep.next_in_row() is some(diamond) {
+      decreases sweep.remaining().size
+      invariant sweep.rows_left() == rows
+      invariant mesh.extent == extent and sweep.extent == extent and source(input) == data
+      invariant mesh.is_read_up_to(sweep, data, start, input.position)
+
+      if mesh.has_apexes(diamond)
+          and not mesh.has_vertex(diamond.center)
+          and bit_stream.read(edit input, 1) == 1 {
+        mesh.split_alone(diamond)
       }
     }
 
-    if mesh.has_apexes(diamond)
-        and not mesh.has_vertex(diamond.center)
-        and bit_stream.read(edit input, 1) == 1 {
-      mesh.split_alone(diamond)
-    }
+    if not sweep.start_next_row() { break }
   }
 
   prove every written: Mesh {
-    if written.extent == extent and is_read_so_far(mesh, written, sweep) { mesh == written }
+    if written.extent == extent and mesh.is_part_of(written, sweep) { mesh == written }
   } by {
     same_vertices_same_mesh(mesh, written)
   }
 
   mesh
-}
-
-spec fn is_read_so_far(mesh: Mesh, written: Mesh, sweep: Sweep) -> Bool {
-  every point: Point {
-    mesh.includes(point)
-      == (written.includes(point) and (sweep.is_done(point) or is_forced(mesh.extent, point)))
-  }
 }

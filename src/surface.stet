@@ -51,24 +51,30 @@ pub fn Surface.new(tile: Tile) -> Surface {
   }
 
   var sweep = Sweep(extent)
-  while sweep.next() is some(diamond) {
+  loop {
     invariant sweep.extent == extent and is_filled_so_far(tile, scaled, sweep)
 
-    center = diamond.center
-    prove every other: Diamond {
-      if other.is_placed() and other.center == center { other == diamond }
-    } by {
-      geometry.diamond_is_unique(other, diamond)
+    while sweep.next_in_row() is some(diamond) {
+      invariant sweep.extent == extent and is_filled_so_far(tile, scaled, sweep)
+
+      center = diamond.center
+      prove every other: Diamond {
+        if other.is_placed() and other.center == center { other == diamond }
+      } by {
+        geometry.diamond_is_unique(other, diamond)
+      }
+
+      value: Int = if tile.mesh.has_vertex(center) {
+        tile.height_at(center) * scale
+      } else {
+        [first, second] = diamond.ends()
+        (get(extent, scaled, first) + get(extent, scaled, second)) / 2
+      }
+
+      set(extent, edit scaled, center, value)
     }
 
-    value: Int = if tile.mesh.has_vertex(center) {
-      tile.height_at(center) * scale
-    } else {
-      [first, second] = diamond.ends()
-      (get(extent, scaled, first) + get(extent, scaled, second)) / 2
-    }
-
-    set(extent, edit scaled, center, value)
+    if not sweep.start_next_row() { break }
   }
 
   prove is_filled(tile, scaled)

@@ -2,6 +2,9 @@
 //
 // A sweep visits the diamond around every sample but the tile's corners, from the largest to the
 // smallest. Of each size, it takes first those whose hypotenuse is diagonal, and goes row by row.
+//
+// Its callers loop over each row inside a loop over the rows. One flat loop was up to a third
+// slower, since the compiler then works out a row's place again for each sample.
 import ./geometry { Diamond, Extent, Point }
 import ./proofs/multiples { is_multiple, is_odd_multiple, is_reach }
 
@@ -9,6 +12,11 @@ part proofs/sweep
 
 // `next_up` is the diamond that comes next, unless it's outside the extent.
 pub type Sweep { pub readonly extent: Extent, reach: Int, is_diagonal: Bool, next_up: Diamond }
+  where 1 <= reach <= 512,
+    0 <= next_up.center.x <= 2048,
+    0 <= next_up.center.y <= 2048,
+    0 <= next_up.arm.x <= 512,
+    -512 <= next_up.arm.y <= 512
   claim is_in_step(@extent.size, @reach, @is_diagonal, @next_up)
 
 pub fn Sweep.new(extent: Extent) -> Sweep {
@@ -27,64 +35,79 @@ pub fn Sweep.new(extent: Extent) -> Sweep {
   sweep
 }
 
-pub Sweep is Iterator {
-  inline fn next(edit self) -> Diamond? {
-    claim @extent == old @extent
-    claim (old self).remaining() == match result {
-      some(diamond) => [diamond] + @remaining()
-      none => []
-    }
+// Returns the next diamond in this row, or none at its end.
+pub inline fn Sweep.next_in_row(edit self) -> Diamond? {
+  claim @extent == old @extent and @rows_left() == (old self).rows_left()
+  claim if result is none { self == old self and @is_at_end_of_row() }
 
-    claim result is not none or @remaining().is_empty()
-
-    // Each sample is visited once, after the corners of its diamond.
-    claim if result is some(diamond) { (old self).is_ready_for(diamond) }
-    claim every point: Point {
-      if @extent.has(point) {
-        @is_done(point) == ((old self).is_done(point) or result?.center == point)
-          and (result is not none or @is_done(point))
-      }
-    }
-
-    while not @extent.has(@next_up.center) {
-      decreases (2 * @reach + Int(@is_diagonal), 2048 - @next_up.center.y)
-      invariant @extent == old @extent and @remaining() == (old self).remaining()
-      invariant every point: Point {
-        if @extent.has(point) { @is_done(point) == (old self).is_done(point) }
-      }
-
-      if @is_over() {
-        prove every point: Point {
-          if @extent.has(point) { @is_done(point) }
-        } by {
-          ends_with_all(self, point)
+  // Each sample is visited once, after the corners of its diamond.
+  claim if result is some(diamond) {
+    (old self).is_ready_for(diamond)
+      and (old self).remaining() == [diamond] + @remaining()
+      and every point: Point {
+        if @extent.has(point) {
+          @is_done(point) == ((old self).is_done(point) or point == diamond.center)
         }
-
-        return none
       }
-
-      prove every point: Point {
-        if @extent.has(point) { @next_row().is_done(point) == @is_done(point) }
-      } by {
-        next_row_skips_nothing(self, point)
-      }
-
-      self = @next_row()
-    }
-
-    diamond = @next_up
-    proof next_up_is_ready(self)
-    prove every point: Point {
-      if @extent.has(point) {
-        @next_in_row().is_done(point) == (@is_done(point) or point == diamond.center)
-      }
-    } by {
-      next_in_row_skips_nothing(self, point)
-    }
-
-    self = @next_in_row()
-    diamond
   }
+
+  if @next_up.center.x > @extent.width or @next_up.center.y > @extent.depth { return none }
+  diamond = @next_up
+  proof next_up_is_ready(self)
+  prove every point: Point {
+    if @extent.has(point) {
+      @moved_along().is_done(point) == (@is_done(point) or point == diamond.center)
+    }
+  } by {
+    moving_along_skips_nothing(self, point)
+  }
+
+  self = @moved_along()
+  diamond
+}
+
+// Returns false if there are no more rows.
+pub inline fn Sweep.start_next_row(edit self) -> Bool {
+  proved require @is_at_end_of_row()
+  claim @extent == old @extent and @remaining() == (old self).remaining()
+  claim if result { @rows_left() < (old self).rows_left() } else { @remaining().is_empty() }
+
+  // No sample is skipped, or left at the end.
+  claim every point: Point {
+    if @extent.has(point) {
+      @is_done(point) == (old self).is_done(point) and (result or @is_done(point))
+    }
+  }
+
+  if @is_over() {
+    prove every point: Point {
+      if @extent.has(point) { @is_done(point) }
+    } by {
+      ends_with_all(self, point)
+    }
+
+    return false
+  }
+
+  prove every point: Point {
+    if @extent.has(point) { @next_row().is_done(point) == @is_done(point) }
+  } by {
+    next_row_skips_nothing(self, point)
+  }
+
+  self = @next_row()
+  true
+}
+
+pub spec fn Sweep.is_at_end_of_row(self) -> Bool { not @extent.has(@next_up.center) }
+
+// At least the number of rows that are still to come.
+pub spec fn Sweep.rows_left(self) -> Int {
+  opaque
+
+  claim result >= 0
+
+  (2 * @reach + Int(@is_diagonal)) * 4096 - @next_up.center.y
 }
 
 // The diamonds that are still to come, in order.
@@ -93,7 +116,7 @@ pub spec fn Sweep.remaining(self) -> [Diamond] {
 
   decreases (2 * @reach + Int(@is_diagonal), 2048 - @next_up.center.y, 2048 - @next_up.center.x)
 
-  if @extent.has(@next_up.center) { return [@next_up] + @next_in_row().remaining() }
+  if @extent.has(@next_up.center) { return [@next_up] + @moved_along().remaining() }
   if @is_over() { [] } else { @next_row().remaining() }
 }
 
@@ -134,10 +157,10 @@ inline fn Sweep.is_over(self) -> Bool {
   @reach == 1 and not @is_diagonal and @next_up.center.y > @extent.depth
 }
 
-inline fn Sweep.next_in_row(self) -> Sweep {
+inline fn Sweep.moved_along(self) -> Sweep {
   proved require @extent.has(@next_up.center)
 
-  proof next_in_row_is_in_step(self)
+  proof moving_along_keeps_step(self)
 
   Diamond { center, arm } = @next_up
   Sweep {

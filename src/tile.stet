@@ -103,27 +103,24 @@ pub fn Tile.encode(self) -> List<u8> {
       }
     }
 
-    coder.write(
-      edit out,
-      i32(Int(level_of(extent, @levels, corner)) - predict_corner(@levels, extent, corner)),
-    )
+    level = Int(level_of(extent, @levels, corner))
+    coder.write(edit out, i32(level - predict_corner(extent, @levels, corner)))
   }
 
-  for diamond in Sweep(extent) {
-    invariant _rest.extent == extent
-    invariant every data: List<u8> {
-      if has_written(data, out)
-          and @has_centers_at(_rest.remaining(), coder, data, out.position()) {
-        @is_in(data)
+  var sweep = Sweep(extent)
+  loop {
+    invariant sweep.extent == extent and @is_written_up_to(sweep, coder, out)
+
+    while sweep.next_in_row() is some(diamond) {
+      invariant sweep.extent == extent and @is_written_up_to(sweep, coder, out)
+
+      if @mesh.has_vertex(diamond.center) {
+        level = Int(level_of(extent, @levels, diamond.center))
+        coder.write(edit out, i32(level - predict(extent, @levels, diamond)))
       }
     }
 
-    if @mesh.has_vertex(diamond.center) {
-      coder.write(
-        edit out,
-        i32(Int(level_of(extent, @levels, diamond.center)) - predict(extent, @levels, diamond)),
-      )
-    }
+    if not sweep.start_next_row() { break }
   }
 
   bit_stream.finish(out)
@@ -176,25 +173,40 @@ fn read_levels(edit input: Reader, mesh: Mesh, step: Step) -> List<i32> {
     }
 
     prove at == 0 or corners[..at].has(corners[0])
-    level = predict_corner(levels, extent, corner) + coder.read(edit input)
+    level = predict_corner(extent, levels, corner) + coder.read(edit input)
     set_level(extent, edit levels, corner, checked(level, step))
   }
 
   var sweep = Sweep(extent)
-  while sweep.next() is some(diamond) {
-    decreases sweep.remaining().size
+  loop {
+    decreases sweep.rows_left()
     invariant source(input) == data and are_levels_of(mesh, levels, step) and sweep.extent == extent
     invariant every written: Tile {
       if written.has_levels_at(mesh, step, data, start) {
-        written.has_centers_at(sweep.remaining(), coder, data, input.position)
-          and is_read_so_far(levels, written, sweep)
+        written.is_read_up_to(sweep, levels, coder, data, input.position)
       }
     }
 
-    if mesh.has_vertex(diamond.center) {
-      level = predict(extent, levels, diamond) + coder.read(edit input)
-      set_level(extent, edit levels, diamond.center, checked(level, step))
+    spec rows = sweep.rows_left()
+    while sweep.next_in_row() is some(diamond) {
+      decreases sweep.remaining().size
+      invariant sweep.rows_left() == rows
+      invariant source(input) == data
+        and are_levels_of(mesh, levels, step)
+        and sweep.extent == extent
+      invariant every written: Tile {
+        if written.has_levels_at(mesh, step, data, start) {
+          written.is_read_up_to(sweep, levels, coder, data, input.position)
+        }
+      }
+
+      if mesh.has_vertex(diamond.center) {
+        level = predict(extent, levels, diamond) + coder.read(edit input)
+        set_level(extent, edit levels, diamond.center, checked(level, step))
+      }
     }
+
+    if not sweep.start_next_row() { break }
   }
 
   prove every written: Tile {
@@ -239,7 +251,7 @@ inline fn set_level(extent: Extent, edit levels: [i32], vertex: Point, level: i3
 }
 
 // The first corner predicts the others, and 0 predicts it.
-inline fn predict_corner(levels: [i32], extent: Extent, corner: Point) -> Int {
+inline fn predict_corner(extent: Extent, levels: [i32], corner: Point) -> Int {
   claim result == corner_prediction(extent, levels, corner)
 
   if corner == northwest { 0 } else { level_of(extent, levels, northwest) }

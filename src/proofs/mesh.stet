@@ -128,3 +128,35 @@ proof fn same_vertices_same_mesh(a: Mesh, b: Mesh) {
     prove a.includes(a.extent.sample_at(index)) == b.includes(a.extent.sample_at(index))
   }
 }
+
+// Whether the bits of the diamonds that a sweep has passed are what was written since `before`.
+spec fn Mesh.is_written_up_to(self, sweep: Sweep, before: Writer, out: Writer) -> Bool {
+  (all, start) = (all_diamonds(@extent), before.position())
+  sweep.extent == @extent
+    and out.position() + @bit_count(sweep.remaining()) == start + @bit_count(all)
+    and every data: List<u8> {
+      if has_written(data, out) {
+        has_written(data, before)
+          and @is_at(all, data, start) == @is_at(sweep.remaining(), data, out.position())
+      }
+    }
+}
+
+// Whether this is what a sweep has passed of any mesh at `start`, and the rest of that is at `at`.
+spec fn Mesh.is_read_up_to(self, sweep: Sweep, data: [u8], start: Int, at: Int) -> Bool {
+  all = all_diamonds(@extent)
+  every written: Mesh {
+    if written.extent == @extent and written.is_at(all, data, start) {
+      written.is_at(sweep.remaining(), data, at)
+        and at + written.bit_count(sweep.remaining()) == start + written.bit_count(all)
+        and @is_part_of(written, sweep)
+    }
+  }
+}
+
+spec fn Mesh.is_part_of(self, whole: Mesh, sweep: Sweep) -> Bool {
+  every point: Point {
+    @includes(point)
+      == (whole.includes(point) and (sweep.is_done(point) or is_forced(@extent, point)))
+  }
+}

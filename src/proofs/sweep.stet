@@ -42,7 +42,7 @@ proof fn row_starts_in_step(reach: Int, y: Int) {
   prove (reach ^ y) & (2 * reach) == y & (2 * reach) by bits
 }
 
-proof fn next_in_row_is_in_step(sweep: Sweep) {
+proof fn moving_along_keeps_step(sweep: Sweep) {
   spec x = sweep.next_up.center.x
   spec y = sweep.next_up.center.y
   spec reach = sweep.reach
@@ -125,14 +125,14 @@ proof fn next_row_skips_nothing(sweep: Sweep, point: Point) {
   }
 }
 
-proof fn next_in_row_skips_nothing(sweep: Sweep, point: Point) {
+proof fn moving_along_skips_nothing(sweep: Sweep, point: Point) {
   require sweep.extent.has(point), sweep.extent.has(sweep.next_up.center)
 
-  claim sweep.next_in_row().is_done(point)
+  claim sweep.moved_along().is_done(point)
     == (sweep.is_done(point) or point == sweep.next_up.center)
 
   (x, reach) = (sweep.next_up.center.x, sweep.reach)
-  next_in_row_is_in_step(sweep)
+  moving_along_keeps_step(sweep)
   multiples.neighbors(x, reach)
   multiples.spacing(x, point.x, reach)
   multiples.spacing(x + reach, point.x, reach)

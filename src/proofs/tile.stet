@@ -78,10 +78,26 @@ spec fn Tile.has_levels_at(self, mesh: Mesh, step: Step, data: [u8], at: Int) ->
   @mesh == mesh and @step == step and @has_corners_at(mesh.extent.tile_corners(), Coder(), data, at)
 }
 
-spec fn is_read_so_far(levels: [i32], written: Tile, sweep: Sweep) -> Bool {
-  every point: Point {
-    level_in(sweep.extent, levels, point)
-      == if sweep.is_done(point) { written.level_at(point) } else { 0 }
+// Whether all that's missing from `out` is the levels that a sweep has still to pass.
+spec fn Tile.is_written_up_to(self, sweep: Sweep, coder: Coder, out: Writer) -> Bool {
+  every data: List<u8> {
+    if has_written(data, out) and @has_centers_at(sweep.remaining(), coder, data, out.position()) {
+      @is_in(data)
+    }
+  }
+}
+
+// Whether `levels` has those of this tile's that a sweep has passed, and the rest are at `at`.
+spec fn Tile.is_read_up_to(
+  self,
+  sweep: Sweep,
+  levels: [i32],
+  coder: Coder,
+  data: [u8],
+  at: Int,
+) -> Bool {
+  @has_centers_at(sweep.remaining(), coder, data, at) and every point: Point {
+    level_in(sweep.extent, levels, point) == if sweep.is_done(point) { @level_at(point) } else { 0 }
   }
 }
 
