@@ -89,3 +89,30 @@ test "each height that's written is within the tolerance" (landscape: Landscape,
   expect decoded.columns == original.columns and decoded.rows == original.rows
   for at, height in original.heights { expect (decoded.heights[at] - height).abs() <= tolerance }
 }
+
+test "a grid of many tiles each way comes back as it was" {
+  heights = List.filled_by(90 * 83, at => Height(at * at % 1009))
+  grid = Grid { columns: 90, rows: 83, heights }
+  expect parse(round_trip(grid, 0, 4), none) == grid
+}
+
+test "a tile that's written alone is its part of the grid, at the border too" {
+  grid = Grid { columns: 8, rows: 6, heights: List.filled_by(8 * 6, at => Height(at * at)) }
+  (x, y) = (each(0, 1), each(0, 1))
+  var text = List<u8>()
+  write(
+    terrain.decode_one_from_bytes(terrain.encode(grid, 0, 4), Point { x, y }),
+    piece => text.extend(piece),
+  )
+
+  (columns, rows) = ([5, 4][x], [5, 2][y])
+  expect parse(text, none) == Grid {
+    columns,
+    rows,
+    heights: List.filled_by(
+      columns * rows,
+      at => grid.heights[(4 * y + at / columns) * 8 + 4 * x + at % columns],
+    ),
+    placement: Placement { west: [0.0, 4.0][x], south: [1.0, 0.0][y] },
+  }
+}

@@ -1,5 +1,6 @@
 import ./height { Height }
 import ./landscapes { Landscape }
+import ./plain
 
 // Two tiles of level ground, with a dip in the second.
 fn dip() -> Grid {
@@ -18,6 +19,36 @@ test "the worst error is measured, and the size is the file's" {
 
 test "the worst error is never above the tolerance" (landscape: Landscape, tolerance: u8) {
   expect measure(landscape.grid(), tolerance, landscape.tile_size()).worst_error <= tolerance
+}
+
+test "the worst error is the least tolerance that all the triangles meet" (
+  landscape: Landscape,
+  tolerance: u8,
+) {
+  grid = landscape.grid()
+  worst = measure(grid, tolerance, landscape.tile_size()).worst_error
+  decoded = terrain.decode_bytes(terrain.encode(grid, tolerance, landscape.tile_size()))
+  expect meets(grid, decoded, worst) and not meets(grid, decoded, worst - 1)
+}
+
+fn meets(grid: Grid, decoded: Terrain, tolerance: Int) -> Bool {
+  every number, tile in decoded.tiles {
+    origin = decoded.origin_of(number)
+    tile.mesh.triangles().all(
+      triangle => plain.is_close(
+        triangle.corners(),
+        tolerance,
+        corner => tile.height_at(corner),
+        point => grid.heights[(origin.y + point.y) * grid.columns + origin.x + point.x],
+      )
+    )
+  }
+}
+
+test "an error on the last row or column counts too" {
+  var heights = List<Height>.filled(5 * 5, 0)
+  heights[each(4 * 5 + 1, 1 * 5 + 4)] = 30
+  expect measure(Grid { columns: 5, rows: 5, heights }, 2000, 4).worst_error == 30
 }
 
 test "a mountain's heights can be measured" {

@@ -24,6 +24,16 @@ test "a tile in another's place is refused" {
   expect header_of(file).checked_bits(0, file[60..]) is none
 }
 
+test "so is one that's far from its own place" {
+  layout = Layout { columns: 4 * 1000 + 1, rows: 3, tile_size: 4 }
+  file = write_file(Description { ..two_tiles, layout }, List.filled(1000, [u8(1), 2]))
+  header = header_of(file)
+  first = file[header.offset_of(0)..header.offset_of(1)]
+  for tile in 0..1000 {
+    expect (header.checked_bits(tile, first) is none) == (tile > 0)
+  }
+}
+
 test "other files and versions are told apart from damage" {
   expect size_from("ncols 2\nn") fails :not_tiles
   expect size_from("RTIN") fails :truncated

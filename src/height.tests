@@ -33,3 +33,15 @@ test "the shortcut for whole numbers agrees with the full parser" {
 test "a height reads back as it was written" (height: Height) {
   expect parse(text(height)) == Reading { height }
 }
+
+test "a number reads as exact arithmetic says" {
+  // It's 3 and one other digit, at each place in turn after the point.
+  (digit, places, exponent, sign) = (each(0, 7), each(1..=12), each(-9..=9), each(1, -1))
+  word = "{3 * sign}.{digit.zero_pad(places)}e{exponent}"
+
+  shift = exponent + 3 - places
+  numerator = (3 * Int(10).pow(places) + digit) * Int(10).pow(max(shift, 0))
+  denominator = Int(10).pow(max(-shift, 0))
+  expect parse(word) == Height.of(sign * numerator / denominator)
+    .map(height => Reading { height, is_cut: numerator % denominator != 0 })
+}

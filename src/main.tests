@@ -86,6 +86,8 @@ test "a hole in the data has to be filled" with scenarios {
       == refusal(1, "hole.asc: column 1 of row 0 has no data, so give it a height with --fill")
     expect run_command("encode hole.asc -t 0 --fill -2.5 -o out") == CommandResult {}
     expect run_command("decode out").stdout.ends_with("\n1 -2.5\n3 4\n")
+    expect run_command("compare hole.asc").exit_code == 1
+    expect run_command("compare hole.asc --fill -2.5").stdout.lines().size == 9
   })
 }
 

@@ -41,7 +41,7 @@ test "a tile that's decoded alone stays in its place" {
 
 test "each face names its own tile's vertices, in a model of several batches" {
   // A strip of tiles that is two batches and one tile long.
-  size = each(256, 1024)
+  size = each(64, 256, 1024)
   tile_count = 2 * batch_size(TileSize(size)) + 1
   columns = tile_count * size + 1
   grid = Grid { columns, rows: 2, heights: List.filled_by(2 * columns, at => Height(at % 7)) }

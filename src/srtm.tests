@@ -26,3 +26,10 @@ test "a file of the wrong size is refused" {
   expect parse("a.hgt", samples[..each(1, 4, 7)], none) fails :not_square
   expect parse("a.hgt", samples[..each(0, 2)], none) fails :too_small
 }
+
+test "every 16-bit number is a height, but for the lowest" {
+  var bytes = List<u8>()
+  for meters in -32768..32768 { bytes.put_be16(u16.wrap(meters)) }
+  expect parse("a.hgt", bytes, 5).heights
+    == List.filled_by(65536, at => Height(if at == 0 { 5 } else { (at - 32768) * 1000 }))
+}

@@ -128,6 +128,17 @@ test "a file with any bit flipped, cut short or added to is refused" {
   expect decode_bytes(file + [0]) fails :trailing_bytes
 }
 
+test "a flipped bit is refused anywhere in a long header or a large tile" {
+  // There are 400 small tiles, or one of about 20,000 bytes.
+  heights = List.filled_by(81 * 81, at => Height(at * at * at % 10_000_019))
+  var file = encode(Grid { columns: 81, rows: 81, heights }, 0, each(4, 128))
+  for at in [30, 200, 440, 5000, file.size - 5] {
+    file[at] ^= 1
+    expect decode_bytes(file) fails Damaged(_)
+    file[at] ^= 1
+  }
+}
+
 test "a file that's cut short still gives the tiles that it has" {
   file = encode(hills(), 2000, 4)
   short = file[..file.size - 1]
