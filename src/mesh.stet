@@ -59,6 +59,13 @@ spec fn is_split_by_border(extent: Extent, triangle: Triangle) -> Bool {
 // Whether a point is in the extent, and is a vertex.
 pub spec fn Mesh.includes(self, point: Point) -> Bool { is_among(@extent, @is_vertex, point) }
 
+// Whether this mesh has the same extent as another, and all of its vertices.
+pub spec fn Mesh.extends(self, other: Mesh) -> Bool {
+  @extent == other.extent and every point: Point {
+    if other.includes(point) { @includes(point) }
+  }
+}
+
 // Whether every mesh of this extent has a vertex there.
 pub spec fn is_forced(extent: Extent, point: Point) -> Bool {
   every mesh: Mesh {
@@ -157,6 +164,11 @@ pub fn Mesh.split(edit self, center: Point, edit added: List<Point>) {
       == ((old added).has(point) or @includes(point) and not (old self).includes(point))
   }
 
+  // It adds nothing that isn't forced.
+  claim every other: Mesh {
+    if other.extends(old self) and other.includes(center) { other.extends(self) }
+  }
+
   add_vertex(@extent, edit @is_vertex, center, edit added)
 }
 
@@ -174,10 +186,12 @@ fn add_vertex(extent: Extent, edit is_vertex: [Bool], center: Point, edit added:
         or is_among(extent, is_vertex, point) and not is_among(extent, old is_vertex, point))
   }
 
-  claim if is_forced(extent, center) {
-    every point: Point {
-      if is_among(extent, is_vertex, point) {
-        is_among(extent, old is_vertex, point) or is_forced(extent, point)
+  claim every other: Mesh {
+    if other.extent == extent and other.includes(center) {
+      every point: Point {
+        if is_among(extent, is_vertex, point) {
+          is_among(extent, old is_vertex, point) or other.includes(point)
+        }
       }
     }
   }
@@ -192,8 +206,6 @@ fn add_vertex(extent: Extent, edit is_vertex: [Bool], center: Point, edit added:
     geometry.apex_is_coarser(diamond, second)
   }
 
-  prove if is_forced(extent, center) and extent.has(first) { is_forced(extent, first) }
-  prove if is_forced(extent, center) and extent.has(second) { is_forced(extent, second) }
   if is_lacking(extent, is_vertex, first) { add_vertex(extent, edit is_vertex, first, edit added) }
   if is_lacking(extent, is_vertex, second) {
     add_vertex(extent, edit is_vertex, second, edit added)

@@ -347,3 +347,89 @@ pub proof fn apex_is_coarser(diamond: Diamond, apex: Point) {
     multiples.finer(apex.y, theirs.reach(), diamond.reach())
   }
 }
+
+pub proof fn quarters_are_in_tile(extent: Extent, diamond: Diamond, quarter: Triangle) {
+  require extent.has_diamond(diamond), diamond.quarters().has(quarter), extent.has_all_of(quarter)
+
+  claim quarter.is_placed() and extent.leads_to(quarter)
+
+  placed_triangles_are_in_tile(extent, quarter)
+}
+
+spec fn Extent.whole_tile(self) -> Extent { Extent { size: @size, width: @size, depth: @size } }
+
+// The triangle that this one is a half of. Its apex is one of this one's other corners.
+spec fn Triangle.parent(self) -> Triangle {
+  require @is_placed()
+
+  [middle, first, second] = @corners()
+  of_first_half = Triangle { apex: first, leg: second.minus(first) }
+  if of_first_half.is_placed() {
+    of_first_half
+  } else {
+    Triangle { apex: second, leg: middle.minus(@leg).minus(second) }
+  }
+}
+
+proof fn placed_triangles_are_in_tile(extent: Extent, triangle: Triangle) {
+  require triangle.is_placed(), extent.whole_tile().has_all_of(triangle)
+  decreases 4096 - triangle.leg.x.abs() - triangle.leg.y.abs() - triangle.reach()
+
+  claim extent.leads_to(triangle)
+
+  size_is_a_reach(extent)
+  roots_are_placed(extent)
+  if triangle.reach() == extent.size {
+    corners_are_coarsest(extent.whole_tile(), triangle.apex)
+    multiples.parity(0, extent.size)
+    multiples.neighbors(0, extent.size)
+    prove extent.roots().has(triangle)
+  } else {
+    parent_is_placed(extent, triangle)
+    placed_triangles_are_in_tile(extent, triangle.parent())
+    halves_are_in_tile(extent, triangle.parent())
+  }
+}
+
+proof fn parent_is_placed(extent: Extent, triangle: Triangle) {
+  require triangle.is_placed(),
+    extent.whole_tile().has_all_of(triangle),
+    triangle.reach() < extent.size
+
+  spec parent = triangle.parent()
+  claim parent.is_placed() and not parent.is_smallest() and extent.whole_tile().has_all_of(parent)
+  claim parent.halves().has(triangle)
+
+  (Point { x, y }, reach) = (triangle.apex, triangle.reach())
+  size_is_a_reach(extent)
+  multiples.neighbors(0, extent.size)
+  multiples.parity(0, extent.size)
+  multiples.finer(extent.size, reach, extent.size)
+  prove is_reach(2 * reach)
+  is_between_coarser(extent.size, x, reach)
+  is_between_coarser(extent.size, y, reach)
+  cases triangle.leg.x.sign(), triangle.leg.y.sign()
+}
+
+// What an odd multiple has on either side of it in a tile.
+proof fn is_between_coarser(size: Int, n: Int, reach: Int) {
+  require is_reach(size),
+    is_reach(reach),
+    0 <= n <= size,
+    is_multiple(size, 2 * reach),
+    is_multiple(n, reach)
+
+  claim is_multiple(n - reach, reach) and is_multiple(n + reach, reach)
+  claim is_multiple(n - reach, 2 * reach) != is_multiple(n, 2 * reach)
+  claim is_multiple(n + reach, 2 * reach) != is_multiple(n, 2 * reach)
+  claim if is_odd_multiple(n, reach) {
+    reach <= n <= size - reach
+      and is_multiple(n - reach, 4 * reach) != is_multiple(n + reach, 4 * reach)
+  }
+
+  multiples.parity(size, reach)
+  multiples.neighbors(n, reach)
+  multiples.neighbors(n - reach, 2 * reach)
+  multiples.spacing(0, n, reach)
+  multiples.spacing(size, n, reach)
+}
