@@ -7,7 +7,9 @@
 import parallel
 import ./geometry { Diamond, Extent, Point, Triangle }
 import ./ground { Ground }
-import ./layout { Layout, directions, edge_is_shared, neighbors_are_mutual, only_edges_are_shared }
+import ./layout {
+  Layout, directions, edge_is_shared, neighbors_are_mutual, only_edges_are_shared, place_has_tile,
+}
 import ./mesh { Mesh }
 
 part proofs/refine
@@ -41,12 +43,28 @@ pub spec fn seams_match(layout: Layout, meshes: [Mesh]) -> Bool {
   }
 }
 
+pub spec fn would_do(layout: Layout, grounds: [Ground], meshes: [Mesh]) -> Bool {
+  has_each_extent(layout, meshes)
+    and grounds.size == meshes.size
+    and seams_match(layout, meshes)
+    and every tile in 0..meshes.size { follows(meshes[tile], grounds[tile]) }
+}
+
+pub spec fn extend_all(finer: [Mesh], meshes: [Mesh]) -> Bool {
+  finer.size == meshes.size and every tile in 0..meshes.size { finer[tile].extends(meshes[tile]) }
+}
+
 // Takes the ground under each tile, and returns each tile's mesh.
 pub fn meshes(layout: Layout, grounds: [Ground]) -> List<Mesh> {
   require grounds.size == layout.tile_count()
   claim has_each_extent(layout, result)
   claim every tile in 0..result.size { follows(result[tile], grounds[tile]) }
   claim seams_match(layout, result)
+
+  // No split could be done without: any meshes that do all that have these ones' vertices.
+  claim every others: List<Mesh> {
+    if would_do(layout, grounds, others) { extend_all(others, result) }
+  }
 
   var meshes =
     parallel.filled_by(grounds.size, tile => mesh_alone(layout.extent_of(tile), grounds[tile]))
@@ -57,6 +75,10 @@ pub fn meshes(layout: Layout, grounds: [Ground]) -> List<Mesh> {
   prove every each in 0..meshes.size { pending[each] == each }
   while pending.pop() is some(tile) {
     invariant has_each_extent(layout, meshes) and added.is_empty()
+    invariant every others: List<Mesh> {
+      if would_do(layout, grounds, others) { extend_all(others, meshes) }
+    }
+
     invariant every each in pending { layout.has_tile(each) }
     invariant every each in 0..meshes.size { follows(meshes[each], grounds[each]) }
     invariant every each in 0..meshes.size {
@@ -66,6 +88,7 @@ pub fn meshes(layout: Layout, grounds: [Ground]) -> List<Mesh> {
     spec before = meshes
     lacking = lacking_on_seams(layout, meshes, tile)
     if lacking.is_empty() { continue }
+    proof seams_demand_them(layout, grounds, meshes, tile, lacking)
     split_all(edit meshes[tile], grounds[tile], lacking, edit added)
     push_neighbors(layout, tile, edit pending)
     prove every direction in directions {
@@ -100,11 +123,15 @@ fn push_neighbors(layout: Layout, tile: Int, edit pending: List<Int>) {
 
 fn mesh_alone(extent: Extent, ground: Ground) -> Mesh {
   claim result.extent == extent and follows(result, ground)
+  claim every other: Mesh {
+    if other.extent == extent and follows(other, ground) { other.extends(result) }
+  }
 
   coarsest = Mesh(extent)
   var mesh = copy coarsest, added = List<Point>()
   for triangle in coarsest.triangles() {
     invariant _rest.mesh == coarsest and mesh.extent == extent and are_new_vertices(mesh, added)
+    invariant grew_on_demand(coarsest, mesh, ground)
     invariant every each: Triangle {
       _rest.has_left(each) or is_in_hand(mesh, ground, added, each)
     }
@@ -120,13 +147,22 @@ fn mesh_alone(extent: Extent, ground: Ground) -> Mesh {
 fn split_all(edit mesh: Mesh, ground: Ground, points: [Point], edit added: List<Point>) {
   proved require follows(mesh, ground), added.is_empty()
   proved require every point in points { mesh.extent.has(point) }
-  claim follows(mesh, ground), added.is_empty(), has_grown(old mesh, mesh)
-  claim every point in points { mesh.includes(point) }
+  claim follows(mesh, ground), added.is_empty(), mesh.extends(old mesh)
+  claim has_all(mesh, points)
+  claim every other: Mesh {
+    if other.extends(old mesh) and has_all(other, points) and follows(other, ground) {
+      other.extends(mesh)
+    }
+  }
 
   for at, point in points {
-    invariant has_grown(old mesh, mesh) and are_new_vertices(mesh, added)
+    invariant mesh.extends(old mesh) and are_new_vertices(mesh, added)
     invariant every each: Triangle { is_in_hand(mesh, ground, added, each) }
-    invariant every each in points[..at] { mesh.includes(each) }
+    invariant every other: Mesh {
+      if other.extends(old mesh) and has_all(other, points) { other.extends(mesh) }
+    }
+
+    invariant has_all(mesh, points[..at])
 
     mesh.split(point, edit added)
   }
@@ -138,14 +174,15 @@ fn split_all(edit mesh: Mesh, ground: Ground, points: [Point], edit added: List<
 fn fit_around(edit mesh: Mesh, ground: Ground, edit added: List<Point>) {
   proved require are_new_vertices(mesh, added)
   proved require every each: Triangle { is_in_hand(mesh, ground, added, each) }
-  claim follows(mesh, ground), added.is_empty(), has_grown(old mesh, mesh)
+  claim follows(mesh, ground), added.is_empty(), grew_on_demand(old mesh, mesh, ground)
 
   while added.pop() is some(vertex) {
-    invariant has_grown(old mesh, mesh) and are_new_vertices(mesh, added)
+    invariant grew_on_demand(old mesh, mesh, ground) and are_new_vertices(mesh, added)
     invariant every each: Triangle { is_in_hand(mesh, ground, added, each) }
 
     diamond = Diamond.around(vertex)
     quarters = diamond.quarters()
+    proof geometry.only_corners_have_no_diamond(mesh.extent, diamond)
     prove every each: Triangle {
       if each.is_placed() and each.apex == vertex { quarters.has(each) }
     } by {
@@ -153,12 +190,13 @@ fn fit_around(edit mesh: Mesh, ground: Ground, edit added: List<Point>) {
     }
 
     for at, triangle in quarters {
-      invariant has_grown(old mesh, mesh) and are_new_vertices(mesh, added)
+      invariant grew_on_demand(old mesh, mesh, ground) and are_new_vertices(mesh, added)
       invariant every each: Triangle {
         quarters[at..].has(each) or is_in_hand(mesh, ground, added, each)
       }
 
       if mesh.extent.has_all_of(triangle) {
+        proof geometry.quarters_are_in_tile(mesh.extent, diamond, triangle)
         split_unless_fits(edit mesh, ground, triangle, edit added)
       }
     }
@@ -166,10 +204,14 @@ fn fit_around(edit mesh: Mesh, ground: Ground, edit added: List<Point>) {
 }
 
 fn split_unless_fits(edit mesh: Mesh, ground: Ground, triangle: Triangle, edit added: List<Point>) {
-  proved require triangle.is_aligned(),
+  proved require triangle.is_placed(),
+    mesh.extent.leads_to(triangle),
+    mesh.includes(triangle.apex),
     mesh.extent.has_all_of(triangle),
     are_new_vertices(mesh, added)
-  claim has_grown(old mesh, mesh), are_new_vertices(mesh, added), is_settled(mesh, ground, triangle)
+  claim grew_on_demand(old mesh, mesh, ground),
+    are_new_vertices(mesh, added),
+    is_settled(mesh, ground, triangle)
   claim every each: Triangle {
     if is_in_hand(old mesh, ground, old added, each) { is_in_hand(mesh, ground, added, each) }
   }
@@ -181,7 +223,7 @@ fn split_unless_fits(edit mesh: Mesh, ground: Ground, triangle: Triangle, edit a
 // Returns the samples on a tile's edges that are vertices of its neighbors, but not yet its own.
 fn lacking_on_seams(layout: Layout, meshes: [Mesh], tile: Int) -> List<Point> {
   proved require has_each_extent(layout, meshes), layout.has_tile(tile)
-  claim every point in result { meshes[tile].extent.has(point) }
+  claim are_all_lacking(layout, meshes, tile, result)
   claim every direction in directions {
     every point: Point {
       if is_lacking(layout, meshes, tile, direction, point) { result.has(point) }
@@ -191,7 +233,7 @@ fn lacking_on_seams(layout: Layout, meshes: [Mesh], tile: Int) -> List<Point> {
   var lacking = List<Point>()
   mesh = meshes[tile]
   for at, direction in directions {
-    invariant every point in lacking { mesh.extent.has(point) }
+    invariant are_all_lacking(layout, meshes, tile, lacking)
     invariant every done in directions[..at] {
       every point: Point {
         if is_lacking(layout, meshes, tile, done, point) { lacking.has(point) }
@@ -205,7 +247,7 @@ fn lacking_on_seams(layout: Layout, meshes: [Mesh], tile: Int) -> List<Point> {
     edge = if direction.x + direction.y > 0 { layout.tile_size } else { 0 }
     runs_east = direction.x == 0
     for along in 0..1 + if runs_east { mesh.extent.width } else { mesh.extent.depth } {
-      invariant every point in lacking { mesh.extent.has(point) }
+      invariant are_all_lacking(layout, meshes, tile, lacking)
       invariant every point in earlier { lacking.has(point) }
       invariant every point: Point {
         if is_lacking(layout, meshes, tile, direction, point)

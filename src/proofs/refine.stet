@@ -1,10 +1,15 @@
 // What stays true while meshes are being refined.
 part of refine
 
-spec fn has_grown(before: Mesh, after: Mesh) -> Bool {
-  after.extent == before.extent and every point: Point {
-    if before.includes(point) { after.includes(point) }
+// Whether `after` has grown from `before` only as any mesh that follows the ground would have to.
+spec fn grew_on_demand(before: Mesh, after: Mesh, ground: Ground) -> Bool {
+  after.extends(before) and every other: Mesh {
+    if other.extends(before) and follows(other, ground) { other.extends(after) }
   }
+}
+
+spec fn has_all(mesh: Mesh, points: [Point]) -> Bool {
+  every point in points { mesh.includes(point) }
 }
 
 spec fn are_new_vertices(mesh: Mesh, added: [Point]) -> Bool {
@@ -36,6 +41,12 @@ spec fn is_lacking(
     and not mesh.includes(point)
 }
 
+spec fn are_all_lacking(layout: Layout, meshes: [Mesh], tile: Int, points: [Point]) -> Bool {
+  every point in points {
+    any direction in directions { is_lacking(layout, meshes, tile, direction, point) }
+  }
+}
+
 spec fn has_all_on_seams(layout: Layout, meshes: [Mesh], tile: Int) -> Bool {
   every direction in directions {
     every point: Point { not is_lacking(layout, meshes, tile, direction, point) }
@@ -52,7 +63,7 @@ proof fn only_neighbors_notice(
   require has_each_extent(layout, before), layout.has_tile(tile), layout.has_tile(other)
   require after.size == before.size,
     after == before.with_item_at(tile, after[tile]),
-    has_grown(before[tile], after[tile])
+    after[tile].extends(before[tile])
 
   claim every direction in directions {
     every point: Point {
@@ -86,5 +97,48 @@ proof fn seams_are_done(layout: Layout, meshes: [Mesh]) {
   } by {
     only_edges_are_shared(layout, tile, point, other, theirs)
     prove every direction in directions { not is_lacking(layout, meshes, tile, direction, point) }
+  }
+}
+
+proof fn seams_demand_them(
+  layout: Layout,
+  grounds: [Ground],
+  meshes: [Mesh],
+  tile: Int,
+  points: [Point],
+) {
+  require 0 <= tile < meshes.size, are_all_lacking(layout, meshes, tile, points)
+
+  claim every others: List<Mesh> {
+    if would_do(layout, grounds, others) and extend_all(others, meshes) {
+      has_all(others[tile], points)
+    }
+  } by {
+    prove every point in points {
+      every direction in directions {
+        if is_lacking(layout, meshes, tile, direction, point) { others[tile].includes(point) }
+      }
+    } by {
+      seam_demands_it(layout, meshes, others, tile, direction, point)
+    }
+  }
+}
+
+proof fn seam_demands_it(
+  layout: Layout,
+  meshes: [Mesh],
+  others: [Mesh],
+  tile: Int,
+  direction: Point,
+  point: Point,
+) {
+  require has_each_extent(layout, others), seams_match(layout, others), extend_all(others, meshes)
+  require is_lacking(layout, meshes, tile, direction, point)
+
+  claim others[tile].includes(point)
+
+  if layout.neighbor_of(tile, direction) is some(neighbor) {
+    place_has_tile(layout, layout.place_of(tile).plus(direction))
+    prove layout.is_same_sample(tile, point, neighbor, layout.seen_from(direction, point))
   }
 }
