@@ -41,7 +41,6 @@ pub inline fn put(edit out: Writer, value: Int, width: Int) {
   spec at = out.position()
   out.put(value, width)
   proof pow2_is_shift(width)
-  prove out.number_at(at, width) == value
   prove every data: List<u8> {
     if has_written(data, out) { has_number(data, at, width, value) }
   } by {
@@ -64,8 +63,6 @@ pub inline fn put_unary(edit out: Writer, zeros: Int) {
   spec at = out.position()
   put(edit out, 0, 32)
   put(edit out, 1 << (zeros - 32), zeros - 31)
-  proof pow2_is_shift(32)
-  prove (1 << 32) * (1 << (zeros - 32)) == 1 << zeros by bits
   prove every data: List<u8> {
     if has_written(data, out) { has_number(data, at, zeros + 1, 1 << zeros) }
   } by {

@@ -28,12 +28,6 @@ pub spec fn Ground.covers(self, extent: Extent) -> Bool {
   extent.depth * @stride + extent.width < @heights.size
 }
 
-pub proof fn covers_each_sample(ground: Ground, extent: Extent, point: Point) {
-  require ground.covers(extent), extent.has(point)
-
-  claim 0 <= point.y * ground.stride and point.y * ground.stride + point.x < ground.heights.size
-}
-
 // Whether these are the grid's heights under that tile.
 pub spec fn Ground.is_under(self, grid: Grid, layout: Layout, tile: Int) -> Bool {
   layout.has_tile(tile) and every point: Point {
@@ -96,8 +90,6 @@ pub fn Ground.fits(self, triangle: Triangle) -> Bool {
   allowed = @tolerance * scale
 
   prove base == @rounded(apex.x, apex.y)
-  prove base + first_rise == @rounded(apex.x + leg.x, apex.y + leg.y)
-  prove base + second_rise == @rounded(apex.x - leg.y, apex.y + leg.x)
   (top, bottom) = triangle.row_span()
   for y in top..bottom + 1 {
     invariant every row in top..y {

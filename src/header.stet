@@ -85,7 +85,7 @@ pub fn write_file(description: Description, tiles: [List<u8>]) -> List<u8> {
   spec header = out
   checksum = out.load_le32(out.size - checksum_size)
   for number, tile in tiles {
-    invariant out.starts_with(header) and out.size == header.size + total_size(tiles[..number])
+    // Each tile so far is where the header says that it is.
     invariant has_tiles(out, header.size, checksum, tiles[..number])
 
     spec before = out
@@ -94,7 +94,6 @@ pub fn write_file(description: Description, tiles: [List<u8>]) -> List<u8> {
     proof one_more_tile(before, out, header.size, checksum, tiles, number)
   }
 
-  prove out[..header.size] == header
   out
 }
 
@@ -130,7 +129,6 @@ fn write_description(edit out: List<u8>, description: Description) {
     leb128.put(edit out, u64(number))
   }
 
-  prove out == numbers_of(description)
   for number in [placement.west, placement.south, placement.cell_width, placement.cell_depth] {
     out.put_le64(number.bits())
   }

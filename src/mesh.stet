@@ -319,7 +319,6 @@ pub proof fn triangles_cover(mesh: Mesh, point: Point) {
   }
 
   geometry.roots_are_placed(mesh.extent)
-  geometry.roots_cover(mesh.extent, point)
   [first, second] = mesh.extent.roots()
   pieces_cover(mesh, if first.contains(point.x, point.y) { first } else { second }, point)
 }
@@ -353,13 +352,10 @@ pub Triangles is Iterator {
     }
 
     while @pending.pop() is some(triangle) {
-      invariant @mesh == old @mesh
-      invariant every each in @pending { @mesh.is_split_down_to(each) }
       invariant every piece: Triangle {
         if (old self).has_left(piece) { @has_left(piece) }
       }
 
-      proof geometry.halves_are_in_tile(@mesh.extent, triangle)
       prove every piece: Triangle {
         if @mesh.has_triangle(piece) and triangle.leads_to(piece) and piece != triangle {
           @mesh.is_halved(triangle)

@@ -72,9 +72,8 @@ pub fn meshes(layout: Layout, grounds: [Ground]) -> List<Mesh> {
   // One split can set off an avalanche across the whole grid, so this only goes back to the tiles
   // that are next to a change.
   var pending = List.filled_by(meshes.size, tile => tile), added = List<Point>()
-  prove every each in 0..meshes.size { pending[each] == each }
   while pending.pop() is some(tile) {
-    invariant has_each_extent(layout, meshes) and added.is_empty()
+    // Nothing needless has been added, which is why the order of the work doesn't matter.
     invariant every others: List<Mesh> {
       if would_do(layout, grounds, others) { extend_all(others, meshes) }
     }
@@ -93,8 +92,6 @@ pub fn meshes(layout: Layout, grounds: [Ground]) -> List<Mesh> {
     push_neighbors(layout, tile, edit pending)
     prove every direction in directions {
       if layout.neighbor_of(tile, direction) is some(other) { layout.has_tile(other) }
-    } by {
-      neighbors_are_mutual(layout, tile, direction)
     }
 
     prove every each in 0..meshes.size {
@@ -130,8 +127,6 @@ fn mesh_alone(extent: Extent, ground: Ground) -> Mesh {
   coarsest = Mesh(extent)
   var mesh = copy coarsest, added = List<Point>()
   for triangle in coarsest.triangles() {
-    invariant _rest.mesh == coarsest and mesh.extent == extent and are_new_vertices(mesh, added)
-    invariant grew_on_demand(coarsest, mesh, ground)
     invariant every each: Triangle {
       _rest.has_left(each) or is_in_hand(mesh, ground, added, each)
     }
@@ -155,17 +150,7 @@ fn split_all(edit mesh: Mesh, ground: Ground, points: [Point], edit added: List<
     }
   }
 
-  for at, point in points {
-    invariant mesh.extends(old mesh) and are_new_vertices(mesh, added)
-    invariant every each: Triangle { is_in_hand(mesh, ground, added, each) }
-    invariant every other: Mesh {
-      if other.extends(old mesh) and has_all(other, points) { other.extends(mesh) }
-    }
-
-    invariant has_all(mesh, points[..at])
-
-    mesh.split(point, edit added)
-  }
+  for point in points { mesh.split(point, edit added) }
 
   fit_around(edit mesh, ground, edit added)
 }

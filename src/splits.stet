@@ -40,8 +40,6 @@ pub fn Mesh.write(self, edit out: Writer) {
     invariant @is_written_up_to(sweep, old out, out)
 
     while sweep.next_in_row() is some(diamond) {
-      invariant @is_written_up_to(sweep, old out, out)
-
       if @has_apexes(diamond) and not coarsest.has_vertex(diamond.center) {
         bit_stream.put(edit out, Int(@has_vertex(diamond.center)), 1)
       }

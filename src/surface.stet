@@ -107,7 +107,6 @@ inline fn set(extent: Extent, edit scaled: [Int], sample: Point, value: Int) {
       == if point == sample { value } else { value_in(extent, old scaled, point) }
   }
 
-  proof geometry.index_is_unique(extent, sample)
   scaled[extent.index_of(sample)] = value
 }
 

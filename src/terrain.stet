@@ -35,6 +35,8 @@ pub fn encode(grid: Grid, tolerance: Tolerance, tile_size: TileSize) -> List<u8>
   remaining = Tolerance.of(tolerance - Int(grid.is_cut)) else fail :needs_tolerance
   grain = rounding.grain_of(grid.heights)
   step = rounding.step_for(remaining, grain)
+
+  // The smallest triangles are never tested, so they rely on this.
   prove every height in grid.heights { rounding.is_near_enough(height, step, remaining) } by {
     rounding.vertex_is_within_tolerance(height, remaining, grain)
   }

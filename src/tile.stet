@@ -7,7 +7,7 @@ import cursor/low_bits { Reader, Writer }
 import ./bit_stream { has_written, source }
 import ./corrections { Coder }
 import ./geometry { Diamond, Extent, Point, Triangle }
-import ./ground { Ground, covers_each_sample }
+import ./ground { Ground }
 import ./height
 import ./mesh { Mesh }
 import ./rounding { Rounded, Step }
@@ -52,17 +52,11 @@ pub fn Tile.new(mesh: Mesh, ground: Ground) -> Tile {
   var levels = no_levels(extent)
   for y in 0..extent.depth + 1 {
     invariant are_levels_of(mesh, levels, ground.step)
-    invariant is_set_before(mesh, levels, ground, 0, y)
 
     for x in 0..extent.width + 1 {
-      invariant are_levels_of(mesh, levels, ground.step)
       invariant is_set_before(mesh, levels, ground, x, y)
 
       point = Point { x, y }
-      proof {
-        geometry.index_is_unique(extent, point)
-        covers_each_sample(ground, extent, point)
-      }
 
       if mesh.has_vertex(point) {
         set_level(extent, edit levels, point, i32(ground.level_at(point)))

@@ -58,12 +58,6 @@ pub proof fn corners_are_coarsest(extent: Extent, point: Point) {
 
   claim extent.is_tile_corner(point)
     == (is_multiple(point.x, extent.size) and is_multiple(point.y, extent.size))
-
-  size_is_a_reach(extent)
-  multiples.parity(0, extent.size)
-  multiples.neighbors(0, extent.size)
-  multiples.spacing(0, point.x, extent.size)
-  multiples.spacing(0, point.y, extent.size)
 }
 
 pub proof fn index_is_unique(extent: Extent, point: Point) {
@@ -103,7 +97,6 @@ pub proof fn only_corners_have_no_diamond(extent: Extent, diamond: Diamond) {
 
   claim extent.has_diamond(diamond) == not extent.is_tile_corner(diamond.center)
 
-  size_is_a_reach(extent)
   corners_are_coarsest(extent, diamond.center)
   multiples.finer(diamond.center.x, diamond.reach(), extent.size)
   multiples.finer(diamond.center.y, diamond.reach(), extent.size)
@@ -112,10 +105,6 @@ pub proof fn only_corners_have_no_diamond(extent: Extent, diamond: Diamond) {
 pub proof fn roots_are_placed(extent: Extent) {
   claim extent.roots()[0].is_placed() and extent.roots()[1].is_placed()
   claim extent.leads_to(extent.roots()[0]) and extent.leads_to(extent.roots()[1])
-
-  size_is_a_reach(extent)
-  multiples.parity(0, extent.size)
-  multiples.neighbors(0, extent.size)
 }
 
 pub proof fn halves_are_placed(triangle: Triangle) {
@@ -125,7 +114,6 @@ pub proof fn halves_are_placed(triangle: Triangle) {
 
   (Point { x, y }, reach) = (triangle.apex, triangle.reach())
   if triangle.leg.x == 0 or triangle.leg.y == 0 {
-    prove is_reach(reach / 2) and reach / 2 * 2 == reach
     multiples.parity(x, reach / 2)
     multiples.parity(y, reach / 2)
     multiples.neighbors(x, reach / 2)
@@ -146,8 +134,6 @@ pub proof fn halves_share_corners(triangle: Triangle) {
   claim 2 * middle.x == first.x + second.x and 2 * middle.y == first.y + second.y
   claim triangle.halves()[0].corners() == [middle, apex, first]
   claim triangle.halves()[1].corners() == [middle, second, apex]
-
-  prove (triangle.leg.x + triangle.leg.y) % 2 == 0
 }
 
 // A piece is placed too, and is no further out than the triangle that it's made from.
@@ -187,7 +173,6 @@ pub proof fn halves_are_in_tile(extent: Extent, triangle: Triangle) {
     extent.leads_to(triangle.halves()[0]) and extent.leads_to(triangle.halves()[1])
   }
 
-  roots_are_placed(extent)
   root = if extent.roots()[0].leads_to(triangle) { extent.roots()[0] } else { extent.roots()[1] }
   pieces_stay_within(extent, root, triangle)
   if not triangle.is_smallest() {
@@ -218,23 +203,12 @@ pub proof fn diamond_has_triangle(extent: Extent, triangle: Triangle) {
   halves_share_corners(triangle)
   (Point { x, y }, reach) = (triangle.apex, triangle.reach())
   if triangle.leg.x == 0 or triangle.leg.y == 0 {
-    prove is_reach(reach / 2) and reach / 2 * 2 == reach
     multiples.difference(x, y, reach)
     multiples.neighbors(x - y, reach)
     multiples.difference(x, y, reach / 2)
     multiples.parity(x, reach / 2)
     multiples.parity(y, reach / 2)
   }
-}
-
-pub proof fn roots_cover(extent: Extent, point: Point) {
-  require extent.has(point)
-
-  claim extent.overlaps(extent.roots()[0]) and extent.overlaps(extent.roots()[1])
-  claim extent.roots()[0].contains(point.x, point.y) or extent.roots()[1].contains(point.x, point.y)
-
-  contains_is_linear(extent.roots()[0], point.x, point.y)
-  contains_is_linear(extent.roots()[1], point.x, point.y)
 }
 
 pub proof fn halves_cover(triangle: Triangle, point: Point) {
@@ -249,8 +223,6 @@ pub proof fn halves_cover(triangle: Triangle, point: Point) {
 
   contains_is_linear(triangle, point.x, point.y)
   if not triangle.is_smallest() {
-    halves_are_placed(triangle)
-    halves_share_corners(triangle)
     contains_is_linear(triangle.halves()[0], point.x, point.y)
     contains_is_linear(triangle.halves()[1], point.x, point.y)
   }
@@ -265,12 +237,10 @@ pub proof fn halves_cover_inside(extent: Extent, triangle: Triangle, point: Poin
   claim extent.overlaps(halves[0]) and halves[0].contains(point.x, point.y)
     or extent.overlaps(halves[1]) and halves[1].contains(point.x, point.y)
 
-  halves_are_placed(triangle)
   halves_share_corners(triangle)
   contains_is_linear(triangle, point.x, point.y)
   contains_is_linear(halves[0], point.x, point.y)
   contains_is_linear(halves[1], point.x, point.y)
-  cases triangle.leg.x.sign(), triangle.leg.y.sign()
 }
 
 pub proof fn triangle_is_a_quarter(triangle: Triangle, diamond: Diamond) {
@@ -283,7 +253,6 @@ pub proof fn triangle_is_a_quarter(triangle: Triangle, diamond: Diamond) {
   multiples.finer(y, triangle.reach(), diamond.reach())
   multiples.finer(x, diamond.reach(), triangle.reach())
   multiples.finer(y, diamond.reach(), triangle.reach())
-  prove triangle.reach() == diamond.reach()
 }
 
 pub spec fn Diamond.northwest_corner(self) -> Point {
@@ -298,16 +267,12 @@ pub proof fn northwest_corner_is_inside(extent: Extent, diamond: Diamond) {
   claim extent.has(diamond.northwest_corner())
 
   multiples.parity(0, diamond.reach())
-  multiples.spacing(0, diamond.center.x, diamond.reach())
-  multiples.spacing(0, diamond.center.y, diamond.reach())
 }
 
 pub proof fn samples_are_inside(extent: Extent, triangle: Triangle, point: Point) {
   require triangle.is_placed(), extent.has_all_of(triangle), triangle.contains(point.x, point.y)
 
   claim extent.has(point)
-
-  contains_is_linear(triangle, point.x, point.y)
 }
 
 // The number of triangles that this one leads to.
@@ -377,14 +342,7 @@ proof fn placed_triangles_are_in_tile(extent: Extent, triangle: Triangle) {
 
   claim extent.leads_to(triangle)
 
-  size_is_a_reach(extent)
-  roots_are_placed(extent)
-  if triangle.reach() == extent.size {
-    corners_are_coarsest(extent.whole_tile(), triangle.apex)
-    multiples.parity(0, extent.size)
-    multiples.neighbors(0, extent.size)
-    prove extent.roots().has(triangle)
-  } else {
+  if triangle.reach() != extent.size {
     parent_is_placed(extent, triangle)
     placed_triangles_are_in_tile(extent, triangle.parent())
     halves_are_in_tile(extent, triangle.parent())
@@ -430,6 +388,4 @@ proof fn is_between_coarser(size: Int, n: Int, reach: Int) {
   multiples.parity(size, reach)
   multiples.neighbors(n, reach)
   multiples.neighbors(n - reach, 2 * reach)
-  multiples.spacing(0, n, reach)
-  multiples.spacing(size, n, reach)
 }

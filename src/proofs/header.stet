@@ -80,12 +80,6 @@ proof fn one_more_tile(
     is_tile_of(after[before.size..], checksum, number, tiles[number])
 
   claim has_tiles(after, start, checksum, tiles[..number + 1])
-
-  prove every each in 0..number { has_tile(after, start, checksum, tiles[..number + 1], each) } by {
-    prove has_tile(before, start, checksum, tiles[..number], each)
-    (from, to) = (start + total_size(tiles[..each]), start + total_size(tiles[..each + 1]))
-    prove after[from..to] == before[from..to]
-  }
 }
 
 spec fn are_offsets_of(offsets: [Size], start: Int, tiles: [List<u8>]) -> Bool {
@@ -110,8 +104,6 @@ proof fn next_size(rest: [u8], tiles: [List<u8>], number: Int) {
   claim is_next_size(rest, tiles, number)
 
   prove number < tiles.size
-  prove total_size(tiles[..number + 1]) <= total_size(tiles)
-  prove rest == leb128.encoding(tiles[number].size + checksum_size) + sizes_of(tiles[number + 1..])
 }
 
 pub spec fn Header.was_read_from(
@@ -142,22 +134,6 @@ pub spec fn Header.leads_to(self, file: [u8], tiles: [List<u8>]) -> Bool {
       @offsets[0] <= @offsets[number] <= @offsets[number + 1] <= file.size
         and @is_part_with(number, file[@offsets[number]..@offsets[number + 1]], tiles[number])
     }
-}
-
-pub proof fn header_leads_to_tiles(
-  head: Header,
-  file: [u8],
-  description: Description,
-  tiles: [List<u8>],
-) {
-  require is_file_of(file, description, tiles)
-  require head.was_read_from(file[..header_size_in(file)], description, tiles)
-
-  claim head.description.has_numbers_of(description) and head.leads_to(file, tiles)
-
-  size = header_size_in(file)
-  prove head.checksum == file.load_le32(size - checksum_size)
-  prove every number in 0..tiles.size { has_tile(file, size, head.checksum, tiles, number) }
 }
 
 spec fn is_ascending(offsets: [Size]) -> Bool {

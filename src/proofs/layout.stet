@@ -82,8 +82,6 @@ pub proof fn only_edges_are_shared(
   prove direction.x * layout.tile_size == point.x - theirs.x
   prove direction.y * layout.tile_size == point.y - theirs.y
   prove -1 <= direction.x <= 1 and -1 <= direction.y <= 1
-  prove layout.neighbor_of(tile, direction) == other
-  cases direction.x, direction.y
 }
 
 // One of the tiles that have a sample of the grid.

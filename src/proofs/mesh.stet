@@ -20,12 +20,8 @@ proof fn halves_are_reached(mesh: Mesh, triangle: Triangle) {
   claim not triangle.is_smallest()
   claim mesh.is_split_down_to(triangle.halves()[0]) and mesh.is_split_down_to(triangle.halves()[1])
 
-  prove not triangle.is_smallest()
-
   geometry.halves_are_in_tile(mesh.extent, triangle)
   geometry.halves_are_placed(triangle)
-  geometry.halves_share_corners(triangle)
-  prove not mesh.extent.has(triangle.middle()) or mesh.includes(triangle.middle())
 }
 
 pub proof fn halves_stay_whole(mesh: Mesh, triangle: Triangle, half: Triangle) {
@@ -51,7 +47,6 @@ proof fn only_corners_are_vertices(mesh: Mesh, triangle: Triangle, point: Point)
   if not triangle.is_smallest() {
     [first, second] = triangle.halves()
     half = if first.contains(point.x, point.y) { first } else { second }
-    geometry.halves_share_corners(triangle)
     halves_stay_whole(mesh, triangle, half)
     only_corners_are_vertices(mesh, half, point)
   }
@@ -113,8 +108,6 @@ proof fn pieces_cover(mesh: Mesh, triangle: Triangle, point: Point) {
     [first, second] = triangle.halves()
     is_first = mesh.extent.overlaps(first) and first.contains(point.x, point.y)
     pieces_cover(mesh, if is_first { first } else { second }, point)
-  } else {
-    prove mesh.has_triangle(triangle)
   }
 }
 
@@ -125,7 +118,6 @@ proof fn same_vertices_same_mesh(a: Mesh, b: Mesh) {
 
   prove every index in 0..a.is_vertex.size { a.is_vertex[index] == b.is_vertex[index] } by {
     geometry.index_has_a_sample(a.extent, index)
-    prove a.includes(a.extent.sample_at(index)) == b.includes(a.extent.sample_at(index))
   }
 }
 

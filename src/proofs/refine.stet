@@ -74,7 +74,6 @@ proof fn only_neighbors_notice(
     }
   } by {
     neighbors_are_mutual(layout, other, direction)
-    prove directions.has(direction.turned().turned())
   }
 }
 

@@ -66,9 +66,6 @@ pub proof fn follow_from_stages(
     prove meshes[number].includes(point)
     prove grounds[number].real(point.x, point.y)
       == real_height(grid, layout.origin_of(number), point)
-    prove grounds[other_number].real(theirs.x, theirs.y)
-      == real_height(grid, layout.origin_of(other_number), theirs)
-    prove grounds[number].real(point.x, point.y) == grounds[other_number].real(theirs.x, theirs.y)
   }
 
   seams_join_tiles(grid, layout, tiles)
@@ -193,7 +190,6 @@ proof fn two_triangles_meet(
     point = corner.plus(other_origin).minus(origin)
     geometry.samples_are_inside(tiles[number].mesh.extent, triangle, point)
     prove layout.is_same_sample(number, point, other_number, corner)
-    prove tiles[number].mesh.includes(point)
   }
 }
 

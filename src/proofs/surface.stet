@@ -76,11 +76,9 @@ proof fn stays_on_plane(
 
   geometry.halves_cover(triangle, point)
   if not triangle.is_smallest() {
-    geometry.halves_share_corners(triangle)
     geometry.diamond_has_triangle(surface.extent, triangle)
     plane_is_straight(plane, triangle.corners()[1], triangle.middle(), triangle.corners()[2])
     prove is_halfway(tile, surface.scaled, triangle.diamond())
-    prove surface.at(triangle.middle()) == plane.at(triangle.middle())
 
     [first, second] = triangle.halves()
     half = if first.contains(point.x, point.y) { first } else { second }
@@ -118,10 +116,8 @@ proof fn scale_is_fine_enough(triangle: Triangle) {
   claim per_weight(triangle, triangle.leg.y) * triangle.whole_weight() == scale * triangle.leg.y
 
   (reach, span) = (triangle.reach(), triangle.leg.x.abs() + triangle.leg.y.abs())
-  prove multiples.is_reach(span)
   prove scale / span * span == scale
   prove triangle.whole_weight() == span * reach
-  prove scale / span * triangle.whole_weight() == scale * reach
 }
 
 proof fn plane_has_the_weights(tile: Tile, triangle: Triangle, point: Point) {
@@ -140,17 +136,6 @@ proof fn plane_has_the_corners(tile: Tile, triangle: Triangle, corner: Point) {
 
   plane_has_the_weights(tile, triangle, corner)
   corner_has_all_weight(tile, triangle, corner)
-  cancel(
-    plane_under(tile, triangle).at(corner),
-    tile.exact_height(corner) * scale,
-    triangle.whole_weight(),
-  )
-}
-
-proof fn cancel(a: Int, b: Int, factor: Int) {
-  require factor > 0, a * factor == b * factor
-
-  claim a == b
 }
 
 spec fn plane_under(tile: Tile, triangle: Triangle) -> Plane {

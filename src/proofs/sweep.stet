@@ -35,11 +35,6 @@ proof fn row_starts_in_step(reach: Int, y: Int) {
     is_multiple(reach - y, 2 * reach)
       and is_multiple(reach - y, 4 * reach) == (y & (2 * reach) == 0)
   }
-
-  multiples.parity(y, reach)
-  multiples.neighbors(0, reach)
-  multiples.diagonal(reach, y, reach)
-  prove (reach ^ y) & (2 * reach) == y & (2 * reach) by bits
 }
 
 proof fn moving_along_keeps_step(sweep: Sweep) {
@@ -51,7 +46,6 @@ proof fn moving_along_keeps_step(sweep: Sweep) {
   claim is_multiple(x + 2 * reach - y, 2 * reach) == is_multiple(x - y, 2 * reach)
   claim is_multiple(x + 2 * reach - y, 4 * reach) == is_odd_multiple(x - y, 2 * reach)
 
-  multiples.neighbors(x, reach)
   multiples.neighbors(x + reach, reach)
   multiples.neighbors(x - y, 2 * reach)
 }
@@ -66,11 +60,6 @@ proof fn next_row_is_a_row(sweep: Sweep) {
   claim if reach > 1 {
     is_reach(reach / 2) and is_odd_multiple(reach / 2, reach / 2)
   }
-
-  multiples.parity(y, reach)
-  multiples.neighbors(y, reach)
-  multiples.neighbors(y + reach, reach)
-  if reach > 1 { row_starts_in_step(reach / 2, 0) }
 }
 
 proof fn starts_with_corners(sweep: Sweep, point: Point) {
@@ -78,11 +67,6 @@ proof fn starts_with_corners(sweep: Sweep, point: Point) {
   require sweep.next_up.center.x == sweep.reach, sweep.next_up.center.y == sweep.reach
 
   claim sweep.is_done(point) == sweep.extent.is_tile_corner(point)
-
-  geometry.size_is_a_reach(sweep.extent)
-  geometry.corners_are_coarsest(sweep.extent, point)
-  none_before_the_first(point.x, sweep.reach)
-  none_before_the_first(point.y, sweep.reach)
 }
 
 proof fn none_before_the_first(n: Int, reach: Int) {
@@ -90,18 +74,12 @@ proof fn none_before_the_first(n: Int, reach: Int) {
 
   claim if is_multiple(n, 2 * reach) { is_multiple(n, reach) }
   claim if is_odd_multiple(n, reach) { n >= reach }
-
-  multiples.parity(n, reach)
-  multiples.spacing(0, n, reach)
 }
 
 proof fn ends_with_all(sweep: Sweep, point: Point) {
   require sweep.extent.has(point), sweep.is_over()
 
   claim sweep.is_done(point)
-
-  multiples.parity(point.x, 1)
-  multiples.parity(point.y, 1)
 }
 
 proof fn next_row_skips_nothing(sweep: Sweep, point: Point) {
@@ -113,13 +91,9 @@ proof fn next_row_skips_nothing(sweep: Sweep, point: Point) {
   next_row_is_a_row(sweep)
   none_before_the_first(point.x, reach)
   if y <= sweep.extent.depth {
-    multiples.spacing(y, point.y, reach)
     multiples.spacing(y + reach, point.y, reach)
     multiples.neighbors(y, reach)
-    multiples.parity(y + reach, reach)
-  } else if sweep.is_diagonal {
-    multiples.parity(0, reach)
-  } else {
+  } else if not sweep.is_diagonal {
     none_before_the_first(point.x, reach / 2)
     none_before_the_first(point.y, reach / 2)
   }
@@ -132,9 +106,7 @@ proof fn moving_along_skips_nothing(sweep: Sweep, point: Point) {
     == (sweep.is_done(point) or point == sweep.next_up.center)
 
   (x, reach) = (sweep.next_up.center.x, sweep.reach)
-  moving_along_keeps_step(sweep)
   multiples.neighbors(x, reach)
-  multiples.spacing(x, point.x, reach)
   multiples.spacing(x + reach, point.x, reach)
 }
 

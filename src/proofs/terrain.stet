@@ -72,7 +72,5 @@ proof fn header_is_found(file: [u8]) {
         contents.is_led_to_by(head)
       }
     }
-  } by {
-    header.header_leads_to_tiles(head, file, contents.description, contents.bits)
   }
 }

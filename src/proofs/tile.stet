@@ -109,8 +109,6 @@ proof fn same_levels(extent: Extent, a: [i32], b: [i32]) {
 
   prove every index in 0..a.size { a[index] == b[index] } by {
     geometry.index_has_a_sample(extent, index)
-    prove level_in(extent, a, extent.sample_at(index))
-      == level_in(extent, b, extent.sample_at(index))
   }
 }
 
