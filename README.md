@@ -43,26 +43,44 @@ in under 10 ms, or 60 ms at the largest size. Encoding, and decoding a whole fil
 grid in memory.
 
 A tile is a bit string of splits, and then each vertex's height as a small correction to what its
-neighbors predict. The format is described at the top of src/header.stet, src/tile.stet and
-src/corrections.stet.
+neighbors predict. The format is described at the top of src/header.stet, src/tile.stet,
+src/splits.stet and src/corrections.stet.
 
 ## What's proved
-- The encoder's test of a triangle passes exactly when every sample in it or on its sides is within
-  the tolerance of the plane through its rounded corners. That's for triangles whose legs follow the
-  grid's lines or diagonals, as a tile's do. That every triangle which needs this test gets it is
-  only tested.
-- Rounding a vertex's height leaves it within the tolerance. So does rounding a height of the
-  decoded surface to three decimals, if it was within the tolerance before.
-- No bytes can crash the parsing of a header, or the reading of a correction. The rest of the decoder
-  is only tested for that.
+The proofs start at a grid that has been read into memory, and end at decoded tiles. They cover every
+grid, tolerance and tile size.
+
+- SPEC.md's three rules hold for the tiles that are decoded from a file that was just encoded.
+  src/rules.stet states them, and `terrain.round_trip` claims them.
+  - Every sample of the grid is on some triangle, and its height is within the tolerance of each
+    triangle that it's on. If decimals were dropped, there's a thousandth to spare.
+  - Tiles that share a sample agree on whether it's a vertex, and on that vertex's height.
+  - No triangle's corner is partway along a side of another, or inside it, in any tile.
+- The encoder only refuses a tolerance of 0 for a grid whose decimals were dropped. The decoder never
+  refuses what the encoder wrote, and a tile that's decoded alone is the same as among the rest.
+- The height that's worked out for a sample of a decoded tile is exactly on its triangle, and is
+  still within the tolerance once it's rounded to three decimals.
+- The mesh is the coarsest there can be, for the way its heights are rounded. Any other that halves
+  the same tiles, stops at the border, stays joined, fits the ground and matches at the seams has all
+  of its vertices.
+- Any tile that decodes has a joined mesh that covers its samples, whoever wrote the file.
+- No bytes can crash or hang the decoding of a file's tiles, all or one. That leaves out running out
+  of memory or stack, and writing the tiles out afterward.
+
+Apart from that last one, a proof says nothing of a run that crashes or never ends. So that encoding
+finishes without an overflow is only tested, on extreme heights and at full size.
 
 ## What's only tested
-- Every height is within the tolerance of the decoded surface, neighboring tiles have the same
-  vertices and heights on their edge, and no corner is partway along a side. These are checked on
-  generated grids, and by test/rules.py on the built program's output.
-- The mesh is the coarsest that does all that, for the way its heights are rounded. It's compared
-  with a slow version that knows nothing of seams.
-- Tiles read back as they were written, and decoding one reads only the header and that tile.
-- Grids are read and written correctly.
+- Reading a grid: its numbers, its holes, and noticing that decimals were dropped.
+- Writing an ASCII grid or an OBJ model from decoded tiles, and the numbers in `compare`'s table.
+- Passing on a grid's place on the map, the options, and all reading and writing of files. The proofs
+  take a tile file as bytes in memory.
+- Triangles don't overlap, leave no gap between samples, and are each written once.
+- Decoding one tile reads only the header and that tile.
+- The format hasn't changed since version 1. The proofs only show that the writer and reader agree.
+
+The three rules are also tested from end to end, by scripts that share no code with the program.
+test/rules.py checks all of them on tiles that are decoded one by one, and test/seams.py checks that
+the model of a 3601 × 3601 grid is joined at tile sizes from 256 up.
 
 Damage is caught at run time, by a CRC-32 of the header and of each tile that's read.
