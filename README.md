@@ -60,9 +60,10 @@ grid, tolerance and tile size.
   refuses what the encoder wrote, and a tile that's decoded alone is the same as among the rest.
 - The height that's worked out for a sample of a decoded tile is exactly on its triangle, and is
   still within the tolerance once it's rounded to three decimals.
-- The mesh is the coarsest there can be, for the way its heights are rounded. Any other that halves
-  the same tiles, stops at the border, stays joined, fits the ground and matches at the seams has all
-  of its vertices.
+- The search for meshes finds the coarsest there can be, for the tolerance and rounding that it's
+  given. Any others that halve the same tiles, stop at the border, stay joined, fit the ground and
+  match at the seams have all of their vertices. That the encoder gives it the whole tolerance is only
+  tested.
 - Any tile that decodes has a joined mesh that covers its samples, whoever wrote the file.
 - No bytes can crash or hang the decoding of a file's tiles, all or one. That leaves out running out
   of memory or stack, and writing the tiles out afterward.
