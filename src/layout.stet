@@ -20,6 +20,9 @@ pub fn Layout.tile_count(self) -> Int { @tile_columns() * @tile_rows() }
 
 // Returns the number of the tile in that column and row of tiles, if there is one.
 pub fn Layout.tile_at(self, place: Point) -> Int? {
+  claim never panics
+  claim if result is some(tile) { 0 <= tile < @tile_count() }
+
   if not (0 <= place.x < @tile_columns() and 0 <= place.y < @tile_rows()) { return none }
   place.y * @tile_columns() + place.x
 }
@@ -30,6 +33,8 @@ pub fn Layout.place_of(self, tile: Int) -> Point {
 }
 
 pub fn Layout.neighbor_of(self, tile: Int, direction: Point) -> Int? {
+  claim if result is some(neighbor) { 0 <= neighbor < @tile_count() }
+
   @tile_at(@place_of(tile).plus(direction))
 }
 
