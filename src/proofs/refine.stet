@@ -118,26 +118,18 @@ proof fn seams_demand_them(
         if is_lacking(layout, meshes, tile, direction, point) { others[tile].includes(point) }
       }
     } by {
-      seam_demands_it(layout, meshes, others, tile, direction, point)
+      seam_is_one_sample(layout, tile, direction, point)
     }
   }
 }
 
-proof fn seam_demands_it(
-  layout: Layout,
-  meshes: [Mesh],
-  others: [Mesh],
-  tile: Int,
-  direction: Point,
-  point: Point,
-) {
-  require has_each_extent(layout, others), seams_match(layout, others), extend_all(others, meshes)
-  require is_lacking(layout, meshes, tile, direction, point)
+proof fn seam_is_one_sample(layout: Layout, tile: Int, direction: Point, point: Point) {
+  require layout.has_tile(tile), directions.has(direction), layout.extent_of(tile).has(point)
 
-  claim others[tile].includes(point)
-
-  if layout.neighbor_of(tile, direction) is some(neighbor) {
-    place_has_tile(layout, layout.place_of(tile).plus(direction))
-    prove layout.is_same_sample(tile, point, neighbor, layout.seen_from(direction, point))
+  claim if layout.neighbor_of(tile, direction) is some(neighbor)
+      and layout.extent_of(neighbor).has(layout.seen_from(direction, point)) {
+    layout.is_same_sample(tile, point, neighbor, layout.seen_from(direction, point))
   }
+
+  place_has_tile(layout, layout.place_of(tile).plus(direction))
 }
