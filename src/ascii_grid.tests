@@ -39,6 +39,13 @@ test "a sample with no data is filled or refused, however it's spelled" {
   expect parse(text, none) fails :missing_height(0, 1)
 }
 
+test "a sample with no data is known when it's printed with more digits than the marker" {
+  // This is what C's %.18e makes of -999.9.
+  text = two_by_two + "nodata_value -999.9\n1 2\n-9.998999999999999773e+02 4"
+  expect parse(text, 7000).heights == [1000, 2000, 7000, 4000]
+  expect parse(text, none) fails :missing_height(0, 1)
+}
+
 test "a height that's only near the marker is kept" {
   expect parse(two_by_two + "nodata_value 0\n0.0001 2 3 4", none).heights[0] == 0
 }
