@@ -46,6 +46,44 @@ test "a sample with no data is known when it's printed with more digits than the
   expect parse(text, none) fails :missing_height(0, 1)
 }
 
+// Whether a grid with that marker has a hole where it has that word.
+fn is_hole(marker: Str, word: Str) -> Bool {
+  _ = parse(two_by_two + "nodata_value {marker} {word} {word} {word} {word}", none) catch e {
+    return e is :missing_height(_, _)
+  }
+
+  false
+}
+
+// The ways that programs print one float, from the shortest to the exact.
+fn spellings(number: F64) -> List<Text> {
+  ["{number}", "{number}e+00", number.to_fixed(25), number.to_fixed(100)]
+}
+
+test "a sample is a hole just when it's the same float as the marker" (thousandths: i32) {
+  // The marker may be a little outside the range of heights, or on its very edge.
+  number = F64(each(Int(thousandths), height.limit + 1, -height.limit - 1)) / 1000.0
+  for marker in spellings(number) {
+    for word in spellings(number) { expect is_hole(marker, word) }
+    for other in [number.nextafter(1e9), number.nextafter(-1e9), number + 0.001, number - 0.001] {
+      expect not is_hole(marker, "{other}")
+    }
+  }
+}
+
+test "so it is for a marker that's no finite number" {
+  kinds = [
+    ["nan", "NaN", "-nan"],
+    ["inf", "+Inf", "Infinity"],
+    ["-inf", "-INF", "-Infinity"],
+    ["null", "NULL", "Null"],
+  ]
+
+  (marker_kind, word_kind) = (each(0..4), each(0..4))
+  expect is_hole(kinds[marker_kind][each(0..3)], kinds[word_kind][each(0..3)])
+    == (marker_kind == word_kind)
+}
+
 test "a height that's only near the marker is kept" {
   expect parse(two_by_two + "nodata_value 0\n0.0001 2 3 4", none).heights[0] == 0
 }
