@@ -86,17 +86,22 @@ fn Header.placement(self) -> Placement fails Invalid {
 }
 
 // What stands for a sample with no data. It may be no height at all, such as nan or -3.4e38.
-type Marker { word: Text, number: F64?, height: Height? }
+type Marker { word: Text, number: F64? }
 
-fn Marker.new(word: Str) -> Marker {
-  Marker { word, number: word.to_float(), height: height.parse(word)?.height }
-}
+fn Marker.new(word: Str) -> Marker { Marker { word, number: float_of(word) } }
 
-// `reading` is the word as a height. Comparing that first saves reading most words as floats.
+// `reading` is the word as a height, which saves reading most words as floats. Its dropped decimals
+// can leave it a thousandth away from the marker.
 fn Marker.matches(self, word: [u8], reading: height.Reading?) -> Bool {
-  reading?.height == @height
-    and (word.equals_no_case_ascii(@word) or (@number is not none and word.to_float() == @number))
+  number = @number else return word.equals_no_case_ascii(@word)
+  thousandths = number * F64(height.per_unit)
+  may_match = reading.map(sample => (F64(sample.height) - thousandths).abs() < 2.0) else true
+  may_match
+    and float_of(word) is some(found)
+    and (found == number or (found.is_nan() and number.is_nan()))
 }
+
+fn float_of(word: [u8]) -> F64? { word.to_float() else word.to_inf_or_nan() }
 
 // Cuts text into pieces of at least `size` bytes, apart from the last, and never inside a word.
 fn cut_at_spaces(text: [u8], size: Size) -> List<[u8]> {
