@@ -151,3 +151,19 @@ test "a tile that makes no sense is refused, even with the right checksum" {
   description = Description { layout, tolerance: 0, step: 1, placement: Placement {} }
   expect decode_bytes(header.write_file(description, [[0b1111_0], [0]])) fails :bad_tile(1, 0)
 }
+
+// Returns a file with one of its tiles taken from another, whose header has to be the same.
+fn with_tile_from(file: [u8], other: [u8], number: Int) -> List<u8> {
+  head = read_header(file.size, (start, end) => copy file[start..end])
+  expect other.starts_with(file[..head.offset_of(0)])
+  (start, end) = (head.offset_of(number), head.offset_of(number + 1))
+  concat([file[..start], other[start..end], file[end..]])
+}
+
+test "a file whose tiles come from two versions of a grid is refused if they don't meet" {
+  // One height on the seam has been corrected, which leaves each tile the same size.
+  var heights = copy hills().heights
+  heights[4] += 1000
+  (before, after) = (encode(hills(), 0, 4), encode(Grid { ..hills(), heights }, 0, 4))
+  expect decode_bytes(with_tile_from(before, after, each(0, 1))) fails Damaged(_)
+}
