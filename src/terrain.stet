@@ -192,6 +192,14 @@ fn damage_at(place: Point) -> Damaged { :bad_tile(place.x, place.y) }
 pub fn decode_bytes(file: [u8]) -> Terrain {
   claim never panics except ["deep recursion"]
   claim terminates
+
+  // Whoever wrote the file, its tiles have no crack between them.
+  claim if succeeds {
+    result.tiles.size == result.layout.tile_count()
+      and rules.have_same_seams(result.layout, result.tiles)
+      and rules.are_joined(result.layout, result.tiles)
+  }
+
   claim every contents: Contents {
     if contents.are_in(file) {
       succeeds and result.layout == contents.description.layout and result.tiles == contents.tiles
