@@ -6,6 +6,10 @@
   that border are split, even on a plain. Should such tiles overhang the grid instead?
 - SPEC.md doesn't mention holes in the data. A mesh has none, so a grid with missing heights is
   refused unless the user names a height to fill them with.
+- Should the format get a version 2, whose header has a checksum of all the tiles? Two versions of a
+  grid can have the same header, and a resumed download can then mix their tiles. Today such a mix is
+  only refused if it's decoded whole and a seam differs, which falls short of rule 6. Version 2 would
+  close that for 4 bytes a file, but older builds couldn't read it.
 
 ## Rules that must always hold
 1. Every height in my grid is within the tolerance of the decoded surface.
@@ -26,6 +30,6 @@
   prints. So level ground may come back a little above or below its true height.
 - A grid's place on the map is kept, and written back as its southwest corner. An `.hgt` file's
   comes from a name such as N47E011.hgt. A grid that doesn't say is at 0,0 with cells of size 1.
-- `info` and `decode --tile` don't notice damage in tiles that they don't read. A tile file has to
-  be a real file and not a pipe.
+- `info` and `decode --tile` don't notice damage in tiles that they don't read, or a seam that
+  doesn't match. A tile file has to be a real file and not a pipe.
 - An output file is written whole or not at all, and never replaces the command's input.

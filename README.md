@@ -65,6 +65,8 @@ grid, tolerance and tile size.
   match at the seams have all of their vertices. That the encoder gives it the whole tolerance is only
   tested.
 - Any tile that decodes has a joined mesh that covers its samples, whoever wrote the file.
+- SPEC.md's second and third rules hold for any file that decodes whole, whoever wrote it. That's
+  checked on every such decode, and the check is proved to refuse just the tiles whose seams differ.
 - No bytes can crash or hang the decoding of a file's tiles, all or one. That leaves out running out
   of memory or stack, and writing the tiles out afterward.
 
@@ -84,4 +86,5 @@ The three rules are also tested from end to end, by scripts that share no code w
 test/rules.py checks all of them on tiles that are decoded one by one, and test/seams.py checks that
 the model of a 3601 × 3601 grid is joined at tile sizes from 256 up.
 
-Damage is caught at run time, by a CRC-32 of the header and of each tile that's read.
+Damage is caught at run time, by a CRC-32 of the header and of each tile that's read. Those can't tell
+a tile from its counterpart in another file with the very same header (see NOTES.md).

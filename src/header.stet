@@ -51,6 +51,7 @@ pub type Damaged =
   | trailing_bytes
   | bad_header
   | bad_tile(column: Int, row: Int)
+  | bad_seam(column: Int, row: Int)
 
 pub Damaged is Shown {
   fn text(self) -> Text {
@@ -62,6 +63,7 @@ pub Damaged is Shown {
       :trailing_bytes => "there's more data after the last tile"
       :bad_header => "its header is damaged"
       :bad_tile(column, row) => "tile {column},{row} is damaged"
+      :bad_seam(column, row) => "tile {column},{row} doesn't match its neighbors"
     }
   }
 }

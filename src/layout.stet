@@ -27,6 +27,11 @@ pub fn Layout.tile_at(self, place: Point) -> Int? {
   place.y * @tile_columns() + place.x
 }
 
+// Returns the first of the tiles that have a sample of the grid.
+pub fn Layout.tile_with(self, sample: Point) -> Int {
+  max(sample.y - 1, 0) / @tile_size * @tile_columns() + max(sample.x - 1, 0) / @tile_size
+}
+
 // Returns a tile's column and row among the tiles.
 pub fn Layout.place_of(self, tile: Int) -> Point {
   Point { x: tile % @tile_columns(), y: tile / @tile_columns() }

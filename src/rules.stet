@@ -21,9 +21,11 @@ pub spec fn are_kept(grid: Grid, tolerance: Int, layout: Layout, tiles: [Tile]) 
 }
 
 pub spec fn fit_layout(grid: Grid, layout: Layout, tiles: [Tile]) -> Bool {
-  layout.columns == grid.columns
-    and layout.rows == grid.rows
-    and tiles.size == layout.tile_count()
+  layout.columns == grid.columns and layout.rows == grid.rows and have_extents(layout, tiles)
+}
+
+pub spec fn have_extents(layout: Layout, tiles: [Tile]) -> Bool {
+  tiles.size == layout.tile_count()
     and every number, tile in tiles { tile.mesh.extent == layout.extent_of(number) }
 }
 

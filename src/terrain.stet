@@ -9,6 +9,7 @@ import ./layout { Layout, place_has_tile }
 import ./refine
 import ./rounding
 import ./rules
+import ./seams
 import ./tile { Tile }
 
 part proofs/terrain
@@ -90,6 +91,7 @@ pub fn decode_all<E>(size: Size, read: fn(Size, Size) -> List<u8> fails E) -> Te
   if end < size { fail Damaged.trailing_bytes }
 
   tiles = decode_tiles(head, read(start, end))
+  check_seams(layout, tiles)
   Terrain {
     layout,
     placement: head.description.placement,
@@ -130,6 +132,7 @@ pub fn decode_one<E>(
 fn decode_tiles(head: Header, bytes: [u8]) -> List<Tile> fails Damaged {
   require bytes.size == head.offset_of(head.description.layout.tile_count()) - head.offset_of(0)
   claim never panics except ["deep recursion"]
+  claim if succeeds { rules.have_extents(head.description.layout, result) }
   claim every contents: Contents {
     if contents.is_led_to_by(head) and bytes == contents.file[head.offset_of(0)..] {
       succeeds and result == contents.tiles
@@ -173,6 +176,10 @@ fn decode_tiles(head: Header, bytes: [u8]) -> List<Tile> fails Damaged {
 fn decode_tile(head: Header, number: Int, bytes: [u8]) -> Tile? {
   require 0 <= number < head.description.layout.tile_count()
   claim never panics except ["deep recursion"]
+  claim if result is some(tile) {
+    tile.mesh.extent == head.description.layout.extent_of(number)
+  }
+
   claim every bits: List<u8> {
     every written: Tile {
       if head.is_part_with(number, bytes, bits)
@@ -185,6 +192,20 @@ fn decode_tile(head: Header, number: Int, bytes: [u8]) -> Tile? {
   Description { layout, step, .. } = head.description
   bits = try head.checked_bits(number, bytes)
   tile.decode(bits, layout.extent_of(number), step) catch _ { none }
+}
+
+fn check_seams(layout: Layout, tiles: [Tile]) fails Damaged {
+  proved require rules.have_extents(layout, tiles)
+  claim never panics
+  claim succeeds == rules.have_same_seams(layout, tiles)
+  claim if succeeds { rules.are_joined(layout, tiles) }
+
+  if seams.find_misfit(layout, tiles) is some(number) {
+    place = layout.place_of(number)
+    fail :bad_seam(place.x, place.y)
+  }
+
+  proof rules.seams_join_tiles(layout, tiles)
 }
 
 fn damage_at(place: Point) -> Damaged { :bad_tile(place.x, place.y) }
@@ -201,7 +222,8 @@ pub fn decode_bytes(file: [u8]) -> Terrain {
   }
 
   claim every contents: Contents {
-    if contents.are_in(file) {
+    if contents.are_in(file)
+        and rules.have_same_seams(contents.description.layout, contents.tiles) {
       succeeds and result.layout == contents.description.layout and result.tiles == contents.tiles
     }
   }

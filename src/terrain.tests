@@ -165,5 +165,5 @@ test "a file whose tiles come from two versions of a grid is refused if they don
   var heights = copy hills().heights
   heights[4] += 1000
   (before, after) = (encode(hills(), 0, 4), encode(Grid { ..hills(), heights }, 0, 4))
-  expect decode_bytes(with_tile_from(before, after, each(0, 1))) fails Damaged(_)
+  expect decode_bytes(with_tile_from(before, after, each(0, 1))) fails :bad_seam(1, 0)
 }

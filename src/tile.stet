@@ -74,6 +74,16 @@ pub fn Tile.height_at(self, vertex: Point) -> Rounded {
   Rounded(level_of(@mesh.extent, @levels, vertex) * @step)
 }
 
+// Returns none if the sample is no vertex.
+pub fn Tile.vertex_height(self, point: Point) -> Rounded? {
+  proved require @mesh.extent.has(point)
+  claim never panics
+  claim (result is not none) == @mesh.includes(point)
+  claim if result is some(height) { height == @exact_height(point) }
+
+  if @mesh.has_vertex(point) { @height_at(point) } else { none }
+}
+
 // Whether `data` is all of this tile's bits.
 pub spec fn Tile.is_in(self, data: [u8]) -> Bool {
   opaque

@@ -84,11 +84,6 @@ pub proof fn only_edges_are_shared(
   prove -1 <= direction.x <= 1 and -1 <= direction.y <= 1
 }
 
-// One of the tiles that have a sample of the grid.
-pub spec fn Layout.tile_with(self, sample: Point) -> Int {
-  max(sample.y - 1, 0) / @tile_size * @tile_columns() + max(sample.x - 1, 0) / @tile_size
-}
-
 pub proof fn sample_has_a_tile(layout: Layout, sample: Point) {
   require 0 <= sample.x < layout.columns, 0 <= sample.y < layout.rows
 
@@ -103,4 +98,16 @@ pub proof fn sample_has_a_tile(layout: Layout, sample: Point) {
   prove layout.tile_at(place) == tile
   place_has_tile(layout, place)
   tile_is_in_grid(layout, tile)
+}
+
+// No earlier tile has a sample that's off a tile's north and west edges.
+pub proof fn tile_is_first_inside(layout: Layout, tile: Int, point: Point) {
+  require layout.has_tile(tile), layout.extent_of(tile).has(point), point.x > 0, point.y > 0
+
+  claim layout.tile_with(layout.origin_of(tile).plus(point)) == tile
+
+  tile_is_in_grid(layout, tile)
+  (place, sample) = (layout.place_of(tile), layout.origin_of(tile).plus(point))
+  prove (sample.x - 1) / layout.tile_size == place.x
+  prove (sample.y - 1) / layout.tile_size == place.y
 }

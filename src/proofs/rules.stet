@@ -68,7 +68,7 @@ pub proof fn follow_from_stages(
       == real_height(grid, layout.origin_of(number), point)
   }
 
-  seams_join_tiles(grid, layout, tiles)
+  seams_join_tiles(layout, tiles)
 }
 
 proof fn triangle_is_close(
@@ -140,8 +140,8 @@ proof fn tiles_cover(grid: Grid, layout: Layout, tiles: [Tile]) {
   }
 }
 
-proof fn seams_join_tiles(grid: Grid, layout: Layout, tiles: [Tile]) {
-  require fit_layout(grid, layout, tiles), have_same_seams(layout, tiles)
+pub proof fn seams_join_tiles(layout: Layout, tiles: [Tile]) {
+  require have_extents(layout, tiles), have_same_seams(layout, tiles)
 
   claim are_joined(layout, tiles)
 
@@ -161,12 +161,11 @@ proof fn seams_join_tiles(grid: Grid, layout: Layout, tiles: [Tile]) {
       }
     }
   } by {
-    two_triangles_meet(grid, layout, tiles, number, triangle, other_number, touching)
+    two_triangles_meet(layout, tiles, number, triangle, other_number, touching)
   }
 }
 
 proof fn two_triangles_meet(
-  grid: Grid,
   layout: Layout,
   tiles: [Tile],
   number: Int,
@@ -174,7 +173,7 @@ proof fn two_triangles_meet(
   other_number: Int,
   other: Triangle,
 ) {
-  require fit_layout(grid, layout, tiles), have_same_seams(layout, tiles)
+  require have_extents(layout, tiles), have_same_seams(layout, tiles)
   require layout.has_tile(number), tiles[number].mesh.has_triangle(triangle)
   require layout.has_tile(other_number), tiles[other_number].mesh.has_triangle(other)
 
