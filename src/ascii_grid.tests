@@ -161,3 +161,7 @@ test "a tile that's written alone is its part of the grid, at the border too" {
     placement: Placement { west: [0.0, 4.0][x], south: [1.0, 0.0][y] },
   }
 }
+
+test "a grid whose place on the map overflows is refused" {
+  expect parse(two_by_two + "xllcenter -1.7e308 cellsize 1.7e308 1 2 3 4", none) fails Invalid(_)
+}
