@@ -165,3 +165,24 @@ test "a tile that's written alone is its part of the grid, at the border too" {
 test "a grid whose place on the map overflows is refused" {
   expect parse(two_by_two + "xllcenter -1.7e308 cellsize 1.7e308 1 2 3 4", none) fails Invalid(_)
 }
+
+test "if a grid is accepted, each of its tiles is written as a grid that can be read" {
+  // Each axis in turn is placed by its corner or its center, with any of these numbers.
+  numbers = [0.0, 30.0, 4e307, -4e307, F64.max_value(), -F64.max_value()]
+  (start, cell) = (each(numbers), each(numbers))
+  (start_key, cell_key) =
+    each(("xllcorner", "dx"), ("xllcenter", "dx"), ("yllcorner", "dy"), ("yllcenter", "dy"))
+  text = "ncols 10 nrows 10 {start_key} {start} {cell_key} {cell} " + "0 ".repeat(100)
+  grid = parse(text, none) catch _ {
+    expect start.abs() > 30.0 or cell.abs() > 30.0
+    return
+  }
+
+  file = terrain.encode(grid, 0, 4)
+  for number in 0..9 {
+    var written = List<u8>()
+    alone = terrain.decode_one_from_bytes(file, Point { x: number % 3, y: number / 3 })
+    write(alone, piece => written.extend(piece))
+    expect parse(written, none) succeeds
+  }
+}
