@@ -18,6 +18,7 @@ pub fn parse(text: [u8], fill: Height?) -> Grid fails Invalid {
   (header, body) = split_header(text)
   (columns, rows) = (header.count("ncols"), header.count("nrows"))
   placement = header.placement()
+  if not placement.is_finite(columns, rows) { fail :off_map }
   marker = header.values.get("nodata_value").map(word => Marker(word))
 
   pieces = parallel.map(cut_at_spaces(body, 1 << 18), piece => parse_piece(piece, marker, fill))

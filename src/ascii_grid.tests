@@ -163,7 +163,7 @@ test "a tile that's written alone is its part of the grid, at the border too" {
 }
 
 test "a grid whose place on the map overflows is refused" {
-  expect parse(two_by_two + "xllcenter -1.7e308 cellsize 1.7e308 1 2 3 4", none) fails Invalid(_)
+  expect parse(two_by_two + "xllcenter -1.7e308 cellsize 1.7e308 1 2 3 4", none) fails :off_map
 }
 
 test "if a grid is accepted, each of its tiles is written as a grid that can be read" {

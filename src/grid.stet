@@ -13,6 +13,12 @@ pub data Placement {
   cell_depth: F64 = 1.0,
 }
 
+// Whether every cell of a grid of that size has a place that a float can hold.
+pub fn Placement.is_finite(self, columns: Count, rows: Count) -> Bool {
+  (@west + F64(columns) * @cell_width).is_finite()
+    and (@south + F64(rows) * @cell_depth).is_finite()
+}
+
 // The heights are row by row from the north. `is_cut` says that some had more than three decimals,
 // so they may be up to a thousandth away from the originals.
 pub data Grid {
@@ -29,6 +35,7 @@ pub type Invalid =
   | missing_header(key: Text)
   | too_small
   | not_square
+  | off_map
   | bad_height(column: Int, row: Int)
   | missing_height(column: Int, row: Int)
   | wrong_count(expected: Int, found: Int)
@@ -40,6 +47,7 @@ pub Invalid is Shown {
       :missing_header(key) => "it isn't an ESRI ASCII grid, as it has no {key}"
       :too_small => "a grid needs at least 2 columns and 2 rows"
       :not_square => "its size isn't that of a square of 16-bit heights"
+      :off_map => "its position or cell size is too large"
       :bad_height(column, row) =>
         "column {column} of row {row} isn't a height from -1000000 to 1000000"
       :missing_height(column, row) =>
