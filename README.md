@@ -60,10 +60,10 @@ grid, tolerance and tile size.
   refuses what the encoder wrote, and a tile that's decoded alone is the same as among the rest.
 - The height that's worked out for a sample of a decoded tile is exactly on its triangle, and is
   still within the tolerance once it's rounded to three decimals.
-- The search for meshes finds the coarsest there can be, for the tolerance and rounding that it's
-  given. Any others that halve the same tiles, stop at the border, stay joined, fit the ground and
-  match at the seams have all of their vertices. That the encoder gives it the whole tolerance is only
-  tested.
+- A file records the tolerance that you asked for, and has the coarsest meshes there can be for it
+  (less that thousandth) and for the step that its heights are rounded to. Any others that halve the
+  same tiles, stop at the border, stay joined, fit the ground and match at the seams have all of their
+  vertices. The choice of step, and that the border forces no needless split, are only tested.
 - Any tile that decodes has a joined mesh that covers its samples, whoever wrote the file.
 - SPEC.md's second and third rules hold for any file that decodes whole, whoever wrote it. That's
   checked on every such decode, and the check is proved to refuse just the tiles whose seams differ.

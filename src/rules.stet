@@ -1,4 +1,4 @@
-// SPEC.md's three rules, in the words that `terrain.round_trip` claims them in.
+// SPEC.md's rules, in the words that `terrain.encode` and `terrain.round_trip` claim them in.
 import ./geometry { Point, Triangle }
 import ./grid { Grid }
 import ./ground { Ground }
@@ -142,6 +142,31 @@ pub spec fn meet_at_corners(
   every corner in other.corners() {
     (x, y) = (other_origin.x + corner.x - origin.x, other_origin.y + corner.y - origin.y)
     not triangle.contains(x, y) or any own in triangle.corners() { own.x == x and own.y == y }
+  }
+}
+
+// No split could be done without: any other meshes that fit the grid within that tolerance, with
+// heights rounded to that step, and match at their seams, have all of these tiles' vertices.
+pub spec fn are_coarsest(
+  grid: Grid,
+  tolerance: Int,
+  step: Int,
+  layout: Layout,
+  tiles: [Tile],
+) -> Bool {
+  opaque
+  any grounds: List<Ground> {
+    grounds.size == tiles.size
+      and (every number, ground in grounds {
+        ground.is_under(grid, layout, number)
+          and ground.step == step
+          and ground.tolerance == tolerance
+      })
+      and every others: List<Mesh> {
+        if refine.would_do(layout, grounds, others) {
+          every number, tile in tiles { others[number].extends(tile.mesh) }
+        }
+      }
   }
 }
 

@@ -28,9 +28,7 @@ pub Refusal is Shown {
 
 pub fn encode(grid: Grid, tolerance: Tolerance, tile_size: TileSize) -> List<u8> fails Refusal {
   claim fails == (grid.is_cut and tolerance == 0)
-  claim if succeeds {
-    is_encoding_of(result, grid, tolerance - Int(grid.is_cut), tile_size)
-  }
+  claim if succeeds { is_encoding_of(result, grid, tolerance, tile_size) }
 
   // Dropped decimals have already used up as much as a thousandth of the tolerance.
   remaining = Tolerance.of(tolerance - Int(grid.is_cut)) else fail :needs_tolerance
@@ -50,6 +48,7 @@ pub fn encode(grid: Grid, tolerance: Tolerance, tile_size: TileSize) -> List<u8>
 
   spec tiles = range_list(0, meshes.size).map(number => Tile(meshes[number], grounds[number]))
   proof rules.follow_from_stages(grid, remaining, layout, grounds, meshes, tiles)
+  prove rules.are_coarsest(grid, remaining, step, layout, tiles)
   file = header.write_file(description, bits)
   prove Contents { file, description, bits, tiles }.are_in(file)
   file

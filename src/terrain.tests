@@ -94,6 +94,17 @@ test "dropped decimals come out of the tolerance" {
   expect decode_bytes(encode(Grid { ..grid, is_cut: true }, 1, 4)).tiles[0].mesh.vertex_count() > 4
 }
 
+test "a file records its tolerance, and a bump may use all that's left of it" {
+  (tolerance, is_cut, excess) =
+    (Tolerance(each(2, 300_000, limit - 1)), each(false, true), each(0, 1))
+  var heights = List<Height>.filled(25, 0)
+  heights[12] = Height(tolerance - Int(is_cut) + excess)
+  file = encode(Grid { columns: 5, rows: 5, heights, is_cut }, tolerance, 4)
+  expect (decode_bytes(file).tiles[0].mesh.vertex_count() == 4) == (excess == 0)
+  expect read_header(file.size, (start, end) => copy file[start..end]).description.tolerance
+    == tolerance
+}
+
 test "one tile is read from the header and its own bytes, and is the same as among the rest" {
   file = encode(hills(), 2000, 4)
   whole = decode_bytes(file)

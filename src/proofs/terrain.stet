@@ -26,12 +26,16 @@ spec fn is_tile_with(tile: Tile, bits: [u8], description: Description, number: I
     and tile.mesh.extent == description.layout.extent_of(number)
 }
 
-// Whether a file holds tiles that keep the rules.
+// Whether a file records what was asked for, and holds the coarsest tiles that keep the rules.
 spec fn is_encoding_of(file: [u8], grid: Grid, tolerance: Int, tile_size: TileSize) -> Bool {
+  remaining = tolerance - Int(grid.is_cut)
   any contents: Contents {
+    Description { layout, step, .. } = contents.description
     contents.are_in(file)
-      and contents.description.layout.tile_size == tile_size
-      and rules.are_kept(grid, tolerance, contents.description.layout, contents.tiles)
+      and layout.tile_size == tile_size
+      and contents.description.tolerance == tolerance
+      and rules.are_kept(grid, remaining, layout, contents.tiles)
+      and rules.are_coarsest(grid, remaining, step, layout, contents.tiles)
   }
 }
 
