@@ -3,9 +3,17 @@
 ## Open questions
 - SPEC.md doesn't say what happens when a grid isn't a whole number of tiles. Here the mesh stops at
   the grid's last row and column, and invents no ground beyond them. So triangles that would cross
-  that border are split, even on a plain. Should such tiles overhang the grid instead?
+  that border are split, even on a plain: a level 256 × 256 grid takes 1,498 triangles, and a
+  257 × 257 one takes 2. Should such tiles overhang the grid instead?
 - SPEC.md doesn't mention holes in the data. A mesh has none, so a grid with missing heights is
   refused unless the user names a height to fill them with.
+- Should more samples count as holes? Today -9999 is ground if the header has no `nodata_value`,
+  though that's ESRI's default marker. So is -999.900024 under the marker -999.9, though they're the
+  same 32-bit float. Both become pits with no warning, but guessing could refuse real heights.
+- Should an `.hgt` file have to be one of SRTM's sizes? Any square is accepted, so a download that
+  stops at exactly 2 MiB is read as a scrambled 1024 × 1024 grid.
+- Should decoding a whole file have a limit on its size, or work through a few tiles at a time? It
+  takes memory by the grid's size and not the file's, so 5 KB of level tiles can take 1.9 GB.
 - Should the format get a version 2, whose header has a checksum of all the tiles? Two versions of a
   grid can have the same header, and a resumed download can then mix their tiles. Today such a mix is
   only refused if it's decoded whole and a seam differs, which falls short of rule 6. Version 2 would
@@ -24,12 +32,17 @@
 - Heights are kept to three decimals. If a grid has more, they're dropped and a thousandth of the
   tolerance is set aside for that, so a tolerance of 0 is refused. `compare` then starts at 0.001,
   and adds that thousandth to its worst error.
+- A sample of an ASCII grid is a hole if it's the same 64-bit float as `nodata_value`, however each
+  is printed. Any nan matches nan, and a marker that's no number matches the same word in any case.
 - A tolerance and a `--fill` height have at most three decimals. A filled sample is ordinary ground
   from then on.
 - A vertex's height is rounded by at most half the tolerance, to a multiple of the step that `info`
-  prints. So level ground may come back a little above or below its true height.
+  prints. So level ground may come back a little above or below its true height, and a height near
+  ±1,000,000 may come back beyond what `encode` accepts.
 - A grid's place on the map is kept, and written back as its southwest corner. An `.hgt` file's
   comes from a name such as N47E011.hgt. A grid that doesn't say is at 0,0 with cells of size 1.
+  One whose far corner would overflow a float is refused.
 - `info` and `decode --tile` don't notice damage in tiles that they don't read, or a seam that
   doesn't match. A tile file has to be a real file and not a pipe.
-- An output file is written whole or not at all, and never replaces the command's input.
+- An output file is written whole or not at all, and never replaces the command's input. A run that's
+  interrupted or killed can leave a hidden `.saving~` file beside it, until that output is next written.
