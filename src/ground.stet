@@ -89,7 +89,6 @@ pub fn Ground.fits(self, triangle: Triangle) -> Bool {
   south_slope = first_rise * leg.y + second_rise * leg.x
   allowed = @tolerance * scale
 
-  prove base == @rounded(apex.x, apex.y)
   (top, bottom) = triangle.row_span()
   for y in top..bottom + 1 {
     invariant every row in top..y {

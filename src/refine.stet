@@ -90,9 +90,6 @@ pub fn meshes(layout: Layout, grounds: [Ground]) -> List<Mesh> {
     proof seams_demand_them(layout, grounds, meshes, tile, lacking)
     split_all(edit meshes[tile], grounds[tile], lacking, edit added)
     push_neighbors(layout, tile, edit pending)
-    prove every direction in directions {
-      if layout.neighbor_of(tile, direction) is some(other) { layout.has_tile(other) }
-    }
 
     prove every each in 0..meshes.size {
       pending.has(each) or has_all_on_seams(layout, meshes, each)
@@ -218,6 +215,7 @@ fn lacking_on_seams(layout: Layout, meshes: [Mesh], tile: Int) -> List<Point> {
   var lacking = List<Point>()
   mesh = meshes[tile]
   for at, direction in directions {
+    // It has only what's lacking, and all of that on the edges that are done.
     invariant are_all_lacking(layout, meshes, tile, lacking)
     invariant every done in directions[..at] {
       every point: Point {
@@ -226,13 +224,11 @@ fn lacking_on_seams(layout: Layout, meshes: [Mesh], tile: Int) -> List<Point> {
     }
 
     neighbor = layout.neighbor_of(tile, direction) else continue
-    proof neighbors_are_mutual(layout, tile, direction)
     proof edge_is_shared(layout, tile, direction, neighbor)
     spec earlier = lacking
     edge = if direction.x + direction.y > 0 { layout.tile_size } else { 0 }
     runs_east = direction.x == 0
     for along in 0..1 + if runs_east { mesh.extent.width } else { mesh.extent.depth } {
-      invariant are_all_lacking(layout, meshes, tile, lacking)
       invariant every point in earlier { lacking.has(point) }
       invariant every point: Point {
         if is_lacking(layout, meshes, tile, direction, point)

@@ -96,8 +96,6 @@ pub proof fn sample_has_a_tile(layout: Layout, sample: Point) {
   }
 
   prove layout.tile_at(place) == tile
-  place_has_tile(layout, place)
-  tile_is_in_grid(layout, tile)
 }
 
 // No earlier tile has a sample that's off a tile's north and west edges.

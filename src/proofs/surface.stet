@@ -117,7 +117,6 @@ proof fn scale_is_fine_enough(triangle: Triangle) {
 
   (reach, span) = (triangle.reach(), triangle.leg.x.abs() + triangle.leg.y.abs())
   prove scale / span * span == scale
-  prove triangle.whole_weight() == span * reach
 }
 
 proof fn plane_has_the_weights(tile: Tile, triangle: Triangle, point: Point) {
