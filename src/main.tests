@@ -52,6 +52,25 @@ test "one tile is decoded by its column and row" with scenarios {
   })
 }
 
+test "a tile from another file is damaged, even if its seam matches" with scenarios {
+  with_tool(() => {
+    zeros = "0 ".repeat(2 * 9)
+    for (name, middle) in [("a", "0 0 6 0 0 0 7 0 0"), ("b", "0 0 7 0 0 0 6 0 0")] {
+      write_file("grid.asc", "ncols 9 nrows 5 {zeros}{middle} {zeros}")
+      expect run_command("encode grid.asc -t 0 --tile-size 4 -o {name}") == CommandResult {}
+    }
+
+    first = read_file_bytes("a") else panic("it was just written")
+    second = read_file_bytes("b") else panic("it was just written")
+    last_tile = terrain.read_header(first.size, (start, end) => copy first[start..end]).offset_of(1)
+    write_file("mix", concat([first[..last_tile], second[last_tile..]]))
+    expect run_command("decode mix") == refusal(1, "mix: tile 1,0 is damaged")
+    expect run_command("decode mix --tile 1,0") == refusal(1, "mix: tile 1,0 is damaged")
+    expect run_command("decode mix --tile 0,0")
+      == CommandResult { stdout: run_command("decode a --tile 0,0").stdout }
+  })
+}
+
 test "the table has a row for each tolerance, with the size that encode gives" with scenarios {
   with_tool(() => {
     lines = run_command("compare peak.asc -t 20 -t 0").stdout
