@@ -34,6 +34,36 @@ test "so is one that's far from its own place" {
   }
 }
 
+// Whether any tile of `other` would pass as any tile of `file`. Each has two.
+fn takes_a_tile_of(file: [u8], other: [u8]) -> Bool {
+  (ours, theirs) = (header_of(file), header_of(other))
+  [0, 1].any(tile => {
+    bytes = other[theirs.offset_of(tile)..theirs.offset_of(tile + 1)]
+    [0, 1].any(place => ours.checked_bits(place, bytes) is not none)
+  })
+}
+
+test "a file only takes the tiles of the very same file" (a: List<u8>, b: List<u8>, c: List<u8>) {
+  file = write_file(two_tiles, [a, b])
+  for tiles in [[a, b], [b, a], [a, c], [c, b], [a + b, []]] {
+    expect takes_a_tile_of(file, write_file(two_tiles, tiles)) == (tiles == [a, b])
+  }
+}
+
+test "a change to a tile never cancels out a change to the header" {
+  zeros = List.filled(32, u8(0))
+  file = write_file(two_tiles, [zeros, zeros])
+  for header_bit in 0..64 {
+    west = F64.from_bits(two_tiles.placement.west.bits() ^ (u64(1) << header_bit))
+    moved = Description { ..two_tiles, placement: Placement { ..two_tiles.placement, west } }
+    for bit in 0..2 * 256 {
+      var tiles = [zeros, zeros]
+      tiles[bit / 256][bit % 256 / 8] = u8(1) << (bit % 8)
+      expect not takes_a_tile_of(file, write_file(moved, tiles))
+    }
+  }
+}
+
 test "other files and versions are told apart from damage" {
   expect size_from("ncols 2\nn") fails :not_tiles
   expect size_from("RTIN") fails :truncated

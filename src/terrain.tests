@@ -178,3 +178,36 @@ test "a file whose tiles come from two versions of a grid is refused if they don
   (before, after) = (encode(hills(), 0, 4), encode(Grid { ..hills(), heights }, 0, 4))
   expect decode_bytes(with_tile_from(before, after, each(0, 1))) fails :bad_seam(1, 0)
 }
+
+test "wherever a download resumes in another file, each tile is the header's own or damaged" (
+  landscape: Landscape,
+  sample: u16,
+) {
+  grid = landscape.grid()
+  var heights = copy grid.heights
+  heights[Int(sample) % heights.size] += 1
+  first = encode(grid, 0, landscape.tile_size())
+  second = encode(Grid { ..grid, heights }, 0, landscape.tile_size())
+
+  for cut in 0..=min(first.size, second.size) {
+    mix = concat([first[..cut], second[cut..]])
+    own = if mix.starts_with(first[..header.size_from(first)]) { first[..] } else { second[..] }
+    expect_only_tiles_of(own, mix)
+  }
+}
+
+// `mix` gives a tile just if that tile and the header are those of `own`.
+fn expect_only_tiles_of(own: [u8], mix: [u8]) {
+  if mix != own { expect decode_bytes(mix) fails Damaged(_) }
+
+  head = read_header(own.size, (start, end) => copy own[start..end])
+  for number in 0..head.description.layout.tile_count() {
+    place = head.description.layout.place_of(number)
+    (start, end) = (head.offset_of(number), head.offset_of(number + 1))
+    if mix.starts_with(own[..head.offset_of(0)]) and mix.slice(start, end) == own[start..end] {
+      expect decode_one_from_bytes(mix, place) == decode_one_from_bytes(own, place)
+    } else {
+      expect decode_one_from_bytes(mix, place) fails Damaged(_)
+    }
+  }
+}
