@@ -14,10 +14,6 @@
   stops at exactly 2 MiB is read as a scrambled 1024 × 1024 grid.
 - Should decoding a whole file have a limit on its size, or work through a few tiles at a time? It
   takes memory by the grid's size and not the file's, so 5 KB of level tiles can take 1.9 GB.
-- Should the format get a version 2, whose header has a checksum of all the tiles? Two versions of a
-  grid can have the same header, and a resumed download can then mix their tiles. Today such a mix is
-  only refused if it's decoded whole and a seam differs, which falls short of rule 6. Version 2 would
-  close that for 4 bytes a file, but older builds couldn't read it.
 
 ## Rules that must always hold
 1. Every height in my grid is within the tolerance of the decoded surface.
@@ -27,6 +23,11 @@
 4. A triangle is only split if the ground, the grid's border or a neighbor's split demands it.
 5. I can decode one tile without reading any other.
 6. A damaged file is refused, and never read as different ground.
+7. A file that I encode now never gives me a tile of a different file as its own, whether I decode all
+   of it or one tile. Like rule 6, that's as sure as a checksum can be.
+8. My version 1 files decode just as they always have. So they lack rule 7, and a mix of two is only
+   sure to be refused if it's decoded whole and a seam differs.
+9. The same grid and options always give the same bytes.
 
 ## Other rules
 - Heights are kept to three decimals. If a grid has more, they're dropped and a thousandth of the

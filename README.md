@@ -13,14 +13,14 @@ and decoded, and `-t`, which can be repeated, picks other rows.
 
     $ tmp/terrain compare examples/island.asc --tile-size 64
     tolerance  worst error  triangles  bytes  bits/sample
-            0            0     17,251  5,368        2.581
-          0.5          0.5     13,549  4,720        2.269
-            1            1     10,807  4,061        1.952
-            2            2      8,044  2,490        1.197
-            5            5      4,249  1,411        0.678
-           10           10      2,087    702        0.337
-           20           20        874    349        0.168
-           50       49.625        294    165        0.079
+            0            0     17,251  5,376        2.584
+          0.5          0.5     13,549  4,728        2.273
+            1            1     10,807  4,069        1.956
+            2            2      8,044  2,498        1.201
+            5            5      4,249  1,419        0.682
+           10           10      2,087    710        0.341
+           20           20        874    357        0.172
+           50       49.625        294    173        0.083
 
 Then write the tiles, and get back the surface's heights, or the triangles of one tile:
 
@@ -80,11 +80,19 @@ finishes without an overflow is only tested, on extreme heights and at full size
   take a tile file as bytes in memory.
 - Triangles don't overlap, leave no gap between samples, and are each written once.
 - Decoding one tile reads only the header and that tile.
-- The format hasn't changed since version 1. The proofs only show that the writer and reader agree.
+- A tile from a different file counts as damaged.
+- Versions 1 and 2 of the format stay as they are, and version 1 files decode as they always have. The
+  proofs only show that the writer and reader agree.
 
 The three rules are also tested from end to end, by scripts that share no code with the program.
 test/rules.py checks all of them on tiles that are decoded one by one, and test/seams.py checks that
 the model of a 3601 × 3601 grid is joined at tile sizes from 256 up.
 
-Damage is caught at run time, by a CRC-32 of the header and of each tile that's read. Those can't tell
-a tile from its counterpart in another file with the very same header (see NOTES.md).
+Damage is caught at run time, by a CRC-32 of the header and of each tile that's read. Each tile's starts
+from the header's, which covers a fingerprint of all the tiles. So a tile from a different file, as a
+resumed download can leave, counts as damaged even when it's decoded alone, but for a chance of about
+one in four billion.
+
+`encode` writes version 2 of the format. Version 1 files still decode, but lack this protection: they
+can't tell a tile from its counterpart in another version 1 file with the very same header. Encode
+their grids again to get it.

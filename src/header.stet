@@ -1,14 +1,19 @@
 // The start of a tile file, which describes the grid and says where each tile is.
 //
-//   5 bytes    "RTIN", and the format's version, which is 1
+//   5 bytes    "RTIN", and the format's version, which is 2
 //   4 bytes    the size of the whole header
 //   5 varints  columns, rows, tile size, tolerance and step
 //   4 doubles  west, south, cell width and cell depth
 //   varints    the size of each tile, with its checksum
+//   8 bytes    the fingerprint, which is the CRC-64 of all the tiles' bits
 //   4 bytes    the CRC-32 of all that
 //
 // The tiles follow in order. Each ends with its own CRC-32, which starts from the header's plus the
 // tile's number, so that it also catches a tile in the wrong place. Numbers are little-endian.
+//
+// A reader skips the fingerprint. It's there to give files with different tiles different header
+// checksums, so that a tile of one is damaged in the other. Version 1, which is still read, is the
+// same but has no fingerprint.
 import crc
 import cursor
 import leb128
@@ -21,7 +26,7 @@ import ./rounding { Step }
 part proofs/header
 
 const magic = "RTIN"
-const version = 1
+const version = 2
 const checksum_size = 4
 
 // How much of a file it takes to learn its header's size.
@@ -58,7 +63,7 @@ pub Damaged is Shown {
     match self {
       :not_tiles => "it isn't a tile file"
       :unknown_version(found) =>
-        "it's in version {found} of the format, and only {version} is known"
+        "it's in version {found} of the format, and the latest that's known is {version}"
       :truncated => "it's cut short"
       :trailing_bytes => "there's more data after the last tile"
       :bad_header => "its header is damaged"
@@ -69,7 +74,8 @@ pub Damaged is Shown {
 }
 
 // Whether `file` is a whole tile file with this description and these tiles' bits.
-// - It leaves out the grid's place on the map.
+// - It may be in either version of the format.
+// - It leaves out the grid's place on the map, and the fingerprint's value.
 pub spec fn is_file_of(file: [u8], description: Description, tiles: [List<u8>]) -> Bool {
   size = header_size_in(file)
   prefix_size <= size <= file.size
@@ -112,6 +118,8 @@ fn write_header(description: Description, tiles: [List<u8>]) -> List<u8> {
     leb128.put(edit fields, u64(tile.size + checksum_size))
   }
 
+  fields.put_le64(fingerprint_of(tiles))
+
   var out = concat([magic, [version]])
   out.put_le32(u32(prefix_size + fields.size + checksum_size))
   out.extend(fields)
@@ -136,6 +144,17 @@ fn write_description(edit out: List<u8>, description: Description) {
   }
 }
 
+// A CRC-32 wouldn't do. Under the header's own, a change to a tile could cancel one to the header.
+fn fingerprint_of(tiles: [List<u8>]) -> u64 {
+  var fingerprint = u64(0)
+  for tile in tiles { fingerprint = crc.crc64(fingerprint, tile) }
+  fingerprint
+}
+
+fn fingerprint_size(file_version: u8) -> Size {
+  if file_version == 1 { 0 } else { 8 }
+}
+
 fn tile_checksum(header_checksum: u32, number: Int, bits: [u8]) -> u32 {
   crc.crc32(header_checksum +% u32.wrap(number), bits)
 }
@@ -147,7 +166,7 @@ pub fn size_from(prefix: [u8]) -> Size fails Damaged {
 
   if not prefix.starts_with(magic) { fail :not_tiles }
   if prefix.size < prefix_size { fail :truncated }
-  if prefix[4] != version { fail :unknown_version(prefix[4]) }
+  if not (1 <= prefix[4] <= version) { fail :unknown_version(prefix[4]) }
   prefix.load_le32(prefix_size - 4)
 }
 
@@ -168,7 +187,9 @@ pub fn parse(bytes: [u8]) -> Header fails Damaged {
   checksum = bytes.load_le32(end)
   if crc.crc32(0, bytes[..end]) != checksum { fail :bad_header }
 
-  var input = cursor.new(bytes[prefix_size..end])
+  sizes_end = end - fingerprint_size(bytes[4])
+  if sizes_end < prefix_size { fail :bad_header }
+  var input = cursor.new(bytes[prefix_size..sizes_end])
   description = (read_description(edit input) catch _ { none }) else fail :bad_header
 
   offsets = read_offsets(edit input, bytes.size) else fail :bad_header

@@ -11,17 +11,18 @@ fn header_of(file: [u8]) -> Header { parse(file[..size_from(file[..prefix_size])
 
 test "a header reads back, and leads to each tile" {
   file = sample_file()
-  expect file[..16] == concat(["RTIN", [1, 54, 0, 0, 0, 9, 3, 4, 0xf4, 3, 0xe8, 7]])
+  expect file[..16] == concat(["RTIN", [2, 62, 0, 0, 0, 9, 3, 4, 0xf4, 3, 0xe8, 7]])
 
   header = header_of(file)
   expect header.description == two_tiles
-  expect [0, 1, 2].map(tile => header.offset_of(tile)) == [54, 60, 66] and file.size == 66
-  expect header.checked_bits(1, file[60..]) == [3, 4]
+  expect [0, 1, 2].map(tile => header.offset_of(tile)) == [62, 68, 74] and file.size == 74
+  expect header.checked_bits(1, file[68..]) == [3, 4]
+  expect file.le64(50) == crc.crc64(0, [1, 2, 3, 4])
 }
 
 test "a tile in another's place is refused" {
   file = sample_file()
-  expect header_of(file).checked_bits(0, file[60..]) is none
+  expect header_of(file).checked_bits(0, file[68..]) is none
 }
 
 test "so is one that's far from its own place" {
@@ -67,14 +68,21 @@ test "a change to a tile never cancels out a change to the header" {
 test "other files and versions are told apart from damage" {
   expect size_from("ncols 2\nn") fails :not_tiles
   expect size_from("RTIN") fails :truncated
-  expect size_from(concat(["RTIN", [2, 0, 0, 0, 0]])) fails :unknown_version(2)
+  expect size_from(concat(["RTIN", [0, 0, 0, 0, 0]])) fails :unknown_version(0)
+  expect size_from(concat(["RTIN", [3, 0, 0, 0, 0]])) fails :unknown_version(3)
 }
 
 test "an impossible header is refused, even with the right checksum" {
   // One column, more tiles than are listed, and a tile size that's no power of two.
   (at, byte) = each((9, 1), (9, 99), (11, 5))
-  var bytes = copy sample_file()[..50]
+  var bytes = copy sample_file()[..58]
   bytes[at] = u8(byte)
+  bytes.put_le32(crc.crc32(0, bytes))
+  expect parse(bytes) fails :bad_header
+}
+
+test "so is one that's too short for its fields and its fingerprint" {
+  var bytes = copy sample_file()[..each(0..58)]
   bytes.put_le32(crc.crc32(0, bytes))
   expect parse(bytes) fails :bad_header
 }

@@ -1,5 +1,6 @@
 // The rules in NOTES.md, checked on what comes back out of a file.
 import codec
+import crc
 import ./height { Height, limit }
 import ./landscapes { Landscape }
 import ./plain { Corners }
@@ -75,13 +76,54 @@ fn hills() -> Grid {
   Grid { columns: 9, rows: 7, heights, placement }
 }
 
+// Returns the file that version 1 of the format had for the same tiles.
+fn as_version_1(file: [u8]) -> List<u8> {
+  head = read_header(file.size, (start, end) => copy file[start..end])
+  header_size = head.offset_of(0) - 8
+  var out = concat(["RTIN", [1], u32(header_size).le_bytes(), file[9..header_size - 4]])
+  checksum = crc.crc32(0, out)
+  out.put_le32(checksum)
+  for number in 0..head.description.layout.tile_count() {
+    bits = file[head.offset_of(number)..head.offset_of(number + 1) - 4]
+    out.extend(bits)
+    out.put_le32(crc.crc32(checksum +% u32(number), bits))
+  }
+
+  out
+}
+
 // Writing and reading share their order and their predictions, so a change to those would pass
 // every round trip, and still spoil the files that people have.
 test "version 1 of the format stays as it is" {
-  expect codec.hex(encode(hills(), 4000, 8))
+  file = encode(hills(), 4000, 8)
+  expect codec.hex(as_version_1(file))
     == "5254494e0135000000090708a01f8827000000000000594000000000000069400000000000002440"
       + "00000000000034401df529dfe6ffff3da7d40b03061272dc3f4ea2d389072d311311d1cc67012382"
       + "e6fa"
+  expect decode_bytes(as_version_1(file)) == decode_bytes(file)
+}
+
+test "version 2 of the format stays as it is" {
+  expect codec.hex(encode(hills(), 4000, 8))
+    == "5254494e023d000000090708a01f8827000000000000594000000000000069400000000000002440"
+      + "00000000000034401dbcfd3a085251cac113a0f177ffff3da7d40b03061272dc3f4ea2d389072d31"
+      + "1311d1cc67016af42137"
+}
+
+test "a version 1 file decodes like a new one, whole or a tile at a time" (
+  landscape: Landscape,
+  tolerance: u8,
+  cell_size: i8,
+) {
+  // Files were written with cell sizes of 0 and less, too.
+  placement = Placement { cell_width: F64(cell_size), cell_depth: F64(cell_size) }
+  file = encode(Grid { ..landscape.grid(), placement }, tolerance, landscape.tile_size())
+  older = as_version_1(file)
+  expect decode_bytes(older) == decode_bytes(file)
+  for number in 0..landscape.layout().tile_count() {
+    place = landscape.layout().place_of(number)
+    expect decode_one_from_bytes(older, place) == decode_one_from_bytes(file, place)
+  }
 }
 
 test "dropped decimals come out of the tolerance" {
@@ -127,6 +169,7 @@ test "one tile knows where it is on the map" {
 
 test "a file with any bit flipped, cut short or added to is refused" {
   var file = encode(hills(), 2000, 4)
+  if each(false, true) { file = as_version_1(file) }
   for at in 0..file.size {
     expect decode_bytes(file[..at]) fails Damaged(_)
     for bit in 0..8 {
@@ -171,11 +214,12 @@ fn with_tile_from(file: [u8], other: [u8], number: Int) -> List<u8> {
   concat([file[..start], other[start..end], file[end..]])
 }
 
-test "a file whose tiles come from two versions of a grid is refused if they don't meet" {
+test "a version 1 file whose tiles come from two grids is refused if they don't meet" {
   // One height on the seam has been corrected, which leaves each tile the same size.
   var heights = copy hills().heights
   heights[4] += 1000
-  (before, after) = (encode(hills(), 0, 4), encode(Grid { ..hills(), heights }, 0, 4))
+  before = as_version_1(encode(hills(), 0, 4))
+  after = as_version_1(encode(Grid { ..hills(), heights }, 0, 4))
   expect decode_bytes(with_tile_from(before, after, each(0, 1))) fails :bad_seam(1, 0)
 }
 

@@ -4,7 +4,7 @@ part of header
 const placement_size = 32
 
 spec fn has_prefix(bytes: [u8]) -> Bool {
-  bytes.size >= prefix_size and bytes[..4] == magic.bytes and bytes[4] == version
+  bytes.size >= prefix_size and bytes[..4] == magic.bytes and 1 <= bytes[4] <= version
 }
 
 pub spec fn header_size_in(bytes: [u8]) -> Int {
@@ -37,13 +37,15 @@ spec fn total_size(tiles: [List<u8>]) -> Int {
 }
 
 spec fn is_header_of(bytes: [u8], description: Description, tiles: [List<u8>]) -> Bool {
+  if not has_prefix(bytes) { return false }
+
   (numbers, end) = (numbers_of(description), bytes.size - checksum_size)
-  has_prefix(bytes)
-    and header_size_in(bytes) == bytes.size
+  sizes_end = end - fingerprint_size(bytes[4])
+  header_size_in(bytes) == bytes.size
     and tiles.size == description.layout.tile_count()
-    and prefix_size + numbers.size + placement_size <= end
-    and bytes[prefix_size..end].starts_with(numbers)
-    and bytes[prefix_size..end][numbers.size + placement_size..] == sizes_of(tiles)
+    and prefix_size + numbers.size + placement_size <= sizes_end
+    and bytes[prefix_size..sizes_end].starts_with(numbers)
+    and bytes[prefix_size..sizes_end][numbers.size + placement_size..] == sizes_of(tiles)
     and bytes.load_le32(end) == crc.crc32_of(0, bytes[..end])
 }
 
