@@ -98,6 +98,20 @@ test "an SRTM file is known by its name" with scenarios {
   })
 }
 
+test "an SRTM download that was cut to a square is refused" with scenarios {
+  with_tool(() => {
+    write_file("N47E011.hgt", List.filled(2 << 20, u8(1)))
+    refused = refusal(1, "N47E011.hgt: its size is wrong for an SRTM file, so it may be cut short")
+    expect run_command("encode N47E011.hgt -t 0 -o out") == refused
+    expect run_command("compare N47E011.hgt") == refused
+
+    write_file("N47E011.hgt", "!A!B!C!D")
+    expect run_command("encode N47E011.hgt -t 0 -o out") == refused
+    write_file("plot.hgt", "!A!B!C!D")
+    expect run_command("encode plot.hgt -t 0 -o out") == CommandResult {}
+  })
+}
+
 test "a hole in the data has to be filled" with scenarios {
   with_tool(() => {
     write_file("hole.asc", "ncols 2 nrows 2 nodata_value -9999 1 -9999 3 4")
