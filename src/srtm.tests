@@ -27,6 +27,28 @@ test "a file of the wrong size is refused" {
   expect parse("a.hgt", samples[..each(0, 2)], none) fails :too_small
 }
 
+fn level_square(side: Int) -> List<u8> { List.filled(2 * side * side, u8(0)) }
+
+test "wherever a file with a position is cut, only a side of 61, 121 and so on is accepted" {
+  (name, whole) = (each("N47E011.hgt", "s09w078.SRTMGL1.HGT"), level_square(181))
+  var accepted = List<Int>()
+  for size in 0..=whole.size {
+    _ = parse(name, whole[..size], none) catch e {
+      expect "{e}".contains("may be cut short")
+      continue
+    }
+
+    accepted.push(size)
+  }
+
+  expect accepted == [2 * 61 * 61, 2 * 121 * 121, 2 * 181 * 181]
+}
+
+test "under any other name, any square is accepted" {
+  name = each("plot.hgt", "N47.hgt", "old-N47E011.hgt")
+  for side in 2..=122 { expect parse(name, level_square(side), none).columns == side }
+}
+
 test "every 16-bit number is a height, but for the lowest" {
   var bytes = List<u8>()
   for meters in -32768..32768 { bytes.put_be16(u16.wrap(meters)) }
