@@ -10,8 +10,6 @@
 - Should more samples count as holes? Today -9999 is ground if the header has no `nodata_value`,
   though that's ESRI's default marker. So is -999.900024 under the marker -999.9, though they're the
   same 32-bit float. Both become pits with no warning, but guessing could refuse real heights.
-- Should an `.hgt` file have to be one of SRTM's sizes? Any square is accepted, so a download that
-  stops at exactly 2 MiB is read as a scrambled 1024 × 1024 grid.
 - Should decoding a whole file have a limit on its size, or work through a few tiles at a time? It
   takes memory by the grid's size and not the file's, so 5 KB of level tiles can take 1.9 GB.
 

@@ -31,6 +31,10 @@ Then write the tiles, and get back the surface's heights, or the triangles of on
 
 - A grid is an ESRI ASCII grid or an SRTM `.hgt` file, of at least 2 × 2 samples. Heights are within
   ±1,000,000. If some are missing, give them a height with `--fill`.
+- If an `.hgt` file's name gives its position, as N47E011.hgt does, its side must be one more than a
+  multiple of 60, as 1201, 1801, 3601 and 7201 are. Otherwise it's refused, since it may be cut short.
+  A download that stops at exactly such a size can't be told from a whole file. Under any other name,
+  any square is accepted.
 - `--tile-size` is a power of two from 4 to 1024, and 256 by default. Tiles are named by column and
   row, from 0,0 in the northwest.
 - Both formats can be written for one tile or for all. An OBJ vertex is its column, height and row,

@@ -35,6 +35,7 @@ pub type Invalid =
   | missing_header(key: Text)
   | too_small
   | not_square
+  | not_srtm_size
   | off_map
   | bad_height(column: Int, row: Int)
   | missing_height(column: Int, row: Int)
@@ -47,6 +48,7 @@ pub Invalid is Shown {
       :missing_header(key) => "it isn't an ESRI ASCII grid, as it has no {key}"
       :too_small => "a grid needs at least 2 columns and 2 rows"
       :not_square => "its size isn't that of a square of 16-bit heights"
+      :not_srtm_size => "its size is wrong for an SRTM file, so it may be cut short"
       :off_map => "its position or cell size is too large"
       :bad_height(column, row) =>
         "column {column} of row {row} isn't a height from -1000000 to 1000000"

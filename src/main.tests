@@ -91,10 +91,12 @@ test "a tile file describes itself" with scenarios {
 
 test "an SRTM file is known by its name" with scenarios {
   with_tool(() => {
-    write_file("N47E011.HGT", [u8(0), 1, 0, 2, 0, 3, 1, 0])
+    write_file("N47E011.HGT", [u8(0), 1, 0, 2, 0, 3, 1, 0] + List.filled(2 * 61 * 61 - 8, u8(0)))
     expect run_command("encode ./N47E011.HGT -t 0 -o out") == CommandResult {}
     expect run_command("decode out").stdout
-      == "ncols 2\nnrows 2\nxllcorner 10.5\nyllcorner 46.5\ncellsize 1\n1 2\n3 256\n"
+      == "ncols 61\nnrows 61\nxllcorner 10.991666666666667\nyllcorner 46.99166666666667\n"
+        + "cellsize 0.016666666666666666\n1 2 3 256{" 0".repeat(57)}\n"
+        + "0{" 0".repeat(60)}\n".repeat(60)
   })
 }
 

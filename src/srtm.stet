@@ -10,7 +10,15 @@ pub fn is_named(file_name: Str) -> Bool { file_name.lower_ascii().ends_with(".hg
 // `fill` is the height for samples that have no data. Without it, a grid that has any is refused.
 pub fn parse(file_name: Str, bytes: [u8], fill: Height?) -> Grid fails Invalid {
   side = (bytes.size / 2).isqrt()
-  if bytes.size != 2 * side * side { fail :not_square }
+  is_square = bytes.size == 2 * side * side
+  position = position_of(file_name)
+
+  // A real SRTM file has a whole number of cells in each minute of its degree.
+  if position is not none and not (is_square and side > 1 and side % 60 == 1) {
+    fail :not_srtm_size
+  }
+
+  if not is_square { fail :not_square }
   count = Count.of(side) else fail :too_small
 
   var heights = List<Height>.filled(side * side, 0)
@@ -27,19 +35,25 @@ pub fn parse(file_name: Str, bytes: [u8], fill: Height?) -> Grid fails Invalid {
     columns: count,
     rows: count,
     heights,
-    placement: placement_of(file_name, count) else Placement {},
+    placement: position.map(southwest => placement_of(southwest, count)) else Placement {},
   }
 }
 
+type Position { latitude: F64, longitude: F64 }
+
 // Returns none if the file has some other name.
-fn placement_of(file_name: Str, side: Count) -> Placement? {
+fn position_of(file_name: Str) -> Position? {
   name = file_name.bytes.upper_ascii()
   latitude = try degrees(try name.slice(0, 3), 'N', 'S')
   longitude = try degrees(try name.slice(3, 7), 'E', 'W')
+  Position { latitude, longitude }
+}
+
+fn placement_of(southwest: Position, side: Count) -> Placement {
   cell = 1.0 / F64(side - 1)
   Placement {
-    west: longitude - cell / 2.0,
-    south: latitude - cell / 2.0,
+    west: southwest.longitude - cell / 2.0,
+    south: southwest.latitude - cell / 2.0,
     cell_width: cell,
     cell_depth: cell,
   }

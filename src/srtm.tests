@@ -1,14 +1,17 @@
 const samples: [u8] = [0, 1, 0x22, 0x90, 0xff, 0xfe, 0, 0]
 
-test "heights are signed and big-endian, and the name says where they are" {
-  expect parse("S09w078.SRTMGL1.hgt", samples, none) == Grid {
-    columns: 2,
-    rows: 2,
-    heights: [1000, 8_848_000, -2000, 0],
-    placement: Placement { west: -78.5, south: -9.5 },
-  }
+fn level_square(side: Int) -> List<u8> { List.filled(2 * side * side, u8(0)) }
 
-  expect parse("N47E011.hgt", samples, none).placement == Placement { west: 10.5, south: 46.5 }
+test "heights are signed and big-endian" {
+  expect parse("a.hgt", samples, none)
+    == Grid { columns: 2, rows: 2, heights: [1000, 8_848_000, -2000, 0] }
+}
+
+test "the name says where the southwest sample is" {
+  (name, x, y) = each(("S09w078.SRTMGL1.hgt", -78.0, -9.0), ("N47E011.hgt", 11.0, 47.0))
+  cell = 1.0 / 60.0
+  expect parse(name, level_square(61), none).placement
+    == Placement { west: x - cell / 2.0, south: y - cell / 2.0, cell_width: cell, cell_depth: cell }
 }
 
 test "a file with another name is placed at 0" {
@@ -26,8 +29,6 @@ test "a file of the wrong size is refused" {
   expect parse("a.hgt", samples[..each(1, 4, 7)], none) fails :not_square
   expect parse("a.hgt", samples[..each(0, 2)], none) fails :too_small
 }
-
-fn level_square(side: Int) -> List<u8> { List.filled(2 * side * side, u8(0)) }
 
 test "wherever a file with a position is cut, only a side of 61, 121 and so on is accepted" {
   (name, whole) = (each("N47E011.hgt", "s09w078.SRTMGL1.HGT"), level_square(181))
