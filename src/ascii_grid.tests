@@ -84,6 +84,10 @@ test "so it is for a marker that's no finite number" {
     == (marker_kind == word_kind)
 }
 
+test "a marker ends at any space that a sample does" {
+  expect is_hole("-32768{Char(u8(each(9, 10, 12, 13, 32)))}", "-32768")
+}
+
 test "a height that's only near the marker is kept" {
   expect parse(two_by_two + "nodata_value 0\n0.0001 2 3 4", none).heights[0] == 0
 }

@@ -126,6 +126,24 @@ test "a hole in the data has to be filled" with scenarios {
   })
 }
 
+test "a hole is known by the default marker, or as a 32-bit float" with scenarios {
+  (text, filled) = each(
+    ("10 11\n12 -9999\n", "10 11\n12 7\n"),
+    ("nodata_value -999.9\n10 -9999\n-999.901 -999.900024\n", "10 -9999\n-999.901 7\n"),
+    ("nodata_value -3.4028235e+38\n10 11\n12 -3.4028234663852886e+38\n", "10 11\n12 7\n"),
+  )
+
+  with_tool(() => {
+    write_file("g.asc", "ncols 2\nnrows 2\n{text}")
+    refused = refusal(1, "g.asc: column 1 of row 1 has no data, so give it a height with --fill")
+    expect run_command("encode g.asc -t 0 -o out") == refused
+    expect run_command("compare g.asc") == refused
+    expect run_command("encode g.asc -t 0 --fill 7 -o out") == CommandResult {}
+    expect run_command("decode out").stdout
+      == "ncols 2\nnrows 2\nxllcorner 0\nyllcorner 0\ncellsize 1\n{filled}"
+  })
+}
+
 test "heights with more than three decimals need some tolerance" with scenarios {
   with_tool(() => {
     write_file("fine.asc", "ncols 2 nrows 2 1 2.00001 3 4")
