@@ -71,6 +71,40 @@ test "a sample is a hole just when it's the same float as the marker" (thousandt
   }
 }
 
+// Returns the two numbers that are that much of the way from a 32-bit float to its neighbors.
+fn around(single: F32, fraction: F64) -> List<F64> {
+  [-F32.infinity(), F32.infinity()].map(far => {
+    F64(single) + fraction * (F64(single.nextafter(far)) - F64(single))
+  })
+}
+
+test "a sample is a hole just when it rounds to the marker's 32-bit float" (
+  thousandths: i32,
+  bits: u32,
+) {
+  // Any float at all is tried too, apart from those with no finite neighbor on one side.
+  any_float = F32.from_bits(bits % F32.max_value().bits())
+  for single in [F32(F64(thousandths) / 1000.0), 524_288.0, -1_000_000.0, any_float, -any_float] {
+    alike = around(single, 0.499) + [F64(single)]
+    for marker in alike {
+      for sample in alike { expect is_hole("{marker}", "{sample}") }
+      for sample in around(single, 0.501) + around(single, 1.0) {
+        expect not is_hole("{marker}", "{sample}")
+      }
+    }
+  }
+}
+
+test "a grid with no marker reads as if it had -9999" (offset: i8, fill: Height?) {
+  body = "1 2 3 {-9999.0 + F64(offset) / 100_000.0}"
+  marked = parse(two_by_two + "nodata_value -9999 {body}", fill) catch _ {
+    expect parse(two_by_two + body, fill) fails :missing_height(1, 1)
+    return
+  }
+
+  expect parse(two_by_two + body, fill) == marked
+}
+
 test "so it is for a marker that's no finite number" {
   kinds = [
     ["nan", "NaN", "-nan"],
