@@ -7,9 +7,6 @@
   257 × 257 one takes 2. Should such tiles overhang the grid instead?
 - SPEC.md doesn't mention holes in the data. A mesh has none, so a grid with missing heights is
   refused unless the user names a height to fill them with.
-- Should more samples count as holes? Today -9999 is ground if the header has no `nodata_value`,
-  though that's ESRI's default marker. So is -999.900024 under the marker -999.9, though they're the
-  same 32-bit float. Both become pits with no warning, but guessing could refuse real heights.
 - Should decoding a whole file have a limit on its size, or work through a few tiles at a time? It
   takes memory by the grid's size and not the file's, so 5 KB of level tiles can take 1.9 GB.
 
@@ -26,13 +23,14 @@
 8. My version 1 files decode just as they always have. So they lack rule 7, and a mix of two is only
    sure to be refused if it's decoded whole and a seam differs.
 9. The same grid and options always give the same bytes.
+10. A sample that's marked as missing never becomes ground, unless I give it a height with `--fill`.
 
 ## Other rules
 - Heights are kept to three decimals. If a grid has more, they're dropped and a thousandth of the
   tolerance is set aside for that, so a tolerance of 0 is refused. `compare` then starts at 0.001,
   and adds that thousandth to its worst error.
-- A sample of an ASCII grid is a hole if it's the same 64-bit float as `nodata_value`, however each
-  is printed. Any nan matches nan, and a marker that's no number matches the same word in any case.
+- Beside README.md's rules for holes, any nan matches a marker of nan, and a marker that's no number
+  matches the same word in any case. A hole's decimals never count as dropped.
 - A tolerance and a `--fill` height have at most three decimals. A filled sample is ordinary ground
   from then on.
 - A vertex's height is rounded by at most half the tolerance, to a multiple of the step that `info`

@@ -31,6 +31,11 @@ Then write the tiles, and get back the surface's heights, or the triangles of on
 
 - A grid is an ESRI ASCII grid or an SRTM `.hgt` file, of at least 2 × 2 samples. Heights are within
   ±1,000,000. If some are missing, give them a height with `--fill`.
+- An ASCII grid marks a missing sample with its `nodata_value`, or with -9999 if it has none. Under any
+  other marker, -9999 is ground. So a grid with real ground at -9999, even one that `decode` wrote,
+  needs another marker: add a line such as `nodata_value nan` to its header.
+- A sample is missing if it and the marker are the same 64-bit float, or round to the same finite
+  32-bit float, as -999.900024 and -999.9 do.
 - If an `.hgt` file's name gives its position, as N47E011.hgt does, its side must be one more than a
   multiple of 60, as 1201, 1801, 3601 and 7201 are. Otherwise it's refused, since it may be cut short.
   A download that stops at exactly such a size can't be told from a whole file. Under any other name,

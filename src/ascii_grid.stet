@@ -6,7 +6,10 @@ import ./height { Height }
 import ./surface { Surface }
 import ./terrain { Terrain }
 
-const spaces = ascii_set(" \t\r\n")
+// These are the bytes that `words` splits at.
+const spaces = ascii_set(" \t\r\n\u{c}")
+
+const default_marker = "-9999"
 
 const known_keys: List<Text> = [
   "ncols", "nrows", "xllcorner", "yllcorner", "xllcenter", "yllcenter", "cellsize", "dx", "dy",
@@ -19,7 +22,7 @@ pub fn parse(text: [u8], fill: Height?) -> Grid fails Invalid {
   (columns, rows) = (header.count("ncols"), header.count("nrows"))
   placement = header.placement()
   if not placement.is_finite(columns, rows) { fail :off_map }
-  marker = header.values.get("nodata_value").map(word => Marker(word))
+  marker = Marker(header.values.get("nodata_value") else default_marker)
 
   pieces = parallel.map(cut_at_spaces(body, 1 << 18), piece => parse_piece(piece, marker, fill))
   var heights = List<Height>()
@@ -87,19 +90,29 @@ fn Header.placement(self) -> Placement fails Invalid {
 }
 
 // What stands for a sample with no data. It may be no height at all, such as nan or -3.4e38.
-type Marker { word: Text, number: F64? }
+// `single` is none unless it rounds to a finite 32-bit float.
+type Marker { word: Text, number: F64?, single: F32? }
 
-fn Marker.new(word: Str) -> Marker { Marker { word, number: float_of(word) } }
+fn Marker.new(word: Str) -> Marker {
+  Marker { word, number: float_of(word), single: word.to_f32() }
+}
 
-// `reading` is the word as a height, which saves reading most words as floats. Its dropped decimals
-// can leave it a thousandth away from the marker.
+// `reading` is the word as a height, which saves reading most words as floats.
 fn Marker.matches(self, word: [u8], reading: height.Reading?) -> Bool {
   number = @number else return word.equals_no_case_ascii(@word)
+  if reading is some(sample) and not is_near(sample.height, number) { return false }
+
+  found = float_of(word) else return false
+  found == number
+    or (found.is_nan() and number.is_nan())
+    or (@single is some(single) and word.to_f32() == single)
+}
+
+// Whether a sample of that height could round to the same 32-bit float as `number`. Its dropped
+// decimals can leave it a thousandth further away.
+fn is_near(sample: Height, number: F64) -> Bool {
   thousandths = number * F64(height.per_unit)
-  may_match = reading.map(sample => (F64(sample.height) - thousandths).abs() < 2.0) else true
-  may_match
-    and float_of(word) is some(found)
-    and (found == number or (found.is_nan() and number.is_nan()))
+  (F64(sample) - thousandths).abs() < 2.0 + thousandths.abs() * F64(F32.epsilon())
 }
 
 fn float_of(word: [u8]) -> F64? { word.to_float() else word.to_inf_or_nan() }
@@ -120,11 +133,11 @@ fn cut_at_spaces(text: [u8], size: Size) -> List<[u8]> {
 type Piece { heights: List<Height> = [], is_cut: Bool = false, end: PieceEnd = :finished }
 type PieceEnd = finished | at_bad_height | at_missing_height
 
-fn parse_piece(text: [u8], marker: Marker?, fill: Height?) -> Piece {
+fn parse_piece(text: [u8], marker: Marker, fill: Height?) -> Piece {
   var piece = Piece {}
   for word in text.words() {
     reading = height.parse(word)
-    if marker is some(no_data) and no_data.matches(word, reading) {
+    if marker.matches(word, reading) {
       piece.heights.push(fill else return Piece { ..piece, end: :at_missing_height })
     } else {
       sample = reading else return Piece { ..piece, end: :at_bad_height }

@@ -60,13 +60,13 @@ fn spellings(number: F64) -> List<Text> {
   ["{number}", "{number}e+00", number.to_fixed(25), number.to_fixed(100)]
 }
 
-test "a sample is a hole just when it's the same float as the marker" (thousandths: i32) {
+test "a sample that's the same float as the marker is a hole" (thousandths: i32) {
   // The marker may be a little outside the range of heights, or on its very edge.
   number = F64(each(Int(thousandths), height.limit + 1, -height.limit - 1)) / 1000.0
   for marker in spellings(number) {
     for word in spellings(number) { expect is_hole(marker, word) }
     for other in [number.nextafter(1e9), number.nextafter(-1e9), number + 0.001, number - 0.001] {
-      expect not is_hole(marker, "{other}")
+      expect is_hole(marker, "{other}") == ("{other}".to_f32() == marker.to_f32())
     }
   }
 }
@@ -95,6 +95,26 @@ test "a sample is a hole just when it rounds to the marker's 32-bit float" (
   }
 }
 
+test is_hole {
+  // These are too large for 32 bits, so only their 64 bits count.
+  "1e39", "1.0e+39"                 => true
+  "1e39", "2e39"                    => false
+  "inf", "1e39"                     => false
+  "3.4028235e38", "3.4028236e38"    => false
+
+  // The first is a tie. The second would be one too, if it were rounded to 64 bits first.
+  "1", "1.000000059604644775390625" => true
+  "1", "1.000000059604644775390626" => false
+
+  // These are different 32-bit floats, but the same 64-bit one.
+  "1.000000059604644775390625", "1.000000059604644775390626" => true
+
+  // Any marker takes the default's place.
+  "0", "-9999"                      => false
+  "nan", "-9999"                    => false
+  "null", "-9999"                   => false
+}
+
 test "a grid with no marker reads as if it had -9999" (offset: i8, fill: Height?) {
   body = "1 2 3 {-9999.0 + F64(offset) / 100_000.0}"
   marked = parse(two_by_two + "nodata_value -9999 {body}", fill) catch _ {
@@ -105,7 +125,7 @@ test "a grid with no marker reads as if it had -9999" (offset: i8, fill: Height?
   expect parse(two_by_two + body, fill) == marked
 }
 
-test "so it is for a marker that's no finite number" {
+test "a marker that's no finite number only matches its own kind" {
   kinds = [
     ["nan", "NaN", "-nan"],
     ["inf", "+Inf", "Infinity"],
