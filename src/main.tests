@@ -144,6 +144,15 @@ test "a hole is known by the default marker, or as a 32-bit float" with scenario
   })
 }
 
+test "a negative cell size is refused" with scenarios {
+  with_tool(() => {
+    write_file("g.asc", "ncols 2\nnrows 2\ncellsize -30\n10 11\n12 13\n")
+    refused = refusal(1, "g.asc: the header's cellsize has to be above 0")
+    expect run_command("compare g.asc") == refused
+    expect run_command("encode g.asc -t 0 -o out") == refused
+  })
+}
+
 test "heights with more than three decimals need some tolerance" with scenarios {
   with_tool(() => {
     write_file("fine.asc", "ncols 2 nrows 2 1 2.00001 3 4")
