@@ -17,6 +17,23 @@ test "a grid may be placed by a cell's center, and have oblong cells" {
     == Placement { west: 9.0, south: 18.0, cell_width: 2.0, cell_depth: 4.0 }
 }
 
+test "every cell size in a header has to be above 0, even one that another overrides" {
+  (good, bad) = (["30", "1e-300"], ["0", "-0.0", "-30", "1e-999"])
+  var text = Text(two_by_two), bad_keys = List<Text>()
+  for key in ["cellsize", "dx", "dy"] {
+    size = (good[..] + bad[..]).get(each(0..=6)) else continue
+    text.add("{key} {size}\n")
+    if bad.has(size) { bad_keys.push(key) }
+  }
+
+  grid = parse(text + "1 2 3 4", none) catch e {
+    expect bad_keys.any(key => "{e}" == "the header's {key} has to be above 0")
+    return
+  }
+
+  expect bad_keys.is_empty() and grid.placement.cell_width > 0.0 and grid.placement.cell_depth > 0.0
+}
+
 test "a grid says if any decimals were dropped" {
   expect parse(two_by_two + "1 2.0004 3 4", none).is_cut
   expect not parse(two_by_two + "1 2.0040 3 4", none).is_cut
