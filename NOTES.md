@@ -38,7 +38,8 @@
   ±1,000,000 may come back beyond what `encode` accepts.
 - A grid's place on the map is kept, and written back as its southwest corner. An `.hgt` file's
   comes from a name such as N47E011.hgt. A grid that doesn't say is at 0,0 with cells of size 1.
-  One whose far corner would overflow a float is refused.
+  One whose far corner would overflow a float is refused, and so is one with a `cellsize`, `dx` or
+  `dy` that isn't above 0, even if another of those overrides it.
 - `info` and `decode --tile` don't notice damage in tiles that they don't read, or a seam that
   doesn't match. A tile file has to be a real file and not a pipe.
 - An output file is written whole or not at all, and never replaces the command's input. A run that's

@@ -80,10 +80,16 @@ fn Header.number(self, key: Str) -> F64? fails Invalid {
   }
 }
 
+fn Header.length(self, key: Str) -> F64? fails Invalid {
+  length = try @number(key)
+  if length <= 0.0 { fail :not_positive(key) }
+  length
+}
+
 // A grid that doesn't say where it is has cells of size 1, starting at 0.
 fn Header.placement(self) -> Placement fails Invalid {
-  cell_size = @number("cellsize") else 1.0
-  (cell_width, cell_depth) = (@number("dx") else cell_size, @number("dy") else cell_size)
+  cell_size = @length("cellsize") else 1.0
+  (cell_width, cell_depth) = (@length("dx") else cell_size, @length("dy") else cell_size)
   west = @number("xllcorner") else @number("xllcenter").map(x => x - cell_width / 2.0) else 0.0
   south = @number("yllcorner") else @number("yllcenter").map(y => y - cell_depth / 2.0) else 0.0
   Placement { west, south, cell_width, cell_depth }

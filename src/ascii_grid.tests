@@ -249,7 +249,7 @@ test "if a grid is accepted, each of its tiles is written as a grid that can be 
     each(("xllcorner", "dx"), ("xllcenter", "dx"), ("yllcorner", "dy"), ("yllcenter", "dy"))
   text = "ncols 10 nrows 10 {start_key} {start} {cell_key} {cell} " + "0 ".repeat(100)
   grid = parse(text, none) catch _ {
-    expect start.abs() > 30.0 or cell.abs() > 30.0
+    expect start.abs() > 30.0 or cell.abs() > 30.0 or cell == 0.0
     return
   }
 

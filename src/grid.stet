@@ -33,6 +33,7 @@ pub data Grid {
 pub type Invalid =
   | bad_header(key: Text)
   | missing_header(key: Text)
+  | not_positive(key: Text)
   | too_small
   | not_square
   | not_srtm_size
@@ -46,6 +47,7 @@ pub Invalid is Shown {
     match self {
       :bad_header(key) => "the header's {key} is repeated or has a bad value"
       :missing_header(key) => "it isn't an ESRI ASCII grid, as it has no {key}"
+      :not_positive(key) => "the header's {key} has to be above 0"
       :too_small => "a grid needs at least 2 columns and 2 rows"
       :not_square => "its size isn't that of a square of 16-bit heights"
       :not_srtm_size => "its size is wrong for an SRTM file, so it may be cut short"
