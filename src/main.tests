@@ -144,6 +144,29 @@ test "a hole is known by the default marker, or as a 32-bit float" with scenario
   })
 }
 
+test "one byte order mark is skipped, at the very start of an ASCII grid" with scenarios {
+  with_tool(() => {
+    mark = "\u{feff}"
+    text = "ncols 2\nnrows 2\nnodata_value -999.9\n10 -9999\n-999.901 -999.900024\n"
+    write_file("g.asc", mark + text)
+    expect run_command("encode g.asc -t 0 -o out --fill 7") == CommandResult {}
+    expect run_command("decode out").stdout
+      == "ncols 2\nnrows 2\nxllcorner 0\nyllcorner 0\ncellsize 1\n10 -9999\n-999.901 7\n"
+    expect run_command("compare g.asc --fill 7").exit_code == 0
+
+    for start in ["{mark}{mark}", " {mark}"] {
+      write_file("g.asc", start + text)
+      expect run_command("encode g.asc -t 0 -o out --fill 7")
+        == refusal(1, "g.asc: it isn't an ESRI ASCII grid, as it has no ncols")
+    }
+
+    // In an SRTM file, the same bytes are heights.
+    write_file("plot.hgt", mark + "A!B!C")
+    expect run_command("encode plot.hgt -t 0 -o out") == CommandResult {}
+    expect run_command("decode out").stdout.ends_with("\n-4165 -16575\n8514 8515\n")
+  })
+}
+
 test "a negative cell size is refused" with scenarios {
   with_tool(() => {
     write_file("g.asc", "ncols 2\nnrows 2\ncellsize -30\n10 11\n12 13\n")
