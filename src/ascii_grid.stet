@@ -9,6 +9,7 @@ import ./terrain { Terrain }
 // These are the bytes that `words` splits at.
 const spaces = ascii_set(" \t\r\n\u{c}")
 
+const byte_order_mark = "\u{feff}"
 const default_marker = "-9999"
 
 const known_keys: List<Text> = [
@@ -18,7 +19,7 @@ const known_keys: List<Text> = [
 
 // `fill` is the height for samples that have no data. Without it, a grid that has any is refused.
 pub fn parse(text: [u8], fill: Height?) -> Grid fails Invalid {
-  (header, body) = split_header(text)
+  (header, body) = split_header(text.strip_prefix(byte_order_mark) else text)
   (columns, rows) = (header.count("ncols"), header.count("nrows"))
   placement = header.placement()
   if not placement.is_finite(columns, rows) { fail :off_map }
