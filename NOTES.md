@@ -1,14 +1,7 @@
 # Notes
 
 ## Open questions
-- SPEC.md doesn't say what happens when a grid isn't a whole number of tiles. Here the mesh stops at
-  the grid's last row and column, and invents no ground beyond them. So triangles that would cross
-  that border are split, even on a plain: a level 256 × 256 grid takes 1,498 triangles, and a
-  257 × 257 one takes 2. Should such tiles overhang the grid instead?
-- SPEC.md doesn't mention holes in the data. A mesh has none, so a grid with missing heights is
-  refused unless the user names a height to fill them with.
-- Should decoding a whole file have a limit on its size, or work through a few tiles at a time? It
-  takes memory by the grid's size and not the file's, so 5 KB of level tiles can take 1.9 GB.
+None.
 
 ## Rules that must always hold
 1. Every height in my grid is within the tolerance of the decoded surface.
@@ -26,6 +19,11 @@
 10. A sample that's marked as missing never becomes ground, unless I give it a height with `--fill`.
 
 ## Other rules
+- The mesh stops at the grid's border, and invents no ground. So triangles that would cross the border
+  are split, even on a plain: a level 256 × 256 grid takes 1,498 triangles, and a 257 × 257 one takes 2.
+- A grid with holes is refused without `--fill`.
+- Decoding a whole file has no size limit, and takes memory by the grid's size, which `info` shows
+  beforehand. So 5 KB of level tiles can take 1.9 GB.
 - Heights are kept to three decimals. If a grid has more, they're dropped and a thousandth of the
   tolerance is set aside for that, so a tolerance of 0 is refused. `compare` then starts at 0.001,
   and adds that thousandth to its worst error.
