@@ -83,7 +83,7 @@ Apart from that last one, a proof says nothing of a run that crashes or never en
 finishes without an overflow is only tested, on extreme heights and at full size.
 
 ## What's only tested
-- Reading a grid: its numbers, its holes, and noticing that decimals were dropped.
+- Reading a grid: its size, its header, its numbers, its holes, and noticing that decimals were dropped.
 - Writing an ASCII grid or an OBJ model from decoded tiles, and the numbers in `compare`'s table.
 - Passing on a grid's place on the map, the options, and all reading and writing of files. The proofs
   take a tile file as bytes in memory.
