@@ -4,24 +4,36 @@
 None.
 
 ## Rules that must always hold
-1. Every height in my grid is within the tolerance of the decoded surface.
-2. Neighboring tiles have exactly the same vertices and heights along their common edge.
+1. Every real height in my grid comes back within the tolerance.
+2. Neighboring tiles have exactly the same holes, vertices and heights along their common edge.
 3. No triangle's corner lands partway along another triangle's side, and the triangles cover my grid
-   with no gap or overlap.
-4. A triangle is only split if the ground, the grid's border or a neighbor's split demands it.
+   with no gap or overlap. If I keep its holes, they cover just the half cells whose three corners
+   are real, and a real sample that's on none of them is still a vertex.
+4. A triangle is only split if the ground, a hole's outline, the grid's border or a neighbor's split
+   demands it.
 5. I can decode one tile without reading any other.
 6. A damaged file is refused, and never read as different ground.
 7. A file that I encode now never gives me a tile of a different file as its own, whether I decode all
    of it or one tile. Like rule 6, that's as sure as a checksum can be.
-8. My version 1 files decode just as they always have. So they lack rule 7, and a mix of two is only
-   sure to be refused if it's decoded whole and a seam differs.
-9. The same grid and options always give the same bytes.
+8. My old files decode just as they always have. So those of version 1 lack rule 7, and a mix of two
+   is only sure to be refused if it's decoded whole and a seam differs.
+9. The same grid and options always give the same bytes. A grid without holes, or with `--fill`, gives
+   the bytes that it did before there was `--keep-holes`.
 10. A sample that's marked as missing never becomes ground, unless I give it a height with `--fill`.
+11. In a file that keeps holes, a sample comes back as a hole exactly if it was one, at any tolerance,
+    whole or tile by tile. No triangle ever touches a hole.
 
 ## Other rules
 - The mesh stops at the grid's border, and invents no ground. So triangles that would cross the border
   are split, even on a plain: a level 256 × 256 grid takes 1,498 triangles, and a 257 × 257 one takes 2.
-- A grid with holes is refused without `--fill`.
+- A grid with holes is refused without `--fill` or `--keep-holes`. Giving both is a wrong option, even
+  for a grid that has no holes. A grid that's all holes can be kept.
+- A hole costs bytes by its outline, and not its area. A 1025 × 1025 grid with one real sample, or a
+  level one with one hole, takes under 1,000 bytes at the default tile size.
+- Only real heights decide the step, and count toward `compare`'s worst error, which is 0 if there are
+  none. Its triangles are those that remain, but its bits per sample count holes as samples.
+- An OBJ model has each real vertex in every tile that shares it, even with no face. A tile that's all
+  holes is just its `o` line.
 - Decoding a whole file has no size limit, and takes memory by the grid's size, which `info` shows
   beforehand. So 5 KB of level tiles can take 1.9 GB.
 - Heights are kept to three decimals. If a grid has more, they're dropped and a thousandth of the
