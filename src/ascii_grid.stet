@@ -1,7 +1,7 @@
 // ESRI's ASCII grid format: a header of keys and values, and then the heights, row by row.
 import parallel
 import ./geometry { Point }
-import ./grid { Count, Grid, Invalid, Placement }
+import ./grid { Count, Grid, Invalid, OnHole, Placement }
 import ./height { Height }
 import ./surface { Surface }
 import ./terrain { Terrain }
@@ -17,18 +17,22 @@ const known_keys: List<Text> = [
   "nodata_value",
 ]
 
-// `fill` is the height for samples that have no data. Without it, a grid that has any is refused.
-pub fn parse(text: [u8], fill: Height?) -> Grid fails Invalid {
+pub fn parse(text: [u8], on_hole: OnHole) -> Grid fails Invalid {
   (header, body) = split_header(text.strip_prefix(byte_order_mark) else text)
   (columns, rows) = (header.count("ncols"), header.count("nrows"))
   placement = header.placement()
   if not placement.is_finite(columns, rows) { fail :off_map }
   marker = Marker(header.values.get("nodata_value") else default_marker)
 
-  pieces = parallel.map(cut_at_spaces(body, 1 << 18), piece => parse_piece(piece, marker, fill))
-  var heights = List<Height>()
+  pieces = parallel.map(cut_at_spaces(body, 1 << 18), piece => parse_piece(piece, marker, on_hole))
+  var heights = List<Height>(), is_hole = List<Bool>()
   heights.reserve(pieces.sum(piece => piece.heights.size))
   for piece in pieces {
+    if not piece.is_hole.is_empty() {
+      is_hole.grow_to(heights.size, false)
+      is_hole.extend(piece.is_hole)
+    }
+
     heights.extend(piece.heights)
     (column, row) = (heights.size % columns, heights.size / columns)
     match piece.end {
@@ -39,7 +43,7 @@ pub fn parse(text: [u8], fill: Height?) -> Grid fails Invalid {
   }
 
   if heights.size != columns * rows { fail :wrong_count(columns * rows, heights.size) }
-  Grid { columns, rows, heights, is_cut: pieces.any(piece => piece.is_cut), placement }
+  Grid { columns, rows, heights, is_hole, is_cut: pieces.any(piece => piece.is_cut), placement }
 }
 
 // The keys are in lower case.
@@ -137,15 +141,29 @@ fn cut_at_spaces(text: [u8], size: Size) -> List<[u8]> {
 }
 
 // A piece doesn't know which row it's in, so it stops at a fault and leaves `parse` to report it.
-type Piece { heights: List<Height> = [], is_cut: Bool = false, end: PieceEnd = :finished }
+type Piece {
+  heights: List<Height> = [],
+  is_hole: List<Bool> = [],
+  is_cut: Bool = false,
+  end: PieceEnd = :finished,
+}
+
 type PieceEnd = finished | at_bad_height | at_missing_height
 
-fn parse_piece(text: [u8], marker: Marker, fill: Height?) -> Piece {
+fn parse_piece(text: [u8], marker: Marker, on_hole: OnHole) -> Piece {
   var piece = Piece {}
   for word in text.words() {
     reading = height.parse(word)
     if marker.matches(word, reading) {
-      piece.heights.push(fill else return Piece { ..piece, end: :at_missing_height })
+      match on_hole {
+        :refuse => return Piece { ..piece, end: :at_missing_height }
+        :fill(filler) => piece.heights.push(filler)
+        :keep => {
+          piece.is_hole.grow_to(piece.heights.size, false)
+          piece.is_hole.push(true)
+          piece.heights.push(0)
+        }
+      }
     } else {
       sample = reading else return Piece { ..piece, end: :at_bad_height }
       piece.heights.push(sample.height)

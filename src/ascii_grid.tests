@@ -4,7 +4,7 @@ const two_by_two = "ncols 2\nnrows 2\n"
 
 test "a grid with a full header" {
   text = "NCOLS 3\r\nNROWS 2\r\nXLLCORNER 100\r\nYLLCORNER -50.5\r\nCELLSIZE 30\r\nNODATA_value -9999\r\n"
-  expect parse(text + " 1 2.5 3\r\n -4 5e1 6\r\n", none) == Grid {
+  expect parse(text + " 1 2.5 3\r\n -4 5e1 6\r\n", :refuse) == Grid {
     columns: 3,
     rows: 2,
     heights: [1000, 2500, 3000, -4000, 50_000, 6000],
@@ -13,7 +13,7 @@ test "a grid with a full header" {
 }
 
 test "a grid may be placed by a cell's center, and have oblong cells" {
-  expect parse(two_by_two + "xllcenter 10 yllcenter 20 dx 2 dy 4 0 0 0 0", none).placement
+  expect parse(two_by_two + "xllcenter 10 yllcenter 20 dx 2 dy 4 0 0 0 0", :refuse).placement
     == Placement { west: 9.0, south: 18.0, cell_width: 2.0, cell_depth: 4.0 }
 }
 
@@ -26,7 +26,7 @@ test "every cell size in a header has to be above 0, even one that another overr
     if bad.has(size) { bad_keys.push(key) }
   }
 
-  grid = parse(text + "1 2 3 4", none) catch e {
+  grid = parse(text + "1 2 3 4", :refuse) catch e {
     expect bad_keys.any(key => "{e}" == "the header's {key} has to be above 0")
     return
   }
@@ -35,8 +35,8 @@ test "every cell size in a header has to be above 0, even one that another overr
 }
 
 test "a grid says if any decimals were dropped" {
-  expect parse(two_by_two + "1 2.0004 3 4", none).is_cut
-  expect not parse(two_by_two + "1 2.0040 3 4", none).is_cut
+  expect parse(two_by_two + "1 2.0004 3 4", :refuse).is_cut
+  expect not parse(two_by_two + "1 2.0040 3 4", :refuse).is_cut
 }
 
 test "a large grid says so too, wherever its only such height is" {
@@ -44,28 +44,38 @@ test "a large grid says so too, wherever its only such height is" {
   before = each(0, 50_000, 99_999)
   text =
     "ncols 1000 nrows 100 " + "12345 ".repeat(before) + "2.0004 " + "12345 ".repeat(99_999 - before)
-  grid = parse(text, none)
+  grid = parse(text, :refuse)
   expect grid.is_cut and grid.heights[before] == 2000
   expect terrain.encode(grid, 0, 256) fails :needs_tolerance
 }
 
-test "a sample with no data is filled or refused, however it's spelled" {
+test "a sample with no data is filled, kept or refused, however it's spelled" {
   (marker, word) = each(("-9999", "-9999.0"), ("nan", "NaN"), ("-3.4e38", "-3.40e+38"))
   text = two_by_two + "nodata_value {marker}\n1 2\n{word} 4"
-  expect parse(text, 7000).heights == [1000, 2000, 7000, 4000]
-  expect parse(text, none) fails :missing_height(0, 1)
+  expect parse(text, :keep)
+    == Grid { columns: 2, rows: 2, heights: [1000, 2000, 0, 4000], is_hole: [false, false, true] }
+  expect parse(text, :fill(7000)).heights == [1000, 2000, 7000, 4000]
+  expect parse(text, :refuse) fails :missing_height(0, 1)
 }
 
 test "a sample with no data is known when it's printed with more digits than the marker" {
   // This is what C's %.18e makes of -999.9.
   text = two_by_two + "nodata_value -999.9\n1 2\n-9.998999999999999773e+02 4"
-  expect parse(text, 7000).heights == [1000, 2000, 7000, 4000]
-  expect parse(text, none) fails :missing_height(0, 1)
+  expect parse(text, :fill(7000)).heights == [1000, 2000, 7000, 4000]
+  expect parse(text, :refuse) fails :missing_height(0, 1)
+}
+
+test "holes are kept in their places, whichever pieces of the text they're in" {
+  places = [0, 50_000, 50_001, 99_999].filter(_ => each(false, true))
+  words = List.filled_by(100_000, at => if places.has(at) { "-9999.0001" } else { "12345" })
+  grid = parse("ncols 1000 nrows 100 " + words.join(" "), :keep)
+  expect grid.is_hole.count(mark => mark) == places.size and places.all(at => grid.is_hole[at])
+  expect not grid.is_cut
 }
 
 // Whether a grid with that marker has a hole where it has that word.
 fn is_hole(marker: Str, word: Str) -> Bool {
-  _ = parse(two_by_two + "nodata_value {marker} {word} {word} {word} {word}", none) catch e {
+  _ = parse(two_by_two + "nodata_value {marker} {word} {word} {word} {word}", :refuse) catch e {
     return e is :missing_height(_, _)
   }
 
@@ -132,14 +142,14 @@ test is_hole {
   "null", "-9999"                   => false
 }
 
-test "a grid with no marker reads as if it had -9999" (offset: i8, fill: Height?) {
+test "a grid with no marker reads as if it had -9999" (offset: i8, on_hole: OnHole) {
   body = "1 2 3 {-9999.0 + F64(offset) / 100_000.0}"
-  marked = parse(two_by_two + "nodata_value -9999 {body}", fill) catch _ {
-    expect parse(two_by_two + body, fill) fails :missing_height(1, 1)
+  marked = parse(two_by_two + "nodata_value -9999 {body}", on_hole) catch _ {
+    expect parse(two_by_two + body, on_hole) fails :missing_height(1, 1)
     return
   }
 
-  expect parse(two_by_two + body, fill) == marked
+  expect parse(two_by_two + body, on_hole) == marked
 }
 
 test "a marker that's no finite number only matches its own kind" {
@@ -160,26 +170,26 @@ test "a marker ends at any space that a sample does" {
 }
 
 test "a height that's only near the marker is kept" {
-  expect parse(two_by_two + "nodata_value 0\n0.0001 2 3 4", none).heights[0] == 0
+  expect parse(two_by_two + "nodata_value 0\n0.0001 2 3 4", :refuse).heights[0] == 0
 }
 
 test "each fault is named" {
-  expect parse("", none) fails :missing_header("ncols")
-  expect parse("ncols 2\n1 2 3 4", none) fails :missing_header("nrows")
-  expect parse("ncols 2 ncols 2", none) fails :bad_header("ncols")
-  expect parse("ncols two", none) fails :bad_header("ncols")
-  expect parse("ncols 4 nrows 1 1 2 3 4", none) fails :too_small
-  expect parse(two_by_two + "cellsize 1e999", none) fails :bad_header("cellsize")
-  expect parse(two_by_two + "1 2 3 x", none) fails :bad_height(1, 1)
-  expect parse(two_by_two + "nodata_value nan 1 x 3 4", 0) fails :bad_height(1, 0)
-  expect parse(two_by_two + "1 2 3", none) fails :wrong_count(4, 3)
-  expect parse(two_by_two + "1 2 3 4 5", none) fails :wrong_count(4, 5)
-  expect parse("ncols 2000000000 nrows 2000000000 1", none) fails :wrong_count(_, 1)
+  expect parse("", :refuse) fails :missing_header("ncols")
+  expect parse("ncols 2\n1 2 3 4", :refuse) fails :missing_header("nrows")
+  expect parse("ncols 2 ncols 2", :refuse) fails :bad_header("ncols")
+  expect parse("ncols two", :refuse) fails :bad_header("ncols")
+  expect parse("ncols 4 nrows 1 1 2 3 4", :refuse) fails :too_small
+  expect parse(two_by_two + "cellsize 1e999", :refuse) fails :bad_header("cellsize")
+  expect parse(two_by_two + "1 2 3 x", :refuse) fails :bad_height(1, 1)
+  expect parse(two_by_two + "nodata_value nan 1 x 3 4", :fill(0)) fails :bad_height(1, 0)
+  expect parse(two_by_two + "1 2 3", :refuse) fails :wrong_count(4, 3)
+  expect parse(two_by_two + "1 2 3 4 5", :refuse) fails :wrong_count(4, 5)
+  expect parse("ncols 2000000000 nrows 2000000000 1", :refuse) fails :wrong_count(_, 1)
 }
 
 test "a fault in a later piece has the right row" {
   text = "ncols 1000 nrows 100 " + "12345 ".repeat(99_998) + "x 1"
-  expect parse(text, none) fails :bad_height(998, 99)
+  expect parse(text, :refuse) fails :bad_height(998, 99)
 }
 
 test "cutting text into pieces keeps its words" {
@@ -200,12 +210,12 @@ fn round_trip(grid: Grid, tolerance: u8, tile_size: geometry.TileSize) -> List<u
 test "with no tolerance, a grid comes back as it was" {
   cells = each("cellsize 0.25\n", "dx 2\ndy 3\n")
   text = "ncols 3\nnrows 2\nxllcorner -7.5\nyllcorner 40\n{cells}1 2.5 3\n-4 50 0.006\n"
-  expect round_trip(parse(text, none), 0, 4) == text.bytes
+  expect round_trip(parse(text, :refuse), 0, 4) == text.bytes
 }
 
 test "each height that's written is within the tolerance" (landscape: Landscape, tolerance: u8) {
   original = landscape.grid()
-  decoded = parse(round_trip(original, tolerance, landscape.tile_size()), none)
+  decoded = parse(round_trip(original, tolerance, landscape.tile_size()), :refuse)
   expect decoded.columns == original.columns and decoded.rows == original.rows
   for at, height in original.heights { expect (decoded.heights[at] - height).abs() <= tolerance }
 }
@@ -213,7 +223,7 @@ test "each height that's written is within the tolerance" (landscape: Landscape,
 test "a grid of many tiles each way comes back as it was" {
   heights = List.filled_by(90 * 83, at => Height(at * at % 1009))
   grid = Grid { columns: 90, rows: 83, heights }
-  expect parse(round_trip(grid, 0, 4), none) == grid
+  expect parse(round_trip(grid, 0, 4), :refuse) == grid
 }
 
 test "a tile that's written alone is its part of the grid, at the border too" {
@@ -226,7 +236,7 @@ test "a tile that's written alone is its part of the grid, at the border too" {
   )
 
   (columns, rows) = ([5, 4][x], [5, 2][y])
-  expect parse(text, none) == Grid {
+  expect parse(text, :refuse) == Grid {
     columns,
     rows,
     heights: List.filled_by(
@@ -238,7 +248,7 @@ test "a tile that's written alone is its part of the grid, at the border too" {
 }
 
 test "a grid whose place on the map overflows is refused" {
-  expect parse(two_by_two + "xllcenter -1.7e308 cellsize 1.7e308 1 2 3 4", none) fails :off_map
+  expect parse(two_by_two + "xllcenter -1.7e308 cellsize 1.7e308 1 2 3 4", :refuse) fails :off_map
 }
 
 test "if a grid is accepted, each of its tiles is written as a grid that can be read" {
@@ -248,7 +258,7 @@ test "if a grid is accepted, each of its tiles is written as a grid that can be 
   (start_key, cell_key) =
     each(("xllcorner", "dx"), ("xllcenter", "dx"), ("yllcorner", "dy"), ("yllcenter", "dy"))
   text = "ncols 10 nrows 10 {start_key} {start} {cell_key} {cell} " + "0 ".repeat(100)
-  grid = parse(text, none) catch _ {
+  grid = parse(text, :refuse) catch _ {
     expect start.abs() > 30.0 or cell.abs() > 30.0 or cell == 0.0
     return
   }
@@ -258,6 +268,6 @@ test "if a grid is accepted, each of its tiles is written as a grid that can be 
     var written = List<u8>()
     alone = terrain.decode_one_from_bytes(file, Point { x: number % 3, y: number / 3 })
     write(alone, piece => written.extend(piece))
-    expect parse(written, none) succeeds
+    expect parse(written, :refuse) succeeds
   }
 }

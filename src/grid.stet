@@ -21,13 +21,23 @@ pub fn Placement.is_finite(self, columns: Count, rows: Count) -> Bool {
 
 // The heights are row by row from the north. `is_cut` says that some had more than three decimals,
 // so they may be up to a thousandth away from the originals.
+//
+// `is_hole` is in the same order, and may stop after the last hole. A hole has 0 for its height,
+// which is a multiple of anything, and so has no say in the step that heights are rounded to.
 pub data Grid {
   columns: Count,
   rows: Count,
   heights: List<Height>,
+  is_hole: List<Bool> = [],
   is_cut: Bool = false,
   placement: Placement = Placement {},
-} where heights.size == columns * rows
+}
+  where heights.size == columns * rows,
+    is_hole.size <= heights.size,
+    every at in 0..is_hole.size { not is_hole[at] or heights[at] == 0 }
+
+// What to do with the samples that have no data, as a grid is read.
+pub type OnHole = refuse | fill(Height) | keep
 
 // Why a file isn't a grid. Columns and rows count from 0.
 pub type Invalid =

@@ -5,7 +5,7 @@ import system
 import ./ascii_grid
 import ./comparison
 import ./geometry { Point, TileSize }
-import ./grid { Grid }
+import ./grid { Grid, OnHole }
 import ./header
 import ./height { Height, Tolerance }
 import ./obj
@@ -98,11 +98,11 @@ fn read_grid(file: cli.File, fill: HeightOption?) -> Grid fails Failure {
   }
 
   name = file.text().cut_last('/').1 else file.text()
-  filler = fill.map(height => Height(height.units))
+  on_hole = fill.map(height => OnHole.fill(Height(height.units))) else :refuse
   (if srtm.is_named(name) {
-    srtm.parse(name, bytes, filler)
+    srtm.parse(name, bytes, on_hole)
   } else {
-    ascii_grid.parse(bytes, filler)
+    ascii_grid.parse(bytes, on_hole)
   }) catch e {
     fail failure(:bad_data, file, "{e}")
   }

@@ -1,14 +1,13 @@
 // SRTM's .hgt format: a square of big-endian 16-bit heights, which spans one degree each way. It
 // has no header, and the file's name gives the southwest sample's position, as in N47E011.hgt.
-import ./grid { Count, Grid, Invalid, Placement }
+import ./grid { Count, Grid, Invalid, OnHole, Placement }
 import ./height { Height }
 
 const no_data = -32768
 
 pub fn is_named(file_name: Str) -> Bool { file_name.lower_ascii().ends_with(".hgt") }
 
-// `fill` is the height for samples that have no data. Without it, a grid that has any is refused.
-pub fn parse(file_name: Str, bytes: [u8], fill: Height?) -> Grid fails Invalid {
+pub fn parse(file_name: Str, bytes: [u8], on_hole: OnHole) -> Grid fails Invalid {
   side = (bytes.size / 2).isqrt()
   is_square = bytes.size == 2 * side * side
   position = position_of(file_name)
@@ -21,11 +20,19 @@ pub fn parse(file_name: Str, bytes: [u8], fill: Height?) -> Grid fails Invalid {
   if not is_square { fail :not_square }
   count = Count.of(side) else fail :too_small
 
-  var heights = List<Height>.filled(side * side, 0)
+  var heights = List<Height>.filled(side * side, 0), is_hole = List<Bool>()
   for at, edit sample in heights {
     meters = i16.wrap(bytes.load_be16(2 * at))
     sample = if meters == no_data {
-      fill else fail :missing_height(at % side, at / side)
+      match on_hole {
+        :refuse => fail :missing_height(at % side, at / side)
+        :fill(filler) => filler
+        :keep => {
+          is_hole.grow_to(at, false)
+          is_hole.push(true)
+          0
+        }
+      }
     } else {
       i32(meters) * height.per_unit
     }
@@ -35,6 +42,7 @@ pub fn parse(file_name: Str, bytes: [u8], fill: Height?) -> Grid fails Invalid {
     columns: count,
     rows: count,
     heights,
+    is_hole,
     placement: position.map(southwest => placement_of(southwest, count)) else Placement {},
   }
 }
