@@ -1,4 +1,5 @@
 // An elevation grid.
+import ./geometry { Point }
 import ./height { Height }
 
 // The number of columns or rows. It takes two of each to make a triangle.
@@ -35,6 +36,10 @@ pub data Grid {
   where heights.size == columns * rows,
     is_hole.size <= heights.size,
     every at in 0..is_hole.size { not is_hole[at] or heights[at] == 0 }
+
+pub inline fn Grid.has_hole_at(self, sample: Point) -> Bool {
+  @is_hole.get(sample.y * @columns + sample.x) == true
+}
 
 // What to do with the samples that have no data, as a grid is read.
 pub type OnHole = refuse | fill(Height) | keep
