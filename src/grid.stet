@@ -37,6 +37,8 @@ pub data Grid {
     is_hole.size <= heights.size,
     every at in 0..is_hole.size { not is_hole[at] or heights[at] == 0 }
 
+pub fn Grid.hole_count(self) -> Size { @is_hole.count(is_hole => is_hole) }
+
 pub inline fn Grid.has_hole_at(self, sample: Point) -> Bool {
   @is_hole.get(sample.y * @columns + sample.x) == true
 }

@@ -1,12 +1,19 @@
-// The real heights under one tile, and the test of whether a triangle is close enough to them.
+// The heights and holes under one tile, and the test of whether a triangle suits them.
 import ./geometry { Extent, Point, Triangle }
 import ./grid { Grid }
 import ./height { Height, Tolerance }
+import ./holes { Holes }
 import ./layout { Layout }
 import ./rounding { Step }
 
 // `heights` starts at the tile's (0, 0), and has `stride` samples from one row to the next.
-pub data Ground { heights: [Height], stride: Size, step: Step, tolerance: Tolerance }
+pub data Ground {
+  heights: [Height],
+  stride: Size,
+  step: Step,
+  tolerance: Tolerance,
+  holes: Holes = Holes(),
+}
 
 pub fn under_tiles(grid: Grid, layout: Layout, step: Step, tolerance: Tolerance) -> List<Ground> {
   proved require layout.columns == grid.columns, layout.rows == grid.rows
@@ -16,10 +23,12 @@ pub fn under_tiles(grid: Grid, layout: Layout, step: Step, tolerance: Tolerance)
     ground.is_under(grid, layout, tile) and ground.step == step and ground.tolerance == tolerance
   }
 
+  has_holes = grid.hole_count() > 0
   List.filled_by(layout.tile_count(), tile => {
     origin = layout.origin_of(tile)
     heights = grid.heights[origin.y * grid.columns + origin.x..]
-    Ground { heights, stride: grid.columns, step, tolerance }
+    holes = if has_holes { Holes.under(grid, origin, layout.extent_of(tile)) } else { Holes() }
+    Ground { heights, stride: grid.columns, step, tolerance, holes }
   })
 }
 
@@ -71,6 +80,13 @@ pub spec fn Ground.is_close_to(self, triangle: Triangle) -> Bool {
       if triangle.contains(x, y) { @is_close(triangle, x, y) }
     }
   }
+}
+
+// Whether a triangle can stay whole. It has to be all holes, or else have none and fit.
+pub inline fn Ground.allows(self, triangle: Triangle) -> Bool {
+  proved require triangle.is_aligned()
+
+  if @holes.touch(triangle) { @holes.cover(triangle) } else { @fits(triangle) }
 }
 
 pub fn Ground.fits(self, triangle: Triangle) -> Bool {

@@ -8,7 +8,7 @@
 import cursor/low_bits { Reader, Writer }
 import ./bit_stream
 import ./corrections { Coder }
-import ./geometry { Extent, Point }
+import ./geometry { Extent, Point, Triangle }
 import ./grid { Grid }
 
 // `is_hole` has a place for every sample, unless the whole grid has no hole. Then it's empty, and
@@ -36,6 +36,28 @@ pub fn Holes.under(grid: Grid, origin: Point, extent: Extent) -> Holes {
 
 pub inline fn Holes.has(self, point: Point) -> Bool {
   not @is_hole.is_empty() and @is_hole[point.y * @columns + point.x]
+}
+
+// Whether any sample in a triangle or on its sides is a hole.
+pub inline fn Holes.touch(self, triangle: Triangle) -> Bool {
+  not @is_hole.is_empty() and @has_sample_on(triangle, is_hole: true)
+}
+
+// Whether they all are.
+pub fn Holes.cover(self, triangle: Triangle) -> Bool {
+  not @has_sample_on(triangle, is_hole: false)
+}
+
+fn Holes.has_sample_on(self, triangle: Triangle, is_hole: Bool) -> Bool {
+  (top, bottom) = triangle.row_span()
+  for y in top..bottom + 1 {
+    (left, right) = triangle.column_span(y)
+    for x in left..right + 1 {
+      if @has(Point { x, y }) == is_hole { return true }
+    }
+  }
+
+  false
 }
 
 pub fn Holes.write(self, edit out: Writer) {

@@ -29,3 +29,26 @@ pub fn Landscape.tile_size(self) -> TileSize {
 pub fn Landscape.layout(self) -> Layout {
   Layout { columns: @columns, rows: @rows, tile_size: @tile_size() }
 }
+
+// A landscape with some round holes, or else with ground only there. Half of them are one sample.
+pub data Survey { landscape: Landscape, spots: List<(u16, u8)>, is_clipped: Bool }
+
+pub fn Survey.grid(self) -> Grid {
+  grid = @landscape.grid()
+  with_holes(
+    grid,
+    at => @is_clipped != @spots.any(((place, size)) => {
+      center = Int(place) * 37 % grid.heights.size
+      (east, south) =
+        (at % grid.columns - center % grid.columns, at / grid.columns - center / grid.columns)
+      east * east + south * south <= if size % 2 == 0 { 0 } else { Int(size) % 50 }
+    }),
+  )
+}
+
+pub fn with_holes(grid: Grid, is_missing: fn(Int) -> Bool) -> Grid {
+  is_hole = List.filled_by(grid.heights.size, at => is_missing(at))
+  heights =
+    List.filled_by(is_hole.size, at => if is_hole[at] { Height(0) } else { grid.heights[at] })
+  Grid { ..grid, heights, is_hole }
+}

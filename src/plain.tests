@@ -84,6 +84,10 @@ pub fn is_close(
   })
 }
 
+pub fn is_half_cell(triangle: Corners) -> Bool {
+  signed_area(triangle[0], triangle[1], triangle[2]) == 1
+}
+
 fn halves(triangle: Corners) -> List<Corners> {
   [apex, first, second] = triangle
   middle = Point { x: (first.x + second.x) / 2, y: (first.y + second.y) / 2 }
@@ -97,7 +101,7 @@ fn is_within(triangle: Corners, width: Int, depth: Int) -> Bool {
 // Halves a triangle until no piece crosses the border, and returns the pieces that are inside.
 fn cropped(triangle: Corners, width: Int, depth: Int) -> List<Corners> {
   if is_within(triangle, width, depth) { return [triangle] }
-  if signed_area(triangle[0], triangle[1], triangle[2]) == 1 { return [] }
+  if is_half_cell(triangle) { return [] }
   halves(triangle).flat_map(half => cropped(half, width, depth))
 }
 

@@ -4,6 +4,8 @@
 // have put on their common edges, which makes new triangles that may not fit, and so on until
 // nothing changes. A triangle is only tested once it exists, and any mesh that fits would have to
 // split it too. So the result is the same in whatever order the work is done.
+//
+// A triangle that has both holes and real samples never fits, and one with only holes always does.
 import parallel
 import ./geometry { Diamond, Extent, Point, Triangle }
 import ./ground { Ground }
@@ -198,7 +200,7 @@ fn split_unless_fits(edit mesh: Mesh, ground: Ground, triangle: Triangle, edit a
     if is_in_hand(old mesh, ground, old added, each) { is_in_hand(mesh, ground, added, each) }
   }
 
-  if triangle.is_smallest() or mesh.splits(triangle) or ground.fits(triangle) { return }
+  if triangle.is_smallest() or mesh.splits(triangle) or ground.allows(triangle) { return }
   mesh.split(triangle.middle(), edit added)
 }
 

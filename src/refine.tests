@@ -1,7 +1,7 @@
 import ./geometry { TileSize }
 import ./grid { Grid }
 import ./height { Height, Tolerance }
-import ./landscapes { Landscape }
+import ./landscapes { Landscape, Survey, with_holes }
 import ./plain { Corners }
 import ./rounding
 
@@ -23,17 +23,17 @@ fn refined(grid: Grid, layout: Layout, tolerance: Tolerance) -> List<Corners> {
 
 fn expect_coarsest(grid: Grid, layout: Layout, tolerance: Tolerance) {
   step = rounding.step_for(tolerance, 1)
-  expected = plain.coarsest_mesh(
-    grid.columns - 1,
-    grid.rows - 1,
-    layout.tile_size,
-    corners => plain.is_close(
+  expected = plain.coarsest_mesh(grid.columns - 1, grid.rows - 1, layout.tile_size, corners => {
+    samples = plain.samples_in(corners)
+    holes = samples.count(sample => grid.has_hole_at(sample))
+    if holes > 0 { return holes == samples.size or plain.is_half_cell(corners) }
+    plain.is_close(
       corners,
       tolerance,
       point => rounding.level_of(grid.heights[point.y * grid.columns + point.x], step) * step,
       point => grid.heights[point.y * grid.columns + point.x],
-    ),
-  )
+    )
+  })
 
   triangles = refined(grid, layout, tolerance)
   expect triangles.size == expected.size and Set.of(triangles) == Set.of(expected)
@@ -87,4 +87,18 @@ test "a bump far along a seam forces splits in the next tile, at the larger tile
 
 test "the tiles make the coarsest joined mesh that fits" (landscape: Landscape, tolerance: u8) {
   expect_coarsest(landscape.grid(), landscape.layout(), tolerance)
+}
+
+test "a hole's outline is split down to half cells, and nothing else for its sake" (
+  survey: Survey,
+  tolerance: u8,
+) {
+  expect_coarsest(survey.grid(), survey.landscape.layout(), tolerance)
+}
+
+test "one hole or one real sample is found wherever it is, even in ground at height 0" {
+  (place, is_rock) = (each(0..10 * 6), each(false, true))
+  level = Grid { columns: 10, rows: 6, heights: List<Height>.filled(10 * 6, 0) }
+  grid = with_holes(level, at => (at == place) != is_rock)
+  expect_coarsest(grid, Layout { columns: 10, rows: 6, tile_size: 4 }, 1000)
 }
