@@ -1,22 +1,30 @@
 // The bits of one tile, which refer to nothing in any other.
 //
-// First come the splits, as src/splits.stet describes them. Then come the levels of the vertices,
-// with the tile's corners first and the rest in the same order, each as a correction to what the
-// vertices before it predict. Zeros fill the last byte.
+// First come the holes if the file has any, and then the splits, as src/holes.stet and
+// src/splits.stet describe them. Then come the levels of the vertices that aren't holes, with the
+// tile's corners first and the rest in the splits' order, each as a correction to what the vertices
+// before it predict. Zeros fill the last byte.
 import cursor/low_bits { Reader, Writer }
 import ./bit_stream { has_written, source }
 import ./corrections { Coder }
 import ./geometry { Diamond, Extent, Point, Triangle }
 import ./ground { Ground }
 import ./height
+import ./holes { Holes }
 import ./mesh { Mesh }
 import ./rounding { Rounded, Step }
 import ./sweep { Sweep, all_diamonds }
 
 part proofs/tile
 
-// `levels` has a place for every sample, but only those of vertices are set.
-pub type Tile { pub readonly mesh: Mesh, levels: List<i32>, pub readonly step: Step }
+// The mesh goes over the holes too. `levels` has a place for every sample, but only those of real
+// vertices are set.
+pub type Tile {
+  pub readonly mesh: Mesh,
+  pub readonly holes: Holes,
+  levels: List<i32>,
+  pub readonly step: Step,
+}
   claim are_levels_of(@mesh, @levels, @step)
 
 pub type Malformed {}
@@ -58,16 +66,20 @@ pub fn Tile.new(mesh: Mesh, ground: Ground) -> Tile {
 
       point = Point { x, y }
 
-      if mesh.has_vertex(point) {
+      if mesh.has_vertex(point) and not ground.holes.has(point) {
         set_level(extent, edit levels, point, i32(ground.level_at(point)))
       }
     }
   }
 
-  Tile { mesh, levels, step: ground.step }
+  Tile { mesh, holes: ground.holes, levels, step: ground.step }
 }
 
-// Returns the height of a vertex.
+pub inline fn Tile.has_real_vertex(self, point: Point) -> Bool {
+  @mesh.has_vertex(point) and not @holes.has(point)
+}
+
+// Returns the height of a vertex, or 0 if it's a hole.
 pub fn Tile.height_at(self, vertex: Point) -> Rounded {
   claim if @mesh.extent.has(vertex) { result == @exact_height(vertex) }
 
@@ -97,6 +109,7 @@ pub fn Tile.encode(self) -> List<u8> {
 
   extent = @mesh.extent
   var out = Writer.new(), coder = Coder()
+  @holes.write(edit out)
   @mesh.write(edit out)
 
   corners = extent.tile_corners()
@@ -107,6 +120,7 @@ pub fn Tile.encode(self) -> List<u8> {
       }
     }
 
+    if @holes.has(corner) { continue }
     level = Int(level_of(extent, @levels, corner))
     coder.write(edit out, i32(level - predict_corner(extent, @levels, corner)))
   }
@@ -118,9 +132,9 @@ pub fn Tile.encode(self) -> List<u8> {
     while sweep.next_in_row() is some(diamond) {
       invariant sweep.extent == extent and @is_written_up_to(sweep, coder, out)
 
-      if @mesh.has_vertex(diamond.center) {
+      if @has_real_vertex(diamond.center) {
         level = Int(level_of(extent, @levels, diamond.center))
-        coder.write(edit out, i32(level - predict(extent, @levels, diamond)))
+        coder.write(edit out, i32(level - predict(extent, @holes, @levels, diamond)))
       }
     }
 
@@ -130,7 +144,9 @@ pub fn Tile.encode(self) -> List<u8> {
   bit_stream.finish(out)
 }
 
-pub fn decode(bytes: [u8], extent: Extent, step: Step) -> Tile fails Malformed {
+// `has_holes` says whether the tile's file has any.
+pub fn decode(bytes: [u8], extent: Extent, step: Step, has_holes: Bool = false) -> Tile
+    fails Malformed {
   claim never panics except ["deep recursion"]
   claim terminates
   claim if succeeds { result.mesh.extent == extent and result.step == step }
@@ -144,14 +160,18 @@ pub fn decode(bytes: [u8], extent: Extent, step: Step) -> Tile fails Malformed {
 
   var input = low_bits.reader(bytes)
   prove source(input) == bytes
+  holes = (if has_holes { Holes.read(edit input, extent) } else { Holes() }) catch _ {
+    fail Malformed {}
+  }
+
   mesh = Mesh.read(edit input, extent) catch _ { fail Malformed {} }
-  levels = read_levels(edit input, mesh, step) catch _ { fail Malformed {} }
+  levels = read_levels(edit input, mesh, holes, step) catch _ { fail Malformed {} }
   spare = input.remaining()
   if spare >= 8 or (bit_stream.read(edit input, spare) catch _ { never }) != 0 { fail Malformed {} }
-  Tile { mesh, levels, step }
+  Tile { mesh, holes, levels, step }
 }
 
-fn read_levels(edit input: Reader, mesh: Mesh, step: Step) -> List<i32> {
+fn read_levels(edit input: Reader, mesh: Mesh, holes: Holes, step: Step) -> List<i32> {
   spec data = source(old input)
   spec start = old input.position
   claim source(input) == data
@@ -177,6 +197,7 @@ fn read_levels(edit input: Reader, mesh: Mesh, step: Step) -> List<i32> {
     }
 
     prove at == 0 or corners[..at].has(corners[0])
+    if holes.has(corner) { continue }
     level = predict_corner(extent, levels, corner) + coder.read(edit input)
     set_level(extent, edit levels, corner, checked(level, step))
   }
@@ -204,8 +225,8 @@ fn read_levels(edit input: Reader, mesh: Mesh, step: Step) -> List<i32> {
         }
       }
 
-      if mesh.has_vertex(diamond.center) {
-        level = predict(extent, levels, diamond) + coder.read(edit input)
+      if mesh.has_vertex(diamond.center) and not holes.has(diamond.center) {
+        level = predict(extent, holes, levels, diamond) + coder.read(edit input)
         set_level(extent, edit levels, diamond.center, checked(level, step))
       }
     }
@@ -254,7 +275,7 @@ inline fn set_level(extent: Extent, edit levels: [i32], vertex: Point, level: i3
   levels[extent.index_of(vertex)] = level
 }
 
-// The first corner predicts the others, and 0 predicts it.
+// The first corner predicts the others, and 0 predicts it. If it's a hole, 0 predicts them all.
 inline fn predict_corner(extent: Extent, levels: [i32], corner: Point) -> Int {
   claim result == corner_prediction(extent, levels, corner)
 
@@ -264,22 +285,39 @@ inline fn predict_corner(extent: Extent, levels: [i32], corner: Point) -> Int {
 const northwest = Point { x: 0, y: 0 }
 
 // Returns the mean level of the corners of a vertex's diamond, with a half rounded up. Corners only
-// count in opposite pairs, so that a slope doesn't sway it. If the border cuts off both pairs, the
-// corner to the north or west stands in.
-inline fn predict(extent: Extent, levels: [i32], diamond: Diamond) -> Int {
+// count in opposite pairs, so that a slope doesn't sway it. If the border and the holes leave
+// neither pair, one corner stands in.
+inline fn predict(extent: Extent, holes: Holes, levels: [i32], diamond: Diamond) -> Int {
   proved require extent.has_diamond(diamond)
   claim result == prediction(extent, levels, diamond)
 
   var sum = 0, pairs = 0
   for [first, second] in [diamond.ends(), diamond.apexes()] {
-    if extent.has(first) and extent.has(second) {
+    if is_real(extent, holes, first) and is_real(extent, holes, second) {
       sum += Int(level_of(extent, levels, first)) + level_of(extent, levels, second)
       pairs += 1
     }
   }
 
   if pairs > 0 { return (sum + pairs) >> pairs }
-  to_southeast = Point { x: diamond.arm.x.abs(), y: diamond.arm.y.abs() }
+  level_of(extent, levels, stand_in(extent, holes, diamond))
+}
+
+// Returns the first of a diamond's corners that's real, starting with the one to the north or west.
+// If none is, it's still that one, which then predicts 0.
+fn stand_in(extent: Extent, holes: Holes, diamond: Diamond) -> Point {
+  proved require extent.has_diamond(diamond)
+
+  first = diamond.center.minus(Point { x: diamond.arm.x.abs(), y: diamond.arm.y.abs() })
   proof geometry.northwest_corner_is_inside(extent, diamond)
-  level_of(extent, levels, diamond.center.minus(to_southeast))
+  ([a, b], [c, d]) = (diamond.ends(), diamond.apexes())
+  for corner in [first, a, b, c, d] {
+    if is_real(extent, holes, corner) { return corner }
+  }
+
+  first
+}
+
+inline fn is_real(extent: Extent, holes: Holes, point: Point) -> Bool {
+  extent.has(point) and not holes.has(point)
 }

@@ -1,5 +1,7 @@
+import ./grid { Grid }
 import ./height { Height }
-import ./landscapes { Landscape }
+import ./landscapes { Landscape, Survey, with_holes }
+import ./layout { Layout }
 import ./refine
 
 const whole = Extent { size: 4, width: 4, depth: 4 }
@@ -34,6 +36,30 @@ test "a tile reads back with the same mesh and levels" (landscape: Landscape, to
   }
 }
 
+test "a tile reads back with its holes" (survey: Survey, tolerance: u8) {
+  (grid, layout) = (survey.grid(), survey.landscape.layout())
+  step = rounding.step_for(tolerance, 1)
+  grounds = ground.under_tiles(grid, layout, step, tolerance)
+  for number, mesh in refine.meshes(layout, grounds) {
+    tile = Tile(mesh, grounds[number])
+    expect decode(tile.encode(), mesh.extent, step, has_holes: grid.hole_count() > 0) == tile
+  }
+}
+
+// Returns the size of a tile of level ground with a round lake in it.
+fn size_with_lake(level: Height) -> Size {
+  plateau = Grid { columns: 65, rows: 65, heights: List.filled(65 * 65, level) }
+  grid = with_holes(plateau, at => (at % 65 - 30).pow(2) + (at / 65 - 35).pow(2) < 400)
+  layout = Layout { columns: 65, rows: 65, tile_size: 64 }
+  grounds = ground.under_tiles(grid, layout, 1, 0)
+  Tile(refine.meshes(layout, grounds)[0], grounds[0]).encode().size
+}
+
+test "a hole sways no prediction, so its shore doesn't cost what a cliff would" {
+  // The first corner is dearer, and so are the next few while the coder settles.
+  expect size_with_lake(4000) < size_with_lake(1) + 60
+}
+
 test "missing bits, spare bits and heights out of range are refused" {
   expect decode([0b111_0000_1], whole, 1) fails Malformed {}
   expect decode([0b1_1111_0], whole, 1) fails Malformed {}
@@ -44,9 +70,11 @@ test "missing bits, spare bits and heights out of range are refused" {
 }
 
 test "any bytes are refused or make a tile" (bytes: List<u8>, step: Step) {
+  has_holes = each(false, true)
+
   // The bytes are also tried cut short, as few would end just where their tile does.
   for size in 0..=bytes.size {
-    tile = decode(bytes[..size], whole, step) catch Malformed {} { continue }
+    tile = decode(bytes[..size], whole, step, has_holes) catch Malformed {} { continue }
     for triangle in tile.mesh.triangles() {
       expect Int(tile.height_at(triangle.apex)).abs() <= 2 * height.limit
     }
