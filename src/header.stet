@@ -1,10 +1,11 @@
 // The start of a tile file, which describes the grid and says where each tile is.
 //
-//   5 bytes    "RTIN", and the format's version, which is 2
+//   5 bytes    "RTIN", and the format's version, which is 3 if the grid has holes and otherwise 2
 //   4 bytes    the size of the whole header
 //   5 varints  columns, rows, tile size, tolerance and step
 //   4 doubles  west, south, cell width and cell depth
 //   varints    the size of each tile, with its checksum
+//   8 bytes    the number of holes, in version 3 only
 //   8 bytes    the fingerprint, which is the CRC-64 of all the tiles' bits
 //   4 bytes    the CRC-32 of all that
 //
@@ -13,7 +14,7 @@
 //
 // A reader skips the fingerprint. It's there to give files with different tiles different header
 // checksums, so that a tile of one is damaged in the other. Version 1, which is still read, is the
-// same but has no fingerprint.
+// same as version 2 but has no fingerprint.
 import crc
 import cursor
 import leb128
@@ -26,16 +27,26 @@ import ./rounding { Step }
 part proofs/header
 
 const magic = "RTIN"
-const version = 2
+const plain_version = 2
+const holes_version = 3
+const latest_version = holes_version
 const checksum_size = 4
 
 // How much of a file it takes to learn its header's size.
 pub const prefix_size = 9
 
-pub data Description { layout: Layout, tolerance: Tolerance, step: Step, placement: Placement }
+pub data Description {
+  layout: Layout,
+  tolerance: Tolerance,
+  step: Step,
+  placement: Placement,
+  hole_count: Size = 0,
+}
+
+pub fn Description.has_holes(self) -> Bool { @hole_count > 0 }
 
 pub fn Description.summary(self) -> Text {
-  """
+  lines = """
     samples    {@layout.columns} x {@layout.rows}
     tiles      {@layout.tile_columns()} x {@layout.tile_rows()}
     tile size  {@layout.tile_size}
@@ -43,6 +54,8 @@ pub fn Description.summary(self) -> Text {
     step       {height.text(@step)}
 
     """
+
+  if @has_holes() { "{lines}holes      {@hole_count}\n" } else { lines }
 }
 
 // `offsets` has where each tile starts in the file, and then where the last one ends.
@@ -63,7 +76,7 @@ pub Damaged is Shown {
     match self {
       :not_tiles => "it isn't a tile file"
       :unknown_version(found) =>
-        "it's in version {found} of the format, and the latest that's known is {version}"
+        "it's in version {found} of the format, and the latest that's known is {latest_version}"
       :truncated => "it's cut short"
       :trailing_bytes => "there's more data after the last tile"
       :bad_header => "its header is damaged"
@@ -74,7 +87,7 @@ pub Damaged is Shown {
 }
 
 // Whether `file` is a whole tile file with this description and these tiles' bits.
-// - It may be in either version of the format.
+// - It may be in any version of the format.
 // - It leaves out the grid's place on the map, and the fingerprint's value.
 pub spec fn is_file_of(file: [u8], description: Description, tiles: [List<u8>]) -> Bool {
   size = header_size_in(file)
@@ -118,8 +131,10 @@ fn write_header(description: Description, tiles: [List<u8>]) -> List<u8> {
     leb128.put(edit fields, u64(tile.size + checksum_size))
   }
 
+  if description.has_holes() { fields.put_le64(u64(description.hole_count)) }
   fields.put_le64(fingerprint_of(tiles))
 
+  version: u8 = if description.has_holes() { holes_version } else { plain_version }
   var out = concat([magic, [version]])
   out.put_le32(u32(prefix_size + fields.size + checksum_size))
   out.extend(fields)
@@ -134,7 +149,7 @@ fn write_description(edit out: List<u8>, description: Description) {
   claim out.starts_with(numbers_of(description))
     and out.size == numbers_of(description).size + placement_size
 
-  Description { layout, tolerance, step, placement } = description
+  Description { layout, tolerance, step, placement, hole_count: _ } = description
   for number in [layout.columns, layout.rows, layout.tile_size, tolerance, step] {
     leb128.put(edit out, u64(number))
   }
@@ -151,8 +166,9 @@ fn fingerprint_of(tiles: [List<u8>]) -> u64 {
   fingerprint
 }
 
-fn fingerprint_size(file_version: u8) -> Size {
-  if file_version == 1 { 0 } else { 8 }
+// Returns the size of what comes between the tiles' sizes and the header's checksum.
+fn trailer_size(version: u8) -> Size {
+  if version == 1 { 0 } else if version == holes_version { 16 } else { 8 }
 }
 
 fn tile_checksum(header_checksum: u32, number: Int, bits: [u8]) -> u32 {
@@ -166,7 +182,7 @@ pub fn size_from(prefix: [u8]) -> Size fails Damaged {
 
   if not prefix.starts_with(magic) { fail :not_tiles }
   if prefix.size < prefix_size { fail :truncated }
-  if not (1 <= prefix[4] <= version) { fail :unknown_version(prefix[4]) }
+  if not (1 <= prefix[4] <= latest_version) { fail :unknown_version(prefix[4]) }
   prefix.load_le32(prefix_size - 4)
 }
 
@@ -187,14 +203,23 @@ pub fn parse(bytes: [u8]) -> Header fails Damaged {
   checksum = bytes.load_le32(end)
   if crc.crc32(0, bytes[..end]) != checksum { fail :bad_header }
 
-  sizes_end = end - fingerprint_size(bytes[4])
+  sizes_end = end - trailer_size(bytes[4])
   if sizes_end < prefix_size { fail :bad_header }
+  hole_count = read_hole_count(bytes[4], bytes[sizes_end..end]) else fail :bad_header
   var input = cursor.new(bytes[prefix_size..sizes_end])
   description = (read_description(edit input) catch _ { none }) else fail :bad_header
 
   offsets = read_offsets(edit input, bytes.size) else fail :bad_header
   if offsets.size - 1 != description.layout.tile_count() { fail :bad_header }
-  Header { description, offsets, checksum }
+  if hole_count > description.layout.columns * description.layout.rows { fail :bad_header }
+  Header { description: Description { ..description, hole_count }, offsets, checksum }
+}
+
+// Returns none if the version is the one for holes, and the count is 0 or out of range.
+fn read_hole_count(version: u8, trailer: [u8]) -> Size? {
+  if version != holes_version { return 0 }
+  count = try Size.of(try trailer.le64(0))
+  if count > 0 { count } else { none }
 }
 
 // Reads the sizes of the tiles. Returns none if one is cut short, or they add up to too much.

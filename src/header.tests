@@ -69,7 +69,7 @@ test "other files and versions are told apart from damage" {
   expect size_from("ncols 2\nn") fails :not_tiles
   expect size_from("RTIN") fails :truncated
   expect size_from(concat(["RTIN", [0, 0, 0, 0, 0]])) fails :unknown_version(0)
-  expect size_from(concat(["RTIN", [3, 0, 0, 0, 0]])) fails :unknown_version(3)
+  expect size_from(concat(["RTIN", [4, 0, 0, 0, 0]])) fails :unknown_version(4)
 }
 
 test "an impossible header is refused, even with the right checksum" {
@@ -85,4 +85,18 @@ test "so is one that's too short for its fields and its fingerprint" {
   var bytes = copy sample_file()[..each(0..58)]
   bytes.put_le32(crc.crc32(0, bytes))
   expect parse(bytes) fails :bad_header
+}
+
+test "a header has its number of holes, which is from 1 to all the samples in version 3" {
+  count = each(u64(0), 1, 27, 28, u64.max_value())
+  var bytes = copy write_file(Description { ..two_tiles, hole_count: 5 }, [[1, 2], [3, 4]])[..66]
+  expect bytes[4] == 3 and bytes.le64(50) == 5
+
+  bytes = concat([bytes[..50], count.le_bytes(), bytes[58..]])
+  bytes.put_le32(crc.crc32(0, bytes))
+  if 1 <= count <= 27 {
+    expect parse(bytes).description == Description { ..two_tiles, hole_count: Size(count) }
+  } else {
+    expect parse(bytes) fails :bad_header
+  }
 }

@@ -75,4 +75,5 @@ fn agrees_at(layout: Layout, tiles: [Tile], number: Int, point: Point) -> Bool {
   first = layout.tile_with(sample)
   theirs = sample.minus(layout.origin_of(first))
   tiles[number].vertex_height(point) == tiles[first].vertex_height(theirs)
+    and tiles[number].holes.has(point) == tiles[first].holes.has(theirs)
 }

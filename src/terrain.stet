@@ -44,7 +44,13 @@ pub fn encode(grid: Grid, tolerance: Tolerance, tile_size: TileSize) -> List<u8>
   grounds = ground.under_tiles(grid, layout, step, remaining)
   meshes = refine.meshes(layout, grounds)
   bits = parallel.filled_by(meshes.size, number => Tile(meshes[number], grounds[number]).encode())
-  description = Description { layout, tolerance, step, placement: grid.placement }
+  description = Description {
+    layout,
+    tolerance,
+    step,
+    placement: grid.placement,
+    hole_count: grid.hole_count(),
+  }
 
   spec tiles = range_list(0, meshes.size).map(number => Tile(meshes[number], grounds[number]))
   proof rules.follow_from_stages(grid, remaining, layout, grounds, meshes, tiles)
@@ -71,8 +77,14 @@ pub fn round_trip(grid: Grid, tolerance: Tolerance, tile_size: TileSize) -> (Lis
 }
 
 // Some decoded tiles. `layout` and `placement` describe just those, and `first_place` is the column
-// and row that the first one has in its file.
-pub data Terrain { layout: Layout, placement: Placement, first_place: Point, tiles: List<Tile> }
+// and row that the first one has in its file. `has_holes` is about that whole file.
+pub data Terrain {
+  layout: Layout,
+  placement: Placement,
+  first_place: Point,
+  has_holes: Bool,
+  tiles: List<Tile>,
+}
 
 // A tile file of `size` bytes is read through a function, which returns the bytes between two
 // offsets.
@@ -95,6 +107,7 @@ pub fn decode_all<E>(size: Size, read: fn(Size, Size) -> List<u8> fails E) -> Te
     layout,
     placement: head.description.placement,
     first_place: Point { x: 0, y: 0 },
+    has_holes: head.description.has_holes(),
     tiles,
   }
 }
@@ -123,6 +136,7 @@ pub fn decode_one<E>(
       south: placement.south + F64(rows_below) * placement.cell_depth,
     },
     first_place: place,
+    has_holes: head.description.has_holes(),
     tiles: [only],
   }
 }
@@ -190,7 +204,7 @@ fn decode_tile(head: Header, number: Int, bytes: [u8]) -> Tile? {
 
   Description { layout, step, .. } = head.description
   bits = try head.checked_bits(number, bytes)
-  tile.decode(bits, layout.extent_of(number), step) catch _ { none }
+  tile.decode(bits, layout.extent_of(number), step, head.description.has_holes()) catch _ { none }
 }
 
 fn check_seams(layout: Layout, tiles: [Tile]) fails Damaged {

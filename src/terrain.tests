@@ -2,7 +2,8 @@
 import codec
 import crc
 import ./height { Height, limit }
-import ./landscapes { Landscape }
+import ./landscapes { Landscape, Survey, with_holes }
+import ./mesh
 import ./plain { Corners }
 
 // A tile's triangles, and the height of each vertex, where they are in the grid.
@@ -76,6 +77,11 @@ fn hills() -> Grid {
   Grid { columns: 9, rows: 7, heights, placement }
 }
 
+// The holes are the first corner, a lake across the seams, and all but one sample of the east side.
+fn hills_with_holes() -> Grid {
+  with_holes(hills(), at => [0, 30, 31, 39, 40, 41].has(at) or (at % 9 > 6 and at != 26))
+}
+
 // Returns the file that version 1 of the format had for the same tiles.
 fn as_version_1(file: [u8]) -> List<u8> {
   head = read_header(file.size, (start, end) => copy file[start..end])
@@ -108,6 +114,13 @@ test "version 2 of the format stays as it is" {
     == "5254494e023d000000090708a01f8827000000000000594000000000000069400000000000002440"
       + "00000000000034401dbcfd3a085251cac113a0f177ffff3da7d40b03061272dc3f4ea2d389072d31"
       + "1311d1cc67016af42137"
+}
+
+test "version 3 of the format stays as it is" {
+  expect codec.hex(encode(hills_with_holes(), 4000, 8))
+    == "5254494e0345000000090708a01f8827000000000000594000000000000069400000000000002440"
+      + "000000000000344025130000000000000003f81dc31914f896862bf68601a00d00597241621205f8"
+      + "ffffffcefbfd21100a860e27225ae7d89a89282a760cb8a44cb0"
 }
 
 test "a version 1 file decodes like a new one, whole or a tile at a time" (
@@ -168,8 +181,9 @@ test "one tile knows where it is on the map" {
 }
 
 test "a file with any bit flipped, cut short or added to is refused" {
-  var file = encode(hills(), 2000, 4)
-  if each(false, true) { file = as_version_1(file) }
+  version = each(1..=3)
+  var file = encode(if version == 3 { hills_with_holes() } else { hills() }, 2000, 4)
+  if version == 1 { file = as_version_1(file) }
   for at in 0..file.size {
     expect decode_bytes(file[..at]) fails Damaged(_)
     for bit in 0..8 {
@@ -232,7 +246,16 @@ test "wherever a download resumes in another file, each tile is the header's own
   heights[Int(sample) % heights.size] += 1
   first = encode(grid, 0, landscape.tile_size())
   second = encode(Grid { ..grid, heights }, 0, landscape.tile_size())
+  expect_no_mix_of(first, second)
+}
 
+test "so it is if the two files only differ in where a hole is" {
+  first = encode(with_holes(hills(), at => at == 50), 0, 4)
+  second = encode(with_holes(hills(), at => at == 52), 0, 4)
+  expect_no_mix_of(first, second)
+}
+
+fn expect_no_mix_of(first: [u8], second: [u8]) {
   for cut in 0..=min(first.size, second.size) {
     mix = concat([first[..cut], second[cut..]])
     own = if mix.starts_with(first[..header.size_from(first)]) { first[..] } else { second[..] }
@@ -254,4 +277,70 @@ fn expect_only_tiles_of(own: [u8], mix: [u8]) {
       expect decode_one_from_bytes(mix, place) fails Damaged(_)
     }
   }
+}
+
+test "a sample comes back as a hole just if it was one, whole or tile by tile" (
+  survey: Survey,
+  tolerance: Tolerance,
+) {
+  (grid, layout) = (survey.grid(), survey.landscape.layout())
+  file = encode(grid, tolerance, layout.tile_size)
+  whole = decode_bytes(file)
+  expect whole.has_holes == grid.is_hole.has(true)
+  for number, tile in whole.tiles {
+    alone = decode_one_from_bytes(file, layout.place_of(number))
+    expect alone.tiles == [tile] and alone.has_holes == whole.has_holes
+
+    origin = layout.origin_of(number)
+    for y in 0..=tile.mesh.extent.depth {
+      for x in 0..=tile.mesh.extent.width {
+        expect tile.holes.has(Point { x, y })
+          == grid.is_hole[(origin.y + y) * grid.columns + origin.x + x]
+      }
+    }
+  }
+}
+
+test "keeping the holes of a grid that has none changes nothing" {
+  expect encode(with_holes(hills(), _ => false), 2000, 4) == encode(hills(), 2000, 4)
+}
+
+test "a large grid with one real sample, or a level one with one hole, takes under 1,000 bytes" {
+  ((x, y), is_rock) = (each((0, 0), (512, 512), (511, 513), (341, 683)), each(false, true))
+  level = Grid {
+    columns: 1025,
+    rows: 1025,
+    heights: List<Height>.filled(1025 * 1025, -999_999_999),
+  }
+
+  expect encode(with_holes(level, at => (at == y * 1025 + x) != is_rock), 0, 256).size < 1000
+}
+
+test "one hole in rough ground costs a few bytes, however many vertices its tile has" {
+  heights = List.filled_by(257 * 257, at => Height(at * at % 1009))
+  rough = Grid { columns: 257, rows: 257, heights }
+  expect encode(with_holes(rough, at => at == 30_000), 0, 256).size
+    < encode(rough, 0, 256).size + 30
+}
+
+test "tiles that disagree about a hole on their seam are refused, even with the right checksums" {
+  // A hole's level is 0, as the ground's is, so nothing else differs.
+  level = Grid { columns: 9, rows: 5, heights: List<Height>.filled(9 * 5, 0) }
+  layout = Layout { columns: 9, rows: 5, tile_size: 4 }
+  (row, with_hole) = (each(0..5), each(0, 1))
+  bits = [0, 1].map(number => {
+    grid = with_holes(level, at => at == 0 or (number == with_hole and at == row * 9 + 4))
+    Tile(mesh.Mesh(layout.extent_of(number)), ground.under_tiles(grid, layout, 1, 0)[number])
+      .encode()
+  })
+
+  description = Description {
+    layout,
+    tolerance: 0,
+    step: 1,
+    placement: Placement {},
+    hole_count: 2,
+  }
+
+  expect decode_bytes(header.write_file(description, bits)) fails :bad_seam(1, 0)
 }

@@ -4,7 +4,7 @@ part of header
 const placement_size = 32
 
 spec fn has_prefix(bytes: [u8]) -> Bool {
-  bytes.size >= prefix_size and bytes[..4] == magic.bytes and 1 <= bytes[4] <= version
+  bytes.size >= prefix_size and bytes[..4] == magic.bytes and 1 <= bytes[4] <= latest_version
 }
 
 pub spec fn header_size_in(bytes: [u8]) -> Int {
@@ -22,7 +22,10 @@ spec fn numbers_of(description: Description) -> [u8] {
 }
 
 pub spec fn Description.has_numbers_of(self, other: Description) -> Bool {
-  @layout == other.layout and @tolerance == other.tolerance and @step == other.step
+  @layout == other.layout
+    and @tolerance == other.tolerance
+    and @step == other.step
+    and @hole_count == other.hole_count
 }
 
 spec fn sizes_of(tiles: [List<u8>]) -> [u8] {
@@ -40,12 +43,13 @@ spec fn is_header_of(bytes: [u8], description: Description, tiles: [List<u8>]) -
   if not has_prefix(bytes) { return false }
 
   (numbers, end) = (numbers_of(description), bytes.size - checksum_size)
-  sizes_end = end - fingerprint_size(bytes[4])
+  sizes_end = end - trailer_size(bytes[4])
   header_size_in(bytes) == bytes.size
     and tiles.size == description.layout.tile_count()
     and prefix_size + numbers.size + placement_size <= sizes_end
     and bytes[prefix_size..sizes_end].starts_with(numbers)
     and bytes[prefix_size..sizes_end][numbers.size + placement_size..] == sizes_of(tiles)
+    and read_hole_count(bytes[4], bytes[sizes_end..end]) == description.hole_count
     and bytes.load_le32(end) == crc.crc32_of(0, bytes[..end])
 }
 
