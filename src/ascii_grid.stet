@@ -5,12 +5,16 @@ import ./grid { Count, Grid, Invalid, OnHole, Placement }
 import ./height { Height }
 import ./surface { Surface }
 import ./terrain { Terrain }
+import ./tile { Tile }
 
 // These are the bytes that `words` splits at.
 const spaces = ascii_set(" \t\r\n\u{c}")
 
 const byte_order_mark = "\u{feff}"
 const default_marker = "-9999"
+
+// This is out of the range of heights, even once they're rounded.
+const written_marker = "-9999999"
 
 const known_keys: List<Text> = [
   "ncols", "nrows", "xllcorner", "yllcorner", "xllcenter", "yllcenter", "cellsize", "dx", "dy",
@@ -185,6 +189,8 @@ pub fn write<E>(terrain: Terrain, add: fn([u8]) fails E) {
     add("dx {placement.cell_width}\ndy {placement.cell_depth}\n")
   }
 
+  if terrain.has_holes { add("nodata_value {written_marker}\n") }
+
   for row in 0..layout.tile_rows() {
     tiles = terrain.tiles[row * layout.tile_columns()..(row + 1) * layout.tile_columns()]
     surfaces = parallel.map(tiles, tile => Surface(tile))
@@ -192,15 +198,23 @@ pub fn write<E>(terrain: Terrain, add: fn([u8]) fails E) {
     // A tile's first row and column are also the last of the tile before it.
     first_y = Int(row > 0)
     line_count = surfaces[0].extent.depth + 1 - first_y
-    for line in parallel.filled_by(line_count, n => line_of(surfaces, first_y + n)) { add(line) }
+    for line in parallel.filled_by(line_count, n => line_of(tiles, surfaces, first_y + n)) {
+      add(line)
+    }
   }
 }
 
-fn line_of(surfaces: [Surface], y: Int) -> List<u8> {
+fn line_of(tiles: [Tile], surfaces: [Surface], y: Int) -> List<u8> {
   var line = List<u8>()
   for column, part in surfaces {
+    holes = tiles[column].holes
     for x in Int(column > 0)..=part.extent.width {
-      height.write(edit line, surface.unscaled(part.scaled_height_at(Point { x, y })))
+      if holes.has(Point { x, y }) {
+        line.extend(written_marker)
+      } else {
+        height.write(edit line, surface.unscaled(part.scaled_height_at(Point { x, y })))
+      }
+
       line.push(' ')
     }
   }

@@ -1,4 +1,4 @@
-import ./landscapes { Landscape }
+import ./landscapes { Landscape, Survey }
 
 const two_by_two = "ncols 2\nnrows 2\n"
 
@@ -218,6 +218,18 @@ test "each height that's written is within the tolerance" (landscape: Landscape,
   decoded = parse(round_trip(original, tolerance, landscape.tile_size()), :refuse)
   expect decoded.columns == original.columns and decoded.rows == original.rows
   for at, height in original.heights { expect (decoded.heights[at] - height).abs() <= tolerance }
+}
+
+test "what's written has the same holes, and each real height within the tolerance" (
+  survey: Survey,
+  tolerance: u8,
+) {
+  original = survey.grid()
+  decoded = parse(round_trip(original, tolerance, survey.landscape.tile_size()), :keep)
+  for at, height in original.heights {
+    expect (decoded.is_hole.get(at) == true) == original.is_hole[at]
+    expect (decoded.heights[at] - height).abs() <= tolerance
+  }
 }
 
 test "a grid of many tiles each way comes back as it was" {

@@ -32,15 +32,15 @@ fn measure_tile(grid: Grid, decoded: Terrain, number: Int) -> TileOutcome {
   var worst = 0
   for y in 0..=heights.extent.depth {
     for x in 0..=heights.extent.width {
+      if tile.holes.has(Point { x, y }) { continue }
       real = Int(grid.heights[(origin.y + y) * grid.columns + origin.x + x])
       worst = max(worst, (heights.scaled_height_at(Point { x, y }) - real * surface.scale).abs())
     }
   }
 
-  TileOutcome {
-    worst_error: worst.ceil_div(surface.scale),
-    triangles: tile.mesh.triangles().count(),
-  }
+  var triangles = 0
+  for triangle in tile.mesh.triangles() { triangles += Int(tile.keeps(triangle)) }
+  TileOutcome { worst_error: worst.ceil_div(surface.scale), triangles }
 }
 
 // The tolerances to compare if the user names none, starting with the finest that the grid allows.

@@ -1,5 +1,5 @@
 import ./height { Height }
-import ./landscapes { Landscape }
+import ./landscapes { Landscape, with_holes }
 import ./plain
 
 // Two tiles of level ground, with a dip in the second.
@@ -58,6 +58,17 @@ test "a mountain's heights can be measured" {
 test "so can any other heights" (heights: [Height; 30], tolerance: Tolerance) {
   expect measure(Grid { columns: 6, rows: 5, heights: copy heights[..] }, tolerance, 4).worst_error
     <= tolerance
+}
+
+test "a real sample on no triangle counts toward the worst error, and a hole doesn't" {
+  // The step is 5 for 101 and 118 alone, so they round to 100 and 120.
+  rocks = Grid { columns: 2, rows: 2, heights: [101_000, 118_000, 7, 7] }
+  expect measure(with_holes(rocks, at => at > 1), 5000, 4)
+    is Outcome { worst_error: 2000, triangles: 0, .. }
+  expect measure(with_holes(rocks, _ => true), 5000, 4)
+    is Outcome { worst_error: 0, triangles: 0, .. }
+  expect measure(with_holes(rocks, at => at == 2), 0, 4)
+    is Outcome { worst_error: 0, triangles: 1, .. }
 }
 
 test "the default tolerances suit a grid whose decimals were cut" {

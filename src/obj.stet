@@ -1,7 +1,7 @@
 // Writes decoded tiles as a Wavefront OBJ model, with an object for each tile.
 //
 // A vertex is written as its column, its height and its row in the whole grid, so y is up, and
-// tiles that were decoded separately line up.
+// tiles that were decoded separately line up. Holes have no vertices or faces.
 import parallel
 import ./geometry { Point, TileSize }
 import ./height
@@ -17,7 +17,7 @@ pub fn write<E>(terrain: Terrain, add: fn([u8]) fails E) {
   var first_vertices = List<Int>(), next_vertex = 1
   for tile in terrain.tiles {
     first_vertices.push(next_vertex)
-    next_vertex += tile.mesh.vertex_count()
+    next_vertex += tile.real_vertex_count()
   }
 
   per_batch = batch_size(terrain.layout.tile_size)
@@ -38,7 +38,7 @@ fn object_of(terrain: Terrain, number: Int, first_vertex: Int) -> List<u8> {
   for y in 0..=extent.depth {
     for x in 0..=extent.width {
       point = Point { x, y }
-      if not tile.mesh.has_vertex(point) { continue }
+      if not tile.has_real_vertex(point) { continue }
       vertex_numbers[extent.index_of(point)] = next_vertex
       next_vertex += 1
       write_vertex(edit out, origin.plus(point), tile.height_at(point))
@@ -46,6 +46,8 @@ fn object_of(terrain: Terrain, number: Int, first_vertex: Int) -> List<u8> {
   }
 
   for triangle in tile.mesh.triangles() {
+    if not tile.keeps(triangle) { continue }
+
     // A face's corners go counterclockwise when it's seen from above.
     [apex, first, second] = triangle.corners()
     out.push('f')

@@ -1,5 +1,6 @@
 import ./grid { Grid }
 import ./height { Height }
+import ./landscapes { with_holes }
 
 fn model_of(decoded: Terrain) -> Text {
   var model = List<u8>()
@@ -37,6 +38,23 @@ test "a tile that's decoded alone stays in its place" {
   file = ramp()
   alone = terrain.decode_one_from_bytes(file, Point { x: 1, y: 0 })
   expect model_of(alone) == "o tile_1_0\nv 4 2 0\nv 8 4 0\nv 4 2 4\nv 8 4 4\nf 3 4 1\nf 2 1 4\n"
+}
+
+test "a lone rock on a seam is in both tiles, and later faces are numbered without the holes" {
+  level = Grid { columns: 13, rows: 2, heights: List<Height>.filled(13 * 2, 7000) }
+  grid = with_holes(level, at => not [4, 6, 7, 13 + 7].has(at))
+  expect model_of(terrain.decode_bytes(terrain.encode(grid, 0, 4))) == """
+    o tile_0_0
+    v 4 7 0
+    o tile_1_0
+    v 4 7 0
+    v 6 7 0
+    v 7 7 0
+    v 7 7 1
+    f 4 3 5
+    o tile_2_0
+
+    """
 }
 
 test "each face names its own tile's vertices, in a model of several batches" {

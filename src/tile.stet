@@ -79,6 +79,20 @@ pub inline fn Tile.has_real_vertex(self, point: Point) -> Bool {
   @mesh.has_vertex(point) and not @holes.has(point)
 }
 
+pub fn Tile.real_vertex_count(self) -> Int {
+  if @holes == Holes() { return @mesh.vertex_count() }
+
+  var count = 0
+  for y in 0..=@mesh.extent.depth {
+    for x in 0..=@mesh.extent.width { count += Int(@has_real_vertex(Point { x, y })) }
+  }
+
+  count
+}
+
+// Whether one of the mesh's triangles is part of the surface. Those that have a hole are left out.
+pub inline fn Tile.keeps(self, triangle: Triangle) -> Bool { not @holes.touch(triangle) }
+
 // Returns the height of a vertex, or 0 if it's a hole.
 pub fn Tile.height_at(self, vertex: Point) -> Rounded {
   claim if @mesh.extent.has(vertex) { result == @exact_height(vertex) }
