@@ -71,8 +71,7 @@ pub Invalid is Shown {
       :off_map => "its position or cell size is too large"
       :bad_height(column, row) =>
         "column {column} of row {row} isn't a height from -1000000 to 1000000"
-      :missing_height(column, row) =>
-        "column {column} of row {row} has no data, so give it a height with --fill"
+      :missing_height(column, row) => "column {column} of row {row} has no data, so give it a height with --fill, or use --keep-holes"
       :wrong_count(expected, found) => "expected {expected} heights, but found {found}"
     }
   }

@@ -27,7 +27,8 @@ data Encode {
   tolerance: ToleranceOption,  // how far the surface may be from any height, in the grid's unit
   tile_size: TileSize = default_tile_size,  // the cells along a tile's side
   fill: HeightOption?,  // the height for samples that have no data
-}
+  keep_holes: Bool,  // leave those samples as holes in the surface
+} where fill is none or not keep_holes, "--keep-holes and --fill can't be used together"
 
 data Decode {
   out: cli.File?,         // where to write, in place of standard output
@@ -41,7 +42,8 @@ data Compare {
   tolerances: List<ToleranceOption>,        // a row of the table (eight from 0 to 50 by default)
   tile_size: TileSize = default_tile_size,  // the cells along a tile's side
   fill: HeightOption?,                      // the height for samples that have no data
-}
+  keep_holes: Bool,                         // leave those samples as holes in the surface
+} where fill is none or not keep_holes, "--keep-holes and --fill can't be used together"
 
 Command is cli.Cli
 
@@ -92,13 +94,22 @@ fn failure(trouble: Trouble, file: cli.File, reason: Str) -> Failure {
   Failure { trouble, message: "{file.text()}: {reason}" }
 }
 
-fn read_grid(file: cli.File, fill: HeightOption?) -> Grid fails Failure {
+fn chosen_for_holes(fill: HeightOption?, keep_holes: Bool) -> OnHole {
+  if fill is some(height) {
+    :fill(Height(height.units))
+  } else if keep_holes {
+    :keep
+  } else {
+    :refuse
+  }
+}
+
+fn read_grid(file: cli.File, on_hole: OnHole) -> Grid fails Failure {
   bytes = io.read(file.path()) catch e {
     fail Failure { trouble: :bad_request, message: e.unquoted() }
   }
 
   name = file.text().cut_last('/').1 else file.text()
-  on_hole = fill.map(height => OnHole.fill(Height(height.units))) else :refuse
   (if srtm.is_named(name) {
     srtm.parse(name, bytes, on_hole)
   } else {
@@ -140,7 +151,7 @@ fn write_output(input: cli.File, out: cli.File?, fill: fn(fn([u8]) fails io.Erro
 }
 
 fn encode(file: cli.File, options: Encode) {
-  grid = read_grid(file, options.fill)
+  grid = read_grid(file, chosen_for_holes(options.fill, options.keep_holes))
   tiles = terrain.encode(grid, options.tolerance.units, options.tile_size) catch e {
     fail failure(:bad_request, file, "{e}")
   }
@@ -170,7 +181,7 @@ fn info(file: cli.File) {
 }
 
 fn compare(file: cli.File, options: Compare) {
-  grid = read_grid(file, options.fill)
+  grid = read_grid(file, chosen_for_holes(options.fill, options.keep_holes))
   tolerances = if options.tolerances.is_empty() {
     comparison.default_tolerances(grid)
   } else {

@@ -114,15 +114,91 @@ test "an SRTM download that was cut to a square is refused" with scenarios {
   })
 }
 
-test "a hole in the data has to be filled" with scenarios {
+test "a hole in the data is refused by default, and can be filled" with scenarios {
   with_tool(() => {
     write_file("hole.asc", "ncols 2 nrows 2 nodata_value -9999 1 -9999 3 4")
-    expect run_command("encode hole.asc -t 0 -o out")
-      == refusal(1, "hole.asc: column 1 of row 0 has no data, so give it a height with --fill")
+    expect run_command("encode hole.asc -t 0 -o out") == refusal(
+      1,
+      "hole.asc: column 1 of row 0 has no data, so give it a height with --fill, or use --keep-holes",
+    )
     expect run_command("encode hole.asc -t 0 --fill -2.5 -o out") == CommandResult {}
     expect run_command("decode out").stdout.ends_with("\n1 -2.5\n3 4\n")
     expect run_command("compare hole.asc").exit_code == 1
     expect run_command("compare hole.asc --fill -2.5").stdout.lines().size == 9
+  })
+}
+
+test "kept holes come back under a marker of their own, and are counted once" with scenarios {
+  with_tool(() => {
+    rows = """
+      10 11 12 13 -32768 -32768 -32768 -32768 5 6
+      10 11 12 13 14 -32768 7 -32768 5 6
+      -9999 11 12 13 14 -32768 -32768 -32768 5 6
+
+      """
+
+    write_file("g.asc", "ncols 10\nnrows 3\nnodata_value -32768\n{rows}")
+    expect run_command("encode g.asc -t 0 --tile-size 4 --keep-holes -o g.rtin") == CommandResult {}
+    expect run_command("decode g.rtin").stdout
+      == "ncols 10\nnrows 3\nxllcorner 0\nyllcorner 0\ncellsize 1\nnodata_value -9999999\n"
+        + rows.replace("-32768", "-9999999")
+    expect run_command("decode g.rtin --tile 2,0").stdout
+      == "ncols 2\nnrows 3\nxllcorner 8\nyllcorner 0\ncellsize 1\nnodata_value -9999999\n"
+        + "5 6\n5 6\n5 6\n"
+    expect run_command("info g.rtin").stdout
+      == "samples    10 x 3\ntiles      3 x 1\ntile size  4\ntolerance  0\nstep       1\n"
+        + "holes      9\n"
+  })
+}
+
+test "a model has every real vertex, and no face that touches a hole" with scenarios {
+  with_tool(() => {
+    write_file(
+      "g.asc",
+      """
+        ncols 6
+        nrows 3
+        101 102 -9999 118 -9999 -9999
+        103 109 104 -9999 -9999 -9999
+        112 -9999 -9999 -9999 -9999 -9999
+        """,
+    )
+
+    expect run_command("encode g.asc -t 5 --tile-size 4 --keep-holes -o g.rtin") == CommandResult {}
+    expect run_command("decode g.rtin --format obj").stdout
+      == "o tile_0_0\nv 0 100 0\nv 1 100 0\nv 3 120 0\nv 1 110 1\nv 2 105 1\nv 0 110 2\n"
+        + "f 4 1 6\nf 2 1 4\no tile_1_0\n"
+
+    size = read_file_bytes("g.rtin")?.size else panic("it was just written")
+    report = run_command("compare g.asc -t 5 --tile-size 4 --keep-holes").stdout
+    expect report.lines()[1].words().list().join(" ")
+      == "5 2 2 {size} {(F64(8 * size) / 18.0).to_fixed(3)}"
+  })
+}
+
+test "an SRTM file that's all voids can be kept" with scenarios {
+  with_tool(() => {
+    write_file("sea.hgt", [u8(0x80), 0, 0x80, 0, 0x80, 0, 0x80, 0])
+    expect run_command("encode sea.hgt -t 0 --keep-holes -o out") == CommandResult {}
+    expect run_command("decode out").stdout.ends_with("\n-9999999 -9999999\n-9999999 -9999999\n")
+    expect run_command("decode out --format obj").stdout == "o tile_0_0\n"
+  })
+}
+
+test "--keep-holes changes nothing for a grid that has none" with scenarios {
+  with_tool(() => {
+    expect run_command("encode peak.asc -t 0 --keep-holes -o out") == CommandResult {}
+    expect read_file_bytes("out") == read_file_bytes("peak.rtin")
+    expect run_command("compare peak.asc --keep-holes") == run_command("compare peak.asc")
+  })
+}
+
+test "holes can't be both kept and filled" with scenarios {
+  command = each("encode peak.asc -t 0 -o out", "compare peak.asc")
+  with_tool(() => {
+    refused = run_command("{command} --keep-holes --fill 0")
+    expect refused.exit_code == 2 and refused.stdout == "" and read_file("out") is none
+    expect refused.stderr.contains("--keep-holes and --fill can't be used together")
   })
 }
 
@@ -135,7 +211,10 @@ test "a hole is known by the default marker, or as a 32-bit float" with scenario
 
   with_tool(() => {
     write_file("g.asc", "ncols 2\nnrows 2\n{text}")
-    refused = refusal(1, "g.asc: column 1 of row 1 has no data, so give it a height with --fill")
+    refused = refusal(
+      1,
+      "g.asc: column 1 of row 1 has no data, so give it a height with --fill, or use --keep-holes",
+    )
     expect run_command("encode g.asc -t 0 -o out") == refused
     expect run_command("compare g.asc") == refused
     expect run_command("encode g.asc -t 0 --fill 7 -o out") == CommandResult {}
