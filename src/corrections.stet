@@ -39,7 +39,7 @@ pub spec fn Coder.after(self, correction: i32) -> Coder {
   Coder { recent: @recent - @recent / 8 + to_code(correction) }
 }
 
-pub fn Coder.write(edit self, edit out: Writer, correction: i32) {
+pub inline fn Coder.write(edit self, edit out: Writer, correction: i32) {
   spec at = (old out).position()
   claim self == (old self).after(correction), out.position() == at + (old self).size_of(correction)
   claim every data: List<u8> {
@@ -56,7 +56,7 @@ pub fn Coder.write(edit self, edit out: Writer, correction: i32) {
   @learn(code)
 }
 
-pub fn Coder.read(edit self, edit input: Reader) -> i32 fails cursor.Error | TooLarge {
+pub inline fn Coder.read(edit self, edit input: Reader) -> i32 fails cursor.Error | TooLarge {
   claim never panics
   claim source(input) == source(old input)
   claim every correction: i32 {
