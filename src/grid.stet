@@ -39,7 +39,11 @@ pub data Grid {
 
 pub fn Grid.hole_count(self) -> Size { @is_hole.count(is_hole => is_hole) }
 
+pub spec fn Grid.lacks(self, x: Int, y: Int) -> Bool { @is_hole.get(y * @columns + x) == true }
+
 pub inline fn Grid.has_hole_at(self, sample: Point) -> Bool {
+  claim result == @lacks(sample.x, sample.y)
+
   @is_hole.get(sample.y * @columns + sample.x) == true
 }
 

@@ -20,6 +20,10 @@ pub fn under_tiles(grid: Grid, layout: Layout, step: Step, tolerance: Tolerance)
   claim result.size == layout.tile_count()
   claim every tile, ground in result { ground.covers(layout.extent_of(tile)) }
   claim every tile, ground in result {
+    ground.holes.are_for(layout.extent_of(tile), grid.hole_count() > 0)
+  }
+
+  claim every tile, ground in result {
     ground.is_under(grid, layout, tile) and ground.step == step and ground.tolerance == tolerance
   }
 
@@ -32,20 +36,22 @@ pub fn under_tiles(grid: Grid, layout: Layout, step: Step, tolerance: Tolerance)
   })
 }
 
-// Whether there's a height for each of an extent's samples.
+// Whether there's a height for each of an extent's samples, and the holes are for that extent.
 pub spec fn Ground.covers(self, extent: Extent) -> Bool {
-  extent.depth * @stride + extent.width < @heights.size
+  extent.depth * @stride + extent.width < @heights.size and @holes.suit(extent)
 }
 
-// Whether these are the grid's heights under that tile.
+// Whether these are the grid's heights and holes under that tile.
 pub spec fn Ground.is_under(self, grid: Grid, layout: Layout, tile: Int) -> Bool {
-  layout.has_tile(tile) and every point: Point {
-    origin = layout.origin_of(tile)
-    if layout.extent_of(tile).has(point) {
-      grid.heights.get((origin.y + point.y) * grid.columns + origin.x + point.x) is some(height)
-        and height == @real(point.x, point.y)
+  layout.has_tile(tile)
+    and @holes.are_under(grid, layout.origin_of(tile), layout.extent_of(tile))
+    and every point: Point {
+      origin = layout.origin_of(tile)
+      if layout.extent_of(tile).has(point) {
+        grid.heights.get((origin.y + point.y) * grid.columns + origin.x + point.x) is some(height)
+          and height == @real(point.x, point.y)
+      }
     }
-  }
 }
 
 fn Ground.height_at(self, point: Point) -> Height { @heights[point.y * @stride + point.x] }
@@ -83,9 +89,16 @@ pub spec fn Ground.is_close_to(self, triangle: Triangle) -> Bool {
 }
 
 // Whether a triangle can stay whole. It has to be all holes, or else have none and fit.
+pub spec fn Ground.is_suited_by(self, triangle: Triangle) -> Bool {
+  @holes.is_all(triangle, is_hole: true)
+    or @holes.is_all(triangle, is_hole: false) and @is_close_to(triangle)
+}
+
 pub inline fn Ground.allows(self, triangle: Triangle) -> Bool {
   proved require triangle.is_aligned()
+  claim result == @is_suited_by(triangle)
 
+  prove triangle.contains(triangle.apex.x, triangle.apex.y)
   if @holes.touch(triangle) { @holes.cover(triangle) } else { @fits(triangle) }
 }
 

@@ -45,6 +45,10 @@ pub data Description {
 
 pub fn Description.has_holes(self) -> Bool { @hole_count > 0 }
 
+pub fn Description.has_room_for_holes(self) -> Bool {
+  @hole_count <= @layout.columns * @layout.rows
+}
+
 pub fn Description.summary(self) -> Text {
   lines = """
     samples    {@layout.columns} x {@layout.rows}
@@ -99,7 +103,7 @@ pub spec fn is_file_of(file: [u8], description: Description, tiles: [List<u8>]) 
 
 // Returns a whole file, given the bits of each tile.
 pub fn write_file(description: Description, tiles: [List<u8>]) -> List<u8> {
-  require tiles.size == description.layout.tile_count()
+  require tiles.size == description.layout.tile_count(), description.has_room_for_holes()
   claim is_file_of(result, description, tiles)
 
   var out = write_header(description, tiles)
@@ -119,7 +123,7 @@ pub fn write_file(description: Description, tiles: [List<u8>]) -> List<u8> {
 }
 
 fn write_header(description: Description, tiles: [List<u8>]) -> List<u8> {
-  proved require tiles.size == description.layout.tile_count()
+  proved require tiles.size == description.layout.tile_count(), description.has_room_for_holes()
   claim is_header_of(result, description, tiles)
 
   var fields = List<u8>()
@@ -207,12 +211,12 @@ pub fn parse(bytes: [u8]) -> Header fails Damaged {
   if sizes_end < prefix_size { fail :bad_header }
   hole_count = read_hole_count(bytes[4], bytes[sizes_end..end]) else fail :bad_header
   var input = cursor.new(bytes[prefix_size..sizes_end])
-  description = (read_description(edit input) catch _ { none }) else fail :bad_header
+  description = (read_description(edit input, hole_count) catch _ { none }) else fail :bad_header
 
   offsets = read_offsets(edit input, bytes.size) else fail :bad_header
   if offsets.size - 1 != description.layout.tile_count() { fail :bad_header }
-  if hole_count > description.layout.columns * description.layout.rows { fail :bad_header }
-  Header { description: Description { ..description, hole_count }, offsets, checksum }
+  if not description.has_room_for_holes() { fail :bad_header }
+  Header { description, offsets, checksum }
 }
 
 // Returns none if the version is the one for holes, and the count is 0 or out of range.
@@ -261,10 +265,12 @@ fn read_offsets(edit input: cursor.Cursor, start: Size) -> List<Size>? {
 }
 
 // Returns none if a number is out of range.
-fn read_description(edit input: cursor.Cursor) -> Description? {
+fn read_description(edit input: cursor.Cursor, hole_count: Size) -> Description? {
   claim every written: Description {
     size = numbers_of(written).size + placement_size
-    if (old input.rest).starts_with(numbers_of(written)) and size <= (old input.rest).size {
+    if (old input.rest).starts_with(numbers_of(written))
+        and size <= (old input.rest).size
+        and written.hole_count == hole_count {
       succeeds
         and result is some(description)
         and description.has_numbers_of(written)
@@ -273,11 +279,7 @@ fn read_description(edit input: cursor.Cursor) -> Description? {
   }
 
   Description {
-    layout: Layout {
-      columns: try Count.of(read_number(edit input)),
-      rows: try Count.of(read_number(edit input)),
-      tile_size: try TileSize.of(read_number(edit input)),
-    },
+    layout: try read_layout(edit input),
     tolerance: try Tolerance.of(read_number(edit input)),
     step: try Step.of(read_number(edit input)),
     placement: Placement {
@@ -286,6 +288,21 @@ fn read_description(edit input: cursor.Cursor) -> Description? {
       cell_width: F64.from_bits(input.le64()),
       cell_depth: F64.from_bits(input.le64()),
     },
+    hole_count,
+  }
+}
+
+fn read_layout(edit input: cursor.Cursor) -> Layout? {
+  claim every written: Layout {
+    if (old input.rest).starts_with(numbers_of_layout(written)) {
+      succeeds and result == written and old input.rest == numbers_of_layout(written) + input.rest
+    }
+  }
+
+  Layout {
+    columns: try Count.of(read_number(edit input)),
+    rows: try Count.of(read_number(edit input)),
+    tile_size: try TileSize.of(read_number(edit input)),
   }
 }
 

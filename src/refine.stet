@@ -16,13 +16,13 @@ import ./mesh { Mesh }
 
 part proofs/refine
 
-// Whether each of a mesh's triangles is close to the ground, or has no sample but its corners.
+// Whether each of a mesh's triangles suits the ground, or has no sample but its corners.
 pub spec fn follows(mesh: Mesh, ground: Ground) -> Bool {
   every triangle: Triangle { is_settled(mesh, ground, triangle) }
 }
 
 pub spec fn is_settled(mesh: Mesh, ground: Ground, triangle: Triangle) -> Bool {
-  not mesh.has_triangle(triangle) or triangle.is_smallest() or ground.is_close_to(triangle)
+  not mesh.has_triangle(triangle) or triangle.is_smallest() or ground.is_suited_by(triangle)
 }
 
 pub spec fn has_each_extent(layout: Layout, meshes: [Mesh]) -> Bool {

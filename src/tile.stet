@@ -25,7 +25,8 @@ pub type Tile {
   levels: List<i32>,
   pub readonly step: Step,
 }
-  claim are_levels_of(@mesh, @levels, @step)
+  claim @holes.suit(@mesh.extent)
+  claim are_levels_of(@mesh, @holes, @levels, @step)
 
 pub type Malformed {}
 
@@ -43,10 +44,13 @@ pub spec fn Tile.weighted_height(self, triangle: Triangle, point: Point) -> Int 
     + triangle.second_weight(point.x, point.y) * @exact_height(second)
 }
 
-// Whether each vertex has the rounded height of the ground under it.
+// Whether the tile has the ground's holes, and each other vertex has its rounded height.
 pub spec fn Tile.is_on(self, ground: Ground) -> Bool {
-  every point: Point {
-    if @mesh.includes(point) { @exact_height(point) == ground.rounded(point.x, point.y) }
+  @holes == ground.holes and every point: Point {
+    if @mesh.includes(point) {
+      @exact_height(point)
+        == if @holes.includes(point) { 0 } else { ground.rounded(point.x, point.y) }
+    }
   }
 }
 
@@ -59,7 +63,7 @@ pub fn Tile.new(mesh: Mesh, ground: Ground) -> Tile {
   extent = mesh.extent
   var levels = no_levels(extent)
   for y in 0..extent.depth + 1 {
-    invariant are_levels_of(mesh, levels, ground.step)
+    invariant are_levels_of(mesh, ground.holes, levels, ground.step)
 
     for x in 0..extent.width + 1 {
       invariant is_set_before(mesh, levels, ground, x, y)
@@ -76,6 +80,10 @@ pub fn Tile.new(mesh: Mesh, ground: Ground) -> Tile {
 }
 
 pub inline fn Tile.has_real_vertex(self, point: Point) -> Bool {
+  claim if @mesh.extent.has(point) {
+    result == (@mesh.includes(point) and not @holes.includes(point))
+  }
+
   @mesh.has_vertex(point) and not @holes.has(point)
 }
 
@@ -90,8 +98,17 @@ pub fn Tile.real_vertex_count(self) -> Int {
   count
 }
 
-// Whether one of the mesh's triangles is part of the surface. Those that have a hole are left out.
-pub inline fn Tile.keeps(self, triangle: Triangle) -> Bool { not @holes.touch(triangle) }
+// Whether a triangle is part of the surface. Those of the mesh that have a hole are left out.
+pub spec fn Tile.has_face(self, triangle: Triangle) -> Bool {
+  @mesh.has_triangle(triangle) and @holes.is_all(triangle, is_hole: false)
+}
+
+// Whether one of the mesh's triangles is a face.
+pub inline fn Tile.keeps(self, triangle: Triangle) -> Bool {
+  claim if @mesh.has_triangle(triangle) { result == @has_face(triangle) }
+
+  not @holes.touch(triangle)
+}
 
 // Returns the height of a vertex, or 0 if it's a hole.
 pub fn Tile.height_at(self, vertex: Point) -> Rounded {
@@ -114,8 +131,9 @@ pub fn Tile.vertex_height(self, point: Point) -> Rounded? {
 pub spec fn Tile.is_in(self, data: [u8]) -> Bool {
   opaque
   all = all_diamonds(@mesh.extent)
-  @mesh.is_at(all, data, 0)
-    and @has_corners_at(@mesh.extent.tile_corners(), Coder(), data, @mesh.bit_count(all))
+  start = @holes.end_in(data, 0) else return false
+  @mesh.is_at(all, data, start)
+    and @has_corners_at(@mesh.extent.tile_corners(), Coder(), data, start + @mesh.bit_count(all))
 }
 
 pub fn Tile.encode(self) -> List<u8> {
@@ -167,7 +185,10 @@ pub fn decode(bytes: [u8], extent: Extent, step: Step, has_holes: Bool = false) 
 
   // A tile reads back as it was written.
   claim every written: Tile {
-    if written.mesh.extent == extent and written.step == step and written.is_in(bytes) {
+    if written.mesh.extent == extent
+        and written.step == step
+        and written.holes.are_for(extent, has_holes)
+        and written.is_in(bytes) {
       succeeds and result == written
     }
   }
@@ -189,9 +210,9 @@ fn read_levels(edit input: Reader, mesh: Mesh, holes: Holes, step: Step) -> List
   spec data = source(old input)
   spec start = old input.position
   claim source(input) == data
-  claim if succeeds { are_levels_of(mesh, result, step) }
+  claim if succeeds { are_levels_of(mesh, holes, result, step) }
   claim every written: Tile {
-    if written.has_levels_at(mesh, step, data, start) {
+    if written.has_levels_at(mesh, holes, step, data, start) {
       succeeds and result == written.levels and bit_stream.ends_at(data, input.position)
     }
   }
@@ -200,9 +221,9 @@ fn read_levels(edit input: Reader, mesh: Mesh, holes: Holes, step: Step) -> List
   var levels = no_levels(extent), coder = Coder()
   corners = extent.tile_corners()
   for at, corner in corners {
-    invariant source(input) == data and are_levels_of(mesh, levels, step)
+    invariant source(input) == data and are_levels_of(mesh, holes, levels, step)
     invariant every written: Tile {
-      if written.has_levels_at(mesh, step, data, start) {
+      if written.has_levels_at(mesh, holes, step, data, start) {
         written.has_corners_at(corners[at..], coder, data, input.position) and every point: Point {
           level_in(extent, levels, point)
             == if corners[..at].has(point) { written.level_at(point) } else { 0 }
@@ -219,9 +240,11 @@ fn read_levels(edit input: Reader, mesh: Mesh, holes: Holes, step: Step) -> List
   var sweep = Sweep(extent)
   loop {
     decreases sweep.rows_left()
-    invariant source(input) == data and are_levels_of(mesh, levels, step) and sweep.extent == extent
+    invariant source(input) == data
+      and are_levels_of(mesh, holes, levels, step)
+      and sweep.extent == extent
     invariant every written: Tile {
-      if written.has_levels_at(mesh, step, data, start) {
+      if written.has_levels_at(mesh, holes, step, data, start) {
         written.is_read_up_to(sweep, levels, coder, data, input.position)
       }
     }
@@ -231,10 +254,10 @@ fn read_levels(edit input: Reader, mesh: Mesh, holes: Holes, step: Step) -> List
       decreases sweep.remaining().size
       invariant sweep.rows_left() == rows
       invariant source(input) == data
-        and are_levels_of(mesh, levels, step)
+        and are_levels_of(mesh, holes, levels, step)
         and sweep.extent == extent
       invariant every written: Tile {
-        if written.has_levels_at(mesh, step, data, start) {
+        if written.has_levels_at(mesh, holes, step, data, start) {
           written.is_read_up_to(sweep, levels, coder, data, input.position)
         }
       }
@@ -249,7 +272,7 @@ fn read_levels(edit input: Reader, mesh: Mesh, holes: Holes, step: Step) -> List
   }
 
   prove every written: Tile {
-    if written.has_levels_at(mesh, step, data, start) { levels == written.levels }
+    if written.has_levels_at(mesh, holes, step, data, start) { levels == written.levels }
   } by {
     same_levels(extent, levels, written.levels)
   }
@@ -303,7 +326,7 @@ const northwest = Point { x: 0, y: 0 }
 // neither pair, one corner stands in.
 inline fn predict(extent: Extent, holes: Holes, levels: [i32], diamond: Diamond) -> Int {
   proved require extent.has_diamond(diamond)
-  claim result == prediction(extent, levels, diamond)
+  claim result == prediction(extent, holes, levels, diamond)
 
   var sum = 0, pairs = 0
   for [first, second] in [diamond.ends(), diamond.apexes()] {
@@ -321,6 +344,7 @@ inline fn predict(extent: Extent, holes: Holes, levels: [i32], diamond: Diamond)
 // If none is, it's still that one, which then predicts 0.
 fn stand_in(extent: Extent, holes: Holes, diamond: Diamond) -> Point {
   proved require extent.has_diamond(diamond)
+  claim result == stand_in_for(extent, holes, diamond) and extent.has(result)
 
   first = diamond.center.minus(Point { x: diamond.arm.x.abs(), y: diamond.arm.y.abs() })
   proof geometry.northwest_corner_is_inside(extent, diamond)
@@ -333,5 +357,7 @@ fn stand_in(extent: Extent, holes: Holes, diamond: Diamond) -> Point {
 }
 
 inline fn is_real(extent: Extent, holes: Holes, point: Point) -> Bool {
+  claim result == is_real_in(extent, holes, point)
+
   extent.has(point) and not holes.has(point)
 }

@@ -14,11 +14,12 @@ pub spec fn header_size_in(bytes: [u8]) -> Int {
 spec fn numbers_of(description: Description) -> [u8] {
   opaque
   Description { layout, tolerance, step, .. } = description
-  leb128.encoding(layout.columns)
-    + leb128.encoding(layout.rows)
-    + leb128.encoding(layout.tile_size)
-    + leb128.encoding(tolerance)
-    + leb128.encoding(step)
+  numbers_of_layout(layout) + leb128.encoding(tolerance) + leb128.encoding(step)
+}
+
+spec fn numbers_of_layout(layout: Layout) -> [u8] {
+  opaque
+  leb128.encoding(layout.columns) + leb128.encoding(layout.rows) + leb128.encoding(layout.tile_size)
 }
 
 pub spec fn Description.has_numbers_of(self, other: Description) -> Bool {
@@ -50,6 +51,7 @@ spec fn is_header_of(bytes: [u8], description: Description, tiles: [List<u8>]) -
     and bytes[prefix_size..sizes_end].starts_with(numbers)
     and bytes[prefix_size..sizes_end][numbers.size + placement_size..] == sizes_of(tiles)
     and read_hole_count(bytes[4], bytes[sizes_end..end]) == description.hole_count
+    and description.has_room_for_holes()
     and bytes.load_le32(end) == crc.crc32_of(0, bytes[..end])
 }
 

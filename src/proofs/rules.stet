@@ -34,7 +34,9 @@ pub proof fn follow_from_stages(
   prove every number, tile in tiles {
     every triangle: Triangle {
       every point: Point {
-        if tile.mesh.has_triangle(triangle) and triangle.contains(point.x, point.y) {
+        if tile.mesh.has_triangle(triangle)
+            and triangle.contains(point.x, point.y)
+            and not tile.holes.includes(point) {
           is_close(
             tile,
             triangle,
@@ -50,25 +52,72 @@ pub proof fn follow_from_stages(
   }
 
   prove are_within_tolerance(grid, tolerance, layout, tiles)
+  prove have_same_holes(grid, layout, tiles)
+
+  prove every number, tile in tiles {
+    every triangle: Triangle {
+      every point: Point {
+        if tile.mesh.has_triangle(triangle) and triangle.contains(point.x, point.y) {
+          is_kept_if_real(grid, tolerance, layout.origin_of(number), tile, triangle, point)
+        }
+      }
+    }
+  } by {
+    sample_is_kept_if_real(grid, layout, number, grounds[number], tile, triangle, point)
+  }
+
+  prove leave_out_just_holes(grid, tolerance, layout, tiles)
 
   prove every number, tile in tiles {
     every other_number, other in tiles {
       every point: Point {
         every theirs: Point {
-          if layout.is_same_sample(number, point, other_number, theirs)
-              and other.mesh.includes(theirs) {
-            tile.mesh.includes(point) and tile.exact_height(point) == other.exact_height(theirs)
+          if layout.is_same_sample(number, point, other_number, theirs) {
+            are_alike(tile, point, other, theirs)
           }
         }
       }
     }
   } by {
-    prove meshes[number].includes(point)
+    prove layout.is_same_sample(other_number, theirs, number, point)
+    prove meshes[number].includes(point) == meshes[other_number].includes(theirs)
+    prove tile.holes.includes(point) == other.holes.includes(theirs)
     prove grounds[number].real(point.x, point.y)
       == real_height(grid, layout.origin_of(number), point)
   }
 
   seams_join_tiles(layout, tiles)
+}
+
+proof fn sample_is_kept_if_real(
+  grid: Grid,
+  layout: Layout,
+  number: Int,
+  ground: Ground,
+  tile: Tile,
+  triangle: Triangle,
+  point: Point,
+) {
+  require layout.columns == grid.columns,
+    layout.rows == grid.rows,
+    ground.is_under(grid, layout, number)
+  require every height in grid.heights {
+    rounding.is_near_enough(height, ground.step, ground.tolerance)
+  }
+
+  require tile.mesh.extent == layout.extent_of(number),
+    tile.is_on(ground),
+    refine.follows(tile.mesh, ground)
+  require tile.mesh.has_triangle(triangle), triangle.contains(point.x, point.y)
+
+  claim is_kept_if_real(grid, ground.tolerance, layout.origin_of(number), tile, triangle, point)
+
+  mesh.triangles_are_joined(tile.mesh, triangle)
+  geometry.samples_are_inside(tile.mesh.extent, triangle, point)
+  geometry.halves_cover(triangle, point)
+  real = ground.real(point.x, point.y)
+  prove real == real_height(grid, layout.origin_of(number), point)
+  prove rounding.is_near_enough(real, ground.step, ground.tolerance)
 }
 
 proof fn triangle_is_close(
@@ -91,6 +140,7 @@ proof fn triangle_is_close(
     tile.is_on(ground),
     refine.follows(tile.mesh, ground)
   require tile.mesh.has_triangle(triangle), triangle.contains(point.x, point.y)
+  require not tile.holes.includes(point)
 
   claim is_close(
     tile,
@@ -203,6 +253,7 @@ proof fn surface_is_close(
 ) {
   require fit_layout(grid, layout, tiles), are_within_tolerance(grid, tolerance, layout, tiles)
   require layout.has_tile(number), layout.extent_of(number).has(point)
+  require not tiles[number].holes.includes(point)
   require every triangle: Triangle {
     if tiles[number].mesh.has_triangle(triangle) { heights.lies_on(tiles[number], triangle) }
   }

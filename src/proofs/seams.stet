@@ -10,12 +10,7 @@ spec fn is_like_first(layout: Layout, tiles: [Tile], number: Int, point: Point) 
   sample = layout.origin_of(number).plus(point)
   first = layout.tile_with(sample)
   layout.has_tile(first)
-    and are_alike(tiles[number], point, tiles[first], sample.minus(layout.origin_of(first)))
-}
-
-spec fn are_alike(tile: Tile, point: Point, other: Tile, theirs: Point) -> Bool {
-  tile.mesh.includes(point) == other.mesh.includes(theirs)
-    and (not tile.mesh.includes(point) or tile.exact_height(point) == other.exact_height(theirs))
+    and rules.are_alike(tiles[number], point, tiles[first], sample.minus(layout.origin_of(first)))
 }
 
 spec fn is_all_like_first(layout: Layout, tiles: [Tile], number: Int) -> Bool {
@@ -63,7 +58,7 @@ proof fn like_first_makes_same_seams(layout: Layout, tiles: [Tile]) {
       every point: Point {
         every theirs: Point {
           if layout.is_same_sample(number, point, other_number, theirs) {
-            are_alike(tile, point, other, theirs)
+            rules.are_alike(tile, point, other, theirs)
           }
         }
       }

@@ -24,6 +24,7 @@ spec fn is_tile_with(tile: Tile, bits: [u8], description: Description, number: I
     and tile.is_in(bits)
     and tile.step == description.step
     and tile.mesh.extent == description.layout.extent_of(number)
+    and tile.holes.are_for(tile.mesh.extent, description.has_holes())
 }
 
 // Whether a file records what was asked for, and holds the coarsest tiles that keep the rules.
@@ -34,6 +35,7 @@ spec fn is_encoding_of(file: [u8], grid: Grid, tolerance: Int, tile_size: TileSi
     contents.are_in(file)
       and layout.tile_size == tile_size
       and contents.description.tolerance == tolerance
+      and contents.description.hole_count == grid.hole_count()
       and rules.are_kept(grid, remaining, layout, contents.tiles)
       and rules.are_coarsest(grid, remaining, step, layout, contents.tiles)
   }

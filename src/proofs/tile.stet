@@ -14,16 +14,19 @@ spec fn level_in(extent: Extent, levels: [i32], point: Point) -> Int {
   }
 }
 
-spec fn are_levels_of(mesh: Mesh, levels: [i32], step: Step) -> Bool {
+spec fn are_levels_of(mesh: Mesh, holes: Holes, levels: [i32], step: Step) -> Bool {
   levels.size == mesh.extent.sample_count() and every point: Point {
     level = level_in(mesh.extent, levels, point)
-    level == 0 or mesh.includes(point) and rounding.is_in_range(level, step)
+    level == 0
+      or mesh.includes(point) and not holes.includes(point) and rounding.is_in_range(level, step)
   }
 }
 
 spec fn is_set_before(mesh: Mesh, levels: [i32], ground: Ground, x: Int, y: Int) -> Bool {
   every point: Point {
-    if mesh.includes(point) and (point.y < y or point.y == y and point.x < x) {
+    if mesh.includes(point)
+        and not ground.holes.includes(point)
+        and (point.y < y or point.y == y and point.x < x) {
       level_in(mesh.extent, levels, point) * ground.step == ground.rounded(point.x, point.y)
     }
   }
@@ -33,23 +36,41 @@ spec fn corner_prediction(extent: Extent, levels: [i32], corner: Point) -> Int {
   if corner == northwest { 0 } else { level_in(extent, levels, northwest) }
 }
 
-spec fn prediction(extent: Extent, levels: [i32], diamond: Diamond) -> Int {
+spec fn is_real_in(extent: Extent, holes: Holes, point: Point) -> Bool {
+  extent.has(point) and not holes.includes(point)
+}
+
+spec fn stand_in_for(extent: Extent, holes: Holes, diamond: Diamond) -> Point {
+  opaque
+
+  require extent.has_diamond(diamond)
+  claim diamond.ends().has(result) or diamond.apexes().has(result)
+
+  first = diamond.northwest_corner()
+  ([a, b], [c, d]) = (diamond.ends(), diamond.apexes())
+  [first, a, b, c, d].first_where(corner => is_real_in(extent, holes, corner)) else first
+}
+
+spec fn prediction(extent: Extent, holes: Holes, levels: [i32], diamond: Diamond) -> Int {
   require extent.has_diamond(diamond)
 
   ([a, b], [c, d]) = (diamond.ends(), diamond.apexes())
   ends = level_in(extent, levels, a) + level_in(extent, levels, b)
   apexes = level_in(extent, levels, c) + level_in(extent, levels, d)
-  match (extent.has(a) and extent.has(b), extent.has(c) and extent.has(d)) {
+  has_ends = is_real_in(extent, holes, a) and is_real_in(extent, holes, b)
+  has_apexes = is_real_in(extent, holes, c) and is_real_in(extent, holes, d)
+  match (has_ends, has_apexes) {
     (true, true) => (ends + apexes + 2).floor_div(4)
     (true, false) => (ends + 1).floor_div(2)
     (false, true) => (apexes + 1).floor_div(2)
-    (false, false) => level_in(extent, levels, diamond.northwest_corner())
+    (false, false) => level_in(extent, levels, stand_in_for(extent, holes, diamond))
   }
 }
 
 // Whether `data` has the levels of these corners from bit `at` on, and then all the rest.
 spec fn Tile.has_corners_at(self, corners: [Point], coder: Coder, data: [u8], at: Int) -> Bool {
   corner = corners.first() else return @has_centers_at(all_diamonds(@mesh.extent), coder, data, at)
+  if @holes.includes(corner) { return @has_corners_at(corners[1..], coder, data, at) }
   correction =
     i32.of(@level_at(corner) - corner_prediction(@mesh.extent, @levels, corner)) else return false
   coder.is_at(correction, data, at)
@@ -59,12 +80,14 @@ spec fn Tile.has_corners_at(self, corners: [Point], coder: Coder, data: [u8], at
 // Whether `data` has the levels of these diamonds' vertices from bit `at` on, and then ends.
 spec fn Tile.has_centers_at(self, diamonds: [Diamond], coder: Coder, data: [u8], at: Int) -> Bool {
   diamond = diamonds.first() else return bit_stream.ends_at(data, at)
-  if not (@mesh.extent.has_diamond(diamond) and @mesh.includes(diamond.center)) {
+  if not (@mesh.extent.has_diamond(diamond) and @mesh.includes(diamond.center))
+      or @holes.includes(diamond.center) {
     return @has_centers_at(diamonds[1..], coder, data, at)
   }
 
-  correction =
-    i32.of(@level_at(diamond.center) - prediction(@mesh.extent, @levels, diamond)) else return false
+  correction = i32.of(
+    @level_at(diamond.center) - prediction(@mesh.extent, @holes, @levels, diamond)
+  ) else return false
   coder.is_at(correction, data, at)
     and @has_centers_at(
       diamonds[1..],
@@ -74,8 +97,18 @@ spec fn Tile.has_centers_at(self, diamonds: [Diamond], coder: Coder, data: [u8],
     )
 }
 
-spec fn Tile.has_levels_at(self, mesh: Mesh, step: Step, data: [u8], at: Int) -> Bool {
-  @mesh == mesh and @step == step and @has_corners_at(mesh.extent.tile_corners(), Coder(), data, at)
+spec fn Tile.has_levels_at(
+  self,
+  mesh: Mesh,
+  holes: Holes,
+  step: Step,
+  data: [u8],
+  at: Int,
+) -> Bool {
+  @mesh == mesh
+    and @holes == holes
+    and @step == step
+    and @has_corners_at(mesh.extent.tile_corners(), Coder(), data, at)
 }
 
 // Whether all that's missing from `out` is the levels that a sweep has still to pass.
