@@ -8,7 +8,7 @@ import random
 import struct
 import subprocess
 
-SIDE = 3601
+SIDE, VOID = 3601, -32768
 
 
 def run(arguments):
@@ -21,14 +21,20 @@ def cpu_seconds():
     return times.children_user + times.children_system
 
 
+def write_grid(noise, starts):
+    """Returns the word that a decoded grid should have for each of the noise's heights."""
+    packed = struct.pack(f">{len(noise)}h", *noise)
+    with open("N27E086.hgt", "wb") as grid:
+        for start in starts:
+            grid.write(packed[2 * start : 2 * (start + SIDE)])
+    return ["-9999999" if height == VOID else str(height) for height in noise]
+
+
 # Each row is some stretch of one long run of noise, which is much quicker to make.
 generator = random.Random(1)
 noise = [generator.randint(-400, 8800) for _ in range(100_000)]
 starts = [generator.randrange(len(noise) - SIDE) for _ in range(SIDE)]
-packed, words = struct.pack(f">{len(noise)}h", *noise), [str(height) for height in noise]
-with open("N27E086.hgt", "wb") as grid:
-    for start in starts:
-        grid.write(packed[2 * start : 2 * (start + SIDE)])
+words = write_grid(noise, starts)
 
 run("encode N27E086.hgt -t 0 --tile-size 1024 -o exact.rtin")
 assert run("decode exact.rtin").splitlines()[5:] == [" ".join(words[start : start + SIDE]) for start in starts]
@@ -43,3 +49,11 @@ table = [row.split() for row in run("compare N27E086.hgt --tile-size 1024 -t 0 -
 assert len(table) == 3 and all(float(row[1]) <= float(row[0]) for row in table), table
 sizes = [int(row[3].replace(",", "")) for row in table]
 assert os.path.getsize("exact.rtin") == sizes[0] > sizes[1] > sizes[2], sizes
+
+# Voids at random have about the longest outline there is.
+riddled = [VOID if generator.random() < 0.5 else height for height in noise]
+words = write_grid(riddled, starts)
+run("encode N27E086.hgt -t 0 --tile-size 1024 --keep-holes -o holes.rtin")
+assert run("decode holes.rtin").splitlines()[6:] == [" ".join(words[start : start + SIDE]) for start in starts]
+voids = sum(riddled[start : start + SIDE].count(VOID) for start in starts)
+assert run("info holes.rtin").splitlines()[-1] == f"holes      {voids}"

@@ -1,7 +1,8 @@
 #!/usr/bin/env python3
 """Checks SPEC.md's three rules on the OBJ models of tiles that the built program decodes one by one.
 
-It shares no code with the program, and compares with the input's own text, in exact millionths.
+It does so with and without holes. It shares no code with the program, and compares with the input's
+own text, in exact millionths.
 """
 import math
 import os
@@ -27,6 +28,13 @@ def ground(x, y):
     return -20 + x / 70 + hills * (3000 + roughness) + (400 if x + 2 * y > 520 else 0)
 
 
+def is_hole(x, y):
+    """All that's outside a catchment, a lake with rocks and a causeway on a seam, and stray voids."""
+    if math.hypot(x - 128, y - 70) < 30:
+        return x != 128 and (x * x + y * y * y) % 37 != 0
+    return math.hypot(x - 140, y - 90) > 105 + 12 * math.sin(x / 9) or (x * 7919 + y * y) % 1499 == 0
+
+
 def decode_tile(column, row):
     """Returns the height of each vertex, and the triangles."""
     points, heights, triangles = [], {}, []
@@ -44,8 +52,16 @@ def area(a, b, c):
     return (b[1] - a[1]) * (c[0] - a[0]) - (b[0] - a[0]) * (c[1] - a[1])
 
 
-def check(real, tolerance):
-    run("encode", "grid.asc", "-t", tolerance, "--tile-size", str(TILE_SIZE), "-o", "grid.rtin")
+def half_cells():
+    """A cell's diagonal joins the two corners whose column and row add up to an even number."""
+    for y in range(ROWS - 1):
+        for x in range(COLUMNS - 1):
+            corners = {(x, y), (x + 1, y), (x, y + 1), (x + 1, y + 1)}
+            yield from (corners - {corner} for corner in corners if sum(corner) % 2)
+
+
+def check(real, tolerance, *options):
+    run("encode", "grid.asc", *options, "-t", tolerance, "--tile-size", str(TILE_SIZE), "-o", "grid.rtin")
     tiles = {
         (column, row): decode_tile(column, row)
         for column in range(math.ceil((COLUMNS - 1) / TILE_SIZE))
@@ -59,7 +75,8 @@ def check(real, tolerance):
                     {point: height for point, height in side.items() if point[axis] == neighbor[axis] * TILE_SIZE}
                     for side in (heights, tiles[neighbor][0])
                 )
-                assert ours == theirs and len(ours) >= 2, f"{place} and {neighbor} differ at their seam"
+                assert ours == theirs, f"{place} and {neighbor} differ at their seam"
+                assert len(ours) >= 2 or len(real) < COLUMNS * ROWS
 
     vertices = {point for heights, _ in tiles.values() for point in heights}
     allowed, covered, total_area = millionths(tolerance), set(), 0
@@ -73,17 +90,29 @@ def check(real, tolerance):
                 weights = area(point, b, c), area(a, point, c), area(a, b, point)
                 if min(weights) < 0:
                     continue
+                assert point in real, f"a triangle touches the hole at {point}"
                 covered.add(point)
                 assert point in (a, b, c) or point not in vertices, f"{point} is partway along a side"
                 surface = sum(weight * heights[corner] for weight, corner in zip(weights, (a, b, c)))
                 assert abs(surface - real[point] * whole) <= allowed * whole, f"{point} is too far off"
 
-    assert covered == set(real) and total_area == 2 * (COLUMNS - 1) * (ROWS - 1)
+    expected = [corners for corners in half_cells() if corners <= real.keys()]
+    assert covered == set().union(*expected) and total_area == len(expected)
+    assert covered | vertices == set(real), "a real sample is lost, or a hole has a vertex"
+    assert all(abs(height - real[point]) <= allowed for heights, _ in tiles.values() for point, height in heights.items())
+
+
+def write_grid(words):
+    """Takes the text of each real sample, and returns their heights."""
+    with open("grid.asc", "w") as grid:
+        grid.write(f"ncols {COLUMNS}\nnrows {ROWS}\n")
+        grid.write("\n".join(" ".join(words.get((x, y), "-9999") for x in range(COLUMNS)) for y in range(ROWS)))
+    return {point: millionths(word) for point, word in words.items()}
 
 
 for decimals, tolerances in [(0, ["0", "3", "150"]), (6, ["0.001", "12.5"])]:
-    rows = [[f"{ground(x, y):.{decimals}f}" for x in range(COLUMNS)] for y in range(ROWS)]
-    with open("grid.asc", "w") as grid:
-        grid.write(f"ncols {COLUMNS}\nnrows {ROWS}\n" + "\n".join(" ".join(row) for row in rows))
+    words = {(x, y): f"{ground(x, y):.{decimals}f}" for x in range(COLUMNS) for y in range(ROWS)}
+    surveyed = {point: word for point, word in words.items() if not is_hole(*point)}
     for tolerance in tolerances:
-        check({(x, y): millionths(rows[y][x]) for x in range(COLUMNS) for y in range(ROWS)}, tolerance)
+        check(write_grid(words), tolerance)
+        check(write_grid(surveyed), tolerance, "--keep-holes")
