@@ -29,11 +29,20 @@ Then write the tiles, and get back the surface's heights, or the triangles of on
     tmp/terrain decode tmp/island.rtin -o tmp/island.asc
     tmp/terrain decode tmp/island.rtin --tile 1,0 --format obj -o tmp/northeast.obj
 
+If a grid has holes, such as a lake that lidar missed, `--keep-holes` leaves them out of the surface.
+`compare` takes it too, and reading the tiles back needs no option.
+
+    tmp/terrain encode survey.asc -t 5 --keep-holes -o tmp/survey.rtin
+
 - A grid is an ESRI ASCII grid or an SRTM `.hgt` file, of at least 2 × 2 samples. Heights are within
-  ±1,000,000. If some are missing, give them a height with `--fill`.
+  ±1,000,000. If some are missing, either keep them with `--keep-holes` or give them a height with
+  `--fill`.
+- With holes kept, the surface covers just the half cells whose three corners are real. A real sample
+  that's on none, such as a lone rock, is a vertex with no face. `info` counts the holes. A decoded
+  ASCII grid has -9999999 for each, and that as its `nodata_value` if the tile file has any hole at all.
 - An ASCII grid marks a missing sample with its `nodata_value`, or with -9999 if it has none. Under any
-  other marker, -9999 is ground. So a grid with real ground at -9999, even one that `decode` wrote,
-  needs another marker: add a line such as `nodata_value nan` to its header.
+  other marker, -9999 is ground. So a grid with real ground at -9999, even one that `decode` wrote
+  from a file with no holes, needs another marker: add a line such as `nodata_value nan` to its header.
 - A sample is missing if it and the marker are the same 64-bit float, or round to the same finite
   32-bit float, as -999.900024 and -999.9 do.
 - If an `.hgt` file's name gives its position, as N47E011.hgt does, its side must be one more than a
@@ -52,28 +61,34 @@ in under 10 ms, or 60 ms at the largest size. Encoding, and decoding a whole fil
 grid in memory.
 
 A tile is a bit string of splits, and then each vertex's height as a small correction to what its
-neighbors predict. The format is described at the top of src/header.stet, src/tile.stet,
-src/splits.stet and src/corrections.stet.
+neighbors predict. If the file has holes, each tile starts with the runs of its own. The format is
+described at the top of src/header.stet, src/tile.stet, src/holes.stet, src/splits.stet and
+src/corrections.stet.
 
 ## What's proved
 The proofs start at a grid that has been read into memory, and end at decoded tiles. They cover every
-grid, tolerance and tile size.
+grid, with holes or without, and every tolerance and tile size.
 
-- SPEC.md's three rules hold for the tiles that are decoded from a file that was just encoded.
-  src/rules.stet states them, and `terrain.round_trip` claims them.
-  - Every sample of the grid is on some triangle, and its height is within the tolerance of each
-    triangle that it's on. If decimals were dropped, there's a thousandth to spare.
-  - Tiles that share a sample agree on whether it's a vertex, and on that vertex's height.
+- SPEC.md's three rules, and those for holes, hold for the tiles that are decoded from a file that was
+  just encoded. src/rules.stet states them, and `terrain.round_trip` claims them.
+  - In each tile, a sample is a hole exactly if it's one in the grid. No triangle that's kept touches one.
+  - A triangle is only left out if it's all holes, or is a half cell with a hole at a corner.
+  - Every real sample is on a triangle that's kept, and its height is within the tolerance of each one
+    that it's on. Or else holes leave it on none, and it's a vertex within the tolerance. If decimals
+    were dropped, there's a thousandth to spare.
+  - Tiles that share a sample agree on whether it's a hole or a vertex, and on that vertex's height.
   - No triangle's corner is partway along a side of another, or inside it, in any tile.
 - The encoder only refuses a tolerance of 0 for a grid whose decimals were dropped. The decoder never
   refuses what the encoder wrote, and a tile that's decoded alone is the same as among the rest.
-- The height that's worked out for a sample of a decoded tile is exactly on its triangle, and is
-  still within the tolerance once it's rounded to three decimals.
+- The height that's worked out for a sample of a decoded tile is exactly on its triangle, and a real
+  sample's is still within the tolerance once it's rounded to three decimals.
 - A file records the tolerance that you asked for, and has the coarsest meshes there can be for it
   (less that thousandth) and for the step that its heights are rounded to. Any others that halve the
   same tiles, stop at the border, stay joined, fit the ground and match at the seams have all of their
-  vertices. The choice of step, and that the border forces no needless split, are only tested.
-- Any tile that decodes has a joined mesh that covers its samples, whoever wrote the file.
+  vertices. A triangle of holes alone always fits, and one with real samples too only if it's a half
+  cell. The choice of step, and that the border forces no needless split, are only tested.
+- Any tile that decodes has a joined mesh that covers its samples, whoever wrote the file. That's
+  before the triangles with holes are left out.
 - SPEC.md's second and third rules hold for any file that decodes whole, whoever wrote it. That's
   checked on every such decode, and the check is proved to refuse just the tiles whose seams differ.
 - No bytes can crash or hang the decoding of a file's tiles, all or one. That leaves out running out
@@ -84,24 +99,26 @@ finishes without an overflow is only tested, on extreme heights and at full size
 
 ## What's only tested
 - Reading a grid: its size, its header, its numbers, its holes, and noticing that decimals were dropped.
-- Writing an ASCII grid or an OBJ model from decoded tiles, and the numbers in `compare`'s table.
+- Writing an ASCII grid or an OBJ model from decoded tiles, and the numbers that `compare` and `info`
+  print. That includes the marker for holes, and leaving them out of a model.
+- Holes cost bytes by their outline, and have no say in the step.
 - Passing on a grid's place on the map, the options, and all reading and writing of files. The proofs
   take a tile file as bytes in memory.
 - Triangles don't overlap, leave no gap between samples, and are each written once.
 - Decoding one tile reads only the header and that tile.
 - A tile from a different file counts as damaged.
-- Versions 1 and 2 of the format stay as they are, and version 1 files decode as they always have. The
-  proofs only show that the writer and reader agree.
+- Versions 1 to 3 of the format stay as they are, so a grid without holes gives the bytes that it did,
+  and old files decode as they always have. The proofs only show that the writer and reader agree.
 
 The three rules are also tested from end to end, by scripts that share no code with the program.
-test/rules.py checks all of them on tiles that are decoded one by one, and test/seams.py checks that
-the model of a 3601 × 3601 grid is joined at tile sizes from 256 up.
+test/rules.py checks all of them on tiles that are decoded one by one, with holes and without, and
+test/seams.py checks that the model of a 3601 × 3601 grid is joined at tile sizes from 256 up.
 
 Damage is caught at run time, by a CRC-32 of the header and of each tile that's read. Each tile's starts
 from the header's, which covers a fingerprint of all the tiles. So a tile from a different file, as a
 resumed download can leave, counts as damaged even when it's decoded alone, but for a chance of about
 one in four billion.
 
-`encode` writes version 2 of the format. Version 1 files still decode, but lack this protection: they
-can't tell a tile from its counterpart in another version 1 file with the very same header. Encode
-their grids again to get it.
+`encode` writes version 2 of the format, or version 3 if it keeps any holes. Version 1 files still
+decode, but lack this protection: they can't tell a tile from its counterpart in another version 1 file
+with the very same header. Encode their grids again to get it.
