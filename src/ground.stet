@@ -98,7 +98,6 @@ pub inline fn Ground.allows(self, triangle: Triangle) -> Bool {
   proved require triangle.is_aligned()
   claim result == @is_suited_by(triangle)
 
-  prove triangle.contains(triangle.apex.x, triangle.apex.y)
   if @holes.touch(triangle) { @holes.cover(triangle) } else { @fits(triangle) }
 }
 

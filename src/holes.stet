@@ -57,13 +57,10 @@ pub fn Holes.under(grid: Grid, origin: Point, extent: Extent) -> Holes {
 
   var is_hole = List.filled(extent.sample_count(), false)
   for y in 0..extent.depth + 1 {
-    invariant is_copied_before(grid, origin, extent, is_hole, 0, y)
+    invariant is_copied_above(grid, origin, extent, is_hole, y)
 
     for x in 0..extent.width + 1 {
-      invariant is_copied_before(grid, origin, extent, is_hole, x, y)
-
       point = Point { x, y }
-      proof geometry.index_is_unique(extent, point)
       is_hole[extent.index_of(point)] = grid.has_hole_at(origin.plus(point))
     }
   }

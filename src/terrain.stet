@@ -37,6 +37,7 @@ pub fn encode(grid: Grid, tolerance: Tolerance, tile_size: TileSize) -> List<u8>
 
   // The smallest triangles are never tested, so they rely on this.
   prove every height in grid.heights { rounding.is_near_enough(height, step, remaining) } by {
+    // The step was chosen for it, given that every height is a multiple of the grain.
     rounding.vertex_is_within_tolerance(height, remaining, grain)
   }
 

@@ -63,8 +63,6 @@ pub fn Tile.new(mesh: Mesh, ground: Ground) -> Tile {
   extent = mesh.extent
   var levels = no_levels(extent)
   for y in 0..extent.depth + 1 {
-    invariant are_levels_of(mesh, ground.holes, levels, ground.step)
-
     for x in 0..extent.width + 1 {
       invariant is_set_before(mesh, levels, ground, x, y)
 

@@ -1,16 +1,15 @@
 // The format of a tile's runs of holes, and what stays true while they're copied or read.
 part of holes
 
-spec fn is_copied_before(
+spec fn is_copied_above(
   grid: Grid,
   origin: Point,
   extent: Extent,
   is_hole: [Bool],
-  x: Int,
   y: Int,
 ) -> Bool {
   is_hole.size == extent.sample_count() and every point: Point {
-    if extent.has(point) and (point.y < y or point.y == y and point.x < x) {
+    if extent.has(point) and point.y < y {
       is_hole.get(extent.index_of(point)) == grid.lacks(origin.x + point.x, origin.y + point.y)
     }
   }
