@@ -40,6 +40,11 @@ spec fn total_size(tiles: [List<u8>]) -> Int {
   tiles.sum(tile => tile.size + checksum_size)
 }
 
+spec fn has_hole_count(version: u8, trailer: [u8], count: Size) -> Bool {
+  if count == 0 { return version != holes_version }
+  version == holes_version and trailer.size >= 8 and trailer.load_le64(0) == u64(count)
+}
+
 spec fn is_header_of(bytes: [u8], description: Description, tiles: [List<u8>]) -> Bool {
   if not has_prefix(bytes) { return false }
 
@@ -50,7 +55,7 @@ spec fn is_header_of(bytes: [u8], description: Description, tiles: [List<u8>]) -
     and prefix_size + numbers.size + placement_size <= sizes_end
     and bytes[prefix_size..sizes_end].starts_with(numbers)
     and bytes[prefix_size..sizes_end][numbers.size + placement_size..] == sizes_of(tiles)
-    and read_hole_count(bytes[4], bytes[sizes_end..end]) == description.hole_count
+    and has_hole_count(bytes[4], bytes[sizes_end..end], description.hole_count)
     and description.has_room_for_holes()
     and bytes.load_le32(end) == crc.crc32_of(0, bytes[..end])
 }
