@@ -1,7 +1,9 @@
 # Notes
 
 ## Open questions
-None.
+- Should `decode --nodata N` ever be allowed to turn real ground into holes? The ticket takes any N in
+  range, and keeps each real sample's number. But under `--nodata 0`, a shore at height 0 would then
+  read as missing, against rules 1 and 11. So that run is refused, and nothing overrides it.
 
 ## Rules that must always hold
 1. Every real height in my grid comes back within the tolerance.
@@ -32,6 +34,10 @@ None.
   level one with one hole, takes under 1,000 bytes at the default tile size.
 - Only real heights decide the step, and count toward `compare`'s worst error, which is 0 if there are
   none. Its triangles are those that remain, but its bits per sample count holes as samples.
+- Whether `--nodata` clashes with real ground goes by the numbers that would be written, and not by my
+  grid's own heights. With `--tile`, only that tile counts. The message names one such sample, by its
+  column and row in the whole grid.
+- `--nodata` refuses `+5`, `-0`, `5.0` and `5e3`. It takes `007`, and writes that as 7.
 - An OBJ model has each real vertex in every tile that shares it, even with no face. A tile that's all
   holes is just its `o` line.
 - Decoding a whole file has no size limit, and takes memory by the grid's size, which `info` shows
