@@ -3,6 +3,7 @@ import parallel
 import ./geometry { Point }
 import ./grid { Count, Grid, Invalid, OnHole, Placement }
 import ./height { Height }
+import ./nodata { Nodata }
 import ./surface { Surface }
 import ./terrain { Terrain }
 import ./tile { Tile }
@@ -12,9 +13,6 @@ const spaces = ascii_set(" \t\r\n\u{c}")
 
 const byte_order_mark = "\u{feff}"
 const default_marker = "-9999"
-
-// This is out of the range of heights, even once they're rounded.
-const written_marker = "-9999999"
 
 const known_keys: List<Text> = [
   "ncols", "nrows", "xllcorner", "yllcorner", "xllcenter", "yllcenter", "cellsize", "dx", "dy",
@@ -178,8 +176,9 @@ fn parse_piece(text: [u8], marker: Marker, on_hole: OnHole) -> Piece {
   piece
 }
 
-// Writes the decoded surface's height at every sample, a row of tiles at a time.
-pub fn write<E>(terrain: Terrain, add: fn([u8]) fails E) {
+// Writes the decoded surface's height at every sample, a row of tiles at a time. A marker that was
+// chosen is in the header even if there are no holes.
+pub fn write<E>(terrain: Terrain, chosen: Nodata?, add: fn([u8]) fails E) {
   Terrain { layout, placement, .. } = terrain
   add("ncols {layout.columns}\nnrows {layout.rows}\n")
   add("xllcorner {placement.west}\nyllcorner {placement.south}\n")
@@ -189,7 +188,8 @@ pub fn write<E>(terrain: Terrain, add: fn([u8]) fails E) {
     add("dx {placement.cell_width}\ndy {placement.cell_depth}\n")
   }
 
-  if terrain.has_holes { add("nodata_value {written_marker}\n") }
+  marker = "{chosen else nodata.usual}"
+  if terrain.has_holes or chosen is not none { add("nodata_value {marker}\n") }
 
   for row in 0..layout.tile_rows() {
     tiles = terrain.tiles[row * layout.tile_columns()..(row + 1) * layout.tile_columns()]
@@ -198,19 +198,19 @@ pub fn write<E>(terrain: Terrain, add: fn([u8]) fails E) {
     // A tile's first row and column are also the last of the tile before it.
     first_y = Int(row > 0)
     line_count = surfaces[0].extent.depth + 1 - first_y
-    for line in parallel.filled_by(line_count, n => line_of(tiles, surfaces, first_y + n)) {
+    for line in parallel.filled_by(line_count, n => line_of(tiles, surfaces, first_y + n, marker)) {
       add(line)
     }
   }
 }
 
-fn line_of(tiles: [Tile], surfaces: [Surface], y: Int) -> List<u8> {
+fn line_of(tiles: [Tile], surfaces: [Surface], y: Int, marker: Str) -> List<u8> {
   var line = List<u8>()
   for column, part in surfaces {
     holes = tiles[column].holes
     for x in Int(column > 0)..=part.extent.width {
       if holes.has(Point { x, y }) {
-        line.extend(written_marker)
+        line.extend(marker)
       } else {
         height.write(edit line, surface.unscaled(part.scaled_height_at(Point { x, y })))
       }

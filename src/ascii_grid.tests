@@ -198,13 +198,14 @@ test "cutting text into pieces keeps its words" {
   expect pieces.flat_map(piece => piece.words().list()) == text.bytes.words().list()
 }
 
-fn round_trip(grid: Grid, tolerance: u8, tile_size: geometry.TileSize) -> List<u8> {
+fn text_of(decoded: Terrain, chosen: Nodata? = none) -> List<u8> {
   var text = List<u8>()
-  write(
-    terrain.decode_bytes(terrain.encode(grid, tolerance, tile_size)),
-    piece => text.extend(piece),
-  )
+  write(decoded, chosen, piece => text.extend(piece))
   text
+}
+
+fn round_trip(grid: Grid, tolerance: u8, tile_size: geometry.TileSize) -> List<u8> {
+  text_of(terrain.decode_bytes(terrain.encode(grid, tolerance, tile_size)))
 }
 
 test "with no tolerance, a grid comes back as it was" {
@@ -232,6 +233,20 @@ test "what's written has the same holes, and each real height within the toleran
   }
 }
 
+test "a chosen marker changes only the holes and the header's last line" (
+  survey: Survey,
+  tolerance: u8,
+  marker: Nodata,
+) {
+  file = terrain.encode(survey.grid(), tolerance, survey.landscape.tile_size())
+  decoded = terrain.decode_bytes(file)
+  plain = text_of(decoded).utf8_lossy()
+  lines = plain.lines()
+  rows = lines.last_items(survey.landscape.rows).join("\n").replace("-9999999", "{marker}")
+  expect text_of(decoded, marker).utf8_lossy()
+    == lines[..5].join("\n") + "\nnodata_value {marker}\n{rows}\n"
+}
+
 test "a grid of many tiles each way comes back as it was" {
   heights = List.filled_by(90 * 83, at => Height(at * at % 1009))
   grid = Grid { columns: 90, rows: 83, heights }
@@ -241,11 +256,7 @@ test "a grid of many tiles each way comes back as it was" {
 test "a tile that's written alone is its part of the grid, at the border too" {
   grid = Grid { columns: 8, rows: 6, heights: List.filled_by(8 * 6, at => Height(at * at)) }
   (x, y) = (each(0, 1), each(0, 1))
-  var text = List<u8>()
-  write(
-    terrain.decode_one_from_bytes(terrain.encode(grid, 0, 4), Point { x, y }),
-    piece => text.extend(piece),
-  )
+  text = text_of(terrain.decode_one_from_bytes(terrain.encode(grid, 0, 4), Point { x, y }))
 
   (columns, rows) = ([5, 4][x], [5, 2][y])
   expect parse(text, :refuse) == Grid {
@@ -277,9 +288,7 @@ test "if a grid is accepted, each of its tiles is written as a grid that can be 
 
   file = terrain.encode(grid, 0, 4)
   for number in 0..9 {
-    var written = List<u8>()
     alone = terrain.decode_one_from_bytes(file, Point { x: number % 3, y: number / 3 })
-    write(alone, piece => written.extend(piece))
-    expect parse(written, :refuse) succeeds
+    expect parse(text_of(alone), :refuse) succeeds
   }
 }

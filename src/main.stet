@@ -167,7 +167,7 @@ fn decode(file: cli.File, options: Decode) {
   })
 
   write_output(file, options.out, add => match options.format {
-    :asc => ascii_grid.write(decoded, add)
+    :asc => ascii_grid.write(decoded, none, add)
     :obj => obj.write(decoded, add)
   })
 }
