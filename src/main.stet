@@ -8,6 +8,7 @@ import ./geometry { Point, TileSize }
 import ./grid { Grid, OnHole }
 import ./header
 import ./height { Height, Tolerance }
+import ./nodata { Nodata }
 import ./obj
 import ./srtm
 import ./terrain
@@ -34,7 +35,11 @@ data Decode {
   out: cli.File?,         // where to write, in place of standard output
   tile: TileOption?,      // decode only this tile, counting from 0,0 in the northwest
   format: Format = :asc,  // an ESRI ASCII grid of heights, or a Wavefront model of triangles
+  // the whole number that marks holes in an ASCII grid, in place of -9999999
+  marker: NodataOption?,
 }
+  where marker is none or format is :asc,
+    "--nodata can't be used with --format obj, which has no marker"
 
 type Format = asc | obj
 
@@ -56,7 +61,7 @@ Encode is cli.Cli {
 }
 
 Decode is cli.Cli {
-  out as "-o --out FILE", tile as "--tile COLUMN,ROW", format as "--format"
+  out as "-o --out FILE", tile as "--tile COLUMN,ROW", format as "--format", marker as "--nodata N"
 }
 
 type Thousandths = Decimal(3)
@@ -79,6 +84,24 @@ TileOption is FromText {
     TileOption {
       place: Point { x: try column.parse_digits(10), y: try (try row).parse_digits(10) },
     }
+  }
+}
+
+type NodataOption { number: Nodata }
+
+NodataOption is Shown {
+  fn text(self) -> Text { "{@number}" }
+}
+
+NodataOption is FromText {
+  misfit =
+    "has to be a whole number from -9999999 to 9999999, in plain digits with a minus only below 0"
+
+  fn read(text: Str) -> NodataOption? {
+    // `to_int` also takes +5 and -0.
+    number = try text.to_int()
+    if number >= 0 and not text[0].is_digit() { return none }
+    NodataOption { number: try Nodata.of(number) }
   }
 }
 
@@ -166,8 +189,15 @@ fn decode(file: cli.File, options: Decode) {
     none => terrain.decode_all(opened.size(), (start, end) => read_part(opened, start, end))
   })
 
+  // This comes before any output, since what's printed can't be taken back.
+  chosen = options.marker?.number
+  if chosen is some(marker) and nodata.find_hidden(decoded, marker) is some(sample) {
+    ground = "the real ground at column {sample.x} of row {sample.y}"
+    fail failure(:bad_request, file, "--nodata {marker} would make a hole of {ground}")
+  }
+
   write_output(file, options.out, add => match options.format {
-    :asc => ascii_grid.write(decoded, none, add)
+    :asc => ascii_grid.write(decoded, chosen, add)
     :obj => obj.write(decoded, add)
   })
 }

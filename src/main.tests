@@ -1,4 +1,5 @@
 // These tests run the real main on a simulated machine.
+import codec
 import server/scenarios {
   CommandResult, check_all_or_nothing, check_concurrent, read_file, read_file_bytes, run_command,
   start_command, write_file,
@@ -199,6 +200,150 @@ test "holes can't be both kept and filled" with scenarios {
     refused = run_command("{command} --keep-holes --fill 0")
     expect refused.exit_code == 2 and refused.stdout == "" and read_file("out") is none
     expect refused.stderr.contains("--keep-holes and --fill can't be used together")
+  })
+}
+
+// Adds g.rtin, which has two tiles with holes, and w.rtin, which has no holes.
+fn with_marker_files(scene: fn()) {
+  with_tool(() => {
+    write_file(
+      "g.asc",
+      "ncols 7\nnrows 2\nxllcorner 100\nyllcorner 200\ncellsize 10\nnodata_value nan\n"
+        + "10 nan 12.5 nan 14 15 16\n-3 11 nan 13 14 15 17\n",
+    )
+    expect run_command("encode g.asc -t 0 --tile-size 4 --keep-holes -o g.rtin") == CommandResult {}
+    write_file("w.asc", "ncols 3\nnrows 2\ndx 2\ndy 3\n5 6 7\n8 9.25 10\n")
+    expect run_command("encode w.asc -t 0 -o w.rtin") == CommandResult {}
+    scene()
+  })
+}
+
+test "--nodata chooses the marker, printed or saved" with scenarios {
+  (given, n) = each(
+    ("-9999", "-9999"),
+    ("0", "0"),
+    ("-9999999", "-9999999"),
+    ("9999999", "9999999"),
+    ("007", "7"),
+  )
+
+  with_marker_files(() => {
+    text = "ncols 7\nnrows 2\nxllcorner 100\nyllcorner 200\ncellsize 10\nnodata_value {n}\n"
+      + "10 {n} 12.5 {n} 14 15 16\n-3 11 {n} 13 14 15 17\n"
+    expect run_command("decode g.rtin --nodata {given}") == CommandResult { stdout: text }
+    expect run_command("decode g.rtin --nodata {given} --format asc -o out") == CommandResult {}
+    expect read_file("out") == text
+  })
+}
+
+test "--nodata works for one tile, and for a file with no holes" with scenarios {
+  with_marker_files(() => {
+    expect run_command("decode g.rtin --tile 0,0 --nodata 0") == CommandResult {
+      stdout: "ncols 5\nnrows 2\nxllcorner 100\nyllcorner 200\ncellsize 10\nnodata_value 0\n"
+        + "10 0 12.5 0 14\n-3 11 0 13 14\n",
+    }
+
+    expect run_command("decode w.rtin --nodata -32768") == CommandResult {
+      stdout: "ncols 3\nnrows 2\nxllcorner 0\nyllcorner 0\ndx 2\ndy 3\nnodata_value -32768\n"
+        + "5 6 7\n8 9.25 10\n",
+    }
+  })
+}
+
+test "--nodata works for a version 1 file" with scenarios {
+  hex = "5254494e0135000000090708a01f8827000000000000594000000000000069400000000000002440"
+    + "00000000000034401df529dfe6ffff3da7d40b03061272dc3f4ea2d389072d311311d1cc67012382e6fa"
+  with_tool(() => {
+    write_file("old.rtin", codec.from_hex(hex) else panic("that's hex"))
+    plain = run_command("decode old.rtin").stdout
+    expect run_command("decode old.rtin --nodata -9999")
+      == CommandResult { stdout: plain.replace("dy 20\n", "dy 20\nnodata_value -9999\n") }
+    expect plain.contains("dy 20\n")
+  })
+}
+
+// The command has to exit with 2 and print nothing, and with -o leave the file as it was.
+fn expect_wrong_option(command: Str, message: Str) {
+  write_file("kept", "as it was")
+  for out in ["", " -o kept", " -o fresh"] {
+    expect run_command(command + out) == refusal(2, message)
+  }
+
+  expect read_file("kept") == "as it was" and read_file("fresh") is none
+}
+
+test "--nodata takes only a plain whole number in its range" with scenarios {
+  word = each(
+    "1.5",
+    "nan",
+    "10000000",
+    "-10000000",
+    "99999999999999999999",
+    "+5",
+    "-0",
+    "5.0",
+    "5e3",
+    "1_000",
+    "0x10",
+  )
+  with_marker_files(
+    () => expect_wrong_option(
+      "decode g.rtin --nodata {word}",
+      "--nodata has to be a whole number from -9999999 to 9999999, "
+        + "in plain digits with a minus only below 0 (see --help)",
+    )
+  )
+}
+
+test "a model has no marker" with scenarios {
+  with_marker_files(
+    () => expect_wrong_option(
+      "decode g.rtin --format obj --nodata -9999",
+      "--nodata can't be used with --format obj, which has no marker (see --help)",
+    )
+  )
+}
+
+fn expect_hidden(file: Str, marker: Int, column: Int, row: Int, options: Str = "") {
+  expect_wrong_option(
+    "decode {file} --nodata {marker}{options}",
+    "{file}: --nodata {marker} would make a hole of the real ground at column {column} of row {row}",
+  )
+}
+
+test "a marker is refused if real ground has it, in the tiles that are written" with scenarios {
+  with_marker_files(() => {
+    expect_hidden("w.rtin", 8, column: 0, row: 1)
+    expect_hidden("g.rtin", 17, column: 6, row: 1)
+    expect_hidden("g.rtin", 17, column: 6, row: 1, options: " --tile 1,0")
+    expect run_command("decode g.rtin --tile 0,0 --nodata 17").stdout
+      .ends_with("nodata_value 17\n10 17 12.5 17 14\n-3 11 17 13 14\n")
+  })
+}
+
+test "a marker is refused if real ground is the same 32-bit float" with scenarios {
+  with_tool(() => {
+    write_file("g.asc", "ncols 2 nrows 2 1 -32768.001 -9999.001 4")
+    expect run_command("encode g.asc -t 0 -o g.rtin") == CommandResult {}
+    expect_hidden("g.rtin", -32_768, column: 1, row: 0)
+    expect run_command("decode g.rtin --nodata -9999").stdout
+      .ends_with("nodata_value -9999\n1 -32768.001\n-9999.001 4\n")
+  })
+}
+
+test "a marker clashes with the decoded slope, and not with the original heights" with scenarios {
+  with_tool(() => {
+    write_file("g.asc", "ncols 5 nrows 5" + " -10 -4 1 6 10".repeat(5))
+    expect run_command("encode g.asc -t 5 --tile-size 4 -o g.rtin") == CommandResult {}
+    expect_hidden("g.rtin", 0, column: 2, row: 0)
+    expect run_command("decode g.rtin --nodata 1").stdout
+      .ends_with("nodata_value 1\n" + "-10 -5 0 5 10\n".repeat(5))
+  })
+}
+
+test "decode's help shows --nodata" with scenarios {
+  with_tool(() => {
+    expect run_command("decode --help").stdout.contains("--nodata N")
   })
 }
 
