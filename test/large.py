@@ -57,3 +57,12 @@ run("encode N27E086.hgt -t 0 --tile-size 1024 --keep-holes -o holes.rtin")
 assert run("decode holes.rtin").splitlines()[6:] == [" ".join(words[start : start + SIDE]) for start in starts]
 voids = sum(riddled[start : start + SIDE].count(VOID) for start in starts)
 assert run("info holes.rtin").splitlines()[-1] == f"holes      {voids}"
+
+# A chosen marker changes only the holes, unless it's the height of any real sample.
+marked = ["-32768" if word == "-9999999" else word for word in words]
+rows = [" ".join(marked[start : start + SIDE]) for start in starts]
+assert run("decode holes.rtin --nodata -32768").splitlines()[5:] == ["nodata_value -32768", *rows]
+
+last_height = next(word for word in reversed(words[starts[-1] : starts[-1] + SIDE]) if word != "-9999999")
+refused = subprocess.run([os.environ["PROGRAM"], "decode", "holes.rtin", "--nodata", last_height], capture_output=True)
+assert (refused.returncode, refused.stdout) == (2, b"") and b"would make a hole" in refused.stderr, refused.stderr
