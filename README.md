@@ -34,15 +34,24 @@ If a grid has holes, such as a lake that lidar missed, `--keep-holes` leaves the
 
     tmp/terrain encode survey.asc -t 5 --keep-holes -o tmp/survey.rtin
 
+If another tool wants its own marker for holes, choose it with `--nodata`:
+
+    tmp/terrain decode tmp/survey.rtin --nodata -9999 -o tmp/survey.asc
+
 - A grid is an ESRI ASCII grid or an SRTM `.hgt` file, of at least 2 × 2 samples. Heights are within
   ±1,000,000. If some are missing, either keep them with `--keep-holes` or give them a height with
   `--fill`.
 - With holes kept, the surface covers just the half cells whose three corners are real. A real sample
   that's on none, such as a lone rock, is a vertex with no face. `info` counts the holes. A decoded
   ASCII grid has -9999999 for each, and that as its `nodata_value` if the tile file has any hole at all.
+- `decode --nodata N` writes N for each hole instead, and always ends the header with `nodata_value N`.
+  N is a whole number from -9999999 to 9999999. An OBJ model has no marker, so it can't take the option.
+- `--nodata` is refused, as a wrong option, if real ground would then read as missing: a shore at
+  height 0 under `--nodata 0`, or a height that's the same 32-bit float as N. Choose another marker.
 - An ASCII grid marks a missing sample with its `nodata_value`, or with -9999 if it has none. Under any
   other marker, -9999 is ground. So a grid with real ground at -9999, even one that `decode` wrote
-  from a file with no holes, needs another marker: add a line such as `nodata_value nan` to its header.
+  from a file with no holes, needs another marker: add a line such as `nodata_value nan` to its header,
+  or decode it with `--nodata -9999999`.
 - A sample is missing if it and the marker are the same 64-bit float, or round to the same finite
   32-bit float, as -999.900024 and -999.9 do.
 - If an `.hgt` file's name gives its position, as N47E011.hgt does, its side must be one more than a
@@ -100,7 +109,8 @@ finishes without an overflow is only tested, on extreme heights and at full size
 ## What's only tested
 - Reading a grid: its size, its header, its numbers, its holes, and noticing that decimals were dropped.
 - Writing an ASCII grid or an OBJ model from decoded tiles, and the numbers that `compare` and `info`
-  print. That includes the marker for holes, and leaving them out of a model.
+  print. That includes the marker for holes, refusing one that real ground has, and leaving holes out
+  of a model.
 - Holes cost bytes by their outline, and have no say in the step.
 - Passing on a grid's place on the map, the options, and all reading and writing of files. The proofs
   take a tile file as bytes in memory.
