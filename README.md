@@ -100,6 +100,8 @@ grid, with holes or without, and every tolerance and tile size.
   before the triangles with holes are left out.
 - SPEC.md's second and third rules hold for any file that decodes whole, whoever wrote it. That's
   checked on every such decode, and the check is proved to refuse just the tiles whose seams differ.
+- The search for real ground that clashes with a `--nodata` marker finds some just if a decoded tile
+  has some, at a vertex or between them. A grid is only written with that marker if it found none.
 - No bytes can crash or hang the decoding of a file's tiles, all or one. That leaves out running out
   of memory or stack, and writing the tiles out afterward.
 
@@ -109,8 +111,9 @@ finishes without an overflow is only tested, on extreme heights and at full size
 ## What's only tested
 - Reading a grid: its size, its header, its numbers, its holes, and noticing that decimals were dropped.
 - Writing an ASCII grid or an OBJ model from decoded tiles, and the numbers that `compare` and `info`
-  print. That includes the marker for holes, refusing one that real ground has, and leaving holes out
-  of a model.
+  print. That includes the marker for holes, and leaving them out of a model.
+- The heights that clash with a `--nodata` marker are just those that `encode` would read as holes,
+  and a refusal names the right sample.
 - Holes cost bytes by their outline, and have no say in the step.
 - Passing on a grid's place on the map, the options, and all reading and writing of files. The proofs
   take a tile file as bytes in memory.

@@ -183,6 +183,11 @@ fn encode(file: cli.File, options: Encode) {
 }
 
 fn decode(file: cli.File, options: Decode) {
+  // A grid is only written with a chosen marker if that hides none of its real ground.
+  claim before ascii_grid.write(written, given, _) {
+    if given is some(marker) { nodata.find_hidden(written, marker) returned none }
+  }
+
   decoded = with_tile_file(file, opened => match options.tile {
     some(tile) =>
       terrain.decode_one(opened.size(), tile.place, (start, end) => read_part(opened, start, end))

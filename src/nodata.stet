@@ -14,6 +14,11 @@ pub const usual: Nodata = -9_999_999
 // Returns a real sample that would read as a hole under that marker, by its place in the whole
 // grid.
 pub fn find_hidden(terrain: Terrain, marker: Nodata) -> Point? {
+  // It finds one just if there is one, in any tile.
+  claim (result is none) == every tile in terrain.tiles {
+    every point: Point { not is_hidden(tile, Surface(tile), marker, point) }
+  }
+
   found = parallel.map(terrain.tiles, tile => find_in_tile(tile, Surface(tile), marker))
   for number, sample in found {
     if sample is some(point) { return terrain.origin_of(number).plus(point) }
@@ -22,10 +27,29 @@ pub fn find_hidden(terrain: Terrain, marker: Nodata) -> Point? {
   none
 }
 
+spec fn is_hidden(tile: Tile, part: Surface, marker: Nodata, point: Point) -> Bool {
+  part.extent.has(point)
+    and not tile.holes.includes(point)
+    and hides(marker, surface.unscaled(part.at(point)))
+}
+
 // A sample between vertices counts too, since a slope can pass through the marker.
 fn find_in_tile(tile: Tile, part: Surface, marker: Nodata) -> Point? {
+  claim if result is some(point) { is_hidden(tile, part, marker, point) }
+  claim if result is none {
+    every point: Point { not is_hidden(tile, part, marker, point) }
+  }
+
   for y in 0..part.extent.depth + 1 {
+    invariant every point: Point {
+      if is_hidden(tile, part, marker, point) { point.y >= y }
+    }
+
     for x in 0..part.extent.width + 1 {
+      invariant every point: Point {
+        if is_hidden(tile, part, marker, point) { point.y > y or (point.y == y and point.x >= x) }
+      }
+
       point = Point { x, y }
       if not tile.holes.has(point)
           and hides(marker, surface.unscaled(part.scaled_height_at(point))) {
