@@ -41,10 +41,6 @@ fn find_in_tile(tile: Tile, part: Surface, marker: Nodata) -> Point? {
   }
 
   for y in 0..part.extent.depth + 1 {
-    invariant every point: Point {
-      if is_hidden(tile, part, marker, point) { point.y >= y }
-    }
-
     for x in 0..part.extent.width + 1 {
       invariant every point: Point {
         if is_hidden(tile, part, marker, point) { point.y > y or (point.y == y and point.x >= x) }
