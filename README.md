@@ -78,42 +78,42 @@ src/corrections.stet.
 The proofs start at a grid that has been read into memory, and end at decoded tiles. They cover every
 grid, with holes or without, and every tolerance and tile size.
 
-- SPEC.md's three rules, and those for holes, hold for the tiles that are decoded from a file that was
-  just encoded. src/rules.stet states them, and `terrain.round_trip` claims them.
-  - In each tile, a sample is a hole exactly if it's one in the grid. No triangle that's kept touches one.
-  - A triangle is only left out if it's all holes, or is a half cell with a hole at a corner.
-  - Every real sample is on a triangle that's kept, and its height is within the tolerance of each one
-    that it's on. Or else holes leave it on none, and it's a vertex within the tolerance. If decimals
-    were dropped, there's a thousandth to spare.
-  - Tiles that share a sample agree on whether it's a hole or a vertex, and on that vertex's height.
-  - No triangle's corner is partway along a side of another, or inside it, in any tile.
-- The encoder only refuses a tolerance of 0 for a grid whose decimals were dropped. The decoder never
-  refuses what the encoder wrote, and a tile that's decoded alone is the same as among the rest.
-- The height that's worked out for a sample of a decoded tile is exactly on its triangle, and a real
-  sample's is still within the tolerance once it's rounded to three decimals.
-- A file records the tolerance that you asked for, and has the coarsest meshes there can be for it
-  (less that thousandth) and for the step that its heights are rounded to. Any others that halve the
-  same tiles, stop at the border, stay joined, fit the ground and match at the seams have all of their
-  vertices. A triangle of holes alone always fits, and one with real samples too only if it's a half
-  cell. The choice of step, and that the border forces no needless split, are only tested.
-- Any tile that decodes has a joined mesh that covers its samples, whoever wrote the file. That's
-  before the triangles with holes are left out.
-- SPEC.md's second and third rules hold for any file that decodes whole, whoever wrote it. That's
-  checked on every such decode, and the check is proved to refuse just the tiles whose seams differ.
-- The search for real ground that clashes with a `--nodata` marker finds some just if a decoded tile
-  has some, at a vertex or between them. A grid is only written with that marker if it found none.
-- No bytes can crash or hang the decoding of a file's tiles, all or one. That leaves out running out
-  of memory or stack, and writing the tiles out afterward.
+For any grid that you encode, and then decode (`terrain.round_trip` and src/rules.stet):
+- Every real height comes back within the tolerance. That holds on each triangle that it's on, or at its
+  own vertex if holes leave it on none. It still holds once the surface is rounded to three decimals.
+- If your heights had more than three decimals, a thousandth of the tolerance is left for those dropped.
+- Neighboring tiles have the same holes, vertices and heights along their common edge.
+- No triangle's corner is partway along a side of another, or inside it, in any tile.
+- A sample comes back as a hole exactly if it was one, and no triangle of the surface touches a hole.
+  A triangle is only left out if it's all holes, or is a half cell with a hole at a corner.
+- The heights that are worked out between vertices are exactly on the triangles, before that rounding.
+- Encoding refuses just one thing: a tolerance of 0 for a grid whose decimals were dropped.
+- The file records the tolerance that you asked for, and always decodes. A tile has the same holes,
+  triangles and heights alone as among the rest.
+- No split could be done without, given the tiles, the splits at the grid's border, and each vertex's
+  rounded height. Other heights for the vertices might need fewer triangles. How coarsely heights are
+  rounded (the step), and that the border forces no needless split, are only tested.
 
-Apart from that last one, a proof says nothing of a run that crashes or never ends. So that encoding
-finishes without an overflow is only tested, on extreme heights and at full size.
+For any tile file, whoever wrote it:
+- A tile that decodes has joined triangles that cover its samples, before those with holes are left out.
+- If the whole file decodes, its tiles match at their seams, and no corner is partway along a side.
+  The seams are checked on every whole decode, and that check is proved to refuse just those that differ.
+  `decode --tile` doesn't check them.
+- No bytes can crash or hang the decoding of its tiles, all or one. But a small file can still use up
+  memory or stack, and this doesn't cover the `--nodata` search or writing the tiles out.
+- Before a grid is written with a `--nodata` marker, every real sample that it will have is searched for
+  a clash. It's only written if there's none. Which heights count as a clash is only tested. Without
+  `--nodata` there's no search, so real ground can be written as -9999 (see above).
+
+Unless it says so, a proof says nothing of a run that crashes or never ends. So that encoding finishes
+without an overflow is only tested, on extreme heights and at full size.
 
 ## What's only tested
 - Reading a grid: its size, its header, its numbers, its holes, and noticing that decimals were dropped.
 - Writing an ASCII grid or an OBJ model from decoded tiles, and the numbers that `compare` and `info`
   print. That includes the marker for holes, and leaving them out of a model.
-- The heights that clash with a `--nodata` marker are just those that `encode` would read as holes,
-  and a refusal names the right sample.
+- The heights that clash with a `--nodata` marker are just those that `encode` would read as holes.
+  A marker with no clash is the one that's written, and a refusal names the right sample.
 - Holes cost bytes by their outline, and have no say in the step.
 - Passing on a grid's place on the map, the options, and all reading and writing of files. The proofs
   take a tile file as bytes in memory.
@@ -123,7 +123,7 @@ finishes without an overflow is only tested, on extreme heights and at full size
 - Versions 1 to 3 of the format stay as they are, so a grid without holes gives the bytes that it did,
   and old files decode as they always have. The proofs only show that the writer and reader agree.
 
-The three rules are also tested from end to end, by scripts that share no code with the program.
+SPEC.md's three rules are also tested from end to end, by scripts that share no code with the program.
 test/rules.py checks all of them on tiles that are decoded one by one, with holes and without, and
 test/seams.py checks that the model of a 3601 × 3601 grid is joined at tile sizes from 256 up.
 
