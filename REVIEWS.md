@@ -40,3 +40,43 @@ warning. README.md or NOTES.md allows all but the second, which neither mentions
 7. **`info` passes a file that's cut short,** as long as its header is whole. So it's no check of a download.
 8. **A tiny file can take a lot of memory.** 3.5 KB of level tiles took 1.2 GB to decode whole.
 9. **`encode` can refuse what `decode` wrote.** A height of 1000000 at `-t 16` comes back as 1000008.
+
+## 2027-01-07, of fa26db0
+No bug found. The code is the same as in the review above, so I looked where that one didn't.
+
+### What I tried
+- Rule 4 of NOTES.md: about 9,000 grids against a model of my own of the coarsest mesh, at every tile size,
+  with ragged borders and holes. The step, every vertex and every face matched, and each face points up.
+- About 110,000 forged tile files with right checksums, of all three versions. Those that decoded went
+  through both writers and the `--nodata` search, which the no-crash proof leaves out. None crashed or hung.
+- 150 ASCII grids that are read in several pieces, half with holes at the cuts between pieces. The heights,
+  holes and each refusal's column and row were right. One, three and four cores gave the same bytes.
+- 1,500 grids through all four commands, against the builds from before `--keep-holes` and before
+  `--nodata`. Every output was the same, byte for byte.
+- Long, odd and non-UTF-8 file names, roundabout paths from `-o` to the input, a full or closed standard
+  output, pipes that stall for up to a minute, and inputs that are overwritten in place as they're read.
+- About 70 odd markers, headers and `.hgt` names.
+- 3601 × 3601 grids made to force splits from tile to tile, at four tile sizes. No run took over 2.8 s.
+- Files past 4 GB. A 4.4 GB ASCII grid encoded in 12 s and came back exactly. Its 17 GB model took 23 s.
+
+### For the owner to decide
+I saw each of these, and each gives exit 0 and no warning. The nine above still stand.
+
+1. **An `.hgt` file that has its full size but isn't fully written is taken as ground.** Some downloaders
+   set the size first. A 1201 × 1201 N47E011.hgt with zeros after its first 1,000,000 bytes came back with
+   its south at sea level. One that was being overwritten in place came back part old and part new, in 19
+   of 8,477 runs. The format has no checksum, so this may only call for a word in README.md.
+2. **Three real corners don't always get a face.** With `--keep-holes`, the 2 × 2 grid `1 -9999 3 4` has one
+   face, but its mirror image `-9999 2 3 4` has none, since the cell's fixed diagonal ends at the hole. The
+   given cases demand this. But "the half cells whose three corners are real", in README.md and rule 3 of
+   NOTES.md, reads as if both had a face. Should they say that each cell is only ever halved one way?
+3. **A tiny marker turns sea level into holes.** Under `nodata_value 2.2250738585072014e-308`, the smallest
+   normal 64-bit float, `5 0 7 8` with `--fill 100` comes back as `5 100 7 8`. README.md's rule allows it,
+   since that marker rounds to a 32-bit 0. Should a marker that isn't 0 ever match 0?
+4. **A hole that's printed with fewer decimals than its marker becomes ground.** Under `nodata_value -999.9`,
+   the sample `-1000` is a pit, even with `--keep-holes`. README.md's rule allows it.
+5. **Half a place on the map is made up, and a whole one can be dropped.** `dx 30` with no `dy` or `cellsize`
+   comes back as `dx 30` and `dy 1`. N47E011.hgt, read through a link named current.hgt or renamed to
+   srtm_N47E011.hgt, comes back at 0,0 with cells of size 1.
+6. **`encode -t 0 -t 5` keeps only the last tolerance,** though `compare` takes both. So `1 2 3 4` comes back
+   as `0 0 5 5`. Likewise `decode` writes only the last `--tile`. Should a repeat be a wrong option?
