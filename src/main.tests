@@ -341,6 +341,22 @@ test "a marker clashes with the decoded slope, and not with the original heights
   })
 }
 
+test "a trench that's rounded to -9999 gets a marker, in any version's file" with scenarios {
+  hex = "5254494e013600000002028002d00fb81700000000000000000000000000000000000000000000f0"
+    + "3f000000000000f03f0c0e743cf1000024d0121ac800d55b2993"
+  with_tool(() => {
+    write_file("old.rtin", codec.from_hex(hex) else panic("that's hex"))
+    write_file("g.asc", "ncols 2 nrows 2 -9998 -9990 -9981 -9972")
+    expect run_command("encode g.asc -t 2 -o g.rtin") == CommandResult {}
+    for file in ["g.rtin", "old.rtin"] {
+      expect run_command("decode {file}").stdout
+        == "ncols 2\nnrows 2\nxllcorner 0\nyllcorner 0\ncellsize 1\nnodata_value -9999999\n"
+          + "-9999 -9990\n-9981 -9972\n"
+      expect_hidden(file, -9999, column: 0, row: 0)
+    }
+  })
+}
+
 test "decode's help shows --nodata" with scenarios {
   with_tool(() => {
     expect run_command("decode --help").stdout.contains("--nodata N")
