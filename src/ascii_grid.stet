@@ -12,7 +12,6 @@ import ./tile { Tile }
 const spaces = ascii_set(" \t\r\n\u{c}")
 
 const byte_order_mark = "\u{feff}"
-const default_marker = "-9999"
 
 const known_keys: List<Text> = [
   "ncols", "nrows", "xllcorner", "yllcorner", "xllcenter", "yllcenter", "cellsize", "dx", "dy",
@@ -24,7 +23,7 @@ pub fn parse(text: [u8], on_hole: OnHole) -> Grid fails Invalid {
   (columns, rows) = (header.count("ncols"), header.count("nrows"))
   placement = header.placement()
   if not placement.is_finite(columns, rows) { fail :off_map }
-  marker = Marker(header.values.get("nodata_value") else default_marker)
+  marker = Marker(header.values.get("nodata_value") else "{nodata.implied}")
 
   pieces = parallel.map(cut_at_spaces(body, 1 << 18), piece => parse_piece(piece, marker, on_hole))
   var heights = List<Height>(), is_hole = List<Bool>()
@@ -176,8 +175,7 @@ fn parse_piece(text: [u8], marker: Marker, on_hole: OnHole) -> Piece {
   piece
 }
 
-// Writes the decoded surface's height at every sample, a row of tiles at a time. A marker that was
-// chosen is in the header even if there are no holes.
+// Writes the decoded surface's height at every sample, a row of tiles at a time.
 pub fn write<E>(terrain: Terrain, chosen: Nodata?, add: fn([u8]) fails E) {
   Terrain { layout, placement, .. } = terrain
   add("ncols {layout.columns}\nnrows {layout.rows}\n")
@@ -188,8 +186,9 @@ pub fn write<E>(terrain: Terrain, chosen: Nodata?, add: fn([u8]) fails E) {
     add("dx {placement.cell_width}\ndy {placement.cell_depth}\n")
   }
 
-  marker = "{chosen else nodata.usual}"
-  if terrain.has_holes or chosen is not none { add("nodata_value {marker}\n") }
+  stated = nodata.for_header(terrain, chosen)
+  marker = "{stated else nodata.implied}"
+  if stated is not none { add("nodata_value {marker}\n") }
 
   for row in 0..layout.tile_rows() {
     tiles = terrain.tiles[row * layout.tile_columns()..(row + 1) * layout.tile_columns()]

@@ -11,13 +11,29 @@ pub type Nodata = Int where -9_999_999 <= it <= 9_999_999
 // This is out of the range of heights, even once they're rounded.
 pub const usual: Nodata = -9_999_999
 
+// A reader takes this for the marker if a header has none.
+pub const implied: Nodata = -9999
+
+// Returns the `nodata_value` for a grid's header, if it's to have one.
+pub fn for_header(terrain: Terrain, chosen: Nodata?) -> Nodata? {
+  // Unless the user chose it, the marker that a reader goes by hides no real ground.
+  claim if chosen is none { spares_ground(terrain, result else implied) } else { result == chosen }
+
+  if chosen is not none { return chosen }
+  if terrain.has_holes { usual } else { none }
+}
+
+spec fn spares_ground(terrain: Terrain, marker: Nodata) -> Bool {
+  every tile in terrain.tiles {
+    every point: Point { not is_hidden(tile, Surface(tile), marker, point) }
+  }
+}
+
 // Returns a real sample that would read as a hole under that marker, by its place in the whole
 // grid.
 pub fn find_hidden(terrain: Terrain, marker: Nodata) -> Point? {
   // It finds one just if there is one, in any tile.
-  claim (result is none) == every tile in terrain.tiles {
-    every point: Point { not is_hidden(tile, Surface(tile), marker, point) }
-  }
+  claim (result is none) == spares_ground(terrain, marker)
 
   found = parallel.map(terrain.tiles, tile => find_in_tile(tile, Surface(tile), marker))
   for number, sample in found {

@@ -30,10 +30,14 @@ test "a marker hides just the heights that are read as holes" (drawn: Height) {
   }
 }
 
-fn read_back(decoded: Terrain, marker: Nodata?) -> Grid {
+fn text_of(decoded: Terrain, marker: Nodata?) -> List<u8> {
   var text = List<u8>()
   ascii_grid.write(decoded, marker, piece => text.extend(piece))
-  ascii_grid.parse(text, :keep)
+  text
+}
+
+fn read_back(decoded: Terrain, marker: Nodata?) -> Grid {
+  ascii_grid.parse(text_of(decoded, marker), :keep)
 }
 
 // Writes the grid with and without the marker, and returns the samples that became holes.
@@ -68,6 +72,39 @@ test "a sample is found just if the marker would lose one, in a whole grid or a 
       }
     }
   }
+}
+
+test "with no marker chosen, just the holes read as missing, at any depth" (
+  survey: Survey,
+  tolerance: u8,
+  pick: u16,
+) {
+  // The ground is moved so that one sample is at -9999 or beside it, and the rest above and below.
+  small = if each(false, true) { survey.grid() } else { survey.landscape.grid() }
+  shift = -9_999_000 + each(-1, 0, 1) - small.heights[Int(pick) % small.heights.size]
+  heights = List.filled_by(small.heights.size, at => {
+    if small.is_hole.get(at) == true { Height(0) } else { Height(small.heights[at] + shift) }
+  })
+
+  grid = Grid { ..small, heights }
+  layout = survey.landscape.layout()
+  file = terrain.encode(grid, tolerance % 8, layout.tile_size)
+  expect_holes_of(grid, terrain.decode_bytes(file))
+  for number in 0..layout.tile_count() {
+    expect_holes_of(grid, terrain.decode_one_from_bytes(file, layout.place_of(number)))
+  }
+}
+
+fn expect_holes_of(grid: Grid, decoded: Terrain) {
+  back = read_back(decoded, none)
+  for at in 0..back.heights.size {
+    point = Point { x: at % back.columns, y: at / back.columns }
+    expect back.has_hole_at(point) == grid.has_hole_at(decoded.origin_of(0).plus(point))
+  }
+
+  // The header only has a marker if it needs one.
+  expect text_of(decoded, none).contains("nodata_value")
+    == (grid.hole_count() > 0 or back.heights.has(-9_999_000))
 }
 
 test "a lone sample is found wherever it is" {
