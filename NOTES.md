@@ -1,9 +1,7 @@
 # Notes
 
 ## Open questions
-- Should `decode --nodata N` ever be allowed to turn real ground into holes? The ticket takes any N in
-  range, and keeps each real sample's number. But under `--nodata 0`, a shore at height 0 would then
-  read as missing, against rules 1 and 11. So that run is refused, and nothing overrides it.
+None.
 
 ## Rules that must always hold
 1. Every real height in my grid comes back within the tolerance.
@@ -17,13 +15,17 @@
 6. A damaged file is refused, and never read as different ground.
 7. A file that I encode now never gives me a tile of a different file as its own, whether I decode all
    of it or one tile. Like rule 6, that's as sure as a checksum can be.
-8. My old files decode just as they always have. So those of version 1 lack rule 7, and a mix of two
-   is only sure to be refused if it's decoded whole and a seam differs.
+8. My old files decode just as they always have, but for a `nodata_value` line where rule 12 needs one.
+   So those of version 1 lack rule 7, and a mix of two is only sure to be refused if it's decoded whole
+   and a seam differs.
 9. The same grid and options always give the same bytes. A grid without holes, or with `--fill`, gives
    the bytes that it did before there was `--keep-holes`.
 10. A sample that's marked as missing never becomes ground, unless I give it a height with `--fill`.
 11. In a file that keeps holes, a sample comes back as a hole exactly if it was one, at any tolerance,
     whole or tile by tile. No triangle ever touches a hole.
+12. In an ASCII grid that `decode` writes, with any options, a sample reads as missing exactly if it's
+    a hole. So `--nodata` never turns real ground into holes, even where only rounding put it at the
+    marker, and nothing overrides that refusal.
 
 ## Other rules
 - The mesh stops at the grid's border, and invents no ground. So triangles that would cross the border

@@ -44,14 +44,15 @@ If another tool wants its own marker for holes, choose it with `--nodata`:
 - With holes kept, the surface covers just the half cells whose three corners are real. A real sample
   that's on none, such as a lone rock, is a vertex with no face. `info` counts the holes. A decoded
   ASCII grid has -9999999 for each, and that as its `nodata_value` if the tile file has any hole at all.
+- A decoded grid also gets `nodata_value -9999999` if any of its real samples is written as -9999, which
+  would otherwise read as missing. With `--tile`, only that tile's samples count.
 - `decode --nodata N` writes N for each hole instead, and always ends the header with `nodata_value N`.
   N is a whole number from -9999999 to 9999999. An OBJ model has no marker, so it can't take the option.
 - `--nodata` is refused, as a wrong option, if real ground would then read as missing: a shore at
   height 0 under `--nodata 0`, or a height that's the same 32-bit float as N. Choose another marker.
 - An ASCII grid marks a missing sample with its `nodata_value`, or with -9999 if it has none. Under any
-  other marker, -9999 is ground. So a grid with real ground at -9999, even one that `decode` wrote
-  from a file with no holes, needs another marker: add a line such as `nodata_value nan` to its header,
-  or decode it with `--nodata -9999999`.
+  other marker, -9999 is ground. So a grid of your own with real ground at -9999 needs another marker:
+  add a line such as `nodata_value nan` to its header.
 - A sample is missing if it and the marker are the same 64-bit float, or round to the same finite
   32-bit float, as -999.900024 and -999.9 do.
 - If an `.hgt` file's name gives its position, as N47E011.hgt does, its side must be one more than a
@@ -102,8 +103,10 @@ For any tile file, whoever wrote it:
 - No bytes can crash or hang the decoding of its tiles, all or one. But a small file can still use up
   memory or stack, and this doesn't cover the `--nodata` search or writing the tiles out.
 - Before a grid is written with a `--nodata` marker, every real sample that it will have is searched for
-  a clash. It's only written if there's none. Which heights count as a clash is only tested. Without
-  `--nodata` there's no search, so real ground can be written as -9999 (see above).
+  a clash. It's only written if there's none.
+- Without `--nodata`, the marker that's picked for the header clashes with no real sample, and it's only
+  left out if -9999 clashes with none. Which heights count as a clash is only tested, and so is writing
+  the marker.
 
 Unless it says so, a proof says nothing of a run that crashes or never ends. So that encoding finishes
 without an overflow is only tested, on extreme heights and at full size.
@@ -121,7 +124,7 @@ without an overflow is only tested, on extreme heights and at full size.
 - Decoding one tile reads only the header and that tile.
 - A tile from a different file counts as damaged.
 - Versions 1 to 3 of the format stay as they are, so a grid without holes gives the bytes that it did,
-  and old files decode as they always have. The proofs only show that the writer and reader agree.
+  and old files decode to the same heights. The proofs only show that the writer and reader agree.
 
 SPEC.md's three rules are also tested from end to end, by scripts that share no code with the program.
 test/rules.py checks all of them on tiles that are decoded one by one, with holes and without, and

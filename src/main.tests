@@ -366,7 +366,10 @@ test "decode's help shows --nodata" with scenarios {
 test "a hole is known by the default marker, or as a 32-bit float" with scenarios {
   (text, filled) = each(
     ("10 11\n12 -9999\n", "10 11\n12 7\n"),
-    ("nodata_value -999.9\n10 -9999\n-999.901 -999.900024\n", "10 -9999\n-999.901 7\n"),
+    (
+      "nodata_value -999.9\n10 -9999\n-999.901 -999.900024\n",
+      "nodata_value -9999999\n10 -9999\n-999.901 7\n",
+    ),
     ("nodata_value -3.4028235e+38\n10 11\n12 -3.4028234663852886e+38\n", "10 11\n12 7\n"),
   )
 
@@ -391,7 +394,8 @@ test "one byte order mark is skipped, at the very start of an ASCII grid" with s
     write_file("g.asc", mark + text)
     expect run_command("encode g.asc -t 0 -o out --fill 7") == CommandResult {}
     expect run_command("decode out").stdout
-      == "ncols 2\nnrows 2\nxllcorner 0\nyllcorner 0\ncellsize 1\n10 -9999\n-999.901 7\n"
+      == "ncols 2\nnrows 2\nxllcorner 0\nyllcorner 0\ncellsize 1\nnodata_value -9999999\n"
+        + "10 -9999\n-999.901 7\n"
     expect run_command("compare g.asc --fill 7").exit_code == 0
 
     for start in ["{mark}{mark}", " {mark}"] {

@@ -16,24 +16,33 @@ pub const implied: Nodata = -9999
 
 // Returns the `nodata_value` for a grid's header, if it's to have one.
 pub fn for_header(terrain: Terrain, chosen: Nodata?) -> Nodata? {
+  claim if chosen is not none { result == chosen }
+
   // Unless the user chose it, the marker that a reader goes by hides no real ground.
-  claim if chosen is none { spares_ground(terrain, result else implied) } else { result == chosen }
+  claim if chosen is none {
+    every tile in terrain.tiles {
+      every point: Point {
+        if is_hidden(tile, Surface(tile), result else implied, point) returns is_lost {
+          not is_lost
+        }
+      }
+    }
+  }
 
   if chosen is not none { return chosen }
-  if terrain.has_holes { usual } else { none }
-}
 
-spec fn spares_ground(terrain: Terrain, marker: Nodata) -> Bool {
-  every tile in terrain.tiles {
-    every point: Point { not is_hidden(tile, Surface(tile), marker, point) }
-  }
+  // No ground is as deep as the usual marker.
+  prove every tile in terrain.tiles { tile.is_above(-2 * height.limit) } by { tile.is_in_range() }
+  if terrain.has_holes or find_hidden(terrain, implied) is not none { usual } else { none }
 }
 
 // Returns a real sample that would read as a hole under that marker, by its place in the whole
 // grid.
 pub fn find_hidden(terrain: Terrain, marker: Nodata) -> Point? {
   // It finds one just if there is one, in any tile.
-  claim (result is none) == spares_ground(terrain, marker)
+  claim (result is none) == every tile in terrain.tiles {
+    every point: Point { not is_hidden(tile, Surface(tile), marker, point) }
+  }
 
   found = parallel.map(terrain.tiles, tile => find_in_tile(tile, Surface(tile), marker))
   for number, sample in found {
@@ -75,5 +84,16 @@ fn find_in_tile(tile: Tile, part: Surface, marker: Nodata) -> Point? {
 
 // Readers, ours among them, take a height for a hole if it's the same 32-bit float as the marker.
 fn hides(marker: Nodata, thousandths: Int) -> Bool {
-  F32(F64(thousandths) / F64(height.per_unit)) == F32(F64(marker))
+  claim if thousandths >= (marker + 2) * height.per_unit { not result }
+
+  units = F64(thousandths) / F64(height.per_unit)
+  prove if thousandths >= (marker + 2) * height.per_unit { units >= F64(marker) + 1.9 } by {
+    cases thousandths <= 20_000_000_000
+  }
+
+  prove if units >= F64(marker) + 1.9 { F64(F32(units)) > F64(F32(F64(marker))) } by {
+    cases units <= 10_000_002.0
+  }
+
+  F32(units) == F32(F64(marker))
 }

@@ -34,12 +34,19 @@ pub fn Surface.new(tile: Tile) -> Surface {
     if tile.mesh.has_triangle(triangle) { result.lies_on(tile, triangle) }
   }
 
+  claim every floor: Int {
+    if floor <= 0 and tile.is_above(floor) {
+      every point: Point { result.at(point) >= floor * scale }
+    }
+  }
+
   extent = tile.mesh.extent
   var scaled = List.filled(extent.sample_count(), 0)
   corners = extent.tile_corners()
   for at, corner in corners {
     invariant scaled.size == extent.sample_count()
     invariant every point in corners[..at] { is_at_vertex(tile, scaled, point) }
+    invariant has_no_dip(tile, scaled)
 
     set(extent, edit scaled, corner, tile.height_at(corner) * scale)
   }
@@ -53,9 +60,11 @@ pub fn Surface.new(tile: Tile) -> Surface {
   var sweep = Sweep(extent)
   loop {
     invariant sweep.extent == extent and is_filled_so_far(tile, scaled, sweep)
+    invariant has_no_dip(tile, scaled)
 
     while sweep.next_in_row() is some(diamond) {
       invariant sweep.extent == extent and is_filled_so_far(tile, scaled, sweep)
+      invariant has_no_dip(tile, scaled)
 
       center = diamond.center
       prove every other: Diamond {

@@ -34,6 +34,12 @@ pub spec fn Tile.level_at(self, point: Point) -> Int { level_in(@mesh.extent, @l
 
 pub spec fn Tile.exact_height(self, vertex: Point) -> Int { @level_at(vertex) * @step }
 
+pub spec fn Tile.is_above(self, floor: Int) -> Bool {
+  every point: Point { @exact_height(point) >= floor }
+}
+
+pub proof fn Tile.is_in_range(self) { claim @is_above(-2 * height.limit) }
+
 // The height of one of the tile's triangles at a point, times the triangle's `whole_weight`.
 pub spec fn Tile.weighted_height(self, triangle: Triangle, point: Point) -> Int {
   require triangle.is_placed()

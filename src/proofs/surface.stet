@@ -43,6 +43,15 @@ spec fn is_filled(tile: Tile, scaled: [Int]) -> Bool {
     }
 }
 
+// Whether nothing is lower than both the tile's lowest vertex and the 0 that samples start as.
+spec fn has_no_dip(tile: Tile, scaled: [Int]) -> Bool {
+  every floor: Int {
+    if floor <= 0 and tile.is_above(floor) {
+      every at in 0..scaled.size { scaled[at] >= floor * scale }
+    }
+  }
+}
+
 // Its heights are whole numbers at every sample, so halving a sum of two of them never rounds.
 spec data Plane { through: Point, height: Int, east_slope: Int, south_slope: Int }
 
