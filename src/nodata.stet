@@ -33,7 +33,12 @@ pub fn for_header(terrain: Terrain, chosen: Nodata?) -> Nodata? {
 
   // No ground is as deep as the usual marker.
   prove every tile in terrain.tiles { tile.is_above(-2 * height.limit) } by { tile.is_in_range() }
-  if terrain.has_holes or find_hidden(terrain, implied) is not none { usual } else { none }
+  if terrain.has_holes { return usual }
+
+  // Nearly all ground is far above the implied marker, and its vertices are enough to show that.
+  floor = (implied + 2) * height.per_unit
+  if parallel.find_where(terrain.tiles, tile => not tile.stays_above(floor)) is none { return none }
+  if find_hidden(terrain, implied) is none { none } else { usual }
 }
 
 // Returns a real sample that would read as a hole under that marker, by its place in the whole

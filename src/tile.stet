@@ -121,6 +121,14 @@ pub fn Tile.height_at(self, vertex: Point) -> Rounded {
   Rounded(level_of(@mesh.extent, @levels, vertex) * @step)
 }
 
+// Whether no vertex is below a height that's under sea level.
+pub fn Tile.stays_above(self, floor: Int) -> Bool {
+  require floor <= 0
+  claim if result { @is_above(floor) }
+
+  @levels.all(level => Int(level) * @step >= floor)
+}
+
 // Returns none if the sample is no vertex.
 pub fn Tile.vertex_height(self, point: Point) -> Rounded? {
   proved require @mesh.extent.has(point)
