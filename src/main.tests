@@ -387,6 +387,26 @@ test "a hole is known by the default marker, or as a 32-bit float" with scenario
   })
 }
 
+test "sea level is ground under a tiny marker" with scenarios {
+  with_tool(() => {
+    write_file("g.asc", "ncols 2 nrows 2 nodata_value 2.2250738585072014e-308 5 0 7 8")
+    expect run_command("encode g.asc -t 0 --fill 100 -o g.rtin") == CommandResult {}
+    expect run_command("decode g.rtin").stdout.ends_with("cellsize 1\n5 0\n7 8\n")
+
+    write_file(
+      "g.asc",
+      "ncols 7\nnrows 2\nnodata_value 2.2250738585072014e-308\n"
+        + "-9990 -9999 -500 -20 0 5 2.22507e-308\n-9981 -9972 -400 0.0 3 7 2.2250738585072014e-308\n",
+    )
+    expect run_command("encode g.asc -t 0 --tile-size 4 --fill 100 -o g.rtin") == CommandResult {}
+    expect run_command("decode g.rtin").stdout
+      == "ncols 7\nnrows 2\nxllcorner 0\nyllcorner 0\ncellsize 1\nnodata_value -9999999\n"
+        + "-9990 -9999 -500 -20 0 5 100\n-9981 -9972 -400 0 3 7 100\n"
+    expect run_command("decode g.rtin --tile 1,0").stdout
+      == "ncols 3\nnrows 2\nxllcorner 4\nyllcorner 0\ncellsize 1\n0 5 100\n3 7 100\n"
+  })
+}
+
 test "one byte order mark is skipped, at the very start of an ASCII grid" with scenarios {
   with_tool(() => {
     mark = "\u{feff}"
