@@ -122,6 +122,21 @@ test "a sample is a hole just when it rounds to the marker's 32-bit float" (
   }
 }
 
+test "at any size of marker, 0 is only a hole if the marker is 0 too" (digits: i16) {
+  for exponent in -340..=40 {
+    marker = "{digits}e{exponent}"
+    for zero in ["0", "-0", "0.000", "+0e5", "1e-999"] {
+      expect is_hole(marker, zero) == (marker.to_float() == 0.0)
+    }
+
+    // A sample that's only tiny still goes by its 32-bit float.
+    expect is_hole(marker, marker)
+    for tiny in ["5e-324", "-2.22507e-308", "1e-46"] {
+      expect is_hole(marker, tiny) == (marker.to_f32() == 0.0)
+    }
+  }
+}
+
 test is_hole {
   // These are too large for 32 bits, so only their 64 bits count.
   "1e39", "1.0e+39"                 => true
