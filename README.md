@@ -54,7 +54,8 @@ If another tool wants its own marker for holes, choose it with `--nodata`:
   other marker, -9999 is ground. So a grid of your own with real ground at -9999 needs another marker:
   add a line such as `nodata_value nan` to its header.
 - A sample is missing if it and the marker are the same 64-bit float, or round to the same finite
-  32-bit float, as -999.900024 and -999.9 do.
+  32-bit float, as -999.900024 and -999.9 do. But a sample that's 0 is only missing if the marker is 0
+  too, each as a 64-bit float.
 - If an `.hgt` file's name gives its position, as N47E011.hgt does, its side must be one more than a
   multiple of 60, as 1201, 1801, 3601 and 7201 are. Otherwise it's refused, since it may be cut short.
   A download that stops at exactly such a size can't be told from a whole file. Under any other name,

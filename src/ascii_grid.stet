@@ -115,6 +115,9 @@ fn Marker.matches(self, word: [u8], reading: height.Reading?) -> Bool {
   if reading is some(sample) and not is_near(sample.height, number) { return false }
 
   found = float_of(word) else return false
+
+  // A tiny marker rounds to a 32-bit 0, but doesn't mean sea level.
+  if found == 0.0 { return number == 0.0 }
   found == number
     or (found.is_nan() and number.is_nan())
     or (@single is some(single) and word.to_f32() == single)

@@ -105,7 +105,7 @@ fn around(single: F32, fraction: F64) -> List<F64> {
   })
 }
 
-test "a sample is a hole just when it rounds to the marker's 32-bit float" (
+test "a sample other than 0 is a hole just when it rounds to the marker's 32-bit float" (
   thousandths: i32,
   bits: u32,
 ) {
@@ -114,7 +114,10 @@ test "a sample is a hole just when it rounds to the marker's 32-bit float" (
   for single in [F32(F64(thousandths) / 1000.0), 524_288.0, -1_000_000.0, any_float, -any_float] {
     alike = around(single, 0.499) + [F64(single)]
     for marker in alike {
-      for sample in alike { expect is_hole("{marker}", "{sample}") }
+      for sample in alike {
+        expect is_hole("{marker}", "{sample}") == (sample != 0.0 or marker == 0.0)
+      }
+
       for sample in around(single, 0.501) + around(single, 1.0) {
         expect not is_hole("{marker}", "{sample}")
       }
