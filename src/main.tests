@@ -407,6 +407,29 @@ test "sea level is ground under a tiny marker" with scenarios {
   })
 }
 
+// Both commands have to exit with 1 and print nothing, and with -o leave the file as it was.
+fn expect_invalid(text: Str, message: Str) {
+  write_file("g.asc", text)
+  write_file("kept", "as it was")
+  for command in ["encode g.asc -t 0 -o kept", "encode g.asc -t 0 -o fresh", "compare g.asc"] {
+    for holes in ["", " --keep-holes", " --fill 7"] {
+      expect run_command(command + holes) == refusal(1, "g.asc: {message}")
+    }
+  }
+
+  expect read_file("kept") == "as it was" and read_file("fresh") is none
+}
+
+test "a marker that's nearly a number is refused" with scenarios {
+  marker = each("-9999,0", "\"-9999\"", "\u{2212}9999", "-9999\u{a0}")
+  with_tool(() => {
+    expect_invalid(
+      "ncols 2\nnrows 2\nnodata_value {marker}\n10 11\n12 -9999\n",
+      "the header's nodata_value has a digit, but isn't a plain number such as -9999",
+    )
+  })
+}
+
 test "one byte order mark is skipped, at the very start of an ASCII grid" with scenarios {
   with_tool(() => {
     mark = "\u{feff}"
