@@ -183,6 +183,36 @@ test "a marker that's no finite number only matches its own kind" {
     == (marker_kind == word_kind)
 }
 
+test "a stray byte or character in a marker never turns its holes into ground" (whole: i16) {
+  number = "{whole}{each("", ".25", "e+01")}"
+
+  // The rest of ASCII could make another number, end the word, or mark it as Windows does a nan.
+  meaningful = "0123456789+-.eE# \t\r\n\u{c}".bytes
+  var strays = ["\u{a0}", "\u{2212}", "\u{200b}", "\u{feff}"].map(stray => copy stray.bytes)
+  for byte in 0..256 {
+    if not meaningful.has(u8(byte)) { strays.push([u8(byte)]) }
+  }
+
+  at = each(0, 1, number.size)
+  for stray in strays {
+    marker = concat([number[..at], stray, number[at..]])
+    expect parse(concat([two_by_two, "nodata_value ", marker, " 1 2 3 {number}"]), :keep) fails _
+  }
+}
+
+test "a marker with a digit has to be a number, even a huge one, or have a #" {
+  for marker in ["--9999", "-9999-", "9.9.9", "1e", "e5", "1e5.0", "1d5", "0x10", "nan1"] {
+    expect parse(two_by_two + "nodata_value {marker} 1 2 3 4", :keep) fails _
+  }
+
+  for marker in [
+    "1.#QNAN", "-1.#IND00", "#1", "null", "-", "-1.79769313486232e+308", "1e99999999999999999999",
+  ] {
+    expect is_hole(marker, marker) and is_hole(marker, marker.lower_ascii())
+    expect parse(two_by_two + "nodata_value {marker} 1 2 3 -9999", :keep).hole_count() == 0
+  }
+}
+
 test "a marker ends at any space that a sample does" {
   expect is_hole("-32768{Char(u8(each(9, 10, 12, 13, 32)))}", "-32768")
 }
