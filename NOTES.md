@@ -48,8 +48,9 @@ None.
   tolerance is set aside for that, so a tolerance of 0 is refused. `compare` then starts at 0.001,
   and adds that thousandth to its worst error.
 - One UTF-8 byte order mark is skipped, at the very start of an ASCII grid.
-- Beside README.md's rules for holes, any nan matches a marker of nan, and a marker that's no number
-  matches the same word in any case. A hole's decimals never count as dropped.
+- Beside README.md's rules for holes, any nan matches a marker of nan, and a marker that's no number,
+  or is too large for a float, matches the same word in any case. Only 0 to 9 count as a marker's digits.
+  A hole's decimals never count as dropped.
 - A tolerance and a `--fill` height have at most three decimals. A filled sample is ordinary ground
   from then on.
 - A vertex's height is rounded by at most half the tolerance, to a multiple of the step that `info`

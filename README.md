@@ -56,6 +56,8 @@ If another tool wants its own marker for holes, choose it with `--nodata`:
 - A sample is missing if it and the marker are the same 64-bit float, or round to the same finite
   32-bit float, as -999.900024 and -999.9 do. But a sample that's 0 is only missing if the marker is 0
   too, each as a 64-bit float.
+- A marker that has a digit but isn't a number, such as `-9999,0` or `"-9999"`, is refused. One with a `#`,
+  such as `1.#QNAN`, is accepted, and so are one with no digit and a number that's too large for a float.
 - If an `.hgt` file's name gives its position, as N47E011.hgt does, its side must be one more than a
   multiple of 60, as 1201, 1801, 3601 and 7201 are. Otherwise it's refused, since it may be cut short.
   A download that stops at exactly such a size can't be told from a whole file. Under any other name,

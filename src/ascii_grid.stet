@@ -105,8 +105,19 @@ fn Header.placement(self) -> Placement fails Invalid {
 // `single` is none unless it rounds to a finite 32-bit float.
 type Marker { word: Text, number: F64?, single: F32? }
 
-fn Marker.new(word: Str) -> Marker {
+fn Marker.new(word: Str) -> Marker fails Invalid {
+  // A garbled number wouldn't match its holes. But Windows prints a nan as 1.#QNAN, for one.
+  if word.bytes.any(byte => byte.is_digit()) and not word.has('#') and not is_decimal(word) {
+    fail :garbled_marker
+  }
+
   Marker { word, number: float_of(word), single: word.to_f32() }
+}
+
+// Whether a word is a number, even one that's too large for a float.
+fn is_decimal(word: Str) -> Bool {
+  _ = word.parse_float() catch e { return e is :too_large }
+  true
 }
 
 // `reading` is the word as a height, which saves reading most words as floats.

@@ -196,13 +196,16 @@ test "a stray byte or character in a marker never turns its holes into ground" (
   at = each(0, 1, number.size)
   for stray in strays {
     marker = concat([number[..at], stray, number[at..]])
-    expect parse(concat([two_by_two, "nodata_value ", marker, " 1 2 3 {number}"]), :keep) fails _
+    expect parse(
+      concat([two_by_two, "nodata_value ", marker, " 1 2 3 {number}"]),
+      :keep,
+    ) fails :garbled_marker
   }
 }
 
 test "a marker with a digit has to be a number, even a huge one, or have a #" {
   for marker in ["--9999", "-9999-", "9.9.9", "1e", "e5", "1e5.0", "1d5", "0x10", "nan1"] {
-    expect parse(two_by_two + "nodata_value {marker} 1 2 3 4", :keep) fails _
+    expect parse(two_by_two + "nodata_value {marker} 1 2 3 4", :keep) fails :garbled_marker
   }
 
   for marker in [

@@ -55,6 +55,7 @@ pub type Invalid =
   | bad_header(key: Text)
   | missing_header(key: Text)
   | not_positive(key: Text)
+  | garbled_marker
   | too_small
   | not_square
   | not_srtm_size
@@ -69,6 +70,8 @@ pub Invalid is Shown {
       :bad_header(key) => "the header's {key} is repeated or has a bad value"
       :missing_header(key) => "it isn't an ESRI ASCII grid, as it has no {key}"
       :not_positive(key) => "the header's {key} has to be above 0"
+      :garbled_marker =>
+        "the header's nodata_value has a digit, but isn't a plain number such as -9999"
       :too_small => "a grid needs at least 2 columns and 2 rows"
       :not_square => "its size isn't that of a square of 16-bit heights"
       :not_srtm_size => "its size is wrong for an SRTM file, so it may be cut short"
