@@ -430,6 +430,21 @@ test "a marker that's nearly a number is refused" with scenarios {
   })
 }
 
+test "a grid whose ncols and nrows look swapped is refused" with scenarios {
+  text = each(
+    "ncols 2\nnrows 3\n1 2 3\n4 5 6\n",
+    "ncols 2\r\nnrows 3\r\n\r\n1 2 3\r\n4 5 6\r\n\r\n",
+    "ncols 2\nnrows 3\n1 2 -9999\n4 5 6",
+  )
+
+  with_tool(() => {
+    expect_invalid(
+      text,
+      "the header's ncols and nrows look swapped, as there are 2 lines of 3 heights",
+    )
+  })
+}
+
 test "one byte order mark is skipped, at the very start of an ASCII grid" with scenarios {
   with_tool(() => {
     mark = "\u{feff}"
