@@ -238,6 +238,39 @@ test "each fault is named" {
   expect parse("ncols 2000000000 nrows 2000000000 1", :refuse) fails :wrong_count(_, 1)
 }
 
+test "of all the ways to wrap a grid, only that of its swapped shape is refused" {
+  (columns, rows) = each((2, 2), (3, 3), (2, 3), (3, 2), (2, 4), (4, 2), (2, 5))
+  line_end = each("\n", "\r\n", "\r", " \n\t\n\n ")
+  (start, space, end) = each((line_end, " ", line_end), (" ", "\t\u{c} ", ""))
+  count = columns * rows
+
+  // Each bit says whether a line ends after that sample.
+  for breaks in 0..1 << (count - 1) {
+    var text = "ncols {columns} nrows {rows}{start}0", lengths: List<Int> = [1]
+    for at in 1..count {
+      is_new_line = (breaks >> (at - 1)) % 2 == 1
+      text.add("{if is_new_line { line_end } else { space }}{at}")
+      if is_new_line { lengths.push(1) } else { lengths[lengths.size - 1] += 1 }
+    }
+
+    if columns != rows and lengths == List.filled(columns, rows) {
+      expect parse(text + end, :refuse) fails _
+    } else {
+      expect parse(text + end, :refuse)
+        == Grid { columns, rows, heights: List.filled_by(count, at => Height(at * 1000)) }
+    }
+  }
+}
+
+test "a large grid only looks swapped if its very last line does too" {
+  line = "12345 ".repeat(1000)
+  start = "ncols 100 nrows 1000\n" + "{line}\n".repeat(99)
+  expect parse(start + line, :refuse) fails _
+  expect parse(start + "1\n" + "1 ".repeat(999), :refuse) succeeds
+  expect parse(start, :refuse) fails :wrong_count(100_000, 99_000)
+  expect parse(start + "{line}\n{line}", :refuse) fails :wrong_count(100_000, 101_000)
+}
+
 test "a fault in a later piece has the right row" {
   text = "ncols 1000 nrows 100 " + "12345 ".repeat(99_998) + "x 1"
   expect parse(text, :refuse) fails :bad_height(998, 99)
