@@ -48,6 +48,9 @@ None.
   tolerance is set aside for that, so a tolerance of 0 is refused. `compare` then starts at 0.001,
   and adds that thousandth to its worst error.
 - One UTF-8 byte order mark is skipped, at the very start of an ASCII grid.
+- In telling whether `ncols` and `nrows` look swapped, a line ends at an LF, a CR or both. Lines with no
+  sample don't count, and samples that follow the header on its last line do. That refusal comes before
+  any for a hole or a bad height, whose column and row would be wrong.
 - Beside README.md's rules for holes, any nan matches a marker of nan, and a marker that's no number,
   or is too large for a float, matches the same word in any case. Only 0 to 9 count as a marker's digits.
   A hole's decimals never count as dropped.

@@ -58,6 +58,11 @@ If another tool wants its own marker for holes, choose it with `--nodata`:
   too, each as a 64-bit float.
 - A marker that has a digit but isn't a number, such as `-9999,0` or `"-9999"`, is refused. One with a `#`,
   such as `1.#QNAN`, is accepted, and so are one with no digit and a number that's too large for a float.
+- An ASCII grid's samples may be wrapped in any way but one. If `ncols` and `nrows` differ, and the samples
+  lie on exactly `ncols` lines with `nrows` on each, it's refused, since the two look swapped. A sound grid
+  that happens to be wrapped that way needs a line for each row.
+- The last newline may be left out, so a file that's cut inside its very last number can't be told from
+  a whole one.
 - If an `.hgt` file's name gives its position, as N47E011.hgt does, its side must be one more than a
   multiple of 60, as 1201, 1801, 3601 and 7201 are. Otherwise it's refused, since it may be cut short.
   A download that stops at exactly such a size can't be told from a whole file. Under any other name,

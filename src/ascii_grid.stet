@@ -10,6 +10,7 @@ import ./tile { Tile }
 
 // These are the bytes that `words` splits at.
 const spaces = ascii_set(" \t\r\n\u{c}")
+const line_ends = ascii_set("\r\n")
 
 const byte_order_mark = "\u{feff}"
 
@@ -24,6 +25,9 @@ pub fn parse(text: [u8], on_hole: OnHole) -> Grid fails Invalid {
   placement = header.placement()
   if not placement.is_finite(columns, rows) { fail :off_map }
   marker = Marker(header.values.get("nodata_value") else "{nodata.implied}")
+  if columns != rows and has_lines(body, count: columns, length: rows) {
+    fail :swapped(columns, rows)
+  }
 
   pieces = parallel.map(cut_at_spaces(body, 1 << 18), piece => parse_piece(piece, marker, on_hole))
   var heights = List<Height>(), is_hole = List<Bool>()
@@ -142,6 +146,20 @@ fn is_near(sample: Height, number: F64) -> Bool {
 }
 
 fn float_of(word: [u8]) -> F64? { word.to_float() else word.to_inf_or_nan() }
+
+// Whether the words are on just `count` lines, with `length` on each. Most grids that aren't are
+// told by their first line.
+fn has_lines(text: [u8], count: Count, length: Count) -> Bool {
+  var rest = text
+  for _ in 0..count {
+    rest = rest.trim_start()
+    end = rest.find_in_or_end(line_ends)
+    if rest[..end].words_n(length + 1).size != length { return false }
+    rest = rest[end..]
+  }
+
+  rest.trim_start().is_empty()
+}
 
 // Cuts text into pieces of at least `size` bytes, apart from the last, and never inside a word.
 fn cut_at_spaces(text: [u8], size: Size) -> List<[u8]> {

@@ -236,6 +236,7 @@ test "each fault is named" {
   expect parse(two_by_two + "1 2 3", :refuse) fails :wrong_count(4, 3)
   expect parse(two_by_two + "1 2 3 4 5", :refuse) fails :wrong_count(4, 5)
   expect parse("ncols 2000000000 nrows 2000000000 1", :refuse) fails :wrong_count(_, 1)
+  expect parse("ncols 2 nrows 2000000000 1", :refuse) fails :wrong_count(_, 1)
 }
 
 test "of all the ways to wrap a grid, only that of its swapped shape is refused" {
@@ -254,7 +255,7 @@ test "of all the ways to wrap a grid, only that of its swapped shape is refused"
     }
 
     if columns != rows and lengths == List.filled(columns, rows) {
-      expect parse(text + end, :refuse) fails _
+      expect parse(text + end, :refuse) fails :swapped(_, _)
     } else {
       expect parse(text + end, :refuse)
         == Grid { columns, rows, heights: List.filled_by(count, at => Height(at * 1000)) }
@@ -265,7 +266,7 @@ test "of all the ways to wrap a grid, only that of its swapped shape is refused"
 test "a large grid only looks swapped if its very last line does too" {
   line = "12345 ".repeat(1000)
   start = "ncols 100 nrows 1000\n" + "{line}\n".repeat(99)
-  expect parse(start + line, :refuse) fails _
+  expect parse(start + line, :refuse) fails :swapped(100, 1000)
   expect parse(start + "1\n" + "1 ".repeat(999), :refuse) succeeds
   expect parse(start, :refuse) fails :wrong_count(100_000, 99_000)
   expect parse(start + "{line}\n{line}", :refuse) fails :wrong_count(100_000, 101_000)

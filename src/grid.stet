@@ -60,6 +60,7 @@ pub type Invalid =
   | not_square
   | not_srtm_size
   | off_map
+  | swapped(columns: Int, rows: Int)
   | bad_height(column: Int, row: Int)
   | missing_height(column: Int, row: Int)
   | wrong_count(expected: Int, found: Int)
@@ -76,6 +77,8 @@ pub Invalid is Shown {
       :not_square => "its size isn't that of a square of 16-bit heights"
       :not_srtm_size => "its size is wrong for an SRTM file, so it may be cut short"
       :off_map => "its position or cell size is too large"
+      :swapped(columns, rows) =>
+        "the header's ncols and nrows look swapped, as there are {columns} lines of {rows} heights"
       :bad_height(column, row) =>
         "column {column} of row {row} isn't a height from -1000000 to 1000000"
       :missing_height(column, row) => "column {column} of row {row} has no data, so give it a height with --fill, or use --keep-holes"
