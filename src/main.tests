@@ -445,6 +445,39 @@ test "a grid whose ncols and nrows look swapped is refused" with scenarios {
   })
 }
 
+test "half a place on the map is refused, and so is a double one" with scenarios {
+  (keys, message) = each(
+    ("xllcorner 500\nyllcorner 700\ndx 30", "the header has dx, but no dy or cellsize"),
+    ("dy 30", "the header has dy, but no dx or cellsize"),
+    ("xllcorner 500", "the header has xllcorner, but no yllcorner or yllcenter"),
+    ("yllcenter 500", "the header has yllcenter, but no xllcorner or xllcenter"),
+    (
+      "xllcorner 0\nxllcenter 900\nyllcorner 0\ncellsize 10",
+      "the header has both xllcorner and xllcenter",
+    ),
+    (
+      "xllcorner 0\nyllcenter 5\nyllcorner 0\ncellsize 10",
+      "the header has both yllcorner and yllcenter",
+    ),
+  )
+
+  with_tool(() => expect_invalid("ncols 2\nnrows 2\n{keys}\n5 6\n7 8\n", message))
+}
+
+test "a grid that's odd in its place, its marker and its lines is still read" with scenarios {
+  with_tool(() => {
+    write_file(
+      "g.asc",
+      "ncols 3\nnrows 2\nxllcorner 500\nyllcenter 705\ncellsize 10\ndx 30\n"
+        + "nodata_value -1.79769313486232e+308\n1 2\n3\n4 5 -1.79769313486232e+308",
+    )
+    expect run_command("encode g.asc -t 0 --keep-holes -o g.rtin") == CommandResult {}
+    expect run_command("decode g.rtin").stdout
+      == "ncols 3\nnrows 2\nxllcorner 500\nyllcorner 700\ndx 30\ndy 10\nnodata_value -9999999\n"
+        + "1 2 3\n4 5 -9999999\n"
+  })
+}
+
 test "one byte order mark is skipped, at the very start of an ASCII grid" with scenarios {
   with_tool(() => {
     mark = "\u{feff}"
