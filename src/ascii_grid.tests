@@ -17,6 +17,47 @@ test "a grid may be placed by a cell's center, and have oblong cells" {
     == Placement { west: 9.0, south: 18.0, cell_width: 2.0, cell_depth: 4.0 }
 }
 
+test "whichever keys a header has, no part of its place is guessed or overruled" {
+  var text = Text(two_by_two), given = Map<Text, F64>()
+  for (key, value) in [
+    ("cellsize", 10.0),
+    ("dx", 20.0),
+    ("dy", 30.0),
+    ("xllcorner", 100.0),
+    ("xllcenter", 200.0),
+    ("yllcorner", 300.0),
+    ("yllcenter", 400.0),
+  ] {
+    if each(false, true) {
+      text.add("{key} {value}\n")
+      given[key] = value
+    }
+  }
+
+  // Each list has all that the header says of one thing.
+  widths = ["dx", "cellsize"].filter_map(key => given.get(key))
+  depths = ["dy", "cellsize"].filter_map(key => given.get(key))
+  (cell_width, cell_depth) = (widths.first() else 1.0, depths.first() else 1.0)
+  wests = [
+    given.get("xllcorner"),
+    given.get("xllcenter").map(x => x - cell_width / 2.0),
+  ].filter_map(x => x)
+  souths = [
+    given.get("yllcorner"),
+    given.get("yllcenter").map(y => y - cell_depth / 2.0),
+  ].filter_map(y => y)
+  if widths.is_empty() == depths.is_empty() and wests.size == souths.size and wests.size <= 1 {
+    expect parse(text + "1 2 3 4", :refuse).placement == Placement {
+      west: wests.first() else 0.0,
+      south: souths.first() else 0.0,
+      cell_width,
+      cell_depth,
+    }
+  } else {
+    expect parse(text + "1 2 3 4", :refuse) fails _
+  }
+}
+
 test "every cell size in a header has to be above 0, even one that another overrides" {
   (good, bad) = (["30", "1e-300"], ["0", "-0.0", "-30", "1e-999"])
   var text = Text(two_by_two), bad_keys = List<Text>()
