@@ -19,7 +19,8 @@ None.
    So those of version 1 lack rule 7, and a mix of two is only sure to be refused if it's decoded whole
    and a seam differs.
 9. The same grid and options always give the same bytes. A grid without holes, or with `--fill`, gives
-   the bytes that it did before there was `--keep-holes`.
+   the bytes that it did before there was `--keep-holes`. A grid that's still accepted keeps its tile
+   file, unless it has a 0 that was taken for a hole under a marker that isn't 0.
 10. A sample that's marked as missing never becomes ground, unless I give it a height with `--fill`.
 11. In a file that keeps holes, a sample comes back as a hole exactly if it was one, at any tolerance,
     whole or tile by tile. No triangle ever touches a hole.

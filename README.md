@@ -58,6 +58,9 @@ If another tool wants its own marker for holes, choose it with `--nodata`:
   too, each as a 64-bit float.
 - A marker that has a digit but isn't a number, such as `-9999,0` or `"-9999"`, is refused. One with a `#`,
   such as `1.#QNAN`, is accepted, and so are one with no digit and a number that's too large for a float.
+- A header may leave out its whole position, its whole cell size, or both, but not half of either. So `dx`
+  needs `dy` or `cellsize`, and likewise for `dy`. If one axis has a corner or a center, the other needs one
+  too, of either kind. An axis with both is refused, even if they agree.
 - An ASCII grid's samples may be wrapped in any way but one. If `ncols` and `nrows` differ, and the samples
   lie on exactly `ncols` lines with `nrows` on each, it's refused, since the two look swapped. A sound grid
   that happens to be wrapped that way needs a line for each row.

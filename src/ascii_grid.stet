@@ -96,13 +96,35 @@ fn Header.length(self, key: Str) -> F64? fails Invalid {
   length
 }
 
-// A grid that doesn't say where it is has cells of size 1, starting at 0.
+// A grid that doesn't say where it is has cells of size 1, starting at 0. But what it says of one
+// axis, it has to say of the other.
 fn Header.placement(self) -> Placement fails Invalid {
-  cell_size = @length("cellsize") else 1.0
-  (cell_width, cell_depth) = (@length("dx") else cell_size, @length("dy") else cell_size)
-  west = @number("xllcorner") else @number("xllcenter").map(x => x - cell_width / 2.0) else 0.0
-  south = @number("yllcorner") else @number("yllcenter").map(y => y - cell_depth / 2.0) else 0.0
+  cell_size = @length("cellsize")
+  (cell_width, cell_depth) = match (@length("dx") else cell_size, @length("dy") else cell_size) {
+    (some(width), some(depth)) => (width, depth)
+    (none, none) => (1.0, 1.0)
+    (some(_), none) => fail :one_axis("dx", "dy or cellsize")
+    (none, some(_)) => fail :one_axis("dy", "dx or cellsize")
+  }
+
+  (west, south) = match (@side("x", cell_width), @side("y", cell_depth)) {
+    (some(x), some(y)) => (x.at, y.at)
+    (none, none) => (0.0, 0.0)
+    (some(x), none) => fail :one_axis(x.key, "yllcorner or yllcenter")
+    (none, some(y)) => fail :one_axis(y.key, "xllcorner or xllcenter")
+  }
+
   Placement { west, south, cell_width, cell_depth }
+}
+
+// The grid's west or south side, and the key that it comes from.
+type Side { key: Text, at: F64 }
+
+fn Header.side(self, axis: Str, cell_size: F64) -> Side? fails Invalid {
+  (corner, center) = ("{axis}llcorner", "{axis}llcenter")
+  if @values.has(corner) and @values.has(center) { fail :placed_twice(corner, center) }
+  if @number(corner) is some(at) { return Side { key: corner, at } }
+  Side { key: center, at: (try @number(center)) - cell_size / 2.0 }
 }
 
 // What stands for a sample with no data. It may be no height at all, such as nan or -3.4e38.

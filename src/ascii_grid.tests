@@ -67,6 +67,13 @@ test "every cell size in a header has to be above 0, even one that another overr
     if bad.has(size) { bad_keys.push(key) }
   }
 
+  if bad_keys.is_empty()
+      and not text.contains("cellsize")
+      and text.contains("dx") != text.contains("dy") {
+    expect parse(text + "1 2 3 4", :refuse) fails :one_axis(_, _)
+    return
+  }
+
   grid = parse(text + "1 2 3 4", :refuse) catch e {
     expect bad_keys.any(key => "{e}" == "the header's {key} has to be above 0")
     return
@@ -397,7 +404,10 @@ test "a tile that's written alone is its part of the grid, at the border too" {
 }
 
 test "a grid whose place on the map overflows is refused" {
-  expect parse(two_by_two + "xllcenter -1.7e308 cellsize 1.7e308 1 2 3 4", :refuse) fails :off_map
+  expect parse(
+    two_by_two + "xllcenter -1.7e308 yllcorner 0 cellsize 1.7e308 1 2 3 4",
+    :refuse,
+  ) fails :off_map
 }
 
 test "if a grid is accepted, each of its tiles is written as a grid that can be read" {
@@ -406,7 +416,8 @@ test "if a grid is accepted, each of its tiles is written as a grid that can be 
   (start, cell) = (each(numbers), each(numbers))
   (start_key, cell_key) =
     each(("xllcorner", "dx"), ("xllcenter", "dx"), ("yllcorner", "dy"), ("yllcenter", "dy"))
-  text = "ncols 10 nrows 10 {start_key} {start} {cell_key} {cell} " + "0 ".repeat(100)
+  other_axis = if cell_key == "dx" { "yllcorner 0 dy 1" } else { "xllcorner 0 dx 1" }
+  text = "ncols 10 nrows 10 {other_axis} {start_key} {start} {cell_key} {cell} " + "0 ".repeat(100)
   grid = parse(text, :refuse) catch _ {
     expect start.abs() > 30.0 or cell.abs() > 30.0 or cell == 0.0
     return

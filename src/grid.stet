@@ -55,6 +55,8 @@ pub type Invalid =
   | bad_header(key: Text)
   | missing_header(key: Text)
   | not_positive(key: Text)
+  | one_axis(given: Text, missing: Text)
+  | placed_twice(corner: Text, center: Text)
   | garbled_marker
   | too_small
   | not_square
@@ -71,6 +73,8 @@ pub Invalid is Shown {
       :bad_header(key) => "the header's {key} is repeated or has a bad value"
       :missing_header(key) => "it isn't an ESRI ASCII grid, as it has no {key}"
       :not_positive(key) => "the header's {key} has to be above 0"
+      :one_axis(given, missing) => "the header has {given}, but no {missing}"
+      :placed_twice(corner, center) => "the header has both {corner} and {center}"
       :garbled_marker =>
         "the header's nodata_value has a digit, but isn't a plain number such as -9999"
       :too_small => "a grid needs at least 2 columns and 2 rows"
