@@ -66,3 +66,18 @@ assert run("decode holes.rtin --nodata -32768").splitlines()[5:] == ["nodata_val
 last_height = next(word for word in reversed(words[starts[-1] : starts[-1] + SIDE]) if word != "-9999999")
 refused = subprocess.run([os.environ["PROGRAM"], "decode", "holes.rtin", "--nodata", last_height], capture_output=True)
 assert (refused.returncode, refused.stdout) == (2, b"") and b"would make a hole" in refused.stderr, refused.stderr
+
+# One sample at -9999, in the very last tile, gives the whole grid a marker.
+write_grid(noise, starts)
+with open("N27E086.hgt", "r+b") as grid:
+    grid.seek(-2, os.SEEK_END)
+    grid.write(struct.pack(">h", -9999))
+run("encode N27E086.hgt -t 0 --tile-size 1024 -o trench.rtin")
+lines = run("decode trench.rtin").splitlines()
+assert lines[5] == "nodata_value -9999999" and lines[-1].endswith(" -9999")
+
+# Without its first row it isn't square, so a swapped header shows.
+with open("swapped.asc", "w") as grid:
+    grid.write("\n".join([f"ncols {SIDE - 1}", f"nrows {SIDE}", lines[5], *lines[7:]]))
+refused = subprocess.run([os.environ["PROGRAM"], "compare", "swapped.asc"], capture_output=True)
+assert (refused.returncode, refused.stdout) == (1, b"") and b"look swapped" in refused.stderr, refused.stderr
