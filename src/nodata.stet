@@ -91,14 +91,5 @@ fn find_in_tile(tile: Tile, part: Surface, marker: Nodata) -> Point? {
 fn hides(marker: Nodata, thousandths: Int) -> Bool {
   claim if thousandths >= (marker + 2) * height.per_unit { not result }
 
-  units = F64(thousandths) / F64(height.per_unit)
-  prove if thousandths >= (marker + 2) * height.per_unit { units >= F64(marker) + 1.9 } by {
-    cases thousandths <= 20_000_000_000
-  }
-
-  prove if units >= F64(marker) + 1.9 { F64(F32(units)) > F64(F32(F64(marker))) } by {
-    cases units <= 10_000_002.0
-  }
-
-  F32(units) == F32(F64(marker))
+  F32(F64(thousandths) / F64(height.per_unit)) == F32(F64(marker))
 }
