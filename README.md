@@ -112,7 +112,7 @@ For any tile file, whoever wrote it:
   The seams are checked on every whole decode, and that check is proved to refuse just those that differ.
   `decode --tile` doesn't check them.
 - No bytes can crash or hang the decoding of its tiles, all or one. But a small file can still use up
-  memory or stack, and this doesn't cover the `--nodata` search or writing the tiles out.
+  memory or stack, and this doesn't cover the search for a marker's clash or writing the tiles out.
 - Before a grid is written with a `--nodata` marker, every real sample that it will have is searched for
   a clash. It's only written if there's none.
 - Without `--nodata`, the marker that's picked for the header clashes with no real sample, and it's only
@@ -123,10 +123,11 @@ Unless it says so, a proof says nothing of a run that crashes or never ends. So 
 without an overflow is only tested, on extreme heights and at full size.
 
 ## What's only tested
-- Reading a grid: its size, its header, its numbers, its holes, and noticing that decimals were dropped.
+- Reading a grid: its size, its header, its numbers, its holes, and noticing that decimals were dropped
+  or that `ncols` and `nrows` look swapped.
 - Writing an ASCII grid or an OBJ model from decoded tiles, and the numbers that `compare` and `info`
   print. That includes the marker for holes, and leaving them out of a model.
-- The heights that clash with a `--nodata` marker are just those that `encode` would read as holes.
+- The heights that clash with a marker are just those that `encode` would read as holes.
   A marker with no clash is the one that's written, and a refusal names the right sample.
 - Holes cost bytes by their outline, and have no say in the step.
 - Passing on a grid's place on the map, the options, and all reading and writing of files. The proofs
