@@ -1,38 +1,30 @@
 # Notes
 
-## Open questions
-None.
-
 ## Rules that must always hold
 1. Every real height in my grid comes back within the tolerance.
 2. Neighboring tiles have exactly the same holes, vertices and heights along their common edge.
 3. No triangle's corner lands partway along another triangle's side, and the triangles cover my grid
    with no gap or overlap. If I keep its holes, they cover just the half cells whose three corners
-   are real, and a real sample that's on none of them is still a vertex.
+   are real, with each cell only ever halved one way. A real sample on none of them is still a vertex.
 4. A triangle is only split if the ground, a hole's outline, the grid's border or a neighbor's split
    demands it.
 5. I can decode one tile without reading any other.
-6. A damaged file is refused, and never read as different ground.
-7. A file that I encode now never gives me a tile of a different file as its own, whether I decode all
-   of it or one tile. Like rule 6, that's as sure as a checksum can be.
-8. My old files decode just as they always have, but for a `nodata_value` line where rule 12 needs one.
-   So those of version 1 lack rule 7, and a mix of two is only sure to be refused if it's decoded whole
-   and a seam differs.
-9. The same grid and options always give the same bytes. A grid without holes, or with `--fill`, gives
-   the bytes that it did before there was `--keep-holes`. A grid that's still accepted keeps its tile
-   file, unless it has a 0 that was taken for a hole under a marker that isn't 0.
-10. A sample that's marked as missing never becomes ground, unless I give it a height with `--fill`.
-11. In a file that keeps holes, a sample comes back as a hole exactly if it was one, at any tolerance,
-    whole or tile by tile. No triangle ever touches a hole.
-12. In an ASCII grid that `decode` writes, with any options, a sample reads as missing exactly if it's
-    a hole. So `--nodata` never turns real ground into holes, even where only rounding put it at the
-    marker, and nothing overrides that refusal.
+6. A damaged file is refused, and never read as different ground. A tile from a different file counts
+   as damage, whether I decode the whole file or one tile. That's as sure as a checksum can be, but for
+   version 1, where a mix of two files is only sure to be refused if it's decoded whole and a seam differs.
+7. My old files, of any version, still decode to the same surface.
+8. The same grid and options always give the same bytes, and each version of the format stays fixed. A
+   grid without holes, or with `--fill`, is written in version 2, and one with kept holes in version 3.
+9. Holes and ground are never taken for each other. A missing sample only becomes ground if I give it a
+   height with `--fill`. A kept hole comes back as a hole, at any tolerance, whole or tile by tile, and no
+   triangle touches it. Real ground never comes back as a hole, or reads as missing in a grid that
+   `decode` writes, even where only rounding put it at the marker. No option overrides that.
 
 ## Other rules
 - The mesh stops at the grid's border, and invents no ground. So triangles that would cross the border
   are split, even on a plain: a level 256 × 256 grid takes 1,498 triangles, and a 257 × 257 one takes 2.
-- A grid with holes is refused without `--fill` or `--keep-holes`. Giving both is a wrong option, even
-  for a grid that has no holes. A grid that's all holes can be kept.
+- Giving both `--fill` and `--keep-holes` is a wrong option, even for a grid that has no holes. A grid
+  that's all holes can be kept.
 - A hole costs bytes by its outline, and not its area. A 1025 × 1025 grid with one real sample, or a
   level one with one hole, takes under 1,000 bytes at the default tile size.
 - Only real heights decide the step, and count toward `compare`'s worst error, which is 0 if there are
