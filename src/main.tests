@@ -357,6 +357,46 @@ test "a trench that's rounded to -9999 gets a marker, in any version's file" wit
   })
 }
 
+test "a slope that passes -9999 between its vertices gets a marker" with scenarios {
+  with_tool(() => {
+    rows = "-10001 -10000 -9999 -9998 -9997\n".repeat(5)
+    write_file("g.asc", "ncols 5\nnrows 5\nnodata_value nan\n{rows}")
+
+    // Only the last tolerance counts.
+    expect run_command("encode g.asc -t 9 -t 0 --tile-size 4 -o g.rtin") == CommandResult {}
+    expect run_command("decode g.rtin").stdout
+      == "ncols 5\nnrows 5\nxllcorner 0\nyllcorner 0\ncellsize 1\nnodata_value -9999999\n{rows}"
+    expect_hidden("g.rtin", -9998, column: 3, row: 0)
+    expect_wrong_option("decode g.rtin --tile 1,0", "g.rtin: its tiles only go from 0,0 to 0,0")
+    expect run_command("compare g.asc -t 0 --tile-size 4").stdout == """
+      tolerance  worst error  triangles  bytes  bits/sample
+              0            0          2     73       23.360
+
+      """
+  })
+}
+
+test "three real corners get no face if the cell's diagonal ends at the hole" with scenarios {
+  with_tool(() => {
+    write_file("h.asc", "ncols 2\nnrows 2\n-9999 2\n3 4\n")
+    expect run_command("encode h.asc -t 0 --keep-holes -o h.rtin") == CommandResult {}
+    expect run_command("decode h.rtin --format obj").stdout
+      == "o tile_0_0\nv 1 2 0\nv 0 3 1\nv 1 4 1\n"
+  })
+}
+
+test "the help of encode and compare ends with the options that they share" with scenarios {
+  command = each("encode", "compare")
+  with_tool(() => {
+    expect run_command("{command} --help").stdout.lines().last_items(4) == [
+      "  --tile-size N           the cells along a tile's side (256 by default)",
+      "  --fill HEIGHT           the height for samples that have no data",
+      "  --keep-holes            leave those samples as holes in the surface",
+      "  -h, --help",
+    ]
+  })
+}
+
 test "decode's help shows --nodata" with scenarios {
   with_tool(() => {
     expect run_command("decode --help").stdout.contains("--nodata N")
@@ -512,8 +552,9 @@ test "a negative cell size is refused" with scenarios {
 }
 
 test "heights with more than three decimals need some tolerance" with scenarios {
+  fine = each("2.00001", "2.0004")
   with_tool(() => {
-    write_file("fine.asc", "ncols 2 nrows 2 1 2.00001 3 4")
+    write_file("fine.asc", "ncols 2 nrows 2 1 {fine} 3 4")
     message = "fine.asc: some heights have more than three decimals, so the tolerance has to be at least 0.001"
     expect run_command("encode fine.asc -t 0 -o out") == refusal(2, message)
     expect run_command("compare fine.asc -t 0") == refusal(2, message)
