@@ -1,4 +1,4 @@
-import ./landscapes { Landscape, Survey }
+import ./terrain
 
 const two_by_two = "ncols 2\nnrows 2\n"
 
@@ -80,6 +80,13 @@ test "every cell size in a header has to be above 0, even one that another overr
   }
 
   expect bad_keys.is_empty() and grid.placement.cell_width > 0.0 and grid.placement.cell_depth > 0.0
+}
+
+test "a grid whose place on the map overflows is refused" {
+  expect parse(
+    two_by_two + "xllcenter -1.7e308 yllcorner 0 cellsize 1.7e308 1 2 3 4",
+    :refuse,
+  ) fails :off_map
 }
 
 test "a grid says if any decimals were dropped" {
@@ -329,103 +336,4 @@ test "cutting text into pieces keeps its words" {
   text = " 1 22\n333  4444 5"
   pieces = cut_at_spaces(text, each(1..=20))
   expect pieces.flat_map(piece => piece.words().list()) == text.bytes.words().list()
-}
-
-fn text_of(decoded: Terrain, chosen: Nodata? = none) -> List<u8> {
-  var text = List<u8>()
-  write(decoded, chosen, piece => text.extend(piece))
-  text
-}
-
-fn round_trip(grid: Grid, tolerance: u8, tile_size: geometry.TileSize) -> List<u8> {
-  text_of(terrain.decode_bytes(terrain.encode(grid, tolerance, tile_size)))
-}
-
-test "with no tolerance, a grid comes back as it was" {
-  cells = each("cellsize 0.25\n", "dx 2\ndy 3\n")
-  text = "ncols 3\nnrows 2\nxllcorner -7.5\nyllcorner 40\n{cells}1 2.5 3\n-4 50 0.006\n"
-  expect round_trip(parse(text, :refuse), 0, 4) == text.bytes
-}
-
-test "each height that's written is within the tolerance" (landscape: Landscape, tolerance: u8) {
-  original = landscape.grid()
-  decoded = parse(round_trip(original, tolerance, landscape.tile_size()), :refuse)
-  expect decoded.columns == original.columns and decoded.rows == original.rows
-  for at, height in original.heights { expect (decoded.heights[at] - height).abs() <= tolerance }
-}
-
-test "what's written has the same holes, and each real height within the tolerance" (
-  survey: Survey,
-  tolerance: u8,
-) {
-  original = survey.grid()
-  decoded = parse(round_trip(original, tolerance, survey.landscape.tile_size()), :keep)
-  for at, height in original.heights {
-    expect (decoded.is_hole.get(at) == true) == original.is_hole[at]
-    expect (decoded.heights[at] - height).abs() <= tolerance
-  }
-}
-
-test "a chosen marker changes only the holes and the header's last line" (
-  survey: Survey,
-  tolerance: u8,
-  marker: Nodata,
-) {
-  file = terrain.encode(survey.grid(), tolerance, survey.landscape.tile_size())
-  decoded = terrain.decode_bytes(file)
-  plain = text_of(decoded).utf8_lossy()
-  lines = plain.lines()
-  rows = lines.last_items(survey.landscape.rows).join("\n").replace("-9999999", "{marker}")
-  expect text_of(decoded, marker).utf8_lossy()
-    == lines[..5].join("\n") + "\nnodata_value {marker}\n{rows}\n"
-}
-
-test "a grid of many tiles each way comes back as it was" {
-  heights = List.filled_by(90 * 83, at => Height(at * at % 1009))
-  grid = Grid { columns: 90, rows: 83, heights }
-  expect parse(round_trip(grid, 0, 4), :refuse) == grid
-}
-
-test "a tile that's written alone is its part of the grid, at the border too" {
-  grid = Grid { columns: 8, rows: 6, heights: List.filled_by(8 * 6, at => Height(at * at)) }
-  (x, y) = (each(0, 1), each(0, 1))
-  text = text_of(terrain.decode_one_from_bytes(terrain.encode(grid, 0, 4), Point { x, y }))
-
-  (columns, rows) = ([5, 4][x], [5, 2][y])
-  expect parse(text, :refuse) == Grid {
-    columns,
-    rows,
-    heights: List.filled_by(
-      columns * rows,
-      at => grid.heights[(4 * y + at / columns) * 8 + 4 * x + at % columns],
-    ),
-    placement: Placement { west: [0.0, 4.0][x], south: [1.0, 0.0][y] },
-  }
-}
-
-test "a grid whose place on the map overflows is refused" {
-  expect parse(
-    two_by_two + "xllcenter -1.7e308 yllcorner 0 cellsize 1.7e308 1 2 3 4",
-    :refuse,
-  ) fails :off_map
-}
-
-test "if a grid is accepted, each of its tiles is written as a grid that can be read" {
-  // Each axis in turn is placed by its corner or its center, with any of these numbers.
-  numbers = [0.0, 30.0, 4e307, -4e307, F64.max_value(), -F64.max_value()]
-  (start, cell) = (each(numbers), each(numbers))
-  (start_key, cell_key) =
-    each(("xllcorner", "dx"), ("xllcenter", "dx"), ("yllcorner", "dy"), ("yllcenter", "dy"))
-  other_axis = if cell_key == "dx" { "yllcorner 0 dy 1" } else { "xllcorner 0 dx 1" }
-  text = "ncols 10 nrows 10 {other_axis} {start_key} {start} {cell_key} {cell} " + "0 ".repeat(100)
-  grid = parse(text, :refuse) catch _ {
-    expect start.abs() > 30.0 or cell.abs() > 30.0 or cell == 0.0
-    return
-  }
-
-  file = terrain.encode(grid, 0, 4)
-  for number in 0..9 {
-    alone = terrain.decode_one_from_bytes(file, Point { x: number % 3, y: number / 3 })
-    expect parse(text_of(alone), :refuse) succeeds
-  }
 }

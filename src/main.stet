@@ -3,6 +3,7 @@ import cli
 import io
 import system
 import ./ascii_grid
+import ./ascii_writer
 import ./comparison
 import ./geometry { Point, TileSize }
 import ./grid { Grid, OnHole }
@@ -184,7 +185,7 @@ fn encode(file: cli.File, options: Encode) {
 
 fn decode(file: cli.File, options: Decode) {
   // A grid is only written with a chosen marker if that hides none of its real ground.
-  claim before ascii_grid.write(written, given, _) {
+  claim before ascii_writer.write(written, given, _) {
     if given is some(marker) { nodata.find_hidden(written, marker) returned none }
   }
 
@@ -202,7 +203,7 @@ fn decode(file: cli.File, options: Decode) {
   }
 
   write_output(file, options.out, add => match options.format {
-    :asc => ascii_grid.write(decoded, chosen, add)
+    :asc => ascii_writer.write(decoded, chosen, add)
     :obj => obj.write(decoded, add)
   })
 }

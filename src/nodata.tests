@@ -2,6 +2,7 @@ import ./ascii_grid
 import ./grid { Grid }
 import ./height { Height }
 import ./landscapes { Survey }
+import ./tile_files { text_of }
 
 test hides {
   0, 0                     => true
@@ -28,12 +29,6 @@ test "a marker hides just the heights that are read as holes" (drawn: Height) {
       expect hides(Nodata(marker), thousandths) == (holes == 4)
     }
   }
-}
-
-fn text_of(decoded: Terrain, marker: Nodata?) -> List<u8> {
-  var text = List<u8>()
-  ascii_grid.write(decoded, marker, piece => text.extend(piece))
-  text
 }
 
 fn read_back(decoded: Terrain, marker: Nodata?) -> Grid {
