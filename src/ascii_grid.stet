@@ -2,7 +2,7 @@
 import parallel
 import ./grid { Count, Grid, Invalid, OnHole, Placement }
 import ./height { Height }
-import ./nodata
+import ./nodata { Marker }
 
 // These are the bytes that `words` splits at.
 const spaces = ascii_set(" \t\r\n\u{c}")
@@ -20,7 +20,7 @@ pub fn parse(text: [u8], on_hole: OnHole) -> Grid fails Invalid {
   (columns, rows) = (header.count("ncols"), header.count("nrows"))
   placement = header.placement()
   if not placement.is_finite(columns, rows) { fail :off_map }
-  marker = Marker(header.values.get("nodata_value") else "{nodata.implied}")
+  marker = Marker(header.values.get("nodata_value"))
   if columns != rows and has_lines(body, count: columns, length: rows) {
     fail :swapped(columns, rows)
   }
@@ -122,48 +122,6 @@ fn Header.side(self, axis: Str, cell_size: F64) -> Side? fails Invalid {
   if @number(corner) is some(at) { return Side { key: corner, at } }
   Side { key: center, at: (try @number(center)) - cell_size / 2.0 }
 }
-
-// What stands for a sample with no data. It may be no height at all, such as nan or -3.4e38.
-// `single` is none unless it rounds to a finite 32-bit float.
-type Marker { word: Text, number: F64?, single: F32? }
-
-fn Marker.new(word: Str) -> Marker fails Invalid {
-  // A garbled number wouldn't match its holes. But Windows prints a nan as 1.#QNAN, for one.
-  if word.bytes.any(byte => byte.is_digit()) and not word.has('#') and not is_decimal(word) {
-    fail :garbled_marker
-  }
-
-  Marker { word, number: float_of(word), single: word.to_f32() }
-}
-
-// Whether a word is a number, even one that's too large for a float.
-fn is_decimal(word: Str) -> Bool {
-  _ = word.parse_float() catch e { return e is :too_large }
-  true
-}
-
-// `reading` is the word as a height, which saves reading most words as floats.
-fn Marker.matches(self, word: [u8], reading: height.Reading?) -> Bool {
-  number = @number else return word.equals_no_case_ascii(@word)
-  if reading is some(sample) and not is_near(sample.height, number) { return false }
-
-  found = float_of(word) else return false
-
-  // A tiny marker rounds to a 32-bit 0, but doesn't mean sea level.
-  if found == 0.0 { return number == 0.0 }
-  found == number
-    or (found.is_nan() and number.is_nan())
-    or (@single is some(single) and word.to_f32() == single)
-}
-
-// Whether a sample of that height could round to the same 32-bit float as `number`. Its dropped
-// decimals can leave it a thousandth further away.
-fn is_near(sample: Height, number: F64) -> Bool {
-  thousandths = number * F64(height.per_unit)
-  (F64(sample) - thousandths).abs() < 2.0 + thousandths.abs() * F64(F32.epsilon())
-}
-
-fn float_of(word: [u8]) -> F64? { word.to_float() else word.to_inf_or_nan() }
 
 // Whether the words are on just `count` lines, with `length` on each. Most grids that aren't are
 // told by their first line.

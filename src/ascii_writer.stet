@@ -7,8 +7,9 @@ import ./surface { Surface }
 import ./terrain { Terrain }
 import ./tile { Tile }
 
-// Writes the decoded surface's height at every sample, a row of tiles at a time.
-pub fn write<E>(terrain: Terrain, chosen: Nodata?, add: fn([u8]) fails E) {
+// Writes the decoded surface's height at every sample, a row of tiles at a time. `stated` is the
+// header's marker, which comes from `nodata.for_header`.
+pub fn write<E>(terrain: Terrain, stated: Nodata?, add: fn([u8]) fails E) {
   Terrain { layout, placement, .. } = terrain
   add("ncols {layout.columns}\nnrows {layout.rows}\n")
   add("xllcorner {placement.west}\nyllcorner {placement.south}\n")
@@ -18,9 +19,8 @@ pub fn write<E>(terrain: Terrain, chosen: Nodata?, add: fn([u8]) fails E) {
     add("dx {placement.cell_width}\ndy {placement.cell_depth}\n")
   }
 
-  stated = nodata.for_header(terrain, chosen)
-  marker = "{stated else nodata.implied}"
-  if stated is not none { add("nodata_value {marker}\n") }
+  marker = stated.map(number => "{number}")
+  if marker is some(word) { add("nodata_value {word}\n") }
 
   for row in 0..layout.tile_rows() {
     tiles = terrain.tiles[row * layout.tile_columns()..(row + 1) * layout.tile_columns()]
@@ -35,13 +35,13 @@ pub fn write<E>(terrain: Terrain, chosen: Nodata?, add: fn([u8]) fails E) {
   }
 }
 
-fn line_of(tiles: [Tile], surfaces: [Surface], y: Int, marker: Str) -> List<u8> {
+fn line_of(tiles: [Tile], surfaces: [Surface], y: Int, marker: Str?) -> List<u8> {
   var line = List<u8>()
   for column, part in surfaces {
     holes = tiles[column].holes
     for x in Int(column > 0)..=part.extent.width {
       if holes.has(Point { x, y }) {
-        line.extend(marker)
+        line.extend(marker else panic("a grid with holes has a marker"))
       } else {
         height.write(edit line, surface.unscaled(part.scaled_height_at(Point { x, y })))
       }

@@ -184,9 +184,9 @@ fn encode(file: cli.File, options: Encode) {
 }
 
 fn decode(file: cli.File, options: Decode) {
-  // A grid is only written with a chosen marker if that hides none of its real ground.
-  claim before ascii_writer.write(written, given, _) {
-    if given is some(marker) { nodata.find_hidden(written, marker) returned none }
+  // A grid is only written with a marker that hides none of its real ground.
+  claim before ascii_writer.write(written, stated, _) {
+    nodata.for_header(written) returned stated
   }
 
   decoded = with_tile_file(file, opened => match options.tile {
@@ -195,17 +195,17 @@ fn decode(file: cli.File, options: Decode) {
     none => terrain.decode_all(opened.size(), (start, end) => read_part(opened, start, end))
   })
 
-  // This comes before any output, since what's printed can't be taken back.
-  chosen = options.marker?.number
-  if chosen is some(marker) and nodata.find_hidden(decoded, marker) is some(sample) {
-    ground = "the real ground at column {sample.x} of row {sample.y}"
-    fail failure(:bad_request, file, "--nodata {marker} would make a hole of {ground}")
-  }
+  match options.format {
+    :asc => {
+      // This comes before any output, since what's printed can't be taken back.
+      marker = nodata.for_header(decoded, options.marker?.number) catch e {
+        fail failure(:bad_request, file, "{e}")
+      }
 
-  write_output(file, options.out, add => match options.format {
-    :asc => ascii_writer.write(decoded, chosen, add)
-    :obj => obj.write(decoded, add)
-  })
+      write_output(file, options.out, add => ascii_writer.write(decoded, marker, add))
+    }
+    :obj => write_output(file, options.out, add => obj.write(decoded, add))
+  }
 }
 
 fn info(file: cli.File) {

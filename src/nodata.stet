@@ -1,25 +1,98 @@
-// The number that a decoded ASCII grid has for each hole, and the real ground that it would hide.
+// The marker that an ASCII grid has for each hole: which samples match it as a grid is read, and
+// which marker a decoded grid can be written with, so that it hides no real ground.
 import parallel
 import ./geometry { Point }
-import ./height
+import ./grid { Invalid }
+import ./height { Height }
 import ./surface { Surface }
 import ./terrain { Terrain }
 import ./tile { Tile }
 
+// The marker of a grid that's being written.
 pub type Nodata = Int where -9_999_999 <= it <= 9_999_999
 
 // This is out of the range of heights, even once they're rounded.
-pub const usual: Nodata = -9_999_999
+const usual: Nodata = -9_999_999
 
 // A reader takes this for the marker if a header has none.
-pub const implied: Nodata = -9999
+const implied: Nodata = -9999
+
+// The marker of a grid that's being read. It may be no height at all, such as nan or -3.4e38.
+// `single` is none unless it rounds to a finite 32-bit float.
+pub type Marker { word: Text, number: F64?, single: F32? }
+
+// Takes the header's `nodata_value`, if it has one.
+pub fn Marker.new(stated: Str?) -> Marker fails Invalid {
+  word = stated else "{implied}"
+
+  // A garbled number wouldn't match its holes. But Windows prints a nan as 1.#QNAN, for one.
+  if word.bytes.any(byte => byte.is_digit()) and not word.has('#') and not is_decimal(word) {
+    fail :garbled_marker
+  }
+
+  Marker { word, number: float_of(word), single: word.to_f32() }
+}
+
+// Whether a word is a number, even one that's too large for a float.
+fn is_decimal(word: Str) -> Bool {
+  _ = word.parse_float() catch e { return e is :too_large }
+  true
+}
+
+// Whether a sample is a hole. `reading` is its word as a height, which saves reading most words as
+// floats.
+//
+// `hides` has to agree with this, or a decoded grid could read back with holes that it never had.
+pub fn Marker.matches(self, word: [u8], reading: height.Reading?) -> Bool {
+  number = @number else return word.equals_no_case_ascii(@word)
+  if reading is some(sample) and not is_near(sample.height, number) { return false }
+
+  found = float_of(word) else return false
+
+  // A tiny marker rounds to a 32-bit 0, but doesn't mean sea level.
+  if found == 0.0 { return number == 0.0 }
+  found == number
+    or (found.is_nan() and number.is_nan())
+    or (@single is some(single) and word.to_f32() == single)
+}
+
+// Whether a sample of that height could round to the same 32-bit float as `number`. Its dropped
+// decimals can leave it a thousandth further away.
+fn is_near(sample: Height, number: F64) -> Bool {
+  thousandths = number * F64(height.per_unit)
+  (F64(sample) - thousandths).abs() < 2.0 + thousandths.abs() * F64(F32.epsilon())
+}
+
+fn float_of(word: [u8]) -> F64? { word.to_float() else word.to_inf_or_nan() }
+
+// Whether a height, once it's written, would read as a hole. Readers take it for one if it's the
+// same 32-bit float as the marker. This has to agree with `Marker.matches`, and a test checks that.
+fn hides(marker: Nodata, thousandths: Int) -> Bool {
+  claim if thousandths >= (marker + 2) * height.per_unit { not result }
+
+  F32(F64(thousandths) / F64(height.per_unit)) == F32(F64(marker))
+}
+
+// Why a chosen marker is refused: it would hide this sample of the whole grid.
+pub type Clash { marker: Nodata, sample: Point }
+
+pub Clash is Shown {
+  fn text(self) -> Text {
+    ground = "the real ground at column {@sample.x} of row {@sample.y}"
+    "--nodata {@marker} would make a hole of {ground}"
+  }
+}
 
 // Returns the `nodata_value` for a grid's header, if it's to have one.
-pub fn for_header(terrain: Terrain, chosen: Nodata?) -> Nodata? {
-  claim if chosen is not none { result == chosen }
+pub fn for_header(terrain: Terrain, chosen: Nodata?) -> Nodata? fails Clash {
+  claim if succeeds and chosen is not none { result == chosen }
+  claim if succeeds and terrain.has_holes { result is not none }
+  claim if fails {
+    chosen is some(marker) and find_hidden(terrain, marker) returned some(_)
+  }
 
-  // Unless the user chose it, the marker that a reader goes by hides no real ground.
-  claim if chosen is none {
+  // The marker that a reader goes by hides no real ground.
+  claim if succeeds {
     every tile in terrain.tiles {
       every point: Point {
         if is_hidden(tile, Surface(tile), result else implied, point) returns is_lost {
@@ -29,7 +102,10 @@ pub fn for_header(terrain: Terrain, chosen: Nodata?) -> Nodata? {
     }
   }
 
-  if chosen is not none { return chosen }
+  if chosen is some(marker) {
+    if find_hidden(terrain, marker) is some(sample) { fail Clash { marker, sample } }
+    return marker
+  }
 
   // No ground is as deep as the usual marker.
   prove every tile in terrain.tiles { tile.is_above(-2 * height.limit) } by { tile.is_in_range() }
@@ -43,7 +119,7 @@ pub fn for_header(terrain: Terrain, chosen: Nodata?) -> Nodata? {
 
 // Returns a real sample that would read as a hole under that marker, by its place in the whole
 // grid.
-pub fn find_hidden(terrain: Terrain, marker: Nodata) -> Point? {
+fn find_hidden(terrain: Terrain, marker: Nodata) -> Point? {
   // It finds one just if there is one, in any tile.
   claim (result is none) == every tile in terrain.tiles {
     every point: Point { not is_hidden(tile, Surface(tile), marker, point) }
@@ -85,11 +161,4 @@ fn find_in_tile(tile: Tile, part: Surface, marker: Nodata) -> Point? {
   }
 
   none
-}
-
-// Readers, ours among them, take a height for a hole if it's the same 32-bit float as the marker.
-fn hides(marker: Nodata, thousandths: Int) -> Bool {
-  claim if thousandths >= (marker + 2) * height.per_unit { not result }
-
-  F32(F64(thousandths) / F64(height.per_unit)) == F32(F64(marker))
 }
