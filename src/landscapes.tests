@@ -1,8 +1,11 @@
-// Small grids for generated tests.
+// Small grids for tests.
 import ./geometry { TileSize }
 import ./grid { Grid }
 import ./height { Height }
 import ./layout { Layout }
+
+// The start of the smallest ASCII grid.
+pub const two_by_two = "ncols 2\nnrows 2\n"
 
 pub type Side = Int where 2 <= it <= 20
 

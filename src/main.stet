@@ -185,9 +185,7 @@ fn encode(file: cli.File, options: Encode) {
 
 fn decode(file: cli.File, options: Decode) {
   // A grid is only written with a marker that hides none of its real ground.
-  claim before ascii_writer.write(written, stated, _) {
-    nodata.for_header(written) returned stated
-  }
+  claim before ascii_writer.write(written, stated, _) { nodata.for_header(written) returned stated }
 
   decoded = with_tile_file(file, opened => match options.tile {
     some(tile) =>

@@ -1,9 +1,7 @@
 import ./ascii_grid { parse }
 import ./grid { Grid, OnHole }
-import ./landscapes { Survey }
+import ./landscapes { Survey, two_by_two }
 import ./tile_files { text_of }
-
-const two_by_two = "ncols 2\nnrows 2\n"
 
 // Whether a grid with that marker has a hole where it has that word.
 fn is_hole(marker: Str, word: Str) -> Bool {
