@@ -1,7 +1,7 @@
 // Reads ESRI's ASCII grid format: a header of keys and values, and then the heights, row by row.
 import parallel
 import ./ascii_header { Header, spaces }
-import ./grid { Count, Grid, Invalid, OnHole }
+import ./grid { Count, Grid, HoleSet, Invalid, OnHole }
 import ./height { Height }
 import ./nodata { Marker }
 
@@ -15,14 +15,10 @@ pub fn parse(text: [u8], on_hole: OnHole) -> Grid fails Invalid {
   }
 
   pieces = parallel.map(cut_at_spaces(body, 1 << 18), piece => parse_piece(piece, marker, on_hole))
-  var heights = List<Height>(), is_hole = List<Bool>()
+  var heights = List<Height>(), holes = HoleSet()
   heights.reserve(pieces.sum(piece => piece.heights.size))
   for piece in pieces {
-    if not piece.is_hole.is_empty() {
-      is_hole.grow_to(heights.size, false)
-      is_hole.extend(piece.is_hole)
-    }
-
+    holes.append(piece.holes, start: heights.size)
     heights.extend(piece.heights)
     (column, row) = (heights.size % columns, heights.size / columns)
     match piece.end {
@@ -33,7 +29,7 @@ pub fn parse(text: [u8], on_hole: OnHole) -> Grid fails Invalid {
   }
 
   if heights.size != columns * rows { fail :wrong_count(columns * rows, heights.size) }
-  Grid { columns, rows, heights, is_hole, is_cut: pieces.any(piece => piece.is_cut), placement }
+  Grid { columns, rows, heights, holes, is_cut: pieces.any(piece => piece.is_cut), placement }
 }
 
 // Whether the words are on just `count` lines, with `length` on each. Most grids that aren't are
@@ -65,7 +61,7 @@ fn cut_at_spaces(text: [u8], size: Size) -> List<[u8]> {
 // A piece doesn't know which row it's in, so it stops at a fault and leaves `parse` to report it.
 type Piece {
   heights: List<Height> = [],
-  is_hole: List<Bool> = [],
+  holes: HoleSet = HoleSet(),
   is_cut: Bool = false,
   end: PieceEnd = :finished,
 }
@@ -77,15 +73,9 @@ fn parse_piece(text: [u8], marker: Marker, on_hole: OnHole) -> Piece {
   for word in text.words() {
     reading = height.parse(word)
     if marker.matches(word, reading) {
-      match on_hole {
-        :refuse => return Piece { ..piece, end: :at_missing_height }
-        :fill(filler) => piece.heights.push(filler)
-        :keep => {
-          piece.is_hole.grow_to(piece.heights.size, false)
-          piece.is_hole.push(true)
-          piece.heights.push(0)
-        }
-      }
+      filler = on_hole.apply(piece.heights.size, edit piece.holes)
+        else return Piece { ..piece, end: :at_missing_height }
+      piece.heights.push(filler)
     } else {
       sample = reading else return Piece { ..piece, end: :at_bad_height }
       piece.heights.push(sample.height)

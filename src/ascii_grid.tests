@@ -1,4 +1,4 @@
-import ./landscapes { two_by_two }
+import ./landscapes { two_by_two, with_holes }
 import ./terrain
 
 test "a grid says if any decimals were dropped" {
@@ -20,7 +20,7 @@ test "a sample with no data is filled, kept or refused, however it's spelled" {
   (marker, word) = each(("-9999", "-9999.0"), ("nan", "NaN"), ("-3.4e38", "-3.40e+38"))
   text = two_by_two + "nodata_value {marker}\n1 2\n{word} 4"
   expect parse(text, :keep)
-    == Grid { columns: 2, rows: 2, heights: [1000, 2000, 0, 4000], is_hole: [false, false, true] }
+    == with_holes(Grid { columns: 2, rows: 2, heights: [1000, 2000, 0, 4000] }, at => at == 2)
   expect parse(text, :fill(7000)).heights == [1000, 2000, 7000, 4000]
   expect parse(text, :refuse) fails :missing_height(0, 1)
 }
@@ -36,7 +36,7 @@ test "holes are kept in their places, whichever pieces of the text they're in" {
   places = [0, 50_000, 50_001, 99_999].filter(_ => each(false, true))
   words = List.filled_by(100_000, at => if places.has(at) { "-9999.0001" } else { "12345" })
   grid = parse("ncols 1000 nrows 100 " + words.join(" "), :keep)
-  expect grid.is_hole.count(mark => mark) == places.size and places.all(at => grid.is_hole[at])
+  expect grid.hole_count() == places.size and places.all(at => grid.holes.has(at))
   expect not grid.is_cut
 }
 

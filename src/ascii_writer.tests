@@ -30,7 +30,7 @@ test "what's written has the same holes, and each real height within the toleran
   original = survey.grid()
   decoded = parse(decoded_text(original, tolerance, survey.landscape.tile_size()), :keep)
   for at, height in original.heights {
-    expect (decoded.is_hole.get(at) == true) == original.is_hole[at]
+    expect decoded.holes.has(at) == original.holes.has(at)
     expect (decoded.heights[at] - height).abs() <= tolerance
   }
 }

@@ -20,35 +20,78 @@ pub fn Placement.is_finite(self, columns: Count, rows: Count) -> Bool {
     and (@south + F64(rows) * @cell_depth).is_finite()
 }
 
+// Which samples are holes, by their index among a grid's heights.
+//
+// The list ends at the last hole, so a grid without any pays nothing, and equal sets are `==`.
+pub type HoleSet { is_hole: List<Bool> = [] }
+
+pub fn HoleSet.new() -> HoleSet { HoleSet {} }
+
+pub inline fn HoleSet.has(self, index: Int) -> Bool { @is_hole.get(index) == true }
+
+// Adds a hole that comes after all of these.
+pub fn HoleSet.push(edit self, index: Size) {
+  require index >= @is_hole.size
+
+  @is_hole.grow_to(index, false)
+  @is_hole.push(true)
+}
+
+// Adds the holes of a stretch of samples that starts at `start`, after all of these.
+pub fn HoleSet.append(edit self, later: HoleSet, start: Size) {
+  require start >= @is_hole.size
+
+  if later.is_hole.is_empty() { return }
+  @is_hole.grow_to(start, false)
+  @is_hole.extend(later.is_hole)
+}
+
 // The heights are row by row from the north. `is_cut` says that some had more than three decimals,
 // so they may be up to a thousandth away from the originals.
 //
-// `is_hole` is in the same order, and may stop after the last hole. A hole has 0 for its height,
-// which is a multiple of anything, and so has no say in the step that heights are rounded to.
+// A hole has 0 for its height, which is a multiple of anything, and so has no say in the step that
+// heights are rounded to.
 pub data Grid {
   columns: Count,
   rows: Count,
   heights: List<Height>,
-  is_hole: List<Bool> = [],
+  holes: HoleSet = HoleSet(),
   is_cut: Bool = false,
   placement: Placement = Placement {},
 }
   where heights.size == columns * rows,
-    is_hole.size <= heights.size,
-    every at in 0..is_hole.size { not is_hole[at] or heights[at] == 0 }
+    holes.is_hole.size <= heights.size,
+    every at in 0..holes.is_hole.size { not holes.is_hole[at] or heights[at] == 0 }
 
-pub fn Grid.hole_count(self) -> Size { @is_hole.count(is_hole => is_hole) }
+pub fn Grid.hole_count(self) -> Size { @holes.is_hole.count(is_hole => is_hole) }
 
-pub spec fn Grid.lacks(self, x: Int, y: Int) -> Bool { @is_hole.get(y * @columns + x) == true }
+pub spec fn Grid.lacks(self, x: Int, y: Int) -> Bool {
+  @holes.is_hole.get(y * @columns + x) == true
+}
+
+pub spec fn Grid.lacks_nothing(self) -> Bool { not @holes.is_hole.has(true) }
 
 pub inline fn Grid.has_hole_at(self, sample: Point) -> Bool {
   claim result == @lacks(sample.x, sample.y)
 
-  @is_hole.get(sample.y * @columns + sample.x) == true
+  @holes.has(sample.y * @columns + sample.x)
 }
 
 // What to do with the samples that have no data, as a grid is read.
 pub type OnHole = refuse | fill(Height) | keep
+
+// Returns the height for the missing sample at that index, or none if it's refused. One that's kept
+// is added to `holes`.
+pub inline fn OnHole.apply(self, index: Size, edit holes: HoleSet) -> Height? {
+  match self {
+    :refuse => none
+    :fill(filler) => filler
+    :keep => {
+      holes.push(index)
+      0
+    }
+  }
+}
 
 // Why a file isn't a grid. Columns and rows count from 0.
 pub type Invalid =

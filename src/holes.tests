@@ -1,4 +1,5 @@
 import ./height { Height }
+import ./landscapes { with_holes }
 
 const small = Extent { size: 4, width: 3, depth: 2 }
 
@@ -25,9 +26,9 @@ fn read_back(bytes: [u8], extent: Extent) -> Holes {
 }
 
 test "a tile has the holes of its own part of the grid" {
-  // The marks stop at the hole in column 6 of row 1.
-  is_hole = List.filled_by(15, at => at == 3 or at == 4 or at == 14)
-  grid = Grid { columns: 8, rows: 3, heights: List<Height>.filled(24, 0), is_hole }
+  // The last hole is in column 6 of row 1.
+  level = Grid { columns: 8, rows: 3, heights: List<Height>.filled(24, 0) }
+  grid = with_holes(level, at => at == 3 or at == 4 or at == 14)
   holes = Holes.under(grid, Point { x: 4, y: 0 }, small)
   (x, y) = (each(0..=3), each(0..=2))
   expect holes.has(Point { x, y }) == [(0, 0), (2, 1)].has((x, y))

@@ -1,6 +1,6 @@
 // Small grids for tests.
 import ./geometry { TileSize }
-import ./grid { Grid }
+import ./grid { Grid, HoleSet }
 import ./height { Height }
 import ./layout { Layout }
 
@@ -50,8 +50,13 @@ pub fn Survey.grid(self) -> Grid {
 }
 
 pub fn with_holes(grid: Grid, is_missing: fn(Int) -> Bool) -> Grid {
-  is_hole = List.filled_by(grid.heights.size, at => is_missing(at))
-  heights =
-    List.filled_by(is_hole.size, at => if is_hole[at] { Height(0) } else { grid.heights[at] })
-  Grid { ..grid, heights, is_hole }
+  var heights = copy grid.heights, holes = HoleSet()
+  for at, edit height in heights {
+    if is_missing(at) {
+      holes.push(at)
+      height = 0
+    }
+  }
+
+  Grid { ..grid, heights, holes }
 }

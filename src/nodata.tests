@@ -226,7 +226,7 @@ test "with no marker chosen, just the holes read as missing, at any depth" (
   small = if each(false, true) { survey.grid() } else { survey.landscape.grid() }
   shift = -9_999_000 + each(-1, 0, 1) - small.heights[Int(pick) % small.heights.size]
   heights = List.filled_by(small.heights.size, at => {
-    if small.is_hole.get(at) == true { Height(0) } else { Height(small.heights[at] + shift) }
+    if small.holes.has(at) { Height(0) } else { Height(small.heights[at] + shift) }
   })
 
   grid = Grid { ..small, heights }

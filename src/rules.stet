@@ -239,7 +239,7 @@ pub proof fn whole_grid_keeps_all(
   triangle: Triangle,
 ) {
   require are_kept(grid, tolerance, layout, tiles), layout.has_tile(number)
-  require not grid.is_hole.has(true), tiles[number].mesh.has_triangle(triangle)
+  require grid.lacks_nothing(), tiles[number].mesh.has_triangle(triangle)
 
   claim tiles[number].has_face(triangle)
 

@@ -1,6 +1,6 @@
 // SRTM's .hgt format: a square of big-endian 16-bit heights, which spans one degree each way. It
 // has no header, and the file's name gives the southwest sample's position, as in N47E011.hgt.
-import ./grid { Count, Grid, Invalid, OnHole, Placement }
+import ./grid { Count, Grid, HoleSet, Invalid, OnHole, Placement }
 import ./height { Height }
 
 const no_data = -32768
@@ -20,19 +20,11 @@ pub fn parse(file_name: Str, bytes: [u8], on_hole: OnHole) -> Grid fails Invalid
   if not is_square { fail :not_square }
   count = Count.of(side) else fail :too_small
 
-  var heights = List<Height>.filled(side * side, 0), is_hole = List<Bool>()
+  var heights = List<Height>.filled(side * side, 0), holes = HoleSet()
   for at, edit sample in heights {
     meters = i16.wrap(bytes.load_be16(2 * at))
     sample = if meters == no_data {
-      match on_hole {
-        :refuse => fail :missing_height(at % side, at / side)
-        :fill(filler) => filler
-        :keep => {
-          is_hole.grow_to(at, false)
-          is_hole.push(true)
-          0
-        }
-      }
+      on_hole.apply(at, edit holes) else fail :missing_height(at % side, at / side)
     } else {
       i32(meters) * height.per_unit
     }
@@ -42,7 +34,7 @@ pub fn parse(file_name: Str, bytes: [u8], on_hole: OnHole) -> Grid fails Invalid
     columns: count,
     rows: count,
     heights,
-    is_hole,
+    holes,
     placement: position.map(southwest => placement_of(southwest, count)) else Placement {},
   }
 }

@@ -1,3 +1,5 @@
+import ./landscapes { with_holes }
+
 const samples: [u8] = [0, 1, 0x22, 0x90, 0xff, 0xfe, 0, 0]
 
 fn level_square(side: Int) -> List<u8> { List.filled(2 * side * side, u8(0)) }
@@ -22,7 +24,7 @@ test "a file with another name is placed at 0" {
 test "a void is filled, kept or refused" {
   with_void: [u8] = [0, 1, 0, 2, 0x80, 0, 0, 4]
   expect parse("a.hgt", with_void, :keep)
-    == Grid { columns: 2, rows: 2, heights: [1000, 2000, 0, 4000], is_hole: [false, false, true] }
+    == with_holes(Grid { columns: 2, rows: 2, heights: [1000, 2000, 0, 4000] }, at => at == 2)
   expect parse("a.hgt", with_void, :fill(3500)).heights == [1000, 2000, 3500, 4000]
   expect parse("a.hgt", with_void, :refuse) fails :missing_height(0, 1)
 }

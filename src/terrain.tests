@@ -286,7 +286,7 @@ test "a sample comes back as a hole just if it was one, whole or tile by tile" (
   (grid, layout) = (survey.grid(), survey.landscape.layout())
   file = encode(grid, tolerance, layout.tile_size)
   whole = decode_bytes(file)
-  expect whole.has_holes == grid.is_hole.has(true)
+  expect whole.has_holes == (grid.hole_count() > 0)
   for number, tile in whole.tiles {
     alone = decode_one_from_bytes(file, layout.place_of(number))
     expect alone.tiles == [tile] and alone.has_holes == whole.has_holes
@@ -295,7 +295,7 @@ test "a sample comes back as a hole just if it was one, whole or tile by tile" (
     for y in 0..=tile.mesh.extent.depth {
       for x in 0..=tile.mesh.extent.width {
         expect tile.holes.has(Point { x, y })
-          == grid.is_hole[(origin.y + y) * grid.columns + origin.x + x]
+          == grid.holes.has((origin.y + y) * grid.columns + origin.x + x)
       }
     }
   }
