@@ -68,10 +68,13 @@ pub fn Holes.under(grid: Grid, origin: Point, extent: Extent) -> Holes {
   Holes { columns: extent.width + 1, is_hole }
 }
 
+// Whether the tile's grid has any hole. If it hasn't, no sample needs to be looked at.
+pub inline fn Holes.are_possible(self) -> Bool { not @is_hole.is_empty() }
+
 pub inline fn Holes.has(self, point: Point) -> Bool {
   claim result == @includes(point)
 
-  not @is_hole.is_empty() and @is_hole[point.y * @columns + point.x]
+  @are_possible() and @is_hole[point.y * @columns + point.x]
 }
 
 // Whether every sample in a triangle or on its sides is of that kind.
@@ -85,7 +88,7 @@ pub spec fn Holes.is_all(self, triangle: Triangle, is_hole: Bool) -> Bool {
 pub inline fn Holes.touch(self, triangle: Triangle) -> Bool {
   claim if triangle.is_aligned() { result != @is_all(triangle, is_hole: false) }
 
-  not @is_hole.is_empty() and @has_sample_on(triangle, is_hole: true)
+  @are_possible() and @has_sample_on(triangle, is_hole: true)
 }
 
 // Whether they all are.

@@ -92,7 +92,7 @@ pub inline fn Tile.has_real_vertex(self, point: Point) -> Bool {
 }
 
 pub fn Tile.real_vertex_count(self) -> Int {
-  if @holes == Holes() { return @mesh.vertex_count() }
+  if not @holes.are_possible() { return @mesh.vertex_count() }
 
   var count = 0
   for y in 0..=@mesh.extent.depth {
@@ -189,8 +189,7 @@ pub fn Tile.encode(self) -> List<u8> {
 }
 
 // `has_holes` says whether the tile's file has any.
-pub fn decode(bytes: [u8], extent: Extent, step: Step, has_holes: Bool = false) -> Tile
-    fails Malformed {
+pub fn decode(bytes: [u8], extent: Extent, step: Step, has_holes: Bool) -> Tile fails Malformed {
   claim never panics except ["deep recursion"]
   claim terminates
   claim if succeeds { result.mesh.extent == extent and result.step == step }

@@ -26,7 +26,7 @@ test "a tile reads back with the same mesh and levels" (landscape: Landscape, to
   step = rounding.step_for(tolerance, 1)
   grounds = ground.under_tiles(grid, layout, step, tolerance)
   for number, mesh in refine.meshes(layout, grounds) {
-    tile = decode(Tile(mesh, grounds[number]).encode(), mesh.extent, step)
+    tile = decode(Tile(mesh, grounds[number]).encode(), mesh.extent, step, has_holes: false)
     expect tile.mesh == mesh
     for triangle in mesh.triangles() {
       for corner in triangle.corners() {
@@ -61,12 +61,12 @@ test "a hole sways no prediction, so its shore doesn't cost what a cliff would" 
 }
 
 test "missing bits, spare bits and heights out of range are refused" {
-  expect decode([0b111_0000_1], whole, 1) fails Malformed {}
-  expect decode([0b1_1111_0], whole, 1) fails Malformed {}
-  expect decode([0b1111_0, 0], whole, 1) fails Malformed {}
-  expect decode(flat_with(2), whole, height.limit).height_at(Point { x: 2, y: 2 })
+  expect decode([0b111_0000_1], whole, 1, has_holes: false) fails Malformed {}
+  expect decode([0b1_1111_0], whole, 1, has_holes: false) fails Malformed {}
+  expect decode([0b1111_0, 0], whole, 1, has_holes: false) fails Malformed {}
+  expect decode(flat_with(2), whole, height.limit, has_holes: false).height_at(Point { x: 2, y: 2 })
     == 2 * height.limit
-  expect decode(flat_with(3), whole, height.limit) fails Malformed {}
+  expect decode(flat_with(3), whole, height.limit, has_holes: false) fails Malformed {}
 }
 
 test "any bytes are refused or make a tile" (bytes: List<u8>, step: Step) {
