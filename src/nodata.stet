@@ -4,9 +4,10 @@ import parallel
 import ./geometry { Point }
 import ./grid { Invalid }
 import ./height { Height }
+import ./rounding
 import ./surface { Surface }
 import ./terrain { Terrain }
-import ./tile { Tile }
+import ./tile { Floor, Tile }
 
 // The marker of a grid that's being written.
 pub type Nodata = Int where -9_999_999 <= it <= 9_999_999
@@ -68,10 +69,14 @@ fn float_of(word: [u8]) -> F64? { word.to_float() else word.to_inf_or_nan() }
 // Whether a height, once it's written, would read as a hole. Readers take it for one if it's the
 // same 32-bit float as the marker. This has to agree with `Marker.matches`, and a test checks that.
 fn hides(marker: Nodata, thousandths: Int) -> Bool {
-  claim if thousandths >= (marker + 2) * height.per_unit { not result }
+  claim if thousandths >= clear_of(marker) { not result }
 
   F32(F64(thousandths) / F64(height.per_unit)) == F32(F64(marker))
 }
+
+// Returns a height that's so far above a marker that neither it nor any higher one is hidden. Among
+// markers, 32-bit floats are at most 1 apart, so numbers that differ by 2 never round to the same.
+fn clear_of(marker: Nodata) -> Int { (marker + 2) * height.per_unit }
 
 // Why a chosen marker is refused: it would hide this sample of the whole grid.
 pub type Clash { marker: Nodata, sample: Point }
@@ -108,13 +113,25 @@ pub fn for_header(terrain: Terrain, chosen: Nodata?) -> Nodata? fails Clash {
   }
 
   // No ground is as deep as the usual marker.
-  prove every tile in terrain.tiles { tile.is_above(-2 * height.limit) } by { tile.is_in_range() }
-  if terrain.has_holes { return usual }
+  prove every tile in terrain.tiles { tile.has_floor(rounding.lowest) } by {
+    tile.is_never_below_lowest()
+  }
 
-  // Nearly all ground is far above the implied marker, and its vertices are enough to show that.
-  floor = (implied + 2) * height.per_unit
-  if parallel.find_where(terrain.tiles, tile => not tile.stays_above(floor)) is none { return none }
+  if terrain.has_holes { return usual }
+  if is_well_above(terrain, implied) { return none }
   if find_hidden(terrain, implied) is none { none } else { usual }
+}
+
+// A shortcut that saves working out every sample. None is below its tile's lowest vertex, so if all
+// the vertices are clear of a marker, it hides nothing. Nearly all ground is that far above -9999.
+fn is_well_above(terrain: Terrain, marker: Nodata) -> Bool {
+  claim if result {
+    every tile in terrain.tiles {
+      any floor: Floor { tile.has_floor(floor) and floor >= clear_of(marker) }
+    }
+  }
+
+  parallel.find_where(terrain.tiles, tile => tile.lowest_height() < clear_of(marker)) is none
 }
 
 // Returns a real sample that would read as a hole under that marker, by its place in the whole

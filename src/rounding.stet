@@ -12,6 +12,7 @@ pub type Grain = Int where 1 <= it <= limit
 
 // The range of a height that has been rounded.
 pub type Rounded = i32 where -2 * limit <= it <= 2 * limit
+pub const lowest = -2 * limit
 
 pub fn grain_of(heights: [Height]) -> Grain {
   claim every height in heights { Int(height) % result == 0 }

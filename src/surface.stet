@@ -3,7 +3,7 @@ import ./geometry { Diamond, Extent, Point, Triangle, max_tile_size }
 import ./mesh
 import ./proofs/multiples
 import ./sweep { Sweep }
-import ./tile { Tile, corner_has_all_weight }
+import ./tile { Floor, Tile, corner_has_all_weight }
 
 part proofs/surface
 
@@ -34,8 +34,9 @@ pub fn Surface.new(tile: Tile) -> Surface {
     if tile.mesh.has_triangle(triangle) { result.lies_on(tile, triangle) }
   }
 
-  claim every floor: Int {
-    if floor <= 0 and tile.is_above(floor) {
+  // A floor that's under the vertices is under every sample too.
+  claim every floor: Floor {
+    if tile.has_floor(floor) {
       every point: Point { result.at(point) >= floor * scale }
     }
   }

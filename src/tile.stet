@@ -30,15 +30,19 @@ pub type Tile {
 
 pub type Malformed {}
 
+// A height that nothing in a tile is below. It's never above 0, since holes and samples that aren't
+// vertices are kept at level 0, and a floor has to be under those too.
+pub type Floor = Int where it <= 0
+
 pub spec fn Tile.level_at(self, point: Point) -> Int { level_in(@mesh.extent, @levels, point) }
 
 pub spec fn Tile.exact_height(self, vertex: Point) -> Int { @level_at(vertex) * @step }
 
-pub spec fn Tile.is_above(self, floor: Int) -> Bool {
+pub spec fn Tile.has_floor(self, floor: Floor) -> Bool {
   every point: Point { @exact_height(point) >= floor }
 }
 
-pub proof fn Tile.is_in_range(self) { claim @is_above(-2 * height.limit) }
+pub proof fn Tile.is_never_below_lowest(self) { claim @has_floor(rounding.lowest) }
 
 // The height of one of the tile's triangles at a point, times the triangle's `whole_weight`.
 pub spec fn Tile.weighted_height(self, triangle: Triangle, point: Point) -> Int {
@@ -121,12 +125,13 @@ pub fn Tile.height_at(self, vertex: Point) -> Rounded {
   Rounded(level_of(@mesh.extent, @levels, vertex) * @step)
 }
 
-// Whether no vertex is below a height that's under sea level.
-pub fn Tile.stays_above(self, floor: Int) -> Bool {
-  require floor <= 0
-  claim if result { @is_above(floor) }
+// Returns the height of the lowest vertex, or 0 if they're all above sea level.
+pub fn Tile.lowest_height(self) -> Floor {
+  claim @has_floor(result)
 
-  @levels.all(level => Int(level) * @step >= floor)
+  var lowest = i32(0)
+  for level in @levels { lowest = min(lowest, level) }
+  Int(lowest) * @step
 }
 
 // Returns none if the sample is no vertex.

@@ -45,8 +45,8 @@ spec fn is_filled(tile: Tile, scaled: [Int]) -> Bool {
 
 // Whether nothing is lower than both the tile's lowest vertex and the 0 that samples start as.
 spec fn has_no_dip(tile: Tile, scaled: [Int]) -> Bool {
-  every floor: Int {
-    if floor <= 0 and tile.is_above(floor) {
+  every floor: Floor {
+    if tile.has_floor(floor) {
       every at in 0..scaled.size { scaled[at] >= floor * scale }
     }
   }
