@@ -29,7 +29,14 @@ pub fn parse(text: [u8], on_hole: OnHole) -> Grid fails Invalid {
   }
 
   if heights.size != columns * rows { fail :wrong_count(columns * rows, heights.size) }
-  Grid { columns, rows, heights, holes, is_cut: pieces.any(piece => piece.is_cut), placement }
+  Grid {
+    columns,
+    rows,
+    heights,
+    holes,
+    has_dropped_decimals: pieces.any(piece => piece.has_dropped_decimals),
+    placement,
+  }
 }
 
 // Whether the words are on just `count` lines, with `length` on each. Most grids that aren't are
@@ -62,7 +69,7 @@ fn cut_at_spaces(text: [u8], size: Size) -> List<[u8]> {
 type Piece {
   heights: List<Height> = [],
   holes: HoleSet = HoleSet(),
-  is_cut: Bool = false,
+  has_dropped_decimals: Bool = false,
   end: PieceEnd = :finished,
 }
 
@@ -79,7 +86,7 @@ fn parse_piece(text: [u8], marker: Marker, on_hole: OnHole) -> Piece {
     } else {
       sample = reading else return Piece { ..piece, end: :at_bad_height }
       piece.heights.push(sample.height)
-      if sample.is_cut { piece.is_cut = true }
+      if sample.has_dropped_decimals { piece.has_dropped_decimals = true }
     }
   }
 

@@ -2,8 +2,8 @@ import ./landscapes { two_by_two, with_holes }
 import ./terrain
 
 test "a grid says if any decimals were dropped" {
-  expect parse(two_by_two + "1 2.0004 3 4", :refuse).is_cut
-  expect not parse(two_by_two + "1 2.0040 3 4", :refuse).is_cut
+  expect parse(two_by_two + "1 2.0004 3 4", :refuse).has_dropped_decimals
+  expect not parse(two_by_two + "1 2.0040 3 4", :refuse).has_dropped_decimals
 }
 
 test "a large grid says so too, wherever its only such height is" {
@@ -12,7 +12,7 @@ test "a large grid says so too, wherever its only such height is" {
   text =
     "ncols 1000 nrows 100 " + "12345 ".repeat(before) + "2.0004 " + "12345 ".repeat(99_999 - before)
   grid = parse(text, :refuse)
-  expect grid.is_cut and grid.heights[before] == 2000
+  expect grid.has_dropped_decimals and grid.heights[before] == 2000
   expect terrain.encode(grid, 0, 256) fails :needs_tolerance
 }
 
@@ -37,7 +37,7 @@ test "holes are kept in their places, whichever pieces of the text they're in" {
   words = List.filled_by(100_000, at => if places.has(at) { "-9999.0001" } else { "12345" })
   grid = parse("ncols 1000 nrows 100 " + words.join(" "), :keep)
   expect grid.hole_count() == places.size and places.all(at => grid.holes.has(at))
-  expect not grid.is_cut
+  expect not grid.has_dropped_decimals
 }
 
 test "each fault is named" {

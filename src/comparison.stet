@@ -7,7 +7,7 @@ import ./height { Tolerance }
 import ./surface { Surface }
 import ./terrain { Terrain }
 
-// `worst_error` is in thousandths, rounded up. If the grid's decimals were cut, it allows for them.
+// `worst_error` is in thousandths, rounded up. It allows for any decimals that were dropped.
 pub data Outcome { tolerance: Tolerance, worst_error: Int, triangles: Int, bytes: Size }
 
 pub fn measure(grid: Grid, tolerance: Tolerance, tile_size: TileSize) -> Outcome {
@@ -18,7 +18,7 @@ pub fn measure(grid: Grid, tolerance: Tolerance, tile_size: TileSize) -> Outcome
   for tile in tiles { worst_error = max(worst_error, tile.worst_error) }
   Outcome {
     tolerance,
-    worst_error: worst_error + Int(grid.is_cut),
+    worst_error: worst_error + Int(grid.has_dropped_decimals),
     triangles: tiles.sum(tile => tile.triangles),
     bytes: file.size,
   }
@@ -45,7 +45,7 @@ fn measure_tile(grid: Grid, decoded: Terrain, number: Int) -> TileOutcome {
 
 // The tolerances to compare if the user names none, starting with the finest that the grid allows.
 pub fn default_tolerances(grid: Grid) -> List<Tolerance> {
-  [Int(grid.is_cut), 500, 1000, 2000, 5000, 10_000, 20_000, 50_000]
+  [Int(grid.has_dropped_decimals), 500, 1000, 2000, 5000, 10_000, 20_000, 50_000]
 }
 
 pub fn report(grid: Grid, outcomes: [Outcome]) -> Text {

@@ -14,7 +14,7 @@ test "the worst error is measured, and the size is the file's" {
   expect measure(dip(), 2000, 4)
     == Outcome { tolerance: 2000, worst_error: 1250, triangles: 4, bytes }
   expect measure(dip(), 0, 4).worst_error == 0
-  expect measure(Grid { ..dip(), is_cut: true }, 2000, 4).worst_error == 1251
+  expect measure(Grid { ..dip(), has_dropped_decimals: true }, 2000, 4).worst_error == 1251
 }
 
 test "the worst error is never above the tolerance" (landscape: Landscape, tolerance: u8) {
@@ -71,9 +71,9 @@ test "a real sample on no triangle counts toward the worst error, and a hole doe
     is Outcome { worst_error: 0, triangles: 1, .. }
 }
 
-test "the default tolerances suit a grid whose decimals were cut" {
+test "the default tolerances suit a grid whose decimals were dropped" {
   expect default_tolerances(dip())[0] == 0
-  expect default_tolerances(Grid { ..dip(), is_cut: true })[0] == 1
+  expect default_tolerances(Grid { ..dip(), has_dropped_decimals: true })[0] == 1
 }
 
 test "the table's columns line up" {

@@ -46,8 +46,8 @@ pub fn HoleSet.append(edit self, later: HoleSet, start: Size) {
   @is_hole.extend(later.is_hole)
 }
 
-// The heights are row by row from the north. `is_cut` says that some had more than three decimals,
-// so they may be up to a thousandth away from the originals.
+// The heights are row by row from the north. `has_dropped_decimals` says that some had more than
+// three, so they may be up to a thousandth away from the originals.
 //
 // A hole has 0 for its height, which is a multiple of anything, and so has no say in the step that
 // heights are rounded to.
@@ -56,7 +56,7 @@ pub data Grid {
   rows: Count,
   heights: List<Height>,
   holes: HoleSet = HoleSet(),
-  is_cut: Bool = false,
+  has_dropped_decimals: Bool = false,
   placement: Placement = Placement {},
 }
   where heights.size == columns * rows,

@@ -101,6 +101,7 @@ pub inline fn Ground.allows(self, triangle: Triangle) -> Bool {
   if @holes.touch(triangle) { @holes.cover(triangle) } else { @fits(triangle) }
 }
 
+// Whether a triangle is close enough to the heights. Unlike `allows`, this ignores holes.
 pub fn Ground.fits(self, triangle: Triangle) -> Bool {
   proved require triangle.is_aligned()
   claim result == @is_close_to(triangle)

@@ -27,10 +27,14 @@ import ./rounding { Step }
 part proofs/header
 
 const magic = "RTIN"
+const first_version = 1
 const plain_version = 2
 const holes_version = 3
 const latest_version = holes_version
+
 const checksum_size = 4
+const fingerprint_size = 8
+const hole_count_size = 8
 
 // How much of a file it takes to learn its header's size.
 pub const prefix_size = 9
@@ -172,7 +176,8 @@ fn fingerprint_of(tiles: [List<u8>]) -> u64 {
 
 // Returns the size of what comes between the tiles' sizes and the header's checksum.
 fn trailer_size(version: u8) -> Size {
-  if version == 1 { 0 } else if version == holes_version { 16 } else { 8 }
+  if version == first_version { return 0 }
+  if version == holes_version { hole_count_size + fingerprint_size } else { fingerprint_size }
 }
 
 fn tile_checksum(header_checksum: u32, number: Int, bits: [u8]) -> u32 {
@@ -186,7 +191,7 @@ pub fn size_from(prefix: [u8]) -> Size fails Damaged {
 
   if not prefix.starts_with(magic) { fail :not_tiles }
   if prefix.size < prefix_size { fail :truncated }
-  if not (1 <= prefix[4] <= latest_version) { fail :unknown_version(prefix[4]) }
+  if not (first_version <= prefix[4] <= latest_version) { fail :unknown_version(prefix[4]) }
   prefix.load_le32(prefix_size - 4)
 }
 

@@ -9,8 +9,8 @@ pub const limit = 1_000_000 * per_unit
 pub type Height = i32 where -limit <= it <= limit
 pub type Tolerance = Int where 0 <= it <= limit
 
-// `is_cut` says that the text had more than three decimals that count, which were dropped.
-pub data Reading { height: Height, is_cut: Bool = false }
+// `has_dropped_decimals` says that the text had more than three that count.
+pub data Reading { height: Height, has_dropped_decimals: Bool = false }
 
 const exponent_marks = ascii_set("eE")
 
@@ -38,11 +38,16 @@ fn parse_shifted(word: [u8], places: Int) -> Reading? {
   point = number.find_or_end('.')
   if number.size == Int(point < number.size) { return none }
 
-  var value = 0, is_cut = false, digits_wanted = point + places
+  var value = 0, has_dropped_decimals = false, digits_wanted = point + places
   for at, byte in number {
     if at == point { continue }
     digit = Int(try byte.to_digit(10))
-    if digits_wanted > 0 { value = value * 10 + digit } else if digit > 0 { is_cut = true }
+    if digits_wanted > 0 {
+      value = value * 10 + digit
+    } else if digit > 0 {
+      has_dropped_decimals = true
+    }
+
     if value > limit { return none }
     digits_wanted -= 1
   }
@@ -52,7 +57,7 @@ fn parse_shifted(word: [u8], places: Int) -> Reading? {
     digits_wanted -= 1
   }
 
-  Reading { height: try Height.of(if is_negative { -value } else { value }), is_cut }
+  Reading { height: try Height.of(if is_negative { -value } else { value }), has_dropped_decimals }
 }
 
 // Writes thousandths as a decimal, with no zeros at the end of its fraction.

@@ -1,14 +1,14 @@
 test parse {
-  "12"                       => Reading { height: 12_000, is_cut: false }
-  "-0.5"                     => Reading { height: -500, is_cut: false }
-  "+.25"                     => Reading { height: 250, is_cut: false }
-  "7."                       => Reading { height: 7000, is_cut: false }
-  "1.2500000000000000000000" => Reading { height: 1250, is_cut: false }
-  "1.25e3"                   => Reading { height: 1_250_000, is_cut: false }
-  "1250E-6"                  => Reading { height: 1, is_cut: true }
-  "0e2000000000"             => Reading { height: 0, is_cut: false }
-  "-8.12399"                 => Reading { height: -8123, is_cut: true }
-  "-1000000"                 => Reading { height: -1_000_000_000, is_cut: false }
+  "12"                       => Reading { height: 12_000, has_dropped_decimals: false }
+  "-0.5"                     => Reading { height: -500, has_dropped_decimals: false }
+  "+.25"                     => Reading { height: 250, has_dropped_decimals: false }
+  "7."                       => Reading { height: 7000, has_dropped_decimals: false }
+  "1.2500000000000000000000" => Reading { height: 1250, has_dropped_decimals: false }
+  "1.25e3"                   => Reading { height: 1_250_000, has_dropped_decimals: false }
+  "1250E-6"                  => Reading { height: 1, has_dropped_decimals: true }
+  "0e2000000000"             => Reading { height: 0, has_dropped_decimals: false }
+  "-8.12399"                 => Reading { height: -8123, has_dropped_decimals: true }
+  "-1000000"                 => Reading { height: -1_000_000_000, has_dropped_decimals: false }
 }
 
 test "what isn't a height in range is refused" {
@@ -43,5 +43,5 @@ test "a number reads as exact arithmetic says" {
   numerator = (3 * Int(10).pow(places) + digit) * Int(10).pow(max(shift, 0))
   denominator = Int(10).pow(max(-shift, 0))
   expect parse(word) == Height.of(sign * numerator / denominator)
-    .map(height => Reading { height, is_cut: numerator % denominator != 0 })
+    .map(height => Reading { height, has_dropped_decimals: numerator % denominator != 0 })
 }

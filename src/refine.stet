@@ -1,11 +1,11 @@
-// Finds the coarsest meshes that fit a grid and match at their seams.
+// Finds the coarsest meshes that suit a grid and match at their seams.
 //
-// Each tile splits the triangles that don't fit. Then it takes over the vertices that its neighbors
-// have put on their common edges, which makes new triangles that may not fit, and so on until
-// nothing changes. A triangle is only tested once it exists, and any mesh that fits would have to
-// split it too. So the result is the same in whatever order the work is done.
+// Each tile splits the triangles that its ground doesn't allow. Then it takes over the vertices
+// that its neighbors have put on their common edges, which makes new triangles to test, and so on
+// until nothing changes. A triangle is only tested once it exists, and any mesh that suits the grid
+// would have to split it too. So the result is the same in whatever order the work is done.
 //
-// A triangle that has both holes and real samples never fits, and one with only holes always does.
+// `Ground.allows` takes a triangle that's all holes, or that has none and fits the heights.
 import parallel
 import ./geometry { Diamond, Extent, Point, Triangle }
 import ./ground { Ground }
@@ -130,14 +130,14 @@ fn mesh_alone(extent: Extent, ground: Ground) -> Mesh {
       _rest.has_left(each) or is_in_hand(mesh, ground, added, each)
     }
 
-    split_unless_fits(edit mesh, ground, triangle, edit added)
+    split_unless_allowed(edit mesh, ground, triangle, edit added)
   }
 
-  fit_around(edit mesh, ground, edit added)
+  refine_around(edit mesh, ground, edit added)
   mesh
 }
 
-// Makes some samples vertices, and then fits the mesh to the ground again.
+// Makes some samples vertices, and then splits until the mesh follows the ground again.
 fn split_all(edit mesh: Mesh, ground: Ground, points: [Point], edit added: List<Point>) {
   proved require follows(mesh, ground), added.is_empty()
   proved require every point in points { mesh.extent.has(point) }
@@ -151,11 +151,11 @@ fn split_all(edit mesh: Mesh, ground: Ground, points: [Point], edit added: List<
 
   for point in points { mesh.split(point, edit added) }
 
-  fit_around(edit mesh, ground, edit added)
+  refine_around(edit mesh, ground, edit added)
 }
 
 // Tests the triangles around each new vertex, including the vertices that this adds.
-fn fit_around(edit mesh: Mesh, ground: Ground, edit added: List<Point>) {
+fn refine_around(edit mesh: Mesh, ground: Ground, edit added: List<Point>) {
   proved require are_new_vertices(mesh, added)
   proved require every each: Triangle { is_in_hand(mesh, ground, added, each) }
   claim follows(mesh, ground), added.is_empty(), grew_on_demand(old mesh, mesh, ground)
@@ -181,13 +181,18 @@ fn fit_around(edit mesh: Mesh, ground: Ground, edit added: List<Point>) {
 
       if mesh.extent.has_all_of(triangle) {
         proof geometry.quarters_are_in_tile(mesh.extent, diamond, triangle)
-        split_unless_fits(edit mesh, ground, triangle, edit added)
+        split_unless_allowed(edit mesh, ground, triangle, edit added)
       }
     }
   }
 }
 
-fn split_unless_fits(edit mesh: Mesh, ground: Ground, triangle: Triangle, edit added: List<Point>) {
+fn split_unless_allowed(
+  edit mesh: Mesh,
+  ground: Ground,
+  triangle: Triangle,
+  edit added: List<Point>,
+) {
   proved require triangle.is_placed(),
     mesh.extent.leads_to(triangle),
     mesh.includes(triangle.apex),

@@ -204,7 +204,7 @@ pub spec fn meet_at_corners(
   }
 }
 
-// No split could be done without: any other meshes that fit the grid within that tolerance, with
+// No split could be done without: any other meshes that suit the grid within that tolerance, with
 // heights rounded to that step, and match at their seams, have all of these tiles' vertices.
 pub spec fn are_coarsest(
   grid: Grid,

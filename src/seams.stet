@@ -1,4 +1,5 @@
-// Checks that decoded tiles meet. Their checksums can't tell, since two files may have one header.
+// Checks that decoded tiles meet. Right checksums don't show that, since another program may have
+// written the file, and in version 1 they can't tell apart two files that have the same header.
 //
 // A sample that several tiles share is compared with the first of them. So each tile only has to
 // look at its north and west edges.

@@ -27,11 +27,11 @@ pub Refusal is Shown {
 }
 
 pub fn encode(grid: Grid, tolerance: Tolerance, tile_size: TileSize) -> List<u8> fails Refusal {
-  claim fails == (grid.is_cut and tolerance == 0)
+  claim fails == (grid.has_dropped_decimals and tolerance == 0)
   claim if succeeds { is_encoding_of(result, grid, tolerance, tile_size) }
 
   // Dropped decimals have already used up as much as a thousandth of the tolerance.
-  remaining = Tolerance.of(tolerance - Int(grid.is_cut)) else fail :needs_tolerance
+  remaining = Tolerance.of(tolerance - Int(grid.has_dropped_decimals)) else fail :needs_tolerance
   grain = rounding.grain_of(grid.heights)
   step = rounding.step_for(remaining, grain)
 
@@ -64,12 +64,17 @@ pub fn encode(grid: Grid, tolerance: Tolerance, tile_size: TileSize) -> List<u8>
 // Encodes a grid, and returns the file and what's decoded from it.
 pub fn round_trip(grid: Grid, tolerance: Tolerance, tile_size: TileSize) -> (List<u8>, Terrain)
     fails Refusal {
-  claim fails == (grid.is_cut and tolerance == 0)
+  claim fails == (grid.has_dropped_decimals and tolerance == 0)
   claim decode_bytes never failed
 
   // The decoded tiles keep SPEC.md's rules, with a thousandth to spare if decimals were dropped.
   claim if succeeds {
-    rules.are_kept(grid, tolerance - Int(grid.is_cut), result.1.layout, result.1.tiles)
+    rules.are_kept(
+      grid,
+      tolerance - Int(grid.has_dropped_decimals),
+      result.1.layout,
+      result.1.tiles,
+    )
   }
 
   file = encode(grid, tolerance, tile_size)
@@ -224,6 +229,7 @@ fn check_seams(layout: Layout, tiles: [Tile]) fails Damaged {
 
 fn damage_at(place: Point) -> Damaged { :bad_tile(place.x, place.y) }
 
+// This is `decode_all` for a file that's in memory, so that its claims can speak of the bytes.
 pub fn decode_bytes(file: [u8]) -> Terrain {
   claim never panics except ["deep recursion"]
   claim terminates
@@ -246,6 +252,8 @@ pub fn decode_bytes(file: [u8]) -> Terrain {
   decode_all(file.size, (start, end) => copy file[start..end])
 }
 
+// No command calls this, since `decode --tile` reads only the parts of a file that it needs. It's
+// here to carry the claims about `decode_one`, which need the whole file's bytes, and for tests.
 pub fn decode_one_from_bytes(file: [u8], place: Point) -> Terrain {
   claim never panics except ["deep recursion"]
   claim terminates

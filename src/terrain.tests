@@ -140,21 +140,23 @@ test "a version 1 file decodes like a new one, whole or a tile at a time" (
 }
 
 test "dropped decimals come out of the tolerance" {
-  expect encode(Grid { ..hills(), is_cut: true }, 0, 4) fails :needs_tolerance
+  expect encode(Grid { ..hills(), has_dropped_decimals: true }, 0, 4) fails :needs_tolerance
 
   var heights = List<Height>.filled(25, 0)
   heights[12] = 1
   grid = Grid { columns: 5, rows: 5, heights }
   expect decode_bytes(encode(grid, 1, 4)).tiles[0].mesh.vertex_count() == 4
-  expect decode_bytes(encode(Grid { ..grid, is_cut: true }, 1, 4)).tiles[0].mesh.vertex_count() > 4
+  expect decode_bytes(encode(Grid { ..grid, has_dropped_decimals: true }, 1, 4)).tiles[0].mesh
+      .vertex_count()
+    > 4
 }
 
 test "a file records its tolerance, and a bump may use all that's left of it" {
-  (tolerance, is_cut, excess) =
+  (tolerance, has_dropped_decimals, excess) =
     (Tolerance(each(2, 300_000, limit - 1)), each(false, true), each(0, 1))
   var heights = List<Height>.filled(25, 0)
-  heights[12] = Height(tolerance - Int(is_cut) + excess)
-  file = encode(Grid { columns: 5, rows: 5, heights, is_cut }, tolerance, 4)
+  heights[12] = Height(tolerance - Int(has_dropped_decimals) + excess)
+  file = encode(Grid { columns: 5, rows: 5, heights, has_dropped_decimals }, tolerance, 4)
   expect (decode_bytes(file).tiles[0].mesh.vertex_count() == 4) == (excess == 0)
   expect read_header(file.size, (start, end) => copy file[start..end]).description.tolerance
     == tolerance

@@ -29,7 +29,7 @@ spec fn is_tile_with(tile: Tile, bits: [u8], description: Description, number: I
 
 // Whether a file records what was asked for, and holds the coarsest tiles that keep the rules.
 spec fn is_encoding_of(file: [u8], grid: Grid, tolerance: Int, tile_size: TileSize) -> Bool {
-  remaining = tolerance - Int(grid.is_cut)
+  remaining = tolerance - Int(grid.has_dropped_decimals)
   any contents: Contents {
     Description { layout, step, .. } = contents.description
     contents.are_in(file)
