@@ -25,12 +25,10 @@ type Command =
   | compare(grid: cli.File, Compare)  // print a table of tolerances and file sizes
 
 data Encode {
-  out: cli.File,  // the tile file to write
+  out: cli.File,               // the tile file to write
   tolerance: ToleranceOption,  // how far the surface may be from any height, in the grid's unit
-  tile_size: TileSize = default_tile_size,  // the cells along a tile's side
-  fill: HeightOption?,  // the height for samples that have no data
-  keep_holes: Bool,  // leave those samples as holes in the surface
-} where fill is none or not keep_holes, "--keep-holes and --fill can't be used together"
+  tiling: Tiling,
+}
 
 data Decode {
   out: cli.File?,         // where to write, in place of standard output
@@ -45,21 +43,22 @@ data Decode {
 type Format = asc | obj
 
 data Compare {
-  tolerances: List<ToleranceOption>,        // a row of the table (eight from 0 to 50 by default)
+  tolerances: List<ToleranceOption>,  // a row of the table (eight from 0 to 50 by default)
+  tiling: Tiling,
+}
+
+data Tiling {
   tile_size: TileSize = default_tile_size,  // the cells along a tile's side
   fill: HeightOption?,                      // the height for samples that have no data
   keep_holes: Bool,                         // leave those samples as holes in the surface
 } where fill is none or not keep_holes, "--keep-holes and --fill can't be used together"
 
 Command is cli.Cli
+Tiling is cli.Cli { fill as "--fill HEIGHT" }
 
-Compare is cli.Cli {
-  tolerances as "-t --tolerance HEIGHT", fill as "--fill HEIGHT"
-}
+Compare is cli.Cli { tolerances as "-t --tolerance HEIGHT" }
 
-Encode is cli.Cli {
-  out as "-o --out FILE", tolerance as "-t --tolerance HEIGHT", fill as "--fill HEIGHT"
-}
+Encode is cli.Cli { out as "-o --out FILE", tolerance as "-t --tolerance HEIGHT" }
 
 Decode is cli.Cli {
   out as "-o --out FILE", tile as "--tile COLUMN,ROW", format as "--format", marker as "--nodata N"
@@ -118,10 +117,10 @@ fn failure(trouble: Trouble, file: cli.File, reason: Str) -> Failure {
   Failure { trouble, message: "{file.text()}: {reason}" }
 }
 
-fn chosen_for_holes(fill: HeightOption?, keep_holes: Bool) -> OnHole {
-  if fill is some(height) {
+fn Tiling.on_hole(self) -> OnHole {
+  if @fill is some(height) {
     :fill(Height(height.units))
-  } else if keep_holes {
+  } else if @keep_holes {
     :keep
   } else {
     :refuse
@@ -143,22 +142,26 @@ fn read_grid(file: cli.File, on_hole: OnHole) -> Grid fails Failure {
   }
 }
 
-// Opens a tile file for `read`, and words whatever goes wrong.
+// Calls `use` with a tile file's size and a way to read its parts, and words whatever goes wrong.
 fn with_tile_file<T: Owned>(
   file: cli.File,
-  read: fn(io.File) -> T fails io.Error | terrain.Refusal | header.Damaged,
+  use: fn(
+    Size,
+    fn(Size, Size) -> List<u8> fails io.Error,
+  ) -> T fails io.Error | terrain.Refusal | header.Damaged,
 ) -> T fails Failure {
-  read(io.open(file.path())) catch e {
+  {
+    opened = io.open(file.path())
+    use(opened.size(), (start, end) => {
+      opened.read_exact(start, end - start) else fail opened.error(:changed)
+    })
+  } catch e {
     fail match e {
       io.Error(error) => Failure { trouble: :bad_request, message: error.unquoted() }
       terrain.Refusal(refusal) => failure(:bad_request, file, "{refusal}")
       header.Damaged(damage) => failure(:bad_data, file, "{damage}")
     }
   }
-}
-
-fn read_part(file: io.File, start: Size, end: Size) -> List<u8> {
-  file.read_exact(start, end - start) else fail file.error(:changed)
 }
 
 // A file is written whole or not at all, and never over the input that it was made from.
@@ -175,8 +178,8 @@ fn write_output(input: cli.File, out: cli.File?, fill: fn(fn([u8]) fails io.Erro
 }
 
 fn encode(file: cli.File, options: Encode) {
-  grid = read_grid(file, chosen_for_holes(options.fill, options.keep_holes))
-  tiles = terrain.encode(grid, options.tolerance.units, options.tile_size) catch e {
+  grid = read_grid(file, options.tiling.on_hole())
+  tiles = terrain.encode(grid, options.tolerance.units, options.tiling.tile_size) catch e {
     fail failure(:bad_request, file, "{e}")
   }
 
@@ -187,10 +190,9 @@ fn decode(file: cli.File, options: Decode) {
   // A grid is only written with a marker that hides none of its real ground.
   claim before ascii_writer.write(written, stated, _) { nodata.for_header(written) returned stated }
 
-  decoded = with_tile_file(file, opened => match options.tile {
-    some(tile) =>
-      terrain.decode_one(opened.size(), tile.place, (start, end) => read_part(opened, start, end))
-    none => terrain.decode_all(opened.size(), (start, end) => read_part(opened, start, end))
+  decoded = with_tile_file(file, (size, read) => match options.tile {
+    some(tile) => terrain.decode_one(size, tile.place, read)
+    none => terrain.decode_all(size, read)
   })
 
   match options.format {
@@ -207,15 +209,12 @@ fn decode(file: cli.File, options: Decode) {
 }
 
 fn info(file: cli.File) {
-  head = with_tile_file(file, opened => {
-    terrain.read_header(opened.size(), (start, end) => read_part(opened, start, end))
-  })
-
+  head = with_tile_file(file, (size, read) => terrain.read_header(size, read))
   write_output(file, none, add => add(head.description.summary()))
 }
 
 fn compare(file: cli.File, options: Compare) {
-  grid = read_grid(file, chosen_for_holes(options.fill, options.keep_holes))
+  grid = read_grid(file, options.tiling.on_hole())
   tolerances = if options.tolerances.is_empty() {
     comparison.default_tolerances(grid)
   } else {
@@ -223,7 +222,7 @@ fn compare(file: cli.File, options: Compare) {
   }
 
   outcomes = tolerances.map(
-    tolerance => comparison.measure(grid, tolerance, options.tile_size)
+    tolerance => comparison.measure(grid, tolerance, options.tiling.tile_size)
   ) catch e {
     fail failure(:bad_request, file, "{e}")
   }
