@@ -1,3 +1,5 @@
+import ./tile_files { header_of }
+
 const two_tiles = Description {
   layout: Layout { columns: 9, rows: 3, tile_size: 4 },
   tolerance: 500,
@@ -6,8 +8,6 @@ const two_tiles = Description {
 }
 
 fn sample_file() -> List<u8> { write_file(two_tiles, [[1, 2], [3, 4]]) }
-
-fn header_of(file: [u8]) -> Header { parse(file[..size_from(file[..prefix_size])]) }
 
 test "a header reads back, and leads to each tile" {
   file = sample_file()

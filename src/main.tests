@@ -4,6 +4,7 @@ import server/scenarios {
   CommandResult, check_all_or_nothing, check_concurrent, read_file, read_file_bytes, run_command,
   start_command, write_file,
 }
+import ./tile_files { header_of, version_1_file }
 
 const peak = """
   ncols 5
@@ -63,7 +64,7 @@ test "a tile from another file is damaged, even if its seam matches" with scenar
 
     first = read_file_bytes("a") else panic("it was just written")
     second = read_file_bytes("b") else panic("it was just written")
-    last_tile = terrain.read_header(first.size, (start, end) => copy first[start..end]).offset_of(1)
+    last_tile = header_of(first).offset_of(1)
     write_file("mix", concat([first[..last_tile], second[last_tile..]]))
     expect run_command("decode mix") == refusal(1, "mix: tile 1,0 is damaged")
     expect run_command("decode mix --tile 1,0") == refusal(1, "mix: tile 1,0 is damaged")
@@ -251,10 +252,8 @@ test "--nodata works for one tile, and for a file with no holes" with scenarios 
 }
 
 test "--nodata works for a version 1 file" with scenarios {
-  hex = "5254494e0135000000090708a01f8827000000000000594000000000000069400000000000002440"
-    + "00000000000034401df529dfe6ffff3da7d40b03061272dc3f4ea2d389072d311311d1cc67012382e6fa"
   with_tool(() => {
-    write_file("old.rtin", codec.from_hex(hex) else panic("that's hex"))
+    write_file("old.rtin", version_1_file())
     plain = run_command("decode old.rtin").stdout
     expect run_command("decode old.rtin --nodata -9999")
       == CommandResult { stdout: plain.replace("dy 20\n", "dy 20\nnodata_value -9999\n") }

@@ -5,6 +5,7 @@ import ./height { Height, limit }
 import ./landscapes { Landscape, Survey, with_holes }
 import ./mesh
 import ./plain { Corners }
+import ./tile_files { header_of, version_1_file }
 
 // A tile's triangles, and the height of each vertex, where they are in the grid.
 type Placed { triangles: List<Corners> = [], heights: Map<Point, Int> = Map() }
@@ -84,7 +85,7 @@ fn hills_with_holes() -> Grid {
 
 // Returns the file that version 1 of the format had for the same tiles.
 fn as_version_1(file: [u8]) -> List<u8> {
-  head = read_header(file.size, (start, end) => copy file[start..end])
+  head = header_of(file)
   header_size = head.offset_of(0) - 8
   var out = concat(["RTIN", [1], u32(header_size).le_bytes(), file[9..header_size - 4]])
   checksum = crc.crc32(0, out)
@@ -102,10 +103,7 @@ fn as_version_1(file: [u8]) -> List<u8> {
 // every round trip, and still spoil the files that people have.
 test "version 1 of the format stays as it is" {
   file = encode(hills(), 4000, 8)
-  expect codec.hex(as_version_1(file))
-    == "5254494e0135000000090708a01f8827000000000000594000000000000069400000000000002440"
-      + "00000000000034401df529dfe6ffff3da7d40b03061272dc3f4ea2d389072d311311d1cc67012382"
-      + "e6fa"
+  expect as_version_1(file) == version_1_file()
   expect decode_bytes(as_version_1(file)) == decode_bytes(file)
 }
 
@@ -158,14 +156,13 @@ test "a file records its tolerance, and a bump may use all that's left of it" {
   heights[12] = Height(tolerance - Int(has_dropped_decimals) + excess)
   file = encode(Grid { columns: 5, rows: 5, heights, has_dropped_decimals }, tolerance, 4)
   expect (decode_bytes(file).tiles[0].mesh.vertex_count() == 4) == (excess == 0)
-  expect read_header(file.size, (start, end) => copy file[start..end]).description.tolerance
-    == tolerance
+  expect header_of(file).description.tolerance == tolerance
 }
 
 test "one tile is read from the header and its own bytes, and is the same as among the rest" {
   file = encode(hills(), 2000, 4)
   whole = decode_bytes(file)
-  head = read_header(file.size, (start, end) => copy file[start..end])
+  head = header_of(file)
   number = each(0..4)
   one = decode_one(file.size, whole.layout.place_of(number), (start, end) => {
     expect end <= head.offset_of(0)
@@ -224,7 +221,7 @@ test "a tile that makes no sense is refused, even with the right checksum" {
 
 // Returns a file with one of its tiles taken from another, whose header has to be the same.
 fn with_tile_from(file: [u8], other: [u8], number: Int) -> List<u8> {
-  head = read_header(file.size, (start, end) => copy file[start..end])
+  head = header_of(file)
   expect other.starts_with(file[..head.offset_of(0)])
   (start, end) = (head.offset_of(number), head.offset_of(number + 1))
   concat([file[..start], other[start..end], file[end..]])
@@ -269,7 +266,7 @@ fn expect_no_mix_of(first: [u8], second: [u8]) {
 fn expect_only_tiles_of(own: [u8], mix: [u8]) {
   if mix != own { expect decode_bytes(mix) fails Damaged(_) }
 
-  head = read_header(own.size, (start, end) => copy own[start..end])
+  head = header_of(own)
   for number in 0..head.description.layout.tile_count() {
     place = head.description.layout.place_of(number)
     (start, end) = (head.offset_of(number), head.offset_of(number + 1))
