@@ -26,8 +26,63 @@ fn with_tool(scene: fn()) {
   })
 }
 
+// Adds g.rtin, which has two tiles with holes, and w.rtin, which has no holes.
+fn with_marker_files(scene: fn()) {
+  with_tool(() => {
+    write_file(
+      "g.asc",
+      "ncols 7\nnrows 2\nxllcorner 100\nyllcorner 200\ncellsize 10\nnodata_value nan\n"
+        + "10 nan 12.5 nan 14 15 16\n-3 11 nan 13 14 15 17\n",
+    )
+    expect run_command("encode g.asc -t 0 --tile-size 4 --keep-holes -o g.rtin") == CommandResult {}
+    write_file("w.asc", "ncols 3\nnrows 2\ndx 2\ndy 3\n5 6 7\n8 9.25 10\n")
+    expect run_command("encode w.asc -t 0 -o w.rtin") == CommandResult {}
+    scene()
+  })
+}
+
+// The command has to print nothing but that message. If it takes -o, it's also tried with an old
+// file and a new name, and has to leave both as they were.
+fn expect_refusal(command: Str, exit_code: Int, message: Str) {
+  outputs: List<Text> = match command.cut(' ').0 {
+    "encode" => [" -o kept", " -o fresh"]
+    "decode" => ["", " -o kept", " -o fresh"]
+    else => [""]
+  }
+
+  write_file("kept", "as it was")
+  for output in outputs {
+    expect run_command(command + output) == refusal(exit_code, message)
+  }
+
+  expect read_file("kept") == "as it was" and read_file("fresh") is none
+}
+
 fn refusal(exit_code: Int, message: Str) -> CommandResult {
   CommandResult { exit_code, stderr: "terrain: {message}\n" }
+}
+
+// Both commands that read a grid have to refuse it, with those options.
+fn expect_unread(file: Str, reason: Str, options: Str = "") {
+  expect_refusal("encode {file} -t 0{options}", 1, "{file}: {reason}")
+  expect_refusal("compare {file}{options}", 1, "{file}: {reason}")
+}
+
+// A grid with these contents has to be refused, whatever is to be done with its holes.
+fn expect_invalid(contents: [u8], reason: Str, file: Str = "g.asc") {
+  write_file(file, contents)
+  for options in ["", " --keep-holes", " --fill 7"] { expect_unread(file, reason, options) }
+}
+
+fn expect_missing(file: Str, column: Int, row: Int) {
+  advice = "give it a height with --fill, or use --keep-holes"
+  expect_unread(file, "column {column} of row {row} has no data, so {advice}")
+}
+
+fn expect_hidden(file: Str, marker: Int, column: Int, row: Int, options: Str = "") {
+  ground = "the real ground at column {column} of row {row}"
+  message = "{file}: --nodata {marker} would make a hole of {ground}"
+  expect_refusal("decode {file} --nodata {marker}{options}", 2, message)
 }
 
 test "a grid comes back exactly with no tolerance, and flat with a wide one" with scenarios {
@@ -49,8 +104,7 @@ test "one tile is decoded by its column and row" with scenarios {
       == "ncols 2\nnrows 2\nxllcorner 4\nyllcorner 0\ncellsize 1\n5 6\n11 12\n"
     expect run_command("decode wide.rtin --tile 1,0 --format obj").stdout
       .starts_with("o tile_1_0\nv 4 5 0\n")
-    expect run_command("decode wide.rtin --tile 0,1")
-      == refusal(2, "wide.rtin: its tiles only go from 0,0 to 1,0")
+    expect_refusal("decode wide.rtin --tile 0,1", 2, "wide.rtin: its tiles only go from 0,0 to 1,0")
   })
 }
 
@@ -66,8 +120,8 @@ test "a tile from another file is damaged, even if its seam matches" with scenar
     second = read_file_bytes("b") else panic("it was just written")
     last_tile = header_of(first).offset_of(1)
     write_file("mix", concat([first[..last_tile], second[last_tile..]]))
-    expect run_command("decode mix") == refusal(1, "mix: tile 1,0 is damaged")
-    expect run_command("decode mix --tile 1,0") == refusal(1, "mix: tile 1,0 is damaged")
+    expect_refusal("decode mix", 1, "mix: tile 1,0 is damaged")
+    expect_refusal("decode mix --tile 1,0", 1, "mix: tile 1,0 is damaged")
     expect run_command("decode mix --tile 0,0")
       == CommandResult { stdout: run_command("decode a --tile 0,0").stdout }
   })
@@ -104,13 +158,10 @@ test "an SRTM file is known by its name" with scenarios {
 
 test "an SRTM download that was cut to a square is refused" with scenarios {
   with_tool(() => {
-    write_file("N47E011.hgt", List.filled(2 << 20, u8(1)))
-    refused = refusal(1, "N47E011.hgt: its size is wrong for an SRTM file, so it may be cut short")
-    expect run_command("encode N47E011.hgt -t 0 -o out") == refused
-    expect run_command("compare N47E011.hgt") == refused
+    reason = "its size is wrong for an SRTM file, so it may be cut short"
+    expect_invalid(List.filled(2 << 20, u8(1)), reason, file: "N47E011.hgt")
+    expect_invalid("!A!B!C!D", reason, file: "N47E011.hgt")
 
-    write_file("N47E011.hgt", "!A!B!C!D")
-    expect run_command("encode N47E011.hgt -t 0 -o out") == refused
     write_file("plot.hgt", "!A!B!C!D")
     expect run_command("encode plot.hgt -t 0 -o out") == CommandResult {}
   })
@@ -119,13 +170,9 @@ test "an SRTM download that was cut to a square is refused" with scenarios {
 test "a hole in the data is refused by default, and can be filled" with scenarios {
   with_tool(() => {
     write_file("hole.asc", "ncols 2 nrows 2 nodata_value -9999 1 -9999 3 4")
-    expect run_command("encode hole.asc -t 0 -o out") == refusal(
-      1,
-      "hole.asc: column 1 of row 0 has no data, so give it a height with --fill, or use --keep-holes",
-    )
+    expect_missing("hole.asc", column: 1, row: 0)
     expect run_command("encode hole.asc -t 0 --fill -2.5 -o out") == CommandResult {}
     expect run_command("decode out").stdout.ends_with("\n1 -2.5\n3 4\n")
-    expect run_command("compare hole.asc").exit_code == 1
     expect run_command("compare hole.asc --fill -2.5").stdout.lines().size == 9
   })
 }
@@ -196,26 +243,10 @@ test "--keep-holes changes nothing for a grid that has none" with scenarios {
 }
 
 test "holes can't be both kept and filled" with scenarios {
-  command = each("encode peak.asc -t 0 -o out", "compare peak.asc")
+  command = each("encode peak.asc -t 0", "compare peak.asc")
   with_tool(() => {
-    refused = run_command("{command} --keep-holes --fill 0")
-    expect refused.exit_code == 2 and refused.stdout == "" and read_file("out") is none
-    expect refused.stderr.contains("--keep-holes and --fill can't be used together")
-  })
-}
-
-// Adds g.rtin, which has two tiles with holes, and w.rtin, which has no holes.
-fn with_marker_files(scene: fn()) {
-  with_tool(() => {
-    write_file(
-      "g.asc",
-      "ncols 7\nnrows 2\nxllcorner 100\nyllcorner 200\ncellsize 10\nnodata_value nan\n"
-        + "10 nan 12.5 nan 14 15 16\n-3 11 nan 13 14 15 17\n",
-    )
-    expect run_command("encode g.asc -t 0 --tile-size 4 --keep-holes -o g.rtin") == CommandResult {}
-    write_file("w.asc", "ncols 3\nnrows 2\ndx 2\ndy 3\n5 6 7\n8 9.25 10\n")
-    expect run_command("encode w.asc -t 0 -o w.rtin") == CommandResult {}
-    scene()
+    message = "--keep-holes and --fill can't be used together (see --help)"
+    expect_refusal("{command} --keep-holes --fill 0", 2, message)
   })
 }
 
@@ -261,16 +292,6 @@ test "--nodata works for a version 1 file" with scenarios {
   })
 }
 
-// The command has to exit with 2 and print nothing, and with -o leave the file as it was.
-fn expect_wrong_option(command: Str, message: Str) {
-  write_file("kept", "as it was")
-  for out in ["", " -o kept", " -o fresh"] {
-    expect run_command(command + out) == refusal(2, message)
-  }
-
-  expect read_file("kept") == "as it was" and read_file("fresh") is none
-}
-
 test "--nodata takes only a plain whole number in its range" with scenarios {
   word = each(
     "1.5",
@@ -286,8 +307,9 @@ test "--nodata takes only a plain whole number in its range" with scenarios {
     "0x10",
   )
   with_marker_files(
-    () => expect_wrong_option(
+    () => expect_refusal(
       "decode g.rtin --nodata {word}",
+      2,
       "--nodata has to be a whole number from -9999999 to 9999999, "
         + "in plain digits with a minus only below 0 (see --help)",
     )
@@ -296,17 +318,11 @@ test "--nodata takes only a plain whole number in its range" with scenarios {
 
 test "a model has no marker" with scenarios {
   with_marker_files(
-    () => expect_wrong_option(
+    () => expect_refusal(
       "decode g.rtin --format obj --nodata -9999",
+      2,
       "--nodata can't be used with --format obj, which has no marker (see --help)",
     )
-  )
-}
-
-fn expect_hidden(file: Str, marker: Int, column: Int, row: Int, options: Str = "") {
-  expect_wrong_option(
-    "decode {file} --nodata {marker}{options}",
-    "{file}: --nodata {marker} would make a hole of the real ground at column {column} of row {row}",
   )
 }
 
@@ -366,7 +382,7 @@ test "a slope that passes -9999 between its vertices gets a marker" with scenari
     expect run_command("decode g.rtin").stdout
       == "ncols 5\nnrows 5\nxllcorner 0\nyllcorner 0\ncellsize 1\nnodata_value -9999999\n{rows}"
     expect_hidden("g.rtin", -9998, column: 3, row: 0)
-    expect_wrong_option("decode g.rtin --tile 1,0", "g.rtin: its tiles only go from 0,0 to 0,0")
+    expect_refusal("decode g.rtin --tile 1,0", 2, "g.rtin: its tiles only go from 0,0 to 0,0")
     expect run_command("compare g.asc -t 0 --tile-size 4").stdout == """
       tolerance  worst error  triangles  bytes  bits/sample
               0            0          2     73       23.360
@@ -414,12 +430,7 @@ test "a hole is known by the default marker, or as a 32-bit float" with scenario
 
   with_tool(() => {
     write_file("g.asc", "ncols 2\nnrows 2\n{text}")
-    refused = refusal(
-      1,
-      "g.asc: column 1 of row 1 has no data, so give it a height with --fill, or use --keep-holes",
-    )
-    expect run_command("encode g.asc -t 0 -o out") == refused
-    expect run_command("compare g.asc") == refused
+    expect_missing("g.asc", column: 1, row: 1)
     expect run_command("encode g.asc -t 0 --fill 7 -o out") == CommandResult {}
     expect run_command("decode out").stdout
       == "ncols 2\nnrows 2\nxllcorner 0\nyllcorner 0\ncellsize 1\n{filled}"
@@ -444,19 +455,6 @@ test "sea level is ground under a tiny marker" with scenarios {
     expect run_command("decode g.rtin --tile 1,0").stdout
       == "ncols 3\nnrows 2\nxllcorner 4\nyllcorner 0\ncellsize 1\n0 5 100\n3 7 100\n"
   })
-}
-
-// Both commands have to exit with 1 and print nothing, and with -o leave the file as it was.
-fn expect_invalid(text: Str, message: Str) {
-  write_file("g.asc", text)
-  write_file("kept", "as it was")
-  for command in ["encode g.asc -t 0 -o kept", "encode g.asc -t 0 -o fresh", "compare g.asc"] {
-    for holes in ["", " --keep-holes", " --fill 7"] {
-      expect run_command(command + holes) == refusal(1, "g.asc: {message}")
-    }
-  }
-
-  expect read_file("kept") == "as it was" and read_file("fresh") is none
 }
 
 test "a marker that's nearly a number is refused" with scenarios {
@@ -529,9 +527,7 @@ test "one byte order mark is skipped, at the very start of an ASCII grid" with s
     expect run_command("compare g.asc --fill 7").exit_code == 0
 
     for start in ["{mark}{mark}", " {mark}"] {
-      write_file("g.asc", start + text)
-      expect run_command("encode g.asc -t 0 -o out --fill 7")
-        == refusal(1, "g.asc: it isn't an ESRI ASCII grid, as it has no ncols")
+      expect_invalid(start + text, "it isn't an ESRI ASCII grid, as it has no ncols")
     }
 
     // In an SRTM file, the same bytes are heights.
@@ -543,10 +539,8 @@ test "one byte order mark is skipped, at the very start of an ASCII grid" with s
 
 test "a negative cell size is refused" with scenarios {
   with_tool(() => {
-    write_file("g.asc", "ncols 2\nnrows 2\ncellsize -30\n10 11\n12 13\n")
-    refused = refusal(1, "g.asc: the header's cellsize has to be above 0")
-    expect run_command("compare g.asc") == refused
-    expect run_command("encode g.asc -t 0 -o out") == refused
+    text = "ncols 2\nnrows 2\ncellsize -30\n10 11\n12 13\n"
+    expect_invalid(text, "the header's cellsize has to be above 0")
   })
 }
 
@@ -555,18 +549,21 @@ test "heights with more than three decimals need some tolerance" with scenarios 
   with_tool(() => {
     write_file("fine.asc", "ncols 2 nrows 2 1 {fine} 3 4")
     message = "fine.asc: some heights have more than three decimals, so the tolerance has to be at least 0.001"
-    expect run_command("encode fine.asc -t 0 -o out") == refusal(2, message)
-    expect run_command("compare fine.asc -t 0") == refusal(2, message)
+    expect_refusal("encode fine.asc -t 0", 2, message)
+    expect_refusal("compare fine.asc -t 0", 2, message)
     expect run_command("encode fine.asc -t 0.001 -o out") == CommandResult {}
   })
 }
 
 test "each kind of trouble has its message and exit code" with scenarios {
   with_tool(() => {
-    expect run_command("decode peak.asc") == refusal(1, "peak.asc: it isn't a tile file")
-    expect run_command("encode peak.rtin -t 1 -o out")
-      == refusal(1, "peak.rtin: it isn't an ESRI ASCII grid, as it has no ncols")
-    expect run_command("decode x") == refusal(2, "x: no such file or folder")
+    expect_refusal("decode peak.asc", 1, "peak.asc: it isn't a tile file")
+    expect_refusal(
+      "encode peak.rtin -t 1",
+      1,
+      "peak.rtin: it isn't an ESRI ASCII grid, as it has no ncols",
+    )
+    expect_refusal("decode x", 2, "x: no such file or folder")
     expect run_command("encode peak.asc -t 1 -o ./peak.asc")
       == refusal(2, "./peak.asc: the output would replace the input")
     expect run_command("decode peak.rtin -o x/y") == refusal(3, "x/y: no such file or folder")
@@ -574,11 +571,15 @@ test "each kind of trouble has its message and exit code" with scenarios {
 }
 
 test "an option that's out of range is refused" with scenarios {
-  options = each("-t -1", "-t 0.0001", "-t 1000001", "-t 1 --tile-size 100", "-t 1 --fill 2000000")
-  with_tool(() => {
-    expect run_command("encode peak.asc -o out {options}").exit_code == 2
-    expect read_file("out") is none
-  })
+  (options, message) = each(
+    ("-t -1", "--tolerance: has to be from 0 to 1000000"),
+    ("-t 0.0001", "--tolerance has to be a number with at most 3 decimal places"),
+    ("-t 1000001", "--tolerance: has to be from 0 to 1000000"),
+    ("-t 1 --tile-size 100", "--tile-size: has to be a power of two from 4 to 1024"),
+    ("-t 1 --fill 2000000", "--fill: has to be from -1000000 to 1000000"),
+  )
+
+  with_tool(() => expect_refusal("encode peak.asc {options}", 2, "{message} (see --help)"))
 }
 
 table Concurrent | arguments: Str {
