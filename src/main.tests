@@ -85,6 +85,8 @@ fn expect_hidden(file: Str, marker: Int, column: Int, row: Int, options: Str = "
   expect_refusal("decode {file} --nodata {marker}{options}", 2, message)
 }
 
+// ---- Encoding, decoding and describing a grid ----
+
 test "a grid comes back exactly with no tolerance, and flat with a wide one" with scenarios {
   with_tool(() => {
     expect run_command("decode peak.rtin") == CommandResult { stdout: peak }
@@ -108,22 +110,10 @@ test "one tile is decoded by its column and row" with scenarios {
   })
 }
 
-test "a tile from another file is damaged, even if its seam matches" with scenarios {
+test "a tile file describes itself" with scenarios {
   with_tool(() => {
-    zeros = "0 ".repeat(2 * 9)
-    for (name, middle) in [("a", "0 0 6 0 0 0 7 0 0"), ("b", "0 0 7 0 0 0 6 0 0")] {
-      write_file("grid.asc", "ncols 9 nrows 5 {zeros}{middle} {zeros}")
-      expect run_command("encode grid.asc -t 0 --tile-size 4 -o {name}") == CommandResult {}
-    }
-
-    first = read_file_bytes("a") else panic("it was just written")
-    second = read_file_bytes("b") else panic("it was just written")
-    last_tile = header_of(first).offset_of(1)
-    write_file("mix", concat([first[..last_tile], second[last_tile..]]))
-    expect_refusal("decode mix", 1, "mix: tile 1,0 is damaged")
-    expect_refusal("decode mix --tile 1,0", 1, "mix: tile 1,0 is damaged")
-    expect run_command("decode mix --tile 0,0")
-      == CommandResult { stdout: run_command("decode a --tile 0,0").stdout }
+    expect run_command("info peak.rtin").stdout
+      == "samples    5 x 3\ntiles      1 x 1\ntile size  256\ntolerance  0\nstep       1\n"
   })
 }
 
@@ -138,12 +128,146 @@ test "the table has a row for each tolerance, with the size that encode gives" w
   })
 }
 
-test "a tile file describes itself" with scenarios {
+test "heights with more than three decimals need some tolerance" with scenarios {
+  fine = each("2.00001", "2.0004")
   with_tool(() => {
-    expect run_command("info peak.rtin").stdout
-      == "samples    5 x 3\ntiles      1 x 1\ntile size  256\ntolerance  0\nstep       1\n"
+    write_file("fine.asc", "ncols 2 nrows 2 1 {fine} 3 4")
+    message = "fine.asc: some heights have more than three decimals, so the tolerance has to be at least 0.001"
+    expect_refusal("encode fine.asc -t 0", 2, message)
+    expect_refusal("compare fine.asc -t 0", 2, message)
+    expect run_command("encode fine.asc -t 0.001 -o out") == CommandResult {}
   })
 }
+
+// ---- Reading an ASCII grid ----
+
+test "one byte order mark is skipped, at the very start of an ASCII grid" with scenarios {
+  with_tool(() => {
+    mark = "\u{feff}"
+    text = "ncols 2\nnrows 2\nnodata_value -999.9\n10 -9999\n-999.901 -999.900024\n"
+    write_file("g.asc", mark + text)
+    expect run_command("encode g.asc -t 0 -o out --fill 7") == CommandResult {}
+    expect run_command("decode out").stdout
+      == "ncols 2\nnrows 2\nxllcorner 0\nyllcorner 0\ncellsize 1\nnodata_value -9999999\n"
+        + "10 -9999\n-999.901 7\n"
+    expect run_command("compare g.asc --fill 7").exit_code == 0
+
+    for start in ["{mark}{mark}", " {mark}"] {
+      expect_invalid(start + text, "it isn't an ESRI ASCII grid, as it has no ncols")
+    }
+
+    // In an SRTM file, the same bytes are heights.
+    write_file("plot.hgt", mark + "A!B!C")
+    expect run_command("encode plot.hgt -t 0 -o out") == CommandResult {}
+    expect run_command("decode out").stdout.ends_with("\n-4165 -16575\n8514 8515\n")
+  })
+}
+
+test "a grid whose ncols and nrows look swapped is refused" with scenarios {
+  text = each(
+    "ncols 2\nnrows 3\n1 2 3\n4 5 6\n",
+    "ncols 2\r\nnrows 3\r\n\r\n1 2 3\r\n4 5 6\r\n\r\n",
+    "ncols 2\nnrows 3\n1 2 -9999\n4 5 6",
+  )
+
+  with_tool(() => {
+    expect_invalid(
+      text,
+      "the header's ncols and nrows look swapped, as there are 2 lines of 3 heights",
+    )
+  })
+}
+
+test "a negative cell size is refused" with scenarios {
+  with_tool(() => {
+    text = "ncols 2\nnrows 2\ncellsize -30\n10 11\n12 13\n"
+    expect_invalid(text, "the header's cellsize has to be above 0")
+  })
+}
+
+test "half a place on the map is refused, and so is a double one" with scenarios {
+  (keys, message) = each(
+    ("xllcorner 500\nyllcorner 700\ndx 30", "the header has dx, but no dy or cellsize"),
+    ("dy 30", "the header has dy, but no dx or cellsize"),
+    ("xllcorner 500", "the header has xllcorner, but no yllcorner or yllcenter"),
+    ("yllcenter 500", "the header has yllcenter, but no xllcorner or xllcenter"),
+    (
+      "xllcorner 0\nxllcenter 900\nyllcorner 0\ncellsize 10",
+      "the header has both xllcorner and xllcenter",
+    ),
+    (
+      "xllcorner 0\nyllcenter 5\nyllcorner 0\ncellsize 10",
+      "the header has both yllcorner and yllcenter",
+    ),
+  )
+
+  with_tool(() => expect_invalid("ncols 2\nnrows 2\n{keys}\n5 6\n7 8\n", message))
+}
+
+test "a grid that's odd in its place, its marker and its lines is still read" with scenarios {
+  with_tool(() => {
+    write_file(
+      "g.asc",
+      "ncols 3\nnrows 2\nxllcorner 500\nyllcenter 705\ncellsize 10\ndx 30\n"
+        + "nodata_value -1.79769313486232e+308\n1 2\n3\n4 5 -1.79769313486232e+308",
+    )
+    expect run_command("encode g.asc -t 0 --keep-holes -o g.rtin") == CommandResult {}
+    expect run_command("decode g.rtin").stdout
+      == "ncols 3\nnrows 2\nxllcorner 500\nyllcorner 700\ndx 30\ndy 10\nnodata_value -9999999\n"
+        + "1 2 3\n4 5 -9999999\n"
+  })
+}
+
+test "a hole is known by the default marker, or as a 32-bit float" with scenarios {
+  (text, filled) = each(
+    ("10 11\n12 -9999\n", "10 11\n12 7\n"),
+    (
+      "nodata_value -999.9\n10 -9999\n-999.901 -999.900024\n",
+      "nodata_value -9999999\n10 -9999\n-999.901 7\n",
+    ),
+    ("nodata_value -3.4028235e+38\n10 11\n12 -3.4028234663852886e+38\n", "10 11\n12 7\n"),
+  )
+
+  with_tool(() => {
+    write_file("g.asc", "ncols 2\nnrows 2\n{text}")
+    expect_missing("g.asc", column: 1, row: 1)
+    expect run_command("encode g.asc -t 0 --fill 7 -o out") == CommandResult {}
+    expect run_command("decode out").stdout
+      == "ncols 2\nnrows 2\nxllcorner 0\nyllcorner 0\ncellsize 1\n{filled}"
+  })
+}
+
+test "sea level is ground under a tiny marker" with scenarios {
+  with_tool(() => {
+    write_file("g.asc", "ncols 2 nrows 2 nodata_value 2.2250738585072014e-308 5 0 7 8")
+    expect run_command("encode g.asc -t 0 --fill 100 -o g.rtin") == CommandResult {}
+    expect run_command("decode g.rtin").stdout.ends_with("cellsize 1\n5 0\n7 8\n")
+
+    write_file(
+      "g.asc",
+      "ncols 7\nnrows 2\nnodata_value 2.2250738585072014e-308\n"
+        + "-9990 -9999 -500 -20 0 5 2.22507e-308\n-9981 -9972 -400 0.0 3 7 2.2250738585072014e-308\n",
+    )
+    expect run_command("encode g.asc -t 0 --tile-size 4 --fill 100 -o g.rtin") == CommandResult {}
+    expect run_command("decode g.rtin").stdout
+      == "ncols 7\nnrows 2\nxllcorner 0\nyllcorner 0\ncellsize 1\nnodata_value -9999999\n"
+        + "-9990 -9999 -500 -20 0 5 100\n-9981 -9972 -400 0 3 7 100\n"
+    expect run_command("decode g.rtin --tile 1,0").stdout
+      == "ncols 3\nnrows 2\nxllcorner 4\nyllcorner 0\ncellsize 1\n0 5 100\n3 7 100\n"
+  })
+}
+
+test "a marker that's nearly a number is refused" with scenarios {
+  marker = each("-9999,0", "\"-9999\"", "\u{2212}9999", "-9999\u{a0}")
+  with_tool(() => {
+    expect_invalid(
+      "ncols 2\nnrows 2\nnodata_value {marker}\n10 11\n12 -9999\n",
+      "the header's nodata_value has a digit, but isn't a plain number such as -9999",
+    )
+  })
+}
+
+// ---- Reading an SRTM file ----
 
 test "an SRTM file is known by its name" with scenarios {
   with_tool(() => {
@@ -166,6 +290,17 @@ test "an SRTM download that was cut to a square is refused" with scenarios {
     expect run_command("encode plot.hgt -t 0 -o out") == CommandResult {}
   })
 }
+
+test "an SRTM file that's all voids can be kept" with scenarios {
+  with_tool(() => {
+    write_file("sea.hgt", [u8(0x80), 0, 0x80, 0, 0x80, 0, 0x80, 0])
+    expect run_command("encode sea.hgt -t 0 --keep-holes -o out") == CommandResult {}
+    expect run_command("decode out").stdout.ends_with("\n-9999999 -9999999\n-9999999 -9999999\n")
+    expect run_command("decode out --format obj").stdout == "o tile_0_0\n"
+  })
+}
+
+// ---- Refusing, filling and keeping holes ----
 
 test "a hole in the data is refused by default, and can be filled" with scenarios {
   with_tool(() => {
@@ -225,12 +360,12 @@ test "a model has every real vertex, and no face that touches a hole" with scena
   })
 }
 
-test "an SRTM file that's all voids can be kept" with scenarios {
+test "three real corners get no face if the cell's diagonal ends at the hole" with scenarios {
   with_tool(() => {
-    write_file("sea.hgt", [u8(0x80), 0, 0x80, 0, 0x80, 0, 0x80, 0])
-    expect run_command("encode sea.hgt -t 0 --keep-holes -o out") == CommandResult {}
-    expect run_command("decode out").stdout.ends_with("\n-9999999 -9999999\n-9999999 -9999999\n")
-    expect run_command("decode out --format obj").stdout == "o tile_0_0\n"
+    write_file("h.asc", "ncols 2\nnrows 2\n-9999 2\n3 4\n")
+    expect run_command("encode h.asc -t 0 --keep-holes -o h.rtin") == CommandResult {}
+    expect run_command("decode h.rtin --format obj").stdout
+      == "o tile_0_0\nv 1 2 0\nv 0 3 1\nv 1 4 1\n"
   })
 }
 
@@ -247,6 +382,43 @@ test "holes can't be both kept and filled" with scenarios {
   with_tool(() => {
     message = "--keep-holes and --fill can't be used together (see --help)"
     expect_refusal("{command} --keep-holes --fill 0", 2, message)
+  })
+}
+
+// ---- The marker of a decoded grid ----
+
+test "a trench that's rounded to -9999 gets a marker, in any version's file" with scenarios {
+  hex = "5254494e013600000002028002d00fb81700000000000000000000000000000000000000000000f0"
+    + "3f000000000000f03f0c0e743cf1000024d0121ac800d55b2993"
+  with_tool(() => {
+    write_file("old.rtin", codec.from_hex(hex) else panic("that's hex"))
+    write_file("g.asc", "ncols 2 nrows 2 -9998 -9990 -9981 -9972")
+    expect run_command("encode g.asc -t 2 -o g.rtin") == CommandResult {}
+    for file in ["g.rtin", "old.rtin"] {
+      expect run_command("decode {file}").stdout
+        == "ncols 2\nnrows 2\nxllcorner 0\nyllcorner 0\ncellsize 1\nnodata_value -9999999\n"
+          + "-9999 -9990\n-9981 -9972\n"
+      expect_hidden(file, -9999, column: 0, row: 0)
+    }
+  })
+}
+
+test "a slope that passes -9999 between its vertices gets a marker" with scenarios {
+  with_tool(() => {
+    rows = "-10001 -10000 -9999 -9998 -9997\n".repeat(5)
+    write_file("g.asc", "ncols 5\nnrows 5\nnodata_value nan\n{rows}")
+
+    // Only the last tolerance counts.
+    expect run_command("encode g.asc -t 9 -t 0 --tile-size 4 -o g.rtin") == CommandResult {}
+    expect run_command("decode g.rtin").stdout
+      == "ncols 5\nnrows 5\nxllcorner 0\nyllcorner 0\ncellsize 1\nnodata_value -9999999\n{rows}"
+    expect_hidden("g.rtin", -9998, column: 3, row: 0)
+    expect_refusal("decode g.rtin --tile 1,0", 2, "g.rtin: its tiles only go from 0,0 to 0,0")
+    expect run_command("compare g.asc -t 0 --tile-size 4").stdout == """
+      tolerance  worst error  triangles  bytes  bits/sample
+              0            0          2     73       23.360
+
+      """
   })
 }
 
@@ -356,48 +528,18 @@ test "a marker clashes with the decoded slope, and not with the original heights
   })
 }
 
-test "a trench that's rounded to -9999 gets a marker, in any version's file" with scenarios {
-  hex = "5254494e013600000002028002d00fb81700000000000000000000000000000000000000000000f0"
-    + "3f000000000000f03f0c0e743cf1000024d0121ac800d55b2993"
-  with_tool(() => {
-    write_file("old.rtin", codec.from_hex(hex) else panic("that's hex"))
-    write_file("g.asc", "ncols 2 nrows 2 -9998 -9990 -9981 -9972")
-    expect run_command("encode g.asc -t 2 -o g.rtin") == CommandResult {}
-    for file in ["g.rtin", "old.rtin"] {
-      expect run_command("decode {file}").stdout
-        == "ncols 2\nnrows 2\nxllcorner 0\nyllcorner 0\ncellsize 1\nnodata_value -9999999\n"
-          + "-9999 -9990\n-9981 -9972\n"
-      expect_hidden(file, -9999, column: 0, row: 0)
-    }
-  })
-}
+// ---- Options and help ----
 
-test "a slope that passes -9999 between its vertices gets a marker" with scenarios {
-  with_tool(() => {
-    rows = "-10001 -10000 -9999 -9998 -9997\n".repeat(5)
-    write_file("g.asc", "ncols 5\nnrows 5\nnodata_value nan\n{rows}")
+test "an option that's out of range is refused" with scenarios {
+  (options, message) = each(
+    ("-t -1", "--tolerance: has to be from 0 to 1000000"),
+    ("-t 0.0001", "--tolerance has to be a number with at most 3 decimal places"),
+    ("-t 1000001", "--tolerance: has to be from 0 to 1000000"),
+    ("-t 1 --tile-size 100", "--tile-size: has to be a power of two from 4 to 1024"),
+    ("-t 1 --fill 2000000", "--fill: has to be from -1000000 to 1000000"),
+  )
 
-    // Only the last tolerance counts.
-    expect run_command("encode g.asc -t 9 -t 0 --tile-size 4 -o g.rtin") == CommandResult {}
-    expect run_command("decode g.rtin").stdout
-      == "ncols 5\nnrows 5\nxllcorner 0\nyllcorner 0\ncellsize 1\nnodata_value -9999999\n{rows}"
-    expect_hidden("g.rtin", -9998, column: 3, row: 0)
-    expect_refusal("decode g.rtin --tile 1,0", 2, "g.rtin: its tiles only go from 0,0 to 0,0")
-    expect run_command("compare g.asc -t 0 --tile-size 4").stdout == """
-      tolerance  worst error  triangles  bytes  bits/sample
-              0            0          2     73       23.360
-
-      """
-  })
-}
-
-test "three real corners get no face if the cell's diagonal ends at the hole" with scenarios {
-  with_tool(() => {
-    write_file("h.asc", "ncols 2\nnrows 2\n-9999 2\n3 4\n")
-    expect run_command("encode h.asc -t 0 --keep-holes -o h.rtin") == CommandResult {}
-    expect run_command("decode h.rtin --format obj").stdout
-      == "o tile_0_0\nv 1 2 0\nv 0 3 1\nv 1 4 1\n"
-  })
+  with_tool(() => expect_refusal("encode peak.asc {options}", 2, "{message} (see --help)"))
 }
 
 test "the help of encode and compare ends with the options that they share" with scenarios {
@@ -418,142 +560,7 @@ test "decode's help shows --nodata" with scenarios {
   })
 }
 
-test "a hole is known by the default marker, or as a 32-bit float" with scenarios {
-  (text, filled) = each(
-    ("10 11\n12 -9999\n", "10 11\n12 7\n"),
-    (
-      "nodata_value -999.9\n10 -9999\n-999.901 -999.900024\n",
-      "nodata_value -9999999\n10 -9999\n-999.901 7\n",
-    ),
-    ("nodata_value -3.4028235e+38\n10 11\n12 -3.4028234663852886e+38\n", "10 11\n12 7\n"),
-  )
-
-  with_tool(() => {
-    write_file("g.asc", "ncols 2\nnrows 2\n{text}")
-    expect_missing("g.asc", column: 1, row: 1)
-    expect run_command("encode g.asc -t 0 --fill 7 -o out") == CommandResult {}
-    expect run_command("decode out").stdout
-      == "ncols 2\nnrows 2\nxllcorner 0\nyllcorner 0\ncellsize 1\n{filled}"
-  })
-}
-
-test "sea level is ground under a tiny marker" with scenarios {
-  with_tool(() => {
-    write_file("g.asc", "ncols 2 nrows 2 nodata_value 2.2250738585072014e-308 5 0 7 8")
-    expect run_command("encode g.asc -t 0 --fill 100 -o g.rtin") == CommandResult {}
-    expect run_command("decode g.rtin").stdout.ends_with("cellsize 1\n5 0\n7 8\n")
-
-    write_file(
-      "g.asc",
-      "ncols 7\nnrows 2\nnodata_value 2.2250738585072014e-308\n"
-        + "-9990 -9999 -500 -20 0 5 2.22507e-308\n-9981 -9972 -400 0.0 3 7 2.2250738585072014e-308\n",
-    )
-    expect run_command("encode g.asc -t 0 --tile-size 4 --fill 100 -o g.rtin") == CommandResult {}
-    expect run_command("decode g.rtin").stdout
-      == "ncols 7\nnrows 2\nxllcorner 0\nyllcorner 0\ncellsize 1\nnodata_value -9999999\n"
-        + "-9990 -9999 -500 -20 0 5 100\n-9981 -9972 -400 0 3 7 100\n"
-    expect run_command("decode g.rtin --tile 1,0").stdout
-      == "ncols 3\nnrows 2\nxllcorner 4\nyllcorner 0\ncellsize 1\n0 5 100\n3 7 100\n"
-  })
-}
-
-test "a marker that's nearly a number is refused" with scenarios {
-  marker = each("-9999,0", "\"-9999\"", "\u{2212}9999", "-9999\u{a0}")
-  with_tool(() => {
-    expect_invalid(
-      "ncols 2\nnrows 2\nnodata_value {marker}\n10 11\n12 -9999\n",
-      "the header's nodata_value has a digit, but isn't a plain number such as -9999",
-    )
-  })
-}
-
-test "a grid whose ncols and nrows look swapped is refused" with scenarios {
-  text = each(
-    "ncols 2\nnrows 3\n1 2 3\n4 5 6\n",
-    "ncols 2\r\nnrows 3\r\n\r\n1 2 3\r\n4 5 6\r\n\r\n",
-    "ncols 2\nnrows 3\n1 2 -9999\n4 5 6",
-  )
-
-  with_tool(() => {
-    expect_invalid(
-      text,
-      "the header's ncols and nrows look swapped, as there are 2 lines of 3 heights",
-    )
-  })
-}
-
-test "half a place on the map is refused, and so is a double one" with scenarios {
-  (keys, message) = each(
-    ("xllcorner 500\nyllcorner 700\ndx 30", "the header has dx, but no dy or cellsize"),
-    ("dy 30", "the header has dy, but no dx or cellsize"),
-    ("xllcorner 500", "the header has xllcorner, but no yllcorner or yllcenter"),
-    ("yllcenter 500", "the header has yllcenter, but no xllcorner or xllcenter"),
-    (
-      "xllcorner 0\nxllcenter 900\nyllcorner 0\ncellsize 10",
-      "the header has both xllcorner and xllcenter",
-    ),
-    (
-      "xllcorner 0\nyllcenter 5\nyllcorner 0\ncellsize 10",
-      "the header has both yllcorner and yllcenter",
-    ),
-  )
-
-  with_tool(() => expect_invalid("ncols 2\nnrows 2\n{keys}\n5 6\n7 8\n", message))
-}
-
-test "a grid that's odd in its place, its marker and its lines is still read" with scenarios {
-  with_tool(() => {
-    write_file(
-      "g.asc",
-      "ncols 3\nnrows 2\nxllcorner 500\nyllcenter 705\ncellsize 10\ndx 30\n"
-        + "nodata_value -1.79769313486232e+308\n1 2\n3\n4 5 -1.79769313486232e+308",
-    )
-    expect run_command("encode g.asc -t 0 --keep-holes -o g.rtin") == CommandResult {}
-    expect run_command("decode g.rtin").stdout
-      == "ncols 3\nnrows 2\nxllcorner 500\nyllcorner 700\ndx 30\ndy 10\nnodata_value -9999999\n"
-        + "1 2 3\n4 5 -9999999\n"
-  })
-}
-
-test "one byte order mark is skipped, at the very start of an ASCII grid" with scenarios {
-  with_tool(() => {
-    mark = "\u{feff}"
-    text = "ncols 2\nnrows 2\nnodata_value -999.9\n10 -9999\n-999.901 -999.900024\n"
-    write_file("g.asc", mark + text)
-    expect run_command("encode g.asc -t 0 -o out --fill 7") == CommandResult {}
-    expect run_command("decode out").stdout
-      == "ncols 2\nnrows 2\nxllcorner 0\nyllcorner 0\ncellsize 1\nnodata_value -9999999\n"
-        + "10 -9999\n-999.901 7\n"
-    expect run_command("compare g.asc --fill 7").exit_code == 0
-
-    for start in ["{mark}{mark}", " {mark}"] {
-      expect_invalid(start + text, "it isn't an ESRI ASCII grid, as it has no ncols")
-    }
-
-    // In an SRTM file, the same bytes are heights.
-    write_file("plot.hgt", mark + "A!B!C")
-    expect run_command("encode plot.hgt -t 0 -o out") == CommandResult {}
-    expect run_command("decode out").stdout.ends_with("\n-4165 -16575\n8514 8515\n")
-  })
-}
-
-test "a negative cell size is refused" with scenarios {
-  with_tool(() => {
-    text = "ncols 2\nnrows 2\ncellsize -30\n10 11\n12 13\n"
-    expect_invalid(text, "the header's cellsize has to be above 0")
-  })
-}
-
-test "heights with more than three decimals need some tolerance" with scenarios {
-  fine = each("2.00001", "2.0004")
-  with_tool(() => {
-    write_file("fine.asc", "ncols 2 nrows 2 1 {fine} 3 4")
-    message = "fine.asc: some heights have more than three decimals, so the tolerance has to be at least 0.001"
-    expect_refusal("encode fine.asc -t 0", 2, message)
-    expect_refusal("compare fine.asc -t 0", 2, message)
-    expect run_command("encode fine.asc -t 0.001 -o out") == CommandResult {}
-  })
-}
+// ---- Damage, failures and other commands at the same time ----
 
 test "each kind of trouble has its message and exit code" with scenarios {
   with_tool(() => {
@@ -570,29 +577,23 @@ test "each kind of trouble has its message and exit code" with scenarios {
   })
 }
 
-test "an option that's out of range is refused" with scenarios {
-  (options, message) = each(
-    ("-t -1", "--tolerance: has to be from 0 to 1000000"),
-    ("-t 0.0001", "--tolerance has to be a number with at most 3 decimal places"),
-    ("-t 1000001", "--tolerance: has to be from 0 to 1000000"),
-    ("-t 1 --tile-size 100", "--tile-size: has to be a power of two from 4 to 1024"),
-    ("-t 1 --fill 2000000", "--fill: has to be from -1000000 to 1000000"),
-  )
+test "a tile from another file is damaged, even if its seam matches" with scenarios {
+  with_tool(() => {
+    zeros = "0 ".repeat(2 * 9)
+    for (name, middle) in [("a", "0 0 6 0 0 0 7 0 0"), ("b", "0 0 7 0 0 0 6 0 0")] {
+      write_file("grid.asc", "ncols 9 nrows 5 {zeros}{middle} {zeros}")
+      expect run_command("encode grid.asc -t 0 --tile-size 4 -o {name}") == CommandResult {}
+    }
 
-  with_tool(() => expect_refusal("encode peak.asc {options}", 2, "{message} (see --help)"))
-}
-
-table Concurrent | arguments: Str {
-  encode_exact   | "encode peak.asc -t 0 -o peak.rtin"
-  encode_rough   | "encode peak.asc -t 9 -o peak.rtin"
-  decode         | "decode peak.rtin"
-}
-
-test "two commands at once act as if one ran after the other" (
-  first: Concurrent,
-  second: Concurrent,
-) with scenarios {
-  with_tool(() => check_concurrent(first.arguments, second.arguments))
+    first = read_file_bytes("a") else panic("it was just written")
+    second = read_file_bytes("b") else panic("it was just written")
+    last_tile = header_of(first).offset_of(1)
+    write_file("mix", concat([first[..last_tile], second[last_tile..]]))
+    expect_refusal("decode mix", 1, "mix: tile 1,0 is damaged")
+    expect_refusal("decode mix --tile 1,0", 1, "mix: tile 1,0 is damaged")
+    expect run_command("decode mix --tile 0,0")
+      == CommandResult { stdout: run_command("decode a --tile 0,0").stdout }
+  })
 }
 
 test "whatever fails, the tile file is the old one or the new one" with scenarios {
@@ -607,4 +608,17 @@ test "a reader that goes away ends the tool with 141" with scenarios {
     process.close_output()
     expect process.wait_for_exit(1m) == 141
   })
+}
+
+table Concurrent | arguments: Str {
+  encode_exact   | "encode peak.asc -t 0 -o peak.rtin"
+  encode_rough   | "encode peak.asc -t 9 -o peak.rtin"
+  decode         | "decode peak.rtin"
+}
+
+test "two commands at once act as if one ran after the other" (
+  first: Concurrent,
+  second: Concurrent,
+) with scenarios {
+  with_tool(() => check_concurrent(first.arguments, second.arguments))
 }
