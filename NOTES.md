@@ -25,10 +25,10 @@
   are split, even on a plain: a level 256 × 256 grid takes 1,498 triangles, and a 257 × 257 one takes 2.
 - Giving both `--fill` and `--keep-holes` is a wrong option, even for a grid that has no holes. A grid
   that's all holes can be kept.
-- A hole costs bytes by its outline, and not its area. A 1025 × 1025 grid with one real sample, or a
-  level one with one hole, takes under 1,000 bytes at the default tile size.
-- Only real heights decide the step, and count toward `compare`'s worst error, which is 0 if there are
-  none. Its triangles are those that remain, but its bits per sample count holes as samples.
+- A 1025 × 1025 grid with one real sample, or a level one with one hole, takes under 1,000 bytes at the
+  default tile size.
+- Only real heights count toward `compare`'s worst error, which is 0 if there are none. Its triangles
+  are those that remain, but its bits per sample count holes as samples.
 - Whether `--nodata` clashes with real ground goes by the numbers that would be written, and not by my
   grid's own heights. With `--tile`, only that tile counts. The message names one such sample, by its
   column and row in the whole grid.
@@ -52,11 +52,9 @@
 - A vertex's height is rounded by at most half the tolerance, to a multiple of the step that `info`
   prints. So level ground may come back a little above or below its true height, and a height near
   ±1,000,000 may come back beyond what `encode` accepts.
-- A grid's place on the map is kept, and written back as its southwest corner. An `.hgt` file's
-  comes from a name such as N47E011.hgt. A grid that doesn't say is at 0,0 with cells of size 1.
-  One whose far corner would overflow a float is refused, and so is one with a `cellsize`, `dx` or
-  `dy` that isn't above 0, even if another of those overrides it.
-- `info` and `decode --tile` don't notice damage in tiles that they don't read, or a seam that
-  doesn't match. A tile file has to be a real file and not a pipe.
+- A grid's place on the map is kept, and written back as its southwest corner. A grid that doesn't say
+  is at 0,0 with cells of size 1. One whose far corner would overflow a float is refused, and so is one
+  with a `cellsize`, `dx` or `dy` that isn't above 0, even if another of those overrides it.
+- A tile file has to be a real file and not a pipe.
 - An output file is written whole or not at all, and never replaces the command's input. A run that's
   interrupted or killed can leave a hidden `.saving~` file beside it, until that output is next written.
