@@ -12,13 +12,13 @@
 6. A damaged file is refused, and never read as different ground. A tile from a different file counts
    as damage, whether I decode the whole file or one tile. That's as sure as a checksum can be, but for
    version 1, where a mix of two files is only sure to be refused if it's decoded whole and a seam differs.
-7. My old files, of any version, still decode to the same surface.
-8. The same grid and options always give the same bytes, and each version of the format stays fixed. A
-   grid without holes, or with `--fill`, is written in version 2, and one with kept holes in version 3.
-9. Holes and ground are never taken for each other. A missing sample only becomes ground if I give it a
-   height with `--fill`. A kept hole comes back as a hole, at any tolerance, whole or tile by tile, and no
-   triangle touches it. Real ground never comes back as a hole, or reads as missing in a grid that
-   `decode` writes, even where only rounding put it at the marker. No option overrides that.
+7. My old files, of any version, still decode to the same surface in the same place.
+8. The same grid and options always give the same bytes, and a format's bytes stay fixed from build to
+   build. A grid without holes, or with `--fill`, is written in version 2, and one with kept holes in 3.
+9. Holes and ground are never taken for each other. A sample that's marked as missing only becomes ground
+   if I give it a height with `--fill`. A kept hole comes back as a hole, at any tolerance, whole or tile
+   by tile, and no triangle touches it. Real ground never comes back as a hole, or reads as missing in a
+   grid that `decode` writes, even where only rounding put it at the marker. No option overrides that.
 
 ## Other rules
 - The mesh stops at the grid's border, and invents no ground. So triangles that would cross the border
