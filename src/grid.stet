@@ -29,8 +29,8 @@ pub fn HoleSet.new() -> HoleSet { HoleSet {} }
 
 pub inline fn HoleSet.has(self, index: Int) -> Bool { @is_hole.get(index) == true }
 
-// Adds a hole that comes after all of these.
-pub fn HoleSet.push(edit self, index: Size) {
+// Adds a hole that comes after all of these. A call for each would slow the reading of SRTM voids.
+pub inline fn HoleSet.push(edit self, index: Size) {
   require index >= @is_hole.size
 
   @is_hole.grow_to(index, false)
